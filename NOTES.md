@@ -1,0 +1,23 @@
+# Notes
+
+## Open questions about the spec
+SPEC.md is a short brief, so these were decided without the owner.
+- **What does a disabled instruction cost?** As much as an enabled one. That's the cautious reading
+  of "running both sides". A machine that skips a disabled load would gain from more flattening.
+- **How small is a "small" fork?** By default, its sides hold at most 64 instructions, in at most 31
+  blocks. The caller can change both limits.
+- **Which loops are "hot"?** There's no threshold. Any fork that runs is flattened if it pays, in a
+  loop or not, and its gain is also given for all of its runs. One that never runs is left alone.
+- **Can callers and callees see predicate registers?** No, they belong to one function. A calling
+  convention that shares some has to list them as reserved, and the pass then never borrows them.
+
+## Rules that must always hold
+1. My instructions take effect under exactly the conditions they did before, and in the same order.
+2. A load, a store or a division that a branch protected never faults once the branch is gone.
+3. A fork is flattened only when its expected cost falls, and the gain that I'm told is never more
+   than my rates imply.
+4. The pass borrows only predicate registers that exist and are free. It never overwrites one that
+   my code still needs.
+5. A fork that contains a call stays a branch.
+
+## Other rules
