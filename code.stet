@@ -129,3 +129,10 @@ pub fn Function.new(take blocks: List<Block>) -> Function fails Malformed {
 
   Function { blocks }
 }
+
+// Gives a profile to the branch that ends a block.
+pub fn Function.set_profile(edit self, block: BlockId, profile: Profile) {
+  require block < @blocks.size and @blocks[block].exit is :branch(_)
+
+  if edit @blocks[block].exit is :branch(branch) { branch.profile = profile }
+}

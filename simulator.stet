@@ -1,0 +1,172 @@
+// Runs code, which defines what each instruction means. It also counts cycles, and measures the
+// rates that the pass needs.
+
+pub module
+
+import ./code {
+  Address, BlockId, Condition, Function, Instruction, Operand, Operator, Profile, Rate, Relation,
+  Share,
+}
+import ./processor { Cycles, Processor }
+
+pub data State {
+  registers: [Int; 256] = [0; 256],
+  predicates: [Bool; 64] = [false; 64],
+  memory: List<Int> = [],
+  calls: List<u32> = [],  // There are no outside routines here, so a call is only recorded.
+}
+
+pub type Fault = bad_address(Int) | division_by_zero
+
+Fault is Shown {
+  fn text(self) -> Text {
+    match self {
+      :bad_address(address) => "there's no memory at address {address}"
+      :division_by_zero => "division by zero"
+    }
+  }
+}
+
+pub fn State.holds(self, condition: Condition) -> Bool {
+  @predicates[condition.predicate] != condition.is_negated
+}
+
+pub fn State.execute(edit self, instruction: Instruction) fails Fault {
+  claim if instruction.guard is some(guard)
+      and (old self).predicates[guard.predicate] == guard.is_negated {
+    succeeds and identical(self, old self)
+  }
+
+  if instruction.guard is some(guard) and not @holds(guard) { return }
+  match instruction.operation {
+    :move(to, a) => @registers[to] = @value(a)
+    :compute(to, operator, a, b) => @registers[to] = compute(operator, @value(a), @value(b))
+    :load(to, address) => @registers[to] = @memory[@locate(address)]
+    :store(address, a) => @memory[@locate(address)] = @value(a)
+    :compare(to, relation, a, b) => @predicates[to] = compare(relation, @value(a), @value(b))
+    :set(to, a) => @predicates[to] = @holds(a)
+    :both(to, a, b) => @predicates[to] = @holds(a) and @holds(b)
+    :either(to, a, b) => @predicates[to] = @holds(a) or @holds(b)
+    :call(routine) => @calls.push(routine)
+  }
+}
+
+fn State.value(self, operand: Operand) -> Int {
+  match operand {
+    :register(register) => @registers[register]
+    :constant(value) => value
+  }
+}
+
+fn State.locate(self, address: Address) -> Size {
+  at = @value(address.base) +% @value(address.offset)
+  if not 0 <= at < @memory.size { fail Fault.bad_address(at) }
+  at
+}
+
+fn compute(operator: Operator, a: Int, b: Int) -> Int {
+  if operator is :divide | :remainder and b == 0 { fail Fault.division_by_zero }
+  match operator {
+    :add => a +% b
+    :subtract => a -% b
+    :multiply => a *% b
+    :divide => if b == -1 { 0 -% a } else { a / b }
+    :remainder => if b == -1 { 0 } else { a % b }
+    :bit_and => a & b
+    :bit_or => a | b
+    :bit_xor => a ^ b
+    :shift_left => a <<% (b & 63)
+    :shift_right => a >> (b & 63)
+  }
+}
+
+table compare(relation: Relation, a: Int, b: Int) -> Bool {
+  :equal     | _ | _ => a == b
+  :not_equal | _ | _ => a != b
+  :less      | _ | _ => a < b
+  :at_most   | _ | _ => a <= b
+  :greater   | _ | _ => a > b
+  :at_least  | _ | _ => a >= b
+}
+
+pub type Run {
+  pub readonly cycles: Cycles = 0,
+  pub readonly branches: Size = 0,
+  pub readonly misses: Size = 0,
+  histories: List<History>,  // One for each block.
+}
+
+// Each branch has its own two-bit counter, and is guessed to be taken when that's 2 or 3.
+type Counter = Int where 0 <= it <= 3
+type History { counter: Counter = 1, runs: Size = 0, taken: Size = 0, missed: Size = 0 }
+
+// Returns whether the guess was wrong.
+fn History.record(edit self, is_taken: Bool) -> Bool {
+  is_missed = is_taken != (@counter >= 2)
+  @counter = if is_taken { min(@counter + 1, 3) } else { max(@counter - 1, 0) }
+  @runs += 1
+  @taken += Int(is_taken)
+  @missed += Int(is_missed)
+  is_missed
+}
+
+pub data StillRunning { max_blocks: Size }
+
+StillRunning is Shown {
+  fn text(self) -> Text {
+    "the function hadn't returned after max_blocks ({@max_blocks}) blocks"
+  }
+}
+
+// Runs a function until it returns. If it fails, the state shows how far it got.
+pub fn run(
+  function: Function,
+  edit state: State,
+  processor: Processor,
+  max_blocks: Size = 100_000_000,
+) -> Run fails Fault | StillRunning {
+  var totals = Run { histories: List.filled(function.blocks.size, History {}) }
+  var at: BlockId = 0
+  for _ in 0..max_blocks {
+    block = function.blocks[at]
+    for instruction in block.body {
+      state.execute(instruction)
+      totals.cycles += processor.cost_of(instruction.operation)
+    }
+
+    match block.exit {
+      :finish => return totals
+      :jump(target) => at = target
+      :branch(branch) => {
+        is_taken = state.holds(branch.condition)
+        totals.branches += 1
+        totals.cycles += processor.branch
+        if totals.histories[at].record(is_taken) {
+          totals.misses += 1
+          totals.cycles += processor.penalty
+        }
+
+        at = if is_taken { branch.if_true } else { branch.if_false }
+      }
+    }
+  }
+
+  fail StillRunning { max_blocks }
+}
+
+// Gives each branch of the function that was run the profile that it had in this run.
+pub fn Run.annotate(self, edit function: Function) {
+  require function.blocks.size == @histories.size
+
+  for at, history in @histories {
+    if function.blocks[at].exit is not :branch(_) { continue }
+    taken = rate(history.taken, history.runs)
+    missed = rate(history.missed, history.runs)
+    function.set_profile(BlockId(at), Profile { runs: history.runs, taken, missed })
+  }
+}
+
+fn rate(count: Size, runs: Size) -> Rate {
+  if runs == 0 { return 0 }
+  Share.from_ratio(count, runs, :half_even) else panic("a branch's counts are at most its runs")
+}
