@@ -4,7 +4,7 @@
 SPEC.md is a short brief, so these were decided without the owner.
 - **What does a disabled instruction cost?** As much as an enabled one. That's the cautious reading
   of "running both sides". A machine that skips a disabled load would gain from more flattening.
-- **How small is a "small" fork?** By default, its sides hold at most 64 instructions, in at most 31
+- **How small is a "small" fork?** By default, its sides hold at most 64 instructions, in at most 32
   blocks. The caller can change both limits.
 - **Which loops are "hot"?** There's no threshold. Any fork that runs is flattened if it pays, in a
   loop or not, and its gain is also given for all of its runs. One that never runs is left alone.
@@ -21,3 +21,5 @@ SPEC.md is a short brief, so these were decided without the owner.
 5. A fork that contains a call stays a branch.
 
 ## Other rules
+- A fork that has a return, a loop or a second entrance in it stays, even if that entrance is from
+  dead code. Two sides that both return don't count as rejoining.

@@ -1,0 +1,104 @@
+// Finds the blocks between a branch and the place where its paths rejoin.
+
+import ../code { Block, BlockId }
+import ./flow { Flow }
+
+// A set of a fork's blocks is kept in a u64, and the head takes one of the bits.
+pub type BlockLimit = Int where 0 <= it <= 63
+
+// How large a fork's sides may be together, including any forks nested in them.
+pub data Limits { max_instructions: u16 = 64, max_blocks: BlockLimit = 32 }
+
+// A position in a fork's nodes. The one past the last stands for the join.
+pub type Position = u8 where it <= 64
+
+// One of a fork's blocks, and where it leads. If it ends in a jump, both positions are the same.
+pub data Node { block: BlockId, if_true: Position = 0, if_false: Position = 0 }
+
+// The first node is the head, whose branch opens the fork. The others can be entered only from
+// earlier nodes, and every path through them leads to the join. The head's own instructions run
+// before the branch, so they aren't part of the fork.
+pub data Fork { nodes: List<Node> = [], join: BlockId = 0 }
+
+pub type Obstacle = no_join | too_large
+
+// A block that the search has reached, and how many of its entrances it hasn't come through.
+type Reached { block: BlockId, unseen_entrances: Int }
+
+// Keeps its lists from one search to the next, so that a search doesn't allocate.
+pub type Finder { pub readonly fork: Fork = Fork {}, frontier: List<Reached> = [] }
+
+pub fn Finder.new() -> Finder { Finder {} }
+
+// Sets `fork` to the fork that the head's branch opens. It grows the fork by blocks that have no
+// entrance from outside it, until only one block is left ahead. A loop's header always has an
+// entrance that the search hasn't come through, so no loop gets inside.
+pub fn Finder.find(edit self, blocks: [Block], flow: Flow, head: BlockId, limits: Limits)
+    fails Obstacle {
+  require blocks[head].exit is :branch(_)
+
+  @fork.nodes.clear()
+  @frontier.clear()
+  @add(blocks, flow, head)
+
+  var instruction_count = 0
+  while @frontier.size > 1 {
+    // Taking the latest finishes one side before the next, which needs fewer predicates at once.
+    at = @frontier.find_last_where(next => next.unseen_entrances == 0 and next.block != head)
+      else fail :no_join
+    block = @frontier.remove(at).block
+    if blocks[block].exit is :finish { fail :no_join }
+
+    instruction_count += blocks[block].body.size
+    if instruction_count > limits.max_instructions or @fork.nodes.size > limits.max_blocks {
+      fail :too_large
+    }
+
+    @add(blocks, flow, block)
+  }
+
+  @fork.join = @frontier[0].block
+  @fork.link(blocks)
+}
+
+fn Finder.add(edit self, blocks: [Block], flow: Flow, block: BlockId) {
+  @fork.nodes.push(Node { block })
+  match blocks[block].exit {
+    :jump(target) => @reach(flow, target)
+    :branch(branch) => {
+      @reach(flow, branch.if_false)
+      @reach(flow, branch.if_true)
+    }
+    :finish => {}
+  }
+}
+
+fn Finder.reach(edit self, flow: Flow, block: BlockId) {
+  if edit @frontier.first_where(next => next.block == block) is some(reached) {
+    reached.unseen_entrances -= 1
+  } else {
+    @frontier.push(Reached { block, unseen_entrances: flow.entrance_count(block) - 1 })
+  }
+}
+
+fn Fork.link(edit self, blocks: [Block]) {
+  for at in 0..@nodes.size {
+    (if_true, if_false) = match blocks[@nodes[at].block].exit {
+      :jump(target) => (target, target)
+      :branch(branch) => (branch.if_true, branch.if_false)
+      :finish => panic("a fork has no return in it")
+    }
+
+    @nodes[at].if_true = @position_after(at, if_true)
+    @nodes[at].if_false = @position_after(at, if_false)
+  }
+}
+
+// An edge that leads to no later node leads to the join, which may be the head itself.
+fn Fork.position_after(self, from: Size, target: BlockId) -> Position {
+  for at in from + 1..@nodes.size {
+    if @nodes[at].block == target { return Position(at) }
+  }
+
+  Position(@nodes.size)
+}
