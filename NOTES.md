@@ -23,3 +23,5 @@ SPEC.md is a short brief, so these were decided without the owner.
 ## Other rules
 - A fork that has a return, a loop or a second entrance in it stays, even if that entrance is from
   dead code. Two sides that both return don't count as rejoining.
+- A predicate register is free for a fork if the fork doesn't name it, and no path from the join may
+  read it before an unguarded write.

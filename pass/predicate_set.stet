@@ -1,0 +1,52 @@
+// Sets of predicate registers, and the ones that instructions use.
+
+import ../code { Condition, Exit, Instruction, Predicate }
+import ../processor { PredicateCount }
+
+pub type PredicateSet { bits: u64 }
+
+pub fn empty() -> PredicateSet { PredicateSet { bits: 0 } }
+
+pub fn only(predicate: Predicate) -> PredicateSet { PredicateSet { bits: u64(1) << predicate } }
+
+// Returns all the registers of a processor that has this many.
+pub fn below(count: PredicateCount) -> PredicateSet {
+  PredicateSet { bits: u64.max_value() >> (64 - count) }
+}
+
+pub fn PredicateSet.has(self, predicate: Predicate) -> Bool { (@bits >> predicate) & 1 == 1 }
+
+pub fn PredicateSet.size(self) -> Int { @bits.count_ones() }
+
+pub fn PredicateSet.lowest(self) -> Predicate? { Predicate.of(@bits.trailing_zeros()) }
+
+pub fn PredicateSet.union(self, other: PredicateSet) -> PredicateSet {
+  PredicateSet { bits: @bits | other.bits }
+}
+
+pub fn PredicateSet.without(self, other: PredicateSet) -> PredicateSet {
+  PredicateSet { bits: @bits & ~other.bits }
+}
+
+pub fn read_by(instruction: Instruction) -> PredicateSet {
+  operands = match instruction.operation {
+    :set(_, a) => only(a.predicate)
+    :both(_, a, b) | :either(_, a, b) => only(a.predicate).union(only(b.predicate))
+    :move(_, _) | :compute(_, _, _, _) | :load(_, _) | :store(_, _) => empty()
+    :compare(_, _, _, _) | :call(_) => empty()
+  }
+
+  if instruction.guard is some(guard) { operands.union(only(guard.predicate)) } else { operands }
+}
+
+// Returns the register that the instruction writes if it's enabled, or the empty set.
+pub fn written_by(instruction: Instruction) -> PredicateSet {
+  match instruction.operation {
+    :compare(to, _, _, _) | :set(to, _) | :both(to, _, _) | :either(to, _, _) => only(to)
+    :move(_, _) | :compute(_, _, _, _) | :load(_, _) | :store(_, _) | :call(_) => empty()
+  }
+}
+
+pub fn tested_by(exit: Exit) -> PredicateSet {
+  if exit is :branch(branch) { only(branch.condition.predicate) } else { empty() }
+}

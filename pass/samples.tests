@@ -1,0 +1,78 @@
+// Makes random functions for tests. They use few registers, so that their uses overlap.
+
+import random { Rng }
+import ../code {
+  Address, Block, BlockId, Branch, Condition, Exit, Function, Instruction, Operand, Operation,
+  Operator, Predicate, Profile, Rate, Register, Relation, Share,
+}
+
+// The functions use only p0 to p3, and r0 to r3.
+pub const register_count = 4
+
+// Most edges lead a few blocks ahead, which makes forks of every shape. The rest make loops.
+pub fn function(edit rng: Rng) -> Function {
+  count = rng.between(3, 14)
+  var blocks = List<Block>()
+  for at in 0..count {
+    var body = List<Instruction>()
+    for _ in 0..rng.below(4) { body.push(instruction(edit rng)) }
+    blocks.push(Block { label: "b{at}", body, exit: exit(edit rng, at, count) })
+  }
+
+  Function.new(blocks)
+}
+
+fn exit(edit rng: Rng, at: Int, count: Int) -> Exit {
+  if at == count - 1 or rng.chance(0.02) { return :finish }
+  if rng.chance(0.4) { return :jump(target(edit rng, at, count)) }
+  :branch(Branch {
+    condition: condition(edit rng),
+    if_true: BlockId(at + 1),
+    if_false: target(edit rng, at, count),
+    profile: Profile { runs: rng.between(1, 1000), taken: rate(edit rng), missed: rate(edit rng) },
+  })
+}
+
+fn target(edit rng: Rng, at: Int, count: Int) -> BlockId {
+  BlockId(if rng.chance(0.06) { rng.below(count) } else { min(at + 1 + rng.below(4), count - 1) })
+}
+
+fn rate(edit rng: Rng) -> Rate {
+  Share.units(if rng.chance(0.5) { rng.below(5) * 250_000 } else { rng.below(1_000_001) })
+}
+
+fn instruction(edit rng: Rng) -> Instruction {
+  Instruction {
+    operation: operation(edit rng),
+    guard: if rng.chance(0.25) { condition(edit rng) } else { none },
+  }
+}
+
+fn operation(edit rng: Rng) -> Operation {
+  to = u8(rng.below(register_count))
+  a = operand(edit rng)
+  b = operand(edit rng)
+  match rng.below(40) {
+    0 => :call(u32(rng.below(9)))
+    1..=4 => :load(to, Address { base: a, offset: b })
+    5..=8 => :store(Address { base: a }, b)
+    9..=11 => :move(to, a)
+    12..=21 => :compute(to, Operator.all[rng.below(Operator.all.size)], a, b)
+    22..=33 => :compare(to, Relation.all[rng.below(Relation.all.size)], a, b)
+    34..=35 => :set(to, condition(edit rng))
+    36..=37 => :both(to, condition(edit rng), condition(edit rng))
+    else => :either(to, condition(edit rng), condition(edit rng))
+  }
+}
+
+fn operand(edit rng: Rng) -> Operand {
+  if rng.chance(0.7) {
+    :register(Register(rng.below(register_count)))
+  } else {
+    :constant(i32(rng.below(4)))
+  }
+}
+
+fn condition(edit rng: Rng) -> Condition {
+  Condition { predicate: Predicate(rng.below(register_count)), is_negated: rng.chance(0.3) }
+}
