@@ -1,0 +1,156 @@
+// Turns a fork into straight-line code, in which each instruction has a guard.
+
+import ../code { Block, Condition, Instruction, Predicate }
+import ./dependence { Edges, Group, bit }
+import ./fork { Fork }
+import ./pool { Exhausted, Pool }
+import ./predicate_set { PredicateSet }
+
+// A register that's borrowed until the end of a node.
+type Loan { predicate: Predicate, last_node: Int }
+
+// Keeps its lists from one fork to the next, so that trying a fork doesn't allocate.
+pub type Flattener {
+  pub readonly code: List<Instruction> = [],
+  pub readonly borrowed: PredicateSet = predicate_set.empty(),
+  groups: List<Group> = [],
+  guards: List<Condition?> = [],  // One for each group, once some code has defined it.
+  loans: List<Loan> = [],
+  pool: Pool = Pool.new(predicate_set.empty()),
+}
+
+pub fn Flattener.new() -> Flattener { Flattener {} }
+
+// Sets `code` to the instructions that replace the head's branch and the fork's sides. They may
+// overwrite the registers in `free`. `overwritten` has the registers that the sides may write.
+pub fn Flattener.flatten(
+  edit self,
+  fork: Fork,
+  blocks: [Block],
+  free: PredicateSet,
+  overwritten: PredicateSet,
+) fails Exhausted {
+  @code.clear()
+  @borrowed = predicate_set.empty()
+  @loans.clear()
+  @pool = Pool.new(free)
+  dependence.find_groups(fork, blocks, edit @groups)
+  @guards.clear()
+  @guards.grow_by(@groups.size, none)
+
+  :branch(opening) = blocks[fork.nodes[0].block].exit else panic("a fork opens with a branch")
+  @open(opening.condition, overwritten)
+  for at in 1..fork.nodes.size {
+    group = @groups.find_where(each => each.has(at)) else continue
+    guard = @guards[group] else panic("a node comes after the branches that decide it")
+    block = blocks[fork.nodes[at].block]
+    @add_body(block.body, guard)
+    if block.exit is :branch(branch) { @add_branch(at, guard, branch.condition) }
+    @end_loans(at)
+  }
+}
+
+// Defines the guards that depend on the head's branch.
+fn Flattener.open(edit self, condition: Condition, overwritten: PredicateSet) {
+  // The groups that depend on nothing else use the branch's own register, unless a side could
+  // change it. Then they share a copy.
+  var last_direct_use = 0
+  for group in @groups {
+    if is_direct(group) { last_direct_use = max(last_direct_use, group.last_member()) }
+  }
+
+  var stable = condition
+  if last_direct_use > 0 and overwritten.has(condition.predicate) {
+    stable = Condition { predicate: @borrow_until(last_direct_use) }
+    @code.push(Instruction { operation: :set(stable.predicate, condition) })
+  }
+
+  for at in 0..@groups.size {
+    group = @groups[at]
+    edge = edge_condition(group.edges, 0, stable) else continue
+    if is_direct(group) {
+      @guards[at] = edge
+    } else {
+      @code.push(Instruction { operation: :set(@start_guard(at), edge) })
+    }
+  }
+}
+
+fn is_direct(group: Group) -> Bool { group.edges.sources() == bit(0) }
+
+// Returns when a node's branch follows one of these edges, or none if it never does.
+fn edge_condition(edges: Edges, node: Int, condition: Condition) -> Condition? {
+  if edges.if_true & bit(node) != 0 { return condition }
+  if edges.if_false & bit(node) != 0 { return condition.opposite() }
+  none
+}
+
+// Adds a block's instructions. One that already has a guard needs both its own and the block's.
+fn Flattener.add_body(edit self, body: [Instruction], guard: Condition) {
+  // `scratch` holds the block's guard combined with `combined`.
+  var scratch: Predicate? = none, combined: Condition? = none
+  for instruction in body {
+    operation = instruction.operation
+    if instruction.guard is some(own) {
+      predicate = scratch else @borrow()
+      scratch = predicate
+      if combined != own {
+        @code.push(Instruction { operation: :both(predicate, guard, own) })
+      }
+
+      combined = own
+      @code.push(Instruction { operation, guard: Condition { predicate } })
+    } else {
+      @code.push(Instruction { operation, guard })
+    }
+
+    if combined is some(own) and predicate_set.written_by(instruction).has(own.predicate) {
+      combined = none
+    }
+  }
+
+  if scratch is some(predicate) { @pool.give_back(predicate) }
+}
+
+// Records an inner branch's outcome in the guards that depend on it. It's read here, where the
+// branch was, since later blocks may reuse its register. A guard's first definition always runs,
+// so that a block whose branch was skipped is switched off.
+fn Flattener.add_branch(edit self, node: Int, guard: Condition, condition: Condition) {
+  last = @groups.find_last_where(group => group.edges.sources() & bit(node) != 0) else return
+  for at in 0..=last {
+    edge = edge_condition(@groups[at].edges, node, condition) else continue
+
+    // If this is the last use of the node's own guard, the new one can take over its register.
+    if at == last { @end_loans(node) }
+    if @guards[at] is some(so_far) {
+      @code.push(Instruction { operation: :either(so_far.predicate, so_far, edge), guard })
+    } else {
+      @code.push(Instruction { operation: :both(@start_guard(at), guard, edge) })
+    }
+  }
+}
+
+// Gives a group a register for its guard.
+fn Flattener.start_guard(edit self, group: Size) -> Predicate {
+  predicate = @borrow_until(@groups[group].last_member())
+  @guards[group] = Condition { predicate }
+  predicate
+}
+
+fn Flattener.borrow(edit self) -> Predicate {
+  predicate = @pool.borrow()
+  @borrowed = @borrowed.union(predicate_set.only(predicate))
+  predicate
+}
+
+fn Flattener.borrow_until(edit self, last_node: Int) -> Predicate {
+  predicate = @borrow()
+  @loans.push(Loan { predicate, last_node })
+  predicate
+}
+
+fn Flattener.end_loans(edit self, node: Int) {
+  while @loans.find_where(loan => loan.last_node <= node) is some(at) {
+    @pool.give_back(@loans.swap_remove(at).predicate)
+  }
+}

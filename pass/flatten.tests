@@ -1,0 +1,141 @@
+import ../assembly
+import ../code { BlockId, Branch, Exit, Function }
+import ../processor { Processor }
+import ../simulator { State }
+import ./helpers { fork_at, parse }
+import ./liveness { Usage }
+
+// Flattens the fork at the start of a function, which may borrow the given registers from p8 up.
+fn flattened(function: Function, free_count: Int = 56) -> List<Instruction> {
+  fork = fork_at(function)
+  var overwritten = predicate_set.empty()
+  for node in fork.nodes[1..] {
+    overwritten = overwritten.union(Usage.of(function.blocks[node.block]).written)
+  }
+
+  var flattener = Flattener.new()
+  free = predicate_set.below(8 + free_count).without(predicate_set.below(8))
+  flattener.flatten(fork, function.blocks, free, overwritten)
+  flattener.code
+}
+
+fn listing(text: Str, free_count: Int) -> List<Text> {
+  block = Block { label: "a", body: flattened(parse(text), free_count), exit: :finish }
+  lines = assembly.format(Function.new([block])).lines().map(line => Text(line.trim()))
+  copy lines[1..lines.size - 1]
+}
+
+test "a plain fork needs no extra register" {
+  text = "h: branch p0 to a else b, a: r0 = load r1, jump j, b: r0 = 0, jump j, j: return"
+  expect listing(text, 0) == ["(p0) r0 = load r1", "(!p0) r0 = 0"]
+}
+
+test "a condition that a side overwrites is copied first" {
+  text = "h: branch !p0 to a else b, a: p0 = r0 < 1, jump j, b: r0 = 0, jump j, j: return"
+  expect listing(text, 1) == ["p8 = !p0", "(p8) p0 = r0 < 1", "(!p8) r0 = 0"]
+  expect listing(text, 0) fails Exhausted {}
+}
+
+test "an instruction's own guard is combined with its block's, again if it has changed" {
+  text = "h: branch p0 to a else j, a: (p1) r0 = 1, (p1) p1 = p2, (p1) r0 = 2, jump j, j: return"
+  expect listing(text, 1)
+    == ["p8 = p0 and p1", "(p8) r0 = 1", "(p8) p1 = p2", "p8 = p0 and p1", "(p8) r0 = 2"]
+}
+
+test "a side that two tests share runs if either leads to it" {
+  text = """
+    h: branch p0 to a else c
+    a: p1 = r0 < 1, branch p1 to b else c
+    b: r0 = 1, jump j
+    c: r0 = 2, jump j
+    j: return
+    """
+
+  expect listing(text, 2) == [
+    "p8 = !p0",
+    "(p0) p1 = r0 < 1",
+    "p9 = p0 and p1",
+    "(p0) p8 = p8 or !p1",
+    "(p9) r0 = 1",
+    "(p8) r0 = 2",
+  ]
+}
+
+test "a chain of tests passes one register along" {
+  text = """
+    h: branch p0 to a else j
+    a: branch p1 to b else j
+    b: branch p2 to c else j
+    c: r0 = 1, jump j
+    j: return
+    """
+
+  expect listing(text, 1) == ["p8 = p0 and p1", "p8 = p8 and p2", "(p8) r0 = 1"]
+}
+
+// Lists the ways that a block can end, if it only leads forward. Block n tests pn.
+fn forward_exits(at: Int, last: Int) -> List<Exit> {
+  var exits = List<Exit>()
+  for a in at + 1..=last {
+    if at > 0 { exits.push(:jump(BlockId(a))) }
+    for b in at + 1..=last {
+      condition = Condition { predicate: Predicate(at) }
+      exits.push(:branch(Branch { condition, if_true: BlockId(a), if_false: BlockId(b) }))
+    }
+  }
+
+  exits
+}
+
+// Each side calls its own routine, so the calls show which sides ran, and in what order.
+fn calls_made(function: Function, outcomes: Int, is_stale: Bool) -> List<u32> {
+  var state = State { predicates: [is_stale; 64] }
+  for at in 0..8 { state.predicates[at] = (outcomes >> at) & 1 == 1 }
+  _ = simulator.run(function, edit state, Processor {})
+  state.calls
+}
+
+fn try_every_shape(edit blocks: List<Block>, last: Int) -> Int {
+  at = blocks.size
+  if at == last {
+    return try_shape(blocks + [Block { label: "end", body: [], exit: :finish }])
+  }
+
+  // A block that nothing leads to would only repeat a smaller shape.
+  var is_entered = at == 0
+  for block in blocks {
+    block.exit.each_target(target => { is_entered |= target == at })
+  }
+
+  if not is_entered { return 0 }
+
+  var count = 0
+  for exit in forward_exits(at, last) {
+    blocks.push(Block { label: "b{at}", body: [Instruction { operation: :call(u32(at)) }], exit })
+    count += try_every_shape(edit blocks, last)
+    blocks.truncate(at)
+  }
+
+  count
+}
+
+fn try_shape(blocks: [Block]) -> Int {
+  original = Function.new(blocks)
+  var rewritten = copy blocks
+  rewritten[0].body.append(flattened(original))
+  rewritten[0].exit = :jump(fork_at(original).join)
+  flat = Function.new(rewritten)
+  for outcomes in 0..1 << (blocks.size - 1) {
+    expected = calls_made(original, outcomes, false)
+    expect calls_made(flat, outcomes, false) == expected
+      and calls_made(flat, outcomes, true) == expected
+  }
+
+  1
+}
+
+test "every fork of up to five blocks runs the same blocks, however its branches go" {
+  set_time_limit(120s)
+  var blocks = List<Block>()
+  expect try_every_shape(edit blocks, each(1..=5)) > 0
+}
