@@ -25,3 +25,6 @@ SPEC.md is a short brief, so these were decided without the owner.
   dead code. Two sides that both return don't count as rejoining.
 - A predicate register is free for a fork if the fork doesn't name it, and no path from the join may
   read it before an unguarded write.
+- A fork stays if any of its branches has no profile. The rates of its branches are taken to be
+  independent, and an inner branch's `runs` doesn't affect the estimate for the fork around it.
+- Estimates are rounded down to a millionth of a cycle at each step, and a tie keeps the branch.
