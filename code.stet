@@ -136,3 +136,9 @@ pub fn Function.set_profile(edit self, block: BlockId, profile: Profile) {
 
   if edit @blocks[block].exit is :branch(branch) { branch.profile = profile }
 }
+
+// Skips the checks, for blocks that the pass has rewritten from those of a Function.
+internal fn Function.rewritten(take blocks: List<Block>) -> Function { Function { blocks } }
+
+// Gives up the blocks, so that they can be changed and made into a new function.
+pub fn Function.into_blocks(take self) -> List<Block> { take @blocks }

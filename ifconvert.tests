@@ -1,0 +1,100 @@
+import ./pass/helpers { parse }
+import ./report { Costs, Reason }
+
+// A fork that the processor guesses wrongly half the time.
+const coin = "runs 1000 taken 50% missed 50%"
+
+// Returns why each branch was kept.
+fn reasons(text: Str, processor: Processor = Processor {}) -> List<Reason> {
+  convert(parse(text), processor).kept.map(kept => kept.reason)
+}
+
+test "an unpredictable fork in a loop is flattened, and the loop's own branch stays" {
+  conversion = convert(parse("""
+    top: p0 = r1 != 0, branch p0 to read else zero {coin}
+    read: r2 = load r1, jump next
+    zero: r2 = 0, jump next
+    next: r0 = r0 - 1, p0 = r0 > 0, branch p0 to top else end runs 1000 taken 99.9% missed 0.2%
+    end: return
+    """))
+
+  expect conversion.function == parse("""
+    top: p0 = r1 != 0, (p0) r2 = load r1, (!p0) r2 = 0, jump next
+    next: r0 = r0 - 1, p0 = r0 > 0, branch p0 to top else end runs 1000 taken 99.9% missed 0.2%
+    end: return
+    """)
+
+  expect conversion.changes.map(change => "{change}")
+    == ["top: removed 1 branch, from 10.50 to 3.00 cycles, saving 7500 in all"]
+  expect conversion.kept == [Kept { label: "next", reason: :no_join }]
+}
+
+fn triangle(profile: Str, side: Str = "r0 = r0 * r0") -> Text {
+  "h: branch p0 to a else j {profile}, a: {side}, jump j, j: return"
+}
+
+test "a tie keeps the branch, and the least gain removes it" {
+  expect reasons(triangle("runs 1 taken 50% missed 3.125%"))
+    == [:not_cheaper(Costs { branching: 3, flat: 3 })]
+  expect reasons(triangle("runs 1 taken 50% missed 3.1251%")) == []
+}
+
+test "a fork stays if it has no profile, never runs or is too large" {
+  expect reasons(triangle("")) == [:no_profile]
+  expect reasons(triangle("runs 0 taken 50% missed 50%")) == [:never_runs]
+  expect reasons("start: return, {triangle(coin)}") == [:never_runs]
+  expect reasons(triangle(coin, "r0 = 1,".repeat(65))) == [:too_large]
+}
+
+test "a call keeps the forks around it, but not those beside it" {
+  expect reasons(triangle(coin, each("call f1", "(p1) call f1"))) == [:has_call]
+  conversion = convert(parse("""
+    h: branch p0 to a else j {coin}
+    a: call f1, branch p1 to b else j {coin}
+    b: r0 = 1, jump j
+    j: call f2, return
+    """))
+
+  expect conversion.kept == [Kept { label: "h", reason: :has_call }]
+  expect conversion.changes.map(change => change.label) == ["a"]
+}
+
+fn nested(outer: Str, inner: Str, after: Str = "") -> Text {
+  """
+    h: branch p0 to a else j {outer}
+    a: branch p1 to b else j {inner}
+    b: r0 = r0 * r0, jump j
+    j: {after}, return
+    """
+}
+
+test "a predictable inner branch is flattened for the sake of the fork around it" {
+  conversion = convert(parse(nested(coin, "runs 500 taken 1% missed 1%")))
+  expect conversion.function == parse("h: p2 = p0 and p1, (p2) r0 = r0 * r0, jump j, j: return")
+  expect conversion.changes.map(change => (change.branches_removed, change.predicates_borrowed))
+    == [(2, 1)]
+}
+
+test "an outer fork stays if flattening only the inner one is better" {
+  // As written it costs 6.25, so 4 would be a gain, but a smaller one.
+  conversion = convert(parse(nested("runs 2000 taken 50% missed 0%", coin)))
+  expect conversion.kept.map(kept => kept.reason)
+    == [:not_cheaper(Costs { branching: 2.5, flat: 4 })]
+  expect conversion.changes.map(change => change.label) == ["a"]
+}
+
+test "a register isn't borrowed if it's missing, reserved or needed later" {
+  three = Processor { predicate_count: 3 }
+  expect reasons(nested(coin, coin), three) == []
+  expect reasons(nested(coin, coin), Processor { predicate_count: 2 }) == [:too_few_predicates]
+  expect reasons(nested(coin, coin), Processor { ..three, reserved: [2] }) == [:too_few_predicates]
+  expect reasons(nested(coin, coin, "(p2) r0 = 1"), three) == [:too_few_predicates]
+  expect reasons(nested(coin, coin, "p2 = r0 < 1, (p2) r0 = 1"), three) == []
+}
+
+test "code for a larger processor is refused" {
+  expect convert(parse(triangle(coin, each("p8 = p0", "(p8) r0 = 1")))) fails NoSuchPredicate {
+    label: "a",
+    predicate: 8,
+  }
+}

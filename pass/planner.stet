@@ -1,0 +1,138 @@
+// Decides which forks to flatten. It reads only the original code, so an outer fork's guards are
+// worked out as a whole, and not layered over those of the forks inside it.
+
+import ../code { Block, BlockId, Instruction }
+import ../processor { Cycles, Processor }
+import ../report { Change, Costs, Reason }
+import ./cost { Estimate }
+import ./flatten { Flattener }
+import ./flow { Flow }
+import ./fork { Finder, Fork, Limits }
+import ./liveness { Usage }
+import ./predicate_set { PredicateSet }
+
+pub type Fate =
+  | unchanged  // The block doesn't end in a branch.
+  | kept(Reason)
+  | flattened(Box<Replacement>)
+  | absorbed  // The block is inside a flattened fork.
+
+pub data Replacement { code: List<Instruction>, join: BlockId, change: Change }
+
+// What is known about the whole function before any fork is looked at.
+type Facts {
+  blocks: [Block],
+  flow: Flow,
+  usages: List<Usage>,
+  live: List<PredicateSet>,
+  processor: read Processor,
+  borrowable: PredicateSet,
+  limits: Limits,
+}
+
+// Returns what becomes of each block.
+pub fn plan(
+  blocks: [Block],
+  take usages: List<Usage>,
+  processor: Processor,
+  limits: Limits,
+) -> List<Fate> {
+  edges = Flow.new(blocks)
+  live = liveness.live_on_entry(usages, edges)
+  facts = Facts {
+    blocks,
+    flow: edges,
+    usages,
+    live,
+    processor,
+    borrowable: borrowable(processor),
+    limits,
+  }
+
+  // Dead code isn't visited, and keeps this fate.
+  var fates: List<Fate> = blocks.map(block => if block.exit is :branch(_) {
+    Fate.kept(:never_runs)
+  } else {
+    Fate.unchanged
+  })
+
+  // An inner fork comes first in this order, so an outer one is compared with the best that can be
+  // done without it.
+  var finder = Finder.new(), flattener = Flattener.new()
+  for head in flow.postorder(blocks) {
+    if blocks[head].exit is not :branch(_) { continue }
+    replacement = consider(facts, head, fates, edit finder, edit flattener) catch reason {
+      fates[head] = :kept(reason)
+      continue
+    }
+
+    fates[head] = :flattened(Box.of(replacement))
+    for node in finder.fork.nodes[1..] { fates[node.block] = :absorbed }
+  }
+
+  fates
+}
+
+fn consider(
+  facts: Facts,
+  head: BlockId,
+  fates: [Fate],
+  edit finder: Finder,
+  edit flattener: Flattener,
+) -> Replacement fails Reason {
+  blocks = facts.blocks
+  :branch(branch) = blocks[head].exit else panic("only branches are considered")
+  profile = branch.profile else fail :no_profile
+  if profile.runs == 0 { fail :never_runs }
+
+  finder.find(blocks, facts.flow, head, facts.limits) catch obstacle {
+    fail match obstacle {
+      :no_join => Reason.no_join
+      :too_large => Reason.too_large
+    }
+  }
+
+  fork = finder.fork
+  if has_call(fork, blocks) { fail :has_call }
+  estimate = cost.estimate(fork, blocks, facts.processor, block => gain_of(fates[block]))
+    else fail :no_profile
+
+  var busy = facts.live[fork.join].union(predicate_set.only(branch.condition.predicate))
+  var overwritten = predicate_set.empty()
+  for node in fork.nodes[1..] {
+    busy = busy.union(facts.usages[node.block].mentioned())
+    overwritten = overwritten.union(facts.usages[node.block].written)
+  }
+
+  flattener.flatten(fork, blocks, facts.borrowable.without(busy), overwritten) catch _ {
+    fail :too_few_predicates
+  }
+
+  costs = weigh(estimate, cost.straight_cost(flattener.code, facts.processor))
+  branches = fork.nodes.count(node => blocks[node.block].exit is :branch(_))
+  change = Change.new(blocks[head].label, branches, flattener.borrowed.size(), profile.runs, costs)
+  Replacement { code: flattener.code, join: fork.join, change }
+}
+
+// Returns the costs to report if flattening pays. It has to beat flattening just the inner forks.
+fn weigh(estimate: Estimate, flat: Cycles) -> Costs fails Reason {
+  require estimate.inner_gain >= 0
+
+  best_branching = estimate.branching - estimate.inner_gain
+  if flat >= best_branching { fail :not_cheaper(Costs { branching: best_branching, flat }) }
+  Costs { branching: estimate.branching, flat }
+}
+
+fn has_call(fork: Fork, blocks: [Block]) -> Bool {
+  fork.nodes[1..].any(node => blocks[node.block].body.any(each => each.operation is :call(_)))
+}
+
+fn gain_of(fate: Fate) -> Cycles {
+  if fate is :flattened(replacement) { replacement.change.gain() } else { 0 }
+}
+
+fn borrowable(processor: Processor) -> PredicateSet {
+  var all = predicate_set.below(processor.predicate_count)
+  for predicate in processor.reserved { all = all.without(predicate_set.only(predicate)) }
+  all
+}

@@ -1,0 +1,77 @@
+// What the pass says about each branch. A branch is named by the label of the block that it ends.
+
+pub module
+
+import ./processor { Cycles }
+
+// A fork that was flattened, together with any that were nested in it.
+pub type Change {
+  pub readonly label: Text,
+  pub readonly branches_removed: Size,
+  pub readonly predicates_borrowed: Size,
+  pub readonly runs: Size,
+  pub readonly costs: Costs,
+}
+  claim @costs.flat < @costs.branching and @runs > 0
+
+Change is Equal
+
+// The expected cost of one run of a fork, with its branches and without them.
+pub data Costs { branching: Cycles, flat: Cycles }
+
+internal fn Change.new(
+  label: Str,
+  branches_removed: Size,
+  predicates_borrowed: Size,
+  runs: Size,
+  costs: Costs,
+) -> Change {
+  proved require costs.flat < costs.branching and runs > 0
+
+  Change { label, branches_removed, predicates_borrowed, runs, costs }
+}
+
+// The cycles that are saved each time the fork runs.
+pub fn Change.gain(self) -> Cycles { @costs.branching - @costs.flat }
+
+// The cycles that are saved in all of its runs.
+pub fn Change.total_gain(self) -> F64 { F64(@gain()) * F64(@runs) }
+
+Change is Shown {
+  fn text(self) -> Text {
+    removed = @branches_removed.with_noun("branch", "branches")
+    costs = "{short(@costs.branching)} to {short(@costs.flat)} cycles"
+    "{@label}: removed {removed}, from {costs}, saving {@total_gain().to_fixed(0)} in all"
+  }
+}
+
+// A branch that's still there.
+pub data Kept { label: Text, reason: Reason }
+
+pub type Reason =
+  | no_profile
+  | never_runs
+  | no_join
+  | too_large
+  | has_call
+  | too_few_predicates
+  | not_cheaper(Costs)  // Its branching cost allows for the inner forks that were flattened.
+
+Kept is Shown {
+  fn text(self) -> Text {
+    explanation: Text = match @reason {
+      :no_profile => "it or a branch inside it has no profile"
+      :never_runs => "it never runs"
+      :no_join => "it doesn't rejoin without a loop, a return or another entrance in between"
+      :too_large => "it doesn't rejoin within the size limits"
+      :has_call => "it contains a call"
+      :too_few_predicates => "too few predicate registers are free"
+      :not_cheaper(costs) =>
+        "it costs {short(costs.branching)} cycles, and {short(costs.flat)} if flat"
+    }
+
+    "{@label}: kept, since {explanation}"
+  }
+}
+
+fn short(cycles: Cycles) -> Text { F64(cycles).to_fixed(2) }
