@@ -1,0 +1,148 @@
+// Runs random functions before and after the pass, and compares everything that they do.
+
+import random { Rng }
+import ../code { BlockId, Function, Operation }
+import ../ifconvert { Limits, convert }
+import ../pass/helpers { parse }
+import ../pass/samples
+import ../processor { Processor }
+import ../simulator { Fault, State }
+
+// An instruction that took effect, and the values that the function's author could see before it.
+data Effect { operation: Operation, registers: List<Int>, predicates: List<Bool> }
+
+type Ending = returned | faulted(Fault) | still_running
+data Trace { effects: List<Effect>, ending: Ending, memory: List<Int> }
+
+// The first `watched` predicate registers are compared too. Logic that writes any other might be
+// the pass's own, so it's only seen through what it switches on.
+fn trace(function: Function, start: State, watched: Int) -> Trace {
+  var state = copy start, effects = List<Effect>(), at: BlockId = 0
+  for _ in 0..70 {
+    block = function.blocks[at]
+    for instruction in block.body {
+      operation = instruction.operation
+      is_off = instruction.guard is some(guard) and not state.holds(guard)
+      is_hidden = operation is :set(to, _) | :both(to, _, _) | :either(to, _, _) and to >= watched
+      if not is_off and not is_hidden {
+        registers = state.registers[..samples.register_count]
+        effects.push(Effect { operation, registers, predicates: state.predicates[..watched] })
+      }
+
+      state.execute(instruction) catch fault {
+        return Trace { effects, ending: :faulted(fault), memory: state.memory }
+      }
+    }
+
+    at = match block.exit {
+      :finish => return Trace { effects, ending: :returned, memory: state.memory }
+      :jump(target) => target
+      :branch(branch) => if state.holds(branch.condition) {
+        branch.if_true
+      } else {
+        branch.if_false
+      }
+    }
+  }
+
+  Trace { effects, ending: :still_running, memory: [] }
+}
+
+// Some addresses are out of range and some divisors are zero, so some runs fault.
+fn random_state(edit rng: Rng) -> State {
+  var state = State {}
+  for at in 0..samples.register_count { state.registers[at] = rng.below(6) }
+  for edit predicate in state.predicates { predicate = rng.chance(0.5) }
+  for _ in 0..12 { state.memory.push(rng.below(6)) }
+  state
+}
+
+fn expect_same_behavior(original: Function, flat: Function, watched: Int, edit rng: Rng) {
+  for _ in 0..8 {
+    start = random_state(edit rng)
+    before = trace(original, start, watched)
+    after = trace(flat, start, watched)
+    if before.ending is :still_running {
+      // The flat code gets at least as far in the same number of blocks.
+      expect after.effects.first_items(before.effects.size) == before.effects
+    } else {
+      expect after == before
+    }
+  }
+}
+
+// The high penalty makes nearly every fork worth flattening.
+fn eager(predicate_count: Int) -> Processor { Processor { predicate_count, penalty: 1000 } }
+
+test "the same instructions take effect, when the function's own dead registers are borrowed" (
+  seed: u64,
+) {
+  var rng = random.new(seed)
+  for predicate_count in 4..=7 {
+    original = samples.function(edit rng)
+    expect_same_behavior(original, convert(original, eager(predicate_count)).function, 0, edit rng)
+  }
+}
+
+test "reserved registers hold the same values at every step" (seed: u64) {
+  var rng = random.new(seed)
+  original = samples.function(edit rng)
+  flat = convert(original, Processor { ..eager(12), reserved: [0, 1, 2, 3, 4] }).function
+  expect_same_behavior(original, flat, 5, edit rng)
+}
+
+test "the pass's output is a sound function for the same processor, and can be converted again" (
+  seed: u64,
+) {
+  var rng = random.new(seed)
+  original = samples.function(edit rng)
+  once = convert(original, Processor { predicate_count: 6 }).function
+  expect Function.new(once.blocks) == once
+  expect_same_behavior(original, convert(once, eager(6)).function, 0, edit rng)
+}
+
+test "behavior is kept in many nested forks, and many that run out of registers" {
+  var rng = random.new(1), nested = 0, starved = 0
+  for _ in 0..1000 {
+    original = samples.function(edit rng)
+    conversion = convert(original, eager(6))
+    expect_same_behavior(original, conversion.function, 0, edit rng)
+    nested += conversion.changes.count(change => change.branches_removed > 1)
+    starved += conversion.kept.count(kept => kept.reason is :too_few_predicates)
+  }
+
+  expect nested > 50 and starved > 50
+}
+
+test "a null pointer isn't followed, even when the register of the skipped test is stale" {
+  conversion = convert(parse("""
+    h: p1 = 0 == 0, p0 = r0 >= 0, branch p0 to a else j runs 1 taken 50% missed 50%
+    a: r1 = load r0, p1 = r1 >= 0, branch p1 to b else j runs 1 taken 50% missed 50%
+    b: r2 = load r1, jump j
+    j: return
+    """))
+
+  expect conversion.kept.is_empty()
+  (pointer, value) = each((-1, 0), (0, 0), (1, 7))
+  var state = State { memory: [-1, 2, 7] }
+  state.registers[0] = pointer
+  state.registers[1] = -1
+  _ = simulator.run(conversion.function, edit state, Processor {})
+  expect state.registers[2] == value
+}
+
+test "a fork of the most blocks that can be allowed is flattened as a whole" {
+  profile = "runs 1 taken 99% missed 50%"
+  var text = ""
+  for at in 0..63 {
+    text.add("b{at}: p0 = r0 > {at}, branch p0 to b{at + 1} else end {profile},")
+  }
+
+  original = parse(text + "b63: r1 = 1, jump end, end: return")
+  conversion = convert(original, eager(64), Limits { max_blocks: 63 })
+  expect conversion.changes.map(change => change.branches_removed) == [63]
+
+  var start = State {}
+  start.registers[0] = each(0, 1, 31, 62, 63)
+  expect trace(conversion.function, start, 0).effects == trace(original, start, 0).effects
+}
