@@ -1,0 +1,61 @@
+// Converts functions of a million blocks, in several shapes, and prints how long each takes. Work
+// that grew faster than the function would never finish here.
+
+import ../assembly
+import ../ifconvert
+
+const block_count = 1_000_000
+const profile = "runs 1000 taken 50% missed 40%"
+
+table Shape | piece_size: Int | change_count: Int {
+  diamonds  | 3               | 333_333
+  nests     | 4               | 250_000
+  chain     | 1               | 1
+  ladder    | 1               | 0
+}
+
+// Returns the blocks of one piece, which starts at s{n} and goes on to s{n + 1}.
+fn piece(shape: Shape, n: Int) -> Text {
+  next = "s{n + 1}"
+  match shape {
+    :diamonds => "s{n}:\np0 = r0 < r1\nbranch p0 to a{n} else b{n} {profile}\n"
+      + "a{n}:\nr2 = load r0\nr2 = r2 + 1\njump {next}\nb{n}:\nr2 = 0\njump {next}\n"
+
+    // (x and y) or z, with a side that's shared.
+    :nests => "s{n}:\np0 = r0 < r1\nbranch p0 to a{n} else b{n} {profile}\n"
+      + "a{n}:\np0 = r1 < r2\nbranch p0 to c{n} else b{n} {profile}\n"
+      + "b{n}:\np0 = r2 < r3\nbranch p0 to c{n} else {next} {profile}\n"
+      + "c{n}:\nstore r1 at r0\njump {next}\n"
+
+    // One nest, as deep as the function is long. Every search runs to the size limit.
+    :chain => "s{n}:\np0 = r0 < r1\nbranch p0 to {next} else end {profile}\n"
+
+    // Each block also leads back, so what's live has to travel the whole way in both directions.
+    :ladder => "s{n}:\n(p{n % 8}) r0 = 1\nbranch p0 to {next} else s{max(n - 1, 0)} {profile}\n"
+  }
+}
+
+fn main() -> u8 {
+  for shape in Shape.all {
+    count = block_count / shape.piece_size
+    var text = ""
+    for n in 0..count { text.add(piece(shape, n)) }
+    text.add("s{count}:\njump end\nend:\nreturn\n")
+
+    start = Clock.monotonic()
+    function = assembly.parse(text)
+    parsed = Clock.monotonic()
+    conversion = ifconvert.convert(function)
+    converted = Clock.monotonic()
+
+    counts = "{conversion.changes.size} changes, {conversion.kept.size} kept"
+    times = "parsed in {(parsed - start).ms()} ms, converted in {(converted - parsed).ms()} ms"
+    Console.print("{shape.name}: {counts}; {times}")
+    if conversion.changes.size != shape.change_count {
+      Log.line("expected {shape.change_count} changes")
+      return 1
+    }
+  }
+
+  0
+}
