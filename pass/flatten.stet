@@ -30,6 +30,10 @@ pub fn Flattener.flatten(
   free: PredicateSet,
   overwritten: PredicateSet,
 ) fails Exhausted {
+  tested claim every instruction in @code {
+    predicate_set.written_by(instruction).without(free.union(overwritten)) == predicate_set.empty()
+  }
+
   @code.clear()
   @borrowed = predicate_set.empty()
   @loans.clear()

@@ -1,7 +1,7 @@
 // Decides which forks to flatten. It reads only the original code, so an outer fork's guards are
 // worked out as a whole, and not layered over those of the forks inside it.
 
-import ../code { Block, BlockId, Instruction }
+import ../code { Block, BlockId, Instruction, Predicate }
 import ../processor { Cycles, Processor }
 import ../report { Change, Costs, Reason }
 import ./cost { Estimate }
@@ -80,6 +80,16 @@ fn consider(
   edit finder: Finder,
   edit flattener: Flattener,
 ) -> Replacement fails Reason {
+  claim if succeeds {
+    every node in finder.fork.nodes[1..] {
+      every instruction in facts.blocks[node.block].body { instruction.operation is not :call(_) }
+    }
+  }
+
+  claim if succeeds {
+    result.change.costs.flat == cost.straight_cost(result.code, facts.processor)
+  }
+
   blocks = facts.blocks
   :branch(branch) = blocks[head].exit else panic("only branches are considered")
   profile = branch.profile else fail :no_profile
@@ -117,6 +127,10 @@ fn consider(
 // Returns the costs to report if flattening pays. It has to beat flattening just the inner forks.
 fn weigh(estimate: Estimate, flat: Cycles) -> Costs fails Reason {
   require estimate.inner_gain >= 0
+  claim succeeds == (flat + estimate.inner_gain < estimate.branching)
+  claim if succeeds {
+    result.flat == flat and result.branching == estimate.branching
+  }
 
   best_branching = estimate.branching - estimate.inner_gain
   if flat >= best_branching { fail :not_cheaper(Costs { branching: best_branching, flat }) }
@@ -132,6 +146,11 @@ fn gain_of(fate: Fate) -> Cycles {
 }
 
 fn borrowable(processor: Processor) -> PredicateSet {
+  claim every predicate: Predicate {
+    result.has(predicate)
+      == (predicate < processor.predicate_count and not processor.reserved.has(predicate))
+  }
+
   var all = predicate_set.below(processor.predicate_count)
   for predicate in processor.reserved { all = all.without(predicate_set.only(predicate)) }
   all

@@ -7,10 +7,19 @@ pub data Exhausted {}
 
 // `lendable` never changes, and `available` is the part of it that isn't on loan.
 pub type Pool { pub readonly lendable: PredicateSet, pub readonly available: PredicateSet }
+  claim @available.without(@lendable) == predicate_set.empty()
 
 pub fn Pool.new(free: PredicateSet) -> Pool { Pool { lendable: free, available: free } }
 
 pub fn Pool.borrow(edit self) -> Predicate fails Exhausted {
+  // It lends only a free register that nobody else holds, and refuses only if there's none.
+  claim if succeeds {
+    @lendable.has(result) and (old @available).has(result) and not @available.has(result)
+  }
+
+  claim fails == (old @available == predicate_set.empty())
+  claim @lendable == old @lendable
+
   predicate = @available.lowest() else fail Exhausted {}
   @available = @available.without(predicate_set.only(predicate))
   predicate
@@ -18,6 +27,7 @@ pub fn Pool.borrow(edit self) -> Predicate fails Exhausted {
 
 pub fn Pool.give_back(edit self, predicate: Predicate) {
   require @lendable.has(predicate) and not @available.has(predicate)
+  claim @available.has(predicate) and @lendable == old @lendable
 
   @available = @available.union(predicate_set.only(predicate))
 }
