@@ -98,3 +98,23 @@ test "code for a larger processor is refused" {
     predicate: 8,
   }
 }
+
+test "the highest costs, the most runs and the longest sides don't overflow" {
+  set_time_limit(120s)
+  costly = Processor { divide: 1_000_000, branch: 1_000_000, penalty: 1_000_000 }
+  function = parse(triangle("runs {1 << 56} taken 100% missed 100%", "r0 = r0 / 3,".repeat(65_535)))
+  [change] =
+    convert(function, costly, Limits { max_instructions: 65_535 }).changes else panic("it pays")
+  expect change.gain() == 2_000_000 and change.total_gain() == 2e6 * F64(1 << 56)
+}
+
+test "a processor on which nothing costs anything keeps its branches" {
+  free = Processor { multiply: 0, branch: 0, penalty: 0 }
+  expect reasons(triangle(coin), free) == [:not_cheaper(Costs { branching: 0, flat: 0 })]
+}
+
+test "a loop whose sides both lead back to its branch becomes one block" {
+  function =
+    parse("h: p0 = r0 < 1, branch p0 to a else b {coin}, a: r0 = 1, jump h, b: r0 = 0, jump h")
+  expect convert(function).function == parse("h: p0 = r0 < 1, (p0) r0 = 1, (!p0) r0 = 0, jump h")
+}
