@@ -22,16 +22,13 @@ pub type Flattener {
 pub fn Flattener.new() -> Flattener { Flattener {} }
 
 // Sets `code` to the instructions that replace the head's branch and the fork's sides. They may
-// overwrite the registers in `free`. `overwritten` has the registers that the sides may write.
-pub fn Flattener.flatten(
-  edit self,
-  fork: Fork,
-  blocks: [Block],
-  free: PredicateSet,
-  overwritten: PredicateSet,
-) fails Exhausted {
+// overwrite the registers in `free`.
+pub fn Flattener.flatten(edit self, fork: Fork, blocks: [Block], free: PredicateSet)
+    fails Exhausted {
+  // Only the fork's own instructions write a register that isn't free.
   tested claim every instruction in @code {
-    predicate_set.written_by(instruction).without(free.union(overwritten)) == predicate_set.empty()
+    predicate_set.written_by(instruction).without(free) == predicate_set.empty()
+      or fork.has_instruction(blocks, own => own.operation == instruction.operation)
   }
 
   @code.clear()
@@ -43,7 +40,9 @@ pub fn Flattener.flatten(
   @guards.grow_by(@groups.size, none)
 
   :branch(opening) = blocks[fork.nodes[0].block].exit else panic("a fork opens with a branch")
-  @open(opening.condition, overwritten)
+  opener = opening.condition.predicate
+  is_overwritten = fork.has_instruction(blocks, each => predicate_set.written_by(each).has(opener))
+  @open(opening.condition, is_overwritten)
   for at in 1..fork.nodes.size {
     group = @groups.find_where(each => each.has(at)) else continue
     guard = @guards[group] else panic("a node comes after the branches that decide it")
@@ -55,7 +54,7 @@ pub fn Flattener.flatten(
 }
 
 // Defines the guards that depend on the head's branch.
-fn Flattener.open(edit self, condition: Condition, overwritten: PredicateSet) {
+fn Flattener.open(edit self, condition: Condition, is_overwritten: Bool) {
   // The groups that depend on nothing else use the branch's own register, unless a side could
   // change it. Then they share a copy.
   var last_direct_use = 0
@@ -64,7 +63,7 @@ fn Flattener.open(edit self, condition: Condition, overwritten: PredicateSet) {
   }
 
   var stable = condition
-  if last_direct_use > 0 and overwritten.has(condition.predicate) {
+  if last_direct_use > 0 and is_overwritten {
     stable = Condition { predicate: @borrow_until(last_direct_use) }
     @code.push(Instruction { operation: :set(stable.predicate, condition) })
   }

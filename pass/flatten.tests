@@ -3,19 +3,12 @@ import ../code { BlockId, Branch, Exit, Function }
 import ../processor { Processor }
 import ../simulator { State }
 import ./helpers { fork_at, parse }
-import ./liveness { Usage }
 
-// Flattens the fork at the start of a function, which may borrow the given registers from p8 up.
+// Flattens the fork at the start of a function, which may borrow that many registers from p8 up.
 fn flattened(function: Function, free_count: Int = 56) -> List<Instruction> {
-  fork = fork_at(function)
-  var overwritten = predicate_set.empty()
-  for node in fork.nodes[1..] {
-    overwritten = overwritten.union(Usage.of(function.blocks[node.block]).written)
-  }
-
   var flattener = Flattener.new()
   free = predicate_set.below(8 + free_count).without(predicate_set.below(8))
-  flattener.flatten(fork, function.blocks, free, overwritten)
+  flattener.flatten(fork_at(function), function.blocks, free)
   flattener.code
 }
 

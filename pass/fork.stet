@@ -1,6 +1,6 @@
 // Finds the blocks between a branch and the place where its paths rejoin.
 
-import ../code { Block, BlockId }
+import ../code { Block, BlockId, Instruction }
 import ./flow { Flow }
 
 // A set of a fork's blocks is kept in a u64, and the head takes one of the bits.
@@ -19,6 +19,11 @@ pub data Node { block: BlockId, if_true: Position = 0, if_false: Position = 0 }
 // earlier nodes, and every path through them leads to the join. The head's own instructions run
 // before the branch, so they aren't part of the fork.
 pub data Fork { nodes: List<Node> = [], join: BlockId = 0 }
+
+// Returns whether any instruction in the fork's sides passes the test.
+pub fn Fork.has_instruction(self, blocks: [Block], matches: fn(Instruction) -> Bool) -> Bool {
+  @nodes[1..].any(node => blocks[node.block].body.any(each => matches(each)))
+}
 
 pub type Obstacle = no_join | too_large
 

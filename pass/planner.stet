@@ -7,7 +7,7 @@ import ../report { Change, Costs, Reason }
 import ./cost { Estimate }
 import ./flatten { Flattener }
 import ./flow { Flow }
-import ./fork { Finder, Fork, Limits }
+import ./fork { Finder, Limits }
 import ./liveness { Usage }
 import ./predicate_set { PredicateSet }
 
@@ -103,18 +103,13 @@ fn consider(
   }
 
   fork = finder.fork
-  if has_call(fork, blocks) { fail :has_call }
+  if fork.has_instruction(blocks, each => each.operation is :call(_)) { fail :has_call }
   estimate = cost.estimate(fork, blocks, facts.processor, block => gain_of(fates[block]))
     else fail :no_profile
 
   var busy = facts.live[fork.join].union(predicate_set.only(branch.condition.predicate))
-  var overwritten = predicate_set.empty()
-  for node in fork.nodes[1..] {
-    busy = busy.union(facts.usages[node.block].mentioned())
-    overwritten = overwritten.union(facts.usages[node.block].written)
-  }
-
-  flattener.flatten(fork, blocks, facts.borrowable.without(busy), overwritten) catch _ {
+  for node in fork.nodes[1..] { busy = busy.union(facts.usages[node.block].mentioned()) }
+  flattener.flatten(fork, blocks, facts.borrowable.without(busy)) catch _ {
     fail :too_few_predicates
   }
 
@@ -135,10 +130,6 @@ fn weigh(estimate: Estimate, flat: Cycles) -> Costs fails Reason {
   best_branching = estimate.branching - estimate.inner_gain
   if flat >= best_branching { fail :not_cheaper(Costs { branching: best_branching, flat }) }
   Costs { branching: estimate.branching, flat }
-}
-
-fn has_call(fork: Fork, blocks: [Block]) -> Bool {
-  fork.nodes[1..].any(node => blocks[node.block].body.any(each => each.operation is :call(_)))
 }
 
 fn gain_of(fate: Fate) -> Cycles {
