@@ -5,7 +5,7 @@ SPEC.md is a short brief, so these were decided without the owner.
 - **What does a disabled instruction cost?** As much as an enabled one. That's the cautious reading
   of "running both sides". A machine that skips a disabled load would gain from more flattening.
 - **How small is a "small" fork?** By default, its sides hold at most 64 instructions, in at most 32
-  blocks. The caller can change both limits.
+  blocks. The caller can change both limits, up to 65,535 instructions and 63 blocks.
 - **Which loops are "hot"?** There's no threshold. Any fork that runs is flattened if it pays, in a
   loop or not, and its gain is also given for all of its runs. One that never runs is left alone.
 - **Can callers and callees see predicate registers?** No, they belong to one function. A calling
