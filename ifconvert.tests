@@ -39,6 +39,12 @@ test "a tie keeps the branch, and the least gain removes it" {
   expect reasons(triangle("runs 1 taken 50% missed 3.1251%")) == []
 }
 
+test "half a cycle isn't reported as a whole one" {
+  conversion = convert(parse(triangle("runs 1 taken 50% missed 6.25%")))
+  expect conversion.changes.map(change => "{change}")
+    == ["h: removed 1 branch, from 3.50 to 3.00 cycles, saving 0 in all"]
+}
+
 test "a fork stays if it has no profile, never runs or is too large" {
   expect reasons(triangle("")) == [:no_profile]
   expect reasons(triangle("runs 0 taken 50% missed 50%")) == [:never_runs]

@@ -34,14 +34,34 @@ internal fn Change.new(
 // The cycles that are saved each time the fork runs.
 pub fn Change.gain(self) -> Cycles { @costs.branching - @costs.flat }
 
-// The cycles that are saved in all of its runs.
-pub fn Change.total_gain(self) -> F64 { F64(@gain()) * F64(@runs) }
+const million = 1_000_000
+
+fn Change.millionths_saved(self) -> i128 { i128(@gain().units) * @runs }
+
+// The cycles that are saved in all of its runs, rounded down to an F64.
+pub fn Change.total_gain(self) -> F64 {
+  // A product of floats could round up. So this scales the total by a power of two, until its whole
+  // part has just the 53 bits that an F64 holds.
+  var millionths = @millionths_saved(), scale = 1.0
+  while millionths < i128(million) << 52 { (millionths, scale) = (millionths * 2, scale / 2.0) }
+  while millionths >= i128(million) << 53 { (millionths, scale) = (millionths / 2, scale * 2.0) }
+  F64(Int(millionths / million)) * scale
+}
+
+// The total that a change's text gives.
+fn Change.whole_cycles_saved(self) -> i128 {
+  spec exact = (@costs.branching.units - @costs.flat.units) * @runs
+
+  claim result * 1_000_000 <= exact < (result + 1) * 1_000_000
+
+  @millionths_saved() / million
+}
 
 Change is Shown {
   fn text(self) -> Text {
     removed = @branches_removed.with_noun("branch", "branches")
     costs = "{short(@costs.branching)} to {short(@costs.flat)} cycles"
-    "{@label}: removed {removed}, from {costs}, saving {@total_gain().to_fixed(0)} in all"
+    "{@label}: removed {removed}, from {costs}, saving {@whole_cycles_saved()} in all"
   }
 }
 
