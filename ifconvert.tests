@@ -89,6 +89,50 @@ test "an outer fork stays if flattening only the inner one is better" {
   expect conversion.changes.map(change => change.label) == ["a"]
 }
 
+test "an outer fork has to beat the gains of all its inner forks together" {
+  // Flat, it costs 8. Its inner forks save 3.75 each, so with only one of them it would cost 8.55.
+  text = """
+    h: branch p0 to a else c runs 2000 taken 50% missed 5%
+    a: branch p1 to b else j {coin}
+    b: r0 = r0 * r0, jump j
+    c: branch p1 to d else j {coin}
+    d: r0 = r0 * r0, jump j
+    j: return
+    """
+
+  conversion = convert(parse(text))
+  expect conversion.changes.map(change => change.label) == ["a", "c"]
+  expect conversion.kept.map(kept => kept.reason)
+    == [:not_cheaper(Costs { branching: 4.8, flat: 8 })]
+
+  // With both of them it now costs 8 too, and then a little more.
+  expect reasons(text.replace("missed 5%", "missed 25%"))
+    == [:not_cheaper(Costs { branching: 8, flat: 8 })]
+  expect reasons(text.replace("missed 5%", "missed 25.0001%")) == []
+}
+
+test "an inner branch that never ran doesn't keep the fork around it" {
+  conversion = convert(parse(nested(coin, "runs 0 taken 0% missed 0%")))
+  expect conversion.changes.map(change => (change.branches_removed, change.costs))
+    == [(2, Costs { branching: 9.5, flat: 4 })]
+}
+
+test "a register can be borrowed if the head's own code is the last to read it" {
+  text = nested(coin, coin).replace("h:", "h: (p2) r0 = 1,")
+  expect convert(parse(text), Processor { predicate_count: 3 }).function
+    == parse("h: (p2) r0 = 1, p2 = p0 and p1, (p2) r0 = r0 * r0, jump j, j: return")
+}
+
+test "by default, a fork's sides may have 32 blocks and 64 instructions" {
+  (blocks, instructions, expected): (Int, Int, List<Reason>) =
+    each((32, 64, []), (33, 64, [:too_large]), (32, 65, [:too_large]))
+
+  var text = "h: branch p0 to b1 else j runs 1 taken 99% missed 50%,"
+  for at in 1..blocks { text.add("b{at}: jump b{at + 1},") }
+  text.add("b{blocks}: {"r0 = 1,".repeat(instructions)} jump j, j: return")
+  expect reasons(text) == expected
+}
+
 test "a register isn't borrowed if it's missing, reserved or needed later" {
   three = Processor { predicate_count: 3 }
   expect reasons(nested(coin, coin), three) == []

@@ -32,6 +32,19 @@ test "an inner branch counts only when it's reached" {
   expect estimated == Estimate { branching: 5.75, inner_gain: 3 }
 }
 
+test "the gains of all the inner forks add up, each by how often it's reached" {
+  function = parse("""
+    h: branch p0 to a else b runs 1 taken 25% missed 0%
+    a: branch p1 to j else j runs 1 taken 50% missed 0%
+    b: branch p1 to j else j runs 1 taken 50% missed 0%
+    j: return
+    """)
+
+  gains: [Cycles; 3] = [100, 4, 8]
+  estimated = estimate(fork_at(function), function.blocks, Processor {}, block => gains[block])
+  expect estimated == Estimate { branching: 2, inner_gain: 7 }
+}
+
 test "a missing rate isn't guessed" {
   expect estimate_of("""
     h: branch p0 to a else j runs 1 taken 50% missed 50%

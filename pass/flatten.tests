@@ -66,6 +66,23 @@ test "a chain of tests passes one register along" {
   expect listing(text, 1) == ["p8 = p0 and p1", "p8 = p8 and p2", "(p8) r0 = 1"]
 }
 
+test "blocks with guards of their own take turns with one scratch register" {
+  text = "h: branch p0 to a else b, a: (p1) r0 = 1, jump j, b: (p1) r0 = 2, jump j, j: return"
+  expect listing(text, 1) == ["p8 = p0 and p1", "(p8) r0 = 1", "p8 = !p0 and p1", "(p8) r0 = 2"]
+}
+
+test "an inner fork's registers are free again once its sides are done" {
+  text = """
+    h: branch p0 to a else j
+    a: branch p1 to b else c
+    b: r0 = 1, jump c
+    c: (p2) r0 = 2, jump j
+    j: return
+    """
+
+  expect listing(text, 1) == ["p8 = p0 and p1", "(p8) r0 = 1", "p8 = p0 and p2", "(p8) r0 = 2"]
+}
+
 // Lists the ways that a block can end, if it only leads forward. Block n tests pn.
 fn forward_exits(at: Int, last: Int) -> List<Exit> {
   var exits = List<Exit>()
