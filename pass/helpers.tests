@@ -1,5 +1,5 @@
 import ../assembly
-import ../code { BlockId, Function }
+import ../code { Block, BlockId, Function, Predicate }
 import ./flow { Flow }
 import ./fork { Finder, Fork, Limits }
 
@@ -11,4 +11,35 @@ pub fn fork_at(function: Function, head: BlockId = 0) -> Fork {
   var finder = Finder.new()
   finder.find(function.blocks, Flow.new(function.blocks), head, Limits { max_blocks: 63 })
   finder.fork
+}
+
+// A plain version of liveness, which searches for a path that reads the register before writing it.
+pub fn may_read(
+  blocks: [Block],
+  at: BlockId,
+  predicate: Predicate,
+  edit seen: Set<BlockId>,
+) -> Bool {
+  if seen.has(at) { return false }
+  seen.add(at)
+  for instruction in blocks[at].body {
+    if instruction.guard?.predicate == predicate { return true }
+    (written, read): (Predicate, List<Predicate>) = match instruction.operation {
+      :compare(to, _, _, _) => (to, [])
+      :set(to, a) => (to, [a.predicate])
+      :both(to, a, b) | :either(to, a, b) => (to, [a.predicate, b.predicate])
+      else => continue
+    }
+
+    if read.has(predicate) { return true }
+    if written == predicate and instruction.guard is none { return false }
+  }
+
+  match blocks[at].exit {
+    :finish => false
+    :jump(target) => may_read(blocks, target, predicate, edit seen)
+    :branch(branch) => branch.condition.predicate == predicate
+      or may_read(blocks, branch.if_true, predicate, edit seen)
+      or may_read(blocks, branch.if_false, predicate, edit seen)
+  }
 }

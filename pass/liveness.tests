@@ -1,6 +1,6 @@
 import random
 import ../code { Predicate }
-import ./helpers { parse }
+import ./helpers { may_read, parse }
 import ./samples
 
 fn live_sets(blocks: [Block]) -> List<PredicateSet> {
@@ -15,32 +15,6 @@ test "only an unguarded write ends a value's life" {
 test "a value that the next turn of a loop reads is live all through it" {
   function = parse("a: (p63) r0 = 1, jump b, b: jump c, c: jump a")
   expect live_sets(function.blocks).all(live => live == predicate_set.only(63))
-}
-
-// The plain version, which searches for a path that reads the register before writing it.
-fn may_read(blocks: [Block], at: BlockId, predicate: Predicate, edit seen: Set<BlockId>) -> Bool {
-  if seen.has(at) { return false }
-  seen.add(at)
-  for instruction in blocks[at].body {
-    if instruction.guard?.predicate == predicate { return true }
-    (written, read): (Predicate, List<Predicate>) = match instruction.operation {
-      :compare(to, _, _, _) => (to, [])
-      :set(to, a) => (to, [a.predicate])
-      :both(to, a, b) | :either(to, a, b) => (to, [a.predicate, b.predicate])
-      else => continue
-    }
-
-    if read.has(predicate) { return true }
-    if written == predicate and instruction.guard is none { return false }
-  }
-
-  match blocks[at].exit {
-    :finish => false
-    :jump(target) => may_read(blocks, target, predicate, edit seen)
-    :branch(branch) => branch.condition.predicate == predicate
-      or may_read(blocks, branch.if_true, predicate, edit seen)
-      or may_read(blocks, branch.if_false, predicate, edit seen)
-  }
 }
 
 test "a register is live exactly when some path reads it first" (seed: u64) {

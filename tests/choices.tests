@@ -1,8 +1,11 @@
 // Compares the pass's choices and estimates with a plain version, which follows every path.
 
-import random
-import ../code { Block, BlockId, Function, Instruction }
-import ../ifconvert { convert }
+import random { Rng }
+import ../code { Block, BlockId, Function, Instruction, Predicate }
+import ../ifconvert { Limits, convert }
+import ../pass/flatten { Flattener }
+import ../pass/helpers { fork_at, may_read }
+import ../pass/predicate_set
 import ../pass/samples
 import ../processor { Processor }
 
@@ -95,9 +98,11 @@ fn gather(blocks: [Block], path: [Int], join: Int, edit sides: Set<Int>) -> Bool
   true
 }
 
-// Tries every block as the join, and returns the sides of the smallest fork.
-fn plain_sides(blocks: [Block], head: Int) -> List<Int>? {
-  var best: List<Int>? = none
+data PlainFork { sides: List<Int>, join: Int }
+
+// Tries every block as the join, and returns the smallest fork.
+fn plain_fork(blocks: [Block], head: Int) -> PlainFork? {
+  var best: PlainFork? = none
   for join in 0..blocks.size {
     var sides = Set<Int>()
     if not gather(blocks, [head], join, edit sides) { continue }
@@ -108,11 +113,15 @@ fn plain_sides(blocks: [Block], head: Int) -> List<Int>? {
       }
     }
 
-    if not has_entrance and sides.size < (best?.size else blocks.size) { best = sides.keys() }
+    if not has_entrance and sides.size < (best?.sides.size else blocks.size) {
+      best = PlainFork { sides: sides.keys(), join }
+    }
   }
 
   best
 }
+
+fn plain_sides(blocks: [Block], head: Int) -> List<Int>? { plain_fork(blocks, head)?.sides }
 
 fn calls_in(block: Block) -> Bool { block.body.any(each => each.operation is :call(_)) }
 
@@ -150,4 +159,145 @@ test "the report accounts for every branch" (seed: u64) {
   expect conversion.kept.size == branch_count(conversion.function)
   expect conversion.changes.sum(change => change.branches_removed)
     == branch_count(original) - conversion.kept.size
+}
+
+data Job { function: Function, processor: Processor, limits: Limits }
+
+// Registers are scarce and limits are low, and a few branches never ran or have no profile.
+fn tight_job(edit rng: Rng) -> Job {
+  var blocks = samples.function(edit rng).into_blocks()
+  for edit block in blocks {
+    if edit block.exit is :branch(branch) {
+      if edit branch.profile is some(profile) and rng.chance(0.05) { profile.runs = 0 }
+      if rng.chance(0.03) { branch.profile = none }
+    }
+  }
+
+  reserved = [Predicate(rng.below(8))]
+  Job {
+    function: Function.new(blocks),
+    processor: Processor { ..pricey, predicate_count: rng.between(4, 8), reserved },
+    limits: Limits { max_instructions: u16(rng.between(4, 20)), max_blocks: rng.between(2, 12) },
+  }
+}
+
+fn names(block: Block, predicate: Predicate) -> Bool {
+  block.exit is :branch(branch) and branch.condition.predicate == predicate
+    or block.body.any(
+      each => each.guard?.predicate == predicate or match each.operation {
+        :compare(to, _, _, _) => to == predicate
+        :set(to, a) => [to, a.predicate].has(predicate)
+        :both(to, a, b) | :either(to, a, b) => [to, a.predicate, b.predicate].has(predicate)
+        else => false
+      }
+    )
+}
+
+fn free_count(job: Job, opener: Predicate, fork: PlainFork) -> Int {
+  blocks = job.function.blocks
+  var count = 0
+  for number in 0..job.processor.predicate_count {
+    predicate = Predicate(number)
+    var seen = Set<BlockId>()
+    is_busy = predicate == opener
+      or job.processor.reserved.has(predicate)
+      or fork.sides.any(at => names(blocks[at], predicate))
+      or may_read(blocks, BlockId(fork.join), predicate, edit seen)
+    count += Int(not is_busy)
+  }
+
+  count
+}
+
+// Returns a fork's cost once it's flat, or none if the rules keep it whatever it costs.
+fn flat_cost(job: Job, head: Int, fork: PlainFork) -> F64? {
+  blocks = job.function.blocks
+  :branch(branch) = blocks[head].exit else return none
+  if (try branch.profile).runs == 0 or fork.sides.size > job.limits.max_blocks { return none }
+  if fork.sides.sum(at => blocks[at].body.size) > job.limits.max_instructions { return none }
+  for at in fork.sides {
+    if calls_in(blocks[at]) or blocks[at].exit is :branch(inner) and inner.profile is none {
+      return none
+    }
+  }
+
+  // Only the flat code itself comes from the pass, which is given all the registers that it wants.
+  var flattener = Flattener.new()
+  plenty = predicate_set.below(64).without(predicate_set.below(8))
+  flattener.flatten(fork_at(job.function, BlockId(head)), blocks, plenty)
+  if flattener.borrowed.size() > free_count(job, branch.condition.predicate, fork) { return none }
+  plain_cost(flattener.code)
+}
+
+// Returns the least cost from a block's exit until the join, of any choice of forks to flatten.
+fn least_until(job: Job, at: Int, join: Int) -> F64 {
+  match job.function.blocks[at].exit {
+    :finish => panic("a fork had a return in it")
+    :jump(target) => least_from(job, target, join)
+    :branch(branch) => {
+      profile = branch.profile else panic("a fork that could be flattened had no profile")
+      taken = F64(profile.taken)
+      kept = 0.5
+        + 17.0 * F64(profile.missed)
+        + taken * least_from(job, branch.if_true, join)
+        + (1.0 - taken) * least_from(job, branch.if_false, join)
+      fork = plain_fork(job.function.blocks, at) else return kept
+      flat = flat_cost(job, at, fork) else return kept
+      min(kept, flat + least_from(job, fork.join, join))
+    }
+  }
+}
+
+fn least_from(job: Job, at: Int, join: Int) -> F64 {
+  if at == join { return 0.0 }
+  plain_cost(job.function.blocks[at].body) + least_until(job, at, join)
+}
+
+fn reach(blocks: [Block], at: Int, edit seen: Set<Int>) {
+  if seen.has(at) { return }
+  seen.add(at)
+  for next in targets(blocks[at]) { reach(blocks, next, edit seen) }
+}
+
+// Returns the number of forks that were kept because flattening their inner ones was better.
+fn expect_best_choices(job: Job) -> Int {
+  blocks = job.function.blocks
+  conversion = convert(job.function, job.processor, job.limits)
+  for change in conversion.changes {
+    head = find(job.function, change.label)
+    fork = plain_fork(blocks, head) else panic("that wasn't a fork")
+    expect flat_cost(job, head, fork) == F64(change.costs.flat)
+    expect F64(change.costs.flat) < least_until(job, head, fork.join) + 0.001
+  }
+
+  var reached = Set<Int>(), outdone = 0
+  reach(blocks, 0, edit reached)
+  for kept in conversion.kept {
+    head = find(job.function, kept.label)
+    fork = plain_fork(blocks, head) else continue
+    flat = if reached.has(head) { flat_cost(job, head, fork) } else { none }
+    expect (kept.reason is :not_cheaper(_)) == (flat is not none)
+    :not_cheaper(costs) = kept.reason else continue
+
+    join = blocks[fork.join].label
+    least = least_until(job, head, fork.join)
+    left = cost_until(conversion.function.blocks, find(conversion.function, kept.label), join)
+    expect flat == F64(costs.flat)
+    expect (left - least).abs() < 0.001 and (F64(costs.branching) - least).abs() < 0.001
+    outdone += Int(F64(costs.flat) < cost_until(blocks, head, join) - 0.001)
+  }
+
+  outdone
+}
+
+test "no other choice of forks would cost less" (seed: u64) {
+  var rng = random.new(seed)
+  _ = expect_best_choices(tight_job(edit rng))
+}
+
+test "the best choice is made in many functions, where it's often just the inner forks" {
+  set_time_limit(120s)
+  var rng = random.new(1), outdone = 0
+  for _ in 0..3000 { outdone += expect_best_choices(tight_job(edit rng)) }
+  expect outdone > 20
 }
