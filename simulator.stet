@@ -7,6 +7,7 @@ import ./code {
   Address, BlockId, Condition, Function, Instruction, Operand, Operator, Profile, Rate, Relation,
   Share,
 }
+import ./meaning { Trace }
 import ./processor { Cycles, Processor }
 
 pub data State {
@@ -31,7 +32,23 @@ pub fn State.holds(self, condition: Condition) -> Bool {
   @predicates[condition.predicate] != condition.is_negated
 }
 
+// The trace that starts in this state, and has the right answer if the instruction is a comparison.
+spec fn State.trace_for(self, instruction: Instruction) -> Trace {
+  answer =
+    instruction.operation is :compare(_, relation, a, b) and compare(relation, @value(a), @value(b))
+  Trace { predicates: @predicates, effects: [], answers: [answer] }
+}
+
 pub fn State.execute(edit self, instruction: Instruction) fails Fault {
+  spec expected = (old self).trace_for(instruction).step(instruction)
+
+  // It does what meaning.stet says, which is what the claims about the pass go by. An instruction
+  // that isn't listed there as an effect can't fault, and changes nothing but a predicate register.
+  claim if succeeds { @predicates == expected.predicates }
+  claim if expected.effects.is_empty() {
+    succeeds and identical(self, State { ..old self, predicates: @predicates })
+  }
+
   claim if instruction.guard is some(guard)
       and (old self).predicates[guard.predicate] == guard.is_negated {
     succeeds and identical(self, old self)
@@ -49,6 +66,26 @@ pub fn State.execute(edit self, instruction: Instruction) fails Fault {
     :either(to, a, b) => @predicates[to] = @holds(a) or @holds(b)
     :call(routine) => @calls.push(routine)
   }
+}
+
+// Returns the state after an instruction, and its fault if it has one.
+fn State.after(self, instruction: Instruction) -> (State, Fault?) {
+  var state = copy self
+  state.execute(instruction) catch fault { return (state, fault) }
+  (state, none)
+}
+
+// What an effect does to the rest of the machine depends neither on its guard nor on the predicate
+// registers. So two runs that have the same effects compute the same values, and fault alike.
+pub proof fn effects_decide_the_rest(a: State, b: State, first: Instruction, second: Instruction) {
+  require a.registers == b.registers and a.memory == b.memory and a.calls == b.calls
+  require a.trace_for(first).step(first).effects == b.trace_for(second).step(second).effects
+
+  x = a.after(first)
+  y = b.after(second)
+
+  claim x.0.registers == y.0.registers and x.0.memory == y.0.memory and x.0.calls == y.0.calls
+  claim x.1 == y.1
 }
 
 fn State.value(self, operand: Operand) -> Int {
