@@ -87,6 +87,15 @@ pub fn Exit.each_target(self, visit: fn(BlockId)) {
   }
 }
 
+// Where the exit leads if its condition has this value, or none if it returns.
+pub spec fn Exit.target(self, is_true: Bool) -> BlockId? {
+  match self {
+    :jump(target) => target
+    :branch(branch) => if is_true { branch.if_true } else { branch.if_false }
+    :finish => none
+  }
+}
+
 pub data Block { label: Text, body: List<Instruction>, exit: Exit }
 
 // A function starts at its first block. Its labels are distinct, and its exits lead to its blocks.

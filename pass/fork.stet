@@ -20,6 +20,30 @@ pub data Node { block: BlockId, if_true: Position = 0, if_false: Position = 0 }
 // before the branch, so they aren't part of the fork.
 pub data Fork { nodes: List<Node> = [], join: BlockId = 0 }
 
+pub spec fn Fork.block_at(self, position: Int) -> BlockId {
+  if 0 <= position < @nodes.size { @nodes[position].block } else { @join }
+}
+
+// A node leads where its block does, which is forward and no further than the join.
+pub spec fn Fork.has_true_links(self, blocks: [Block], at: Int) -> Bool {
+  require 0 <= at < @nodes.size
+
+  node = @nodes[at]
+  node.block < blocks.size
+    and at < node.if_true <= @nodes.size
+    and at < node.if_false <= @nodes.size
+    and blocks[node.block].exit.target(true) == @block_at(node.if_true)
+    and blocks[node.block].exit.target(false) == @block_at(node.if_false)
+}
+
+// The fork is a true picture of the blocks from its head's branch to its join.
+pub spec fn Fork.is_in(self, blocks: [Block]) -> Bool {
+  1 <= @nodes.size <= 64
+    and (every at in 0..@nodes.size { @has_true_links(blocks, at) })
+    and @nodes[0].block < blocks.size
+    and blocks[@nodes[0].block].exit is :branch(_)
+}
+
 // Returns whether any instruction in the fork's sides passes the test.
 pub fn Fork.has_instruction(self, blocks: [Block], matches: fn(Instruction) -> Bool) -> Bool {
   @nodes[1..].any(node => blocks[node.block].body.any(each => matches(each)))
@@ -41,6 +65,7 @@ pub fn Finder.new() -> Finder { Finder {} }
 pub fn Finder.find(edit self, blocks: [Block], flow: Flow, head: BlockId, limits: Limits)
     fails Obstacle {
   require blocks[head].exit is :branch(_)
+  claim if succeeds { @fork.is_in(blocks) and @fork.nodes[0].block == head }
 
   @fork.nodes.clear()
   @frontier.clear()
@@ -48,6 +73,9 @@ pub fn Finder.find(edit self, blocks: [Block], flow: Flow, head: BlockId, limits
 
   var instruction_count = 0
   while @frontier.size > 1 {
+    invariant 1 <= @fork.nodes.size <= 64 and @fork.nodes[0].block == head
+    invariant @knows_every_target(blocks)
+
     // Taking the latest finishes one side before the next, which needs fewer predicates at once.
     at = @frontier.find_last_where(next => next.unseen_entrances == 0 and next.block != head)
       else fail :no_join
@@ -66,7 +94,32 @@ pub fn Finder.find(edit self, blocks: [Block], flow: Flow, head: BlockId, limits
   @fork.link(blocks)
 }
 
+spec fn Fork.comes_after(self, from: Int, block: BlockId) -> Bool {
+  any at in 0..@nodes.size { at > from and @nodes[at].block == block }
+}
+
+spec fn Finder.has_reached(self, block: BlockId) -> Bool {
+  any next in @frontier { next.block == block }
+}
+
+// Each edge that leaves a node leads to a later node or to the frontier.
+spec fn Finder.knows_every_target(self, blocks: [Block]) -> Bool {
+  every at, node in @fork.nodes {
+    every is_true: Bool {
+      node.block < blocks.size
+        and blocks[node.block].exit.target(is_true) is some(target)
+        and (@fork.comes_after(at, target) or @has_reached(target))
+    }
+  }
+}
+
 fn Finder.add(edit self, blocks: [Block], flow: Flow, block: BlockId) {
+  claim @fork.nodes == old @fork.nodes + [Node { block }] and block < blocks.size
+  claim every other: BlockId { if (old self).has_reached(other) { @has_reached(other) } }
+  claim every is_true: Bool {
+    if blocks[block].exit.target(is_true) is some(target) { @has_reached(target) }
+  }
+
   @fork.nodes.push(Node { block })
   match blocks[block].exit {
     :jump(target) => @reach(flow, target)
@@ -79,6 +132,9 @@ fn Finder.add(edit self, blocks: [Block], flow: Flow, block: BlockId) {
 }
 
 fn Finder.reach(edit self, flow: Flow, block: BlockId) {
+  claim @has_reached(block) and @fork == old @fork
+  claim every other: BlockId { if (old self).has_reached(other) { @has_reached(other) } }
+
   if edit @frontier.first_where(next => next.block == block) is some(reached) {
     reached.unseen_entrances -= 1
   } else {
@@ -87,7 +143,24 @@ fn Finder.reach(edit self, flow: Flow, block: BlockId) {
 }
 
 fn Fork.link(edit self, blocks: [Block]) {
+  proved require every at, node in @nodes {
+    every is_true: Bool {
+      node.block < blocks.size
+        and blocks[node.block].exit.target(is_true) is some(target)
+        and (@comes_after(at, target) or target == @join)
+    }
+  }
+
+  claim @nodes.size == old @nodes.size and @join == old @join
+  claim every at in 0..@nodes.size {
+    @nodes[at].block == (old @nodes)[at].block and @has_true_links(blocks, at)
+  }
+
   for at in 0..@nodes.size {
+    invariant @nodes.size == old @nodes.size and @join == old @join
+    invariant every each in 0..@nodes.size { @nodes[each].block == (old @nodes)[each].block }
+    invariant every done in 0..at { @has_true_links(blocks, done) }
+
     (if_true, if_false) = match blocks[@nodes[at].block].exit {
       :jump(target) => (target, target)
       :branch(branch) => (branch.if_true, branch.if_false)
@@ -101,6 +174,9 @@ fn Fork.link(edit self, blocks: [Block]) {
 
 // An edge that leads to no later node leads to the join, which may be the head itself.
 fn Fork.position_after(self, from: Size, target: BlockId) -> Position {
+  claim if from < @nodes.size { from < result <= @nodes.size }
+  claim if @comes_after(from, target) or target == @join { @block_at(result) == target }
+
   for at in from + 1..@nodes.size {
     if @nodes[at].block == target { return Position(at) }
   }
