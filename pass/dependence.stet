@@ -1,7 +1,11 @@
 // Works out which of a fork's branches decide whether each of its blocks runs.
 
+part proofs/dependence
+
 import ../code { Block }
+import ../meaning { Trace }
 import ./fork { Fork, Position }
+import ./walk { body_at, test_at, walk }
 
 // A set of the edges that leave a fork's branches. Bit n stands for the branch of node n.
 pub data Edges { if_true: u64 = 0, if_false: u64 = 0 }
@@ -20,28 +24,97 @@ fn Edges.add(edit self, other: Edges) {
   @if_false |= other.if_false
 }
 
+pub spec fn Edges.has(self, node: Int, is_true: Bool) -> Bool {
+  has_bit(if is_true { @if_true } else { @if_false }, node)
+}
+
+pub spec fn Edges.leave(self, node: Int) -> Bool { @has(node, true) or @has(node, false) }
+
+pub spec fn Edges.adding(self, node: Int, is_true: Bool) -> Edges {
+  require 0 <= node < 64
+
+  if is_true {
+    Edges { ..self, if_true: @if_true | bit(node) }
+  } else {
+    Edges { ..self, if_false: @if_false | bit(node) }
+  }
+}
+
+pub spec fn Edges.meet(self, other: Edges) -> Bool {
+  @if_true & other.if_true != 0 or @if_false & other.if_false != 0
+}
+
+// In every run, one of the edges has been followed by the time that `count` nodes have been run or
+// skipped, exactly if the run is then on its way to `node`.
+pub spec fn Edges.lead_to(self, node: Int, fork: Fork, blocks: [Block], count: Int) -> Bool {
+  opaque
+
+  every start: Trace {
+    now = walk(fork, blocks, start, count)
+    @meet(now.followed) == (now.position == node)
+  }
+}
+
+// The edges leave earlier branches, and one of them is followed exactly when the node runs.
+pub spec fn Edges.decide(self, node: Int, fork: Fork, blocks: [Block]) -> Bool {
+  @leave_branches_before(node, fork, blocks)
+    and @if_true & @if_false == 0
+    and @lead_to(node, fork, blocks, node)
+}
+
+pub spec fn Edges.leave_branches_before(self, node: Int, fork: Fork, blocks: [Block]) -> Bool {
+  every source in 0..64 {
+    if @leave(source) { source < node and test_at(fork, blocks, source) is not none }
+  }
+}
+
 // For each node, the edges of which one is followed exactly when that node runs. They leave earlier
 // nodes, and never include both edges of one branch. Nodes that always run together get equal sets,
 // and the head, which always runs, gets the empty one.
 pub fn deciding_edges(fork: Fork, blocks: [Block]) -> [Edges; 65] {
+  proved require fork.is_in(blocks)
+  claim every at in 1..fork.nodes.size { result[at].decide(at, fork, blocks) }
+
   var deciders = [Edges {}; 65]
+  proof nothing_is_followed_at_first(fork, blocks)
   for at, node in fork.nodes {
+    invariant every done in 1..at { deciders[done].decide(done, fork, blocks) }
+    invariant every next in at..fork.nodes.size {
+      deciders[next].is_ready_for(next, fork, blocks, at)
+    }
+
     // Following either edge of a branch only means that the branch ran. The latest goes first, so
     // that each is replaced once.
     var edges = deciders[at]
     while edges.if_true & edges.if_false != 0 {
+      invariant edges.is_ready_for(at, fork, blocks, at)
+
       source = (edges.if_true & edges.if_false).bit_width() - 1
+      if source == 0 {
+        panic("a block that always runs is the join, and not a side")
+      }
+
+      prove edges.has(source, true) and edges.has(source, false)
+      proof replacing_both(fork, blocks, at, edges, source, deciders[source])
       edges.if_true &= ~bit(source)
       edges.if_false &= ~bit(source)
       edges.add(deciders[source])
     }
 
     deciders[at] = edges
+    spec before = deciders
     if blocks[node.block].exit is :branch(_) {
       deciders[node.if_true].if_true |= bit(at)
       deciders[node.if_false].if_false |= bit(at)
     } else {
       deciders[node.if_true].add(edges)
+    }
+
+    prove fork.has_true_links(blocks, at)
+    prove every next in at + 1..fork.nodes.size {
+      deciders[next].is_ready_for(next, fork, blocks, at + 1)
+    } by {
+      passing_on(fork, blocks, at, edges, next, before[next], deciders[next])
     }
   }
 
@@ -55,13 +128,44 @@ pub fn Group.has(self, node: Int) -> Bool { @members & bit(node) != 0 }
 
 pub fn Group.last_member(self) -> Int { @members.bit_width() - 1 }
 
+pub spec fn is_grouped(groups: [Group], node: Int) -> Bool {
+  any group in groups { has_bit(group.members, node) }
+}
+
+// The group has members, and its edges decide each of them.
+pub spec fn Group.is_sound(self, fork: Fork, blocks: [Block]) -> Bool {
+  @members != 0 and every at in 0..64 {
+    if has_bit(@members, at) {
+      1 <= at < fork.nodes.size and @edges.decide(at, fork, blocks)
+    }
+  }
+}
+
+// A node that's in no group can be left out, since it does nothing and decides nothing.
+pub spec fn covers(groups: [Group], fork: Fork, blocks: [Block], node: Int) -> Bool {
+  is_grouped(groups, node)
+    or body_at(fork, blocks, node).is_empty()
+      and every group in groups { not group.edges.leave(node) }
+}
+
 // Sets `groups` to those that need a guard. A node needs one if it has instructions, or if its
 // branch decides a node that needs one. The head never does.
 pub fn find_groups(fork: Fork, blocks: [Block], edit groups: List<Group>) {
+  proved require fork.is_in(blocks)
+  claim every group in groups { group.is_sound(fork, blocks) }
+  claim every at in 1..fork.nodes.size { covers(groups, fork, blocks, at) }
+
   deciders = deciding_edges(fork, blocks)
   groups.clear()
   var needed_branches: u64 = 0
   for at in reverse 1..fork.nodes.size {
+    invariant every group in groups { group.is_sound(fork, blocks) }
+    invariant every group in groups { group.edges.sources() & ~needed_branches == 0 }
+    invariant every done in at..fork.nodes.size {
+      is_grouped(groups, done)
+        or body_at(fork, blocks, done).is_empty() and not has_bit(needed_branches, done)
+    }
+
     if blocks[fork.nodes[at].block].body.is_empty() and needed_branches & bit(at) == 0 { continue }
     edges = deciders[at]
     needed_branches |= edges.sources()

@@ -25,6 +25,8 @@ pub fn Flattener.new() -> Flattener { Flattener {} }
 // overwrite the registers in `free`.
 pub fn Flattener.flatten(edit self, fork: Fork, blocks: [Block], free: PredicateSet)
     fails Exhausted {
+  proved require fork.is_in(blocks)
+
   // Only the fork's own instructions write a register that isn't free.
   tested claim every instruction in @code {
     predicate_set.written_by(instruction).without(free) == predicate_set.empty()

@@ -115,7 +115,10 @@ spec fn Finder.knows_every_target(self, blocks: [Block]) -> Bool {
 
 fn Finder.add(edit self, blocks: [Block], flow: Flow, block: BlockId) {
   claim @fork.nodes == old @fork.nodes + [Node { block }] and block < blocks.size
-  claim every other: BlockId { if (old self).has_reached(other) { @has_reached(other) } }
+  claim every other: BlockId {
+    if (old self).has_reached(other) { @has_reached(other) }
+  }
+
   claim every is_true: Bool {
     if blocks[block].exit.target(is_true) is some(target) { @has_reached(target) }
   }
@@ -133,7 +136,9 @@ fn Finder.add(edit self, blocks: [Block], flow: Flow, block: BlockId) {
 
 fn Finder.reach(edit self, flow: Flow, block: BlockId) {
   claim @has_reached(block) and @fork == old @fork
-  claim every other: BlockId { if (old self).has_reached(other) { @has_reached(other) } }
+  claim every other: BlockId {
+    if (old self).has_reached(other) { @has_reached(other) }
+  }
 
   if edit @frontier.first_where(next => next.block == block) is some(reached) {
     reached.unseen_entrances -= 1
