@@ -5,6 +5,7 @@
 // answer comes from a list, so a claim about every start covers whatever the registers may hold.
 
 import ./code { Block, Condition, Exit, Instruction, Operation, Predicate }
+import ./pass/predicate_set { PredicateSet }
 
 pub spec data Trace {
   predicates: [Bool; 64],
@@ -45,6 +46,72 @@ pub spec fn Trace.run(self, code: [Instruction]) -> Trace {
   if code.size == 0 { self } else { @run(code[..code.size - 1]).step(code[code.size - 1]) }
 }
 
+// The same has happened in both, and only the ignored registers may differ.
+pub spec fn Trace.agrees(self, other: Trace, ignored: PredicateSet) -> Bool {
+  @effects == other.effects and @answers == other.answers and every predicate: Predicate {
+    ignored.has(predicate) or @predicates[predicate] == other.predicates[predicate]
+  }
+}
+
 pub proof fn runs_in_turn(start: Trace, first: [Instruction], second: [Instruction]) {
   claim start.run(first + second) == start.run(first).run(second)
+}
+
+pub proof fn runs_one_more(start: Trace, code: [Instruction], last: Instruction) {
+  claim start.run(code + [last]) == start.run(code).step(last)
+}
+
+// An instruction depends on no register but those that `read_by` gives, and changes none but the
+// one that `written_by` gives.
+pub proof fn steps_alike(a: Trace, b: Trace, instruction: Instruction, ignored: PredicateSet) {
+  require a.agrees(b, ignored), predicate_set.read_by(instruction).avoids(ignored)
+  claim a.step(instruction).agrees(b.step(instruction), ignored)
+  claim if instruction.guard is none {
+    a.step(instruction)
+      .agrees(b.step(instruction), ignored.without(predicate_set.written_by(instruction)))
+  }
+
+  prove a.enables(instruction) == b.enables(instruction)
+
+  operation = instruction.operation
+  prove if operation is :set(_, x) { a.holds(x) == b.holds(x) }
+  prove if operation is :both(_, x, y) | :either(_, x, y) {
+    a.holds(x) == b.holds(x) and a.holds(y) == b.holds(y)
+  }
+
+  prove a.perform(operation)
+      .agrees(b.perform(operation), ignored.without(predicate_set.written_by(instruction))) by {
+    cases operation
+  }
+}
+
+pub proof fn step_leaves_alone(start: Trace, instruction: Instruction) {
+  claim start.step(instruction).answers == start.answers
+  claim every predicate: Predicate {
+    predicate_set.written_by(instruction).has(predicate)
+      or start.step(instruction).predicates[predicate] == start.predicates[predicate]
+  }
+}
+
+pub proof fn runs_alike(a: Trace, b: Trace, code: [Instruction], ignored: PredicateSet) {
+  require a.agrees(b, ignored)
+  require every instruction in code { predicate_set.read_by(instruction).avoids(ignored) }
+  claim a.run(code).agrees(b.run(code), ignored)
+
+  if code.size > 0 {
+    rest = code[..code.size - 1]
+    runs_alike(a, b, rest, ignored)
+    steps_alike(a.run(rest), b.run(rest), code[code.size - 1], ignored)
+  }
+}
+
+pub proof fn run_leaves_alone(start: Trace, code: [Instruction], predicate: Predicate) {
+  require every instruction in code { not predicate_set.written_by(instruction).has(predicate) }
+  claim start.run(code).predicates[predicate] == start.predicates[predicate]
+
+  if code.size > 0 {
+    rest = code[..code.size - 1]
+    run_leaves_alone(start, rest, predicate)
+    step_leaves_alone(start.run(rest), code[code.size - 1])
+  }
 }

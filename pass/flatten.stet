@@ -1,10 +1,14 @@
 // Turns a fork into straight-line code, in which each instruction has a guard.
 
+part proofs/flatten
+
 import ../code { Block, Condition, Instruction, Predicate }
+import ../meaning { Trace }
 import ./dependence { Edges, Group, bit }
 import ./fork { Fork }
 import ./pool { Exhausted, Pool }
 import ./predicate_set { PredicateSet }
+import ./walk { body_at, test_at, walk }
 
 // A register that's borrowed until the end of a node.
 type Loan { predicate: Predicate, last_node: Int }
@@ -18,6 +22,11 @@ pub type Flattener {
   loans: List<Loan> = [],
   pool: Pool = Pool.new(predicate_set.empty()),
 }
+  // A register that's on loan isn't lent again.
+  claim every loan in @loans { not @pool.available.has(loan.predicate) }
+  claim every later in 0..@loans.size {
+    every earlier in 0..later { @loans[earlier].predicate != @loans[later].predicate }
+  }
 
 pub fn Flattener.new() -> Flattener { Flattener {} }
 
@@ -92,9 +101,41 @@ fn edge_condition(edges: Edges, node: Int, condition: Condition) -> Condition? {
 
 // Adds a block's instructions. One that already has a guard needs both its own and the block's.
 fn Flattener.add_body(edit self, body: [Instruction], guard: Condition) {
+  proved require not @pool.available.has(guard.predicate)
+  proved require every instruction in body {
+    predicate_set.named_by(instruction).avoids(@pool.lendable)
+      and not predicate_set.written_by(instruction).has(guard.predicate)
+  }
+
+  claim if succeeds {
+    every start: Trace {
+      start.run(@code).agrees(run_if(start.run(old @code), guard, body), @pool.available)
+    }
+  }
+
+  claim if succeeds { @pool == old @pool }
+  claim @loans == old @loans and @groups == old @groups and @guards == old @guards
+
   // `scratch` holds the block's guard combined with `combined`.
   var scratch: Predicate? = none, combined: Condition? = none
-  for instruction in body {
+  spec spare = @pool.available
+  for at, instruction in body {
+    invariant @loans == old @loans and @groups == old @groups and @guards == old @guards
+    invariant @pool.lendable == old @pool.lendable
+    invariant if scratch is some(predicate) {
+      spare.has(predicate) and @pool.available == spare.without(predicate_set.only(predicate))
+    } else {
+      @pool.available == spare and combined is none
+    }
+
+    invariant if combined is some(own) { not spare.has(own.predicate) }
+    invariant every start: Trace {
+      is_in_step(start.run(@code), start.run(old @code), guard, body[..at], spare)
+        and is_combined(start.run(@code), scratch, guard, combined)
+    }
+
+    spec var before = @code
+    spec had = combined
     operation = instruction.operation
     if instruction.guard is some(own) {
       predicate = scratch else @borrow()
@@ -103,6 +144,28 @@ fn Flattener.add_body(edit self, body: [Instruction], guard: Condition) {
         @code.push(Instruction { operation: :both(predicate, guard, own) })
       }
 
+      prove every start: Trace {
+        is_in_step(start.run(@code), start.run(old @code), guard, body[..at], spare)
+          and is_combined(start.run(@code), predicate, guard, own)
+      } by {
+        if had != own {
+          meaning.runs_one_more(start, before, Instruction {
+            operation: :both(predicate, guard, own),
+          })
+
+          combining(
+            start.run(before),
+            start.run(old @code),
+            guard,
+            body[..at],
+            spare,
+            predicate,
+            own,
+          )
+        }
+      }
+
+      spec before = @code
       combined = own
       @code.push(Instruction { operation, guard: Condition { predicate } })
     } else {
@@ -111,6 +174,17 @@ fn Flattener.add_body(edit self, body: [Instruction], guard: Condition) {
 
     if combined is some(own) and predicate_set.written_by(instruction).has(own.predicate) {
       combined = none
+    }
+
+    spec added = @code[@code.size - 1]
+    prove @code == before + [added]
+    prove every start: Trace {
+      is_in_step(start.run(@code), start.run(old @code), guard, body[..at + 1], spare)
+        and is_combined(start.run(@code), scratch, guard, combined)
+    } by {
+      meaning.runs_one_more(start, before, added)
+      guarding(start.run(before), start.run(old @code), guard, body, at, spare, added)
+      meaning.step_leaves_alone(start.run(before), added)
     }
   }
 
@@ -143,6 +217,16 @@ fn Flattener.start_guard(edit self, group: Size) -> Predicate {
 }
 
 fn Flattener.borrow(edit self) -> Predicate {
+  claim if succeeds {
+    (old @pool.available).has(result) and @pool.lendable.has(result)
+  }
+
+  claim if succeeds {
+    @pool.available == (old @pool.available).without(predicate_set.only(result))
+  }
+
+  claim @pool.lendable == old @pool.lendable
+
   predicate = @pool.borrow()
   @borrowed = @borrowed.union(predicate_set.only(predicate))
   predicate
@@ -155,7 +239,24 @@ fn Flattener.borrow_until(edit self, last_node: Int) -> Predicate {
 }
 
 fn Flattener.end_loans(edit self, node: Int) {
+  claim every predicate: Predicate {
+    every last: Int {
+      if last > node and (old self).keeps(predicate, last) { @keeps(predicate, last) }
+    }
+  }
+
+  claim @pool.lendable == old @pool.lendable
+
   while @loans.find_where(loan => loan.last_node <= node) is some(at) {
+    invariant @pool.lendable == old @pool.lendable
+    invariant every loan in @loans { (old @loans).has(loan) }
+    invariant every predicate: Predicate {
+      if @pool.available.has(predicate) {
+        (old @pool.available).has(predicate)
+          or any loan in old @loans { loan.predicate == predicate and loan.last_node <= node }
+      }
+    }
+
     @pool.give_back(@loans.swap_remove(at).predicate)
   }
 }

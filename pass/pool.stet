@@ -17,6 +17,11 @@ pub fn Pool.borrow(edit self) -> Predicate fails Exhausted {
     @lendable.has(result) and (old @available).has(result) and not @available.has(result)
   }
 
+  claim if succeeds {
+    @available == (old @available).without(predicate_set.only(result))
+  }
+
+  claim if fails { @available == old @available }
   claim fails == (old @available == predicate_set.empty())
   claim @lendable == old @lendable
 
@@ -28,6 +33,7 @@ pub fn Pool.borrow(edit self) -> Predicate fails Exhausted {
 pub fn Pool.give_back(edit self, predicate: Predicate) {
   require @lendable.has(predicate) and not @available.has(predicate)
   claim @available.has(predicate) and @lendable == old @lendable
+  claim @available == (old @available).union(predicate_set.only(predicate))
 
   @available = @available.union(predicate_set.only(predicate))
 }

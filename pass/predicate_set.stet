@@ -5,9 +5,17 @@ import ../processor { PredicateCount }
 
 pub type PredicateSet { bits: u64 }
 
-pub fn empty() -> PredicateSet { PredicateSet { bits: 0 } }
+pub fn empty() -> PredicateSet {
+  claim every each: Predicate { not result.has(each) }
 
-pub fn only(predicate: Predicate) -> PredicateSet { PredicateSet { bits: u64(1) << predicate } }
+  PredicateSet { bits: 0 }
+}
+
+pub fn only(predicate: Predicate) -> PredicateSet {
+  claim every each: Predicate { result.has(each) == (each == predicate) }
+
+  PredicateSet { bits: u64(1) << predicate }
+}
 
 // Returns all the registers of a processor that has this many.
 pub fn below(count: PredicateCount) -> PredicateSet {
@@ -21,11 +29,19 @@ pub fn PredicateSet.size(self) -> Int { @bits.count_ones() }
 pub fn PredicateSet.lowest(self) -> Predicate? { Predicate.of(@bits.trailing_zeros()) }
 
 pub fn PredicateSet.union(self, other: PredicateSet) -> PredicateSet {
+  claim every each: Predicate { result.has(each) == (@has(each) or other.has(each)) }
+
   PredicateSet { bits: @bits | other.bits }
 }
 
 pub fn PredicateSet.without(self, other: PredicateSet) -> PredicateSet {
+  claim every each: Predicate { result.has(each) == (@has(each) and not other.has(each)) }
+
   PredicateSet { bits: @bits & ~other.bits }
+}
+
+pub spec fn PredicateSet.avoids(self, other: PredicateSet) -> Bool {
+  every predicate: Predicate { not (@has(predicate) and other.has(predicate)) }
 }
 
 pub fn read_by(instruction: Instruction) -> PredicateSet {
@@ -45,6 +61,10 @@ pub fn written_by(instruction: Instruction) -> PredicateSet {
     :compare(to, _, _, _) | :set(to, _) | :both(to, _, _) | :either(to, _, _) => only(to)
     :move(_, _) | :compute(_, _, _, _) | :load(_, _) | :store(_, _) | :call(_) => empty()
   }
+}
+
+pub spec fn named_by(instruction: Instruction) -> PredicateSet {
+  read_by(instruction).union(written_by(instruction))
 }
 
 pub fn tested_by(exit: Exit) -> PredicateSet {
