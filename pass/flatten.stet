@@ -30,11 +30,29 @@ pub type Flattener {
 
 pub fn Flattener.new() -> Flattener { Flattener {} }
 
+// None of the fork's instructions or branches names one of these registers.
+pub spec fn is_free_in(fork: Fork, blocks: [Block], free: PredicateSet) -> Bool {
+  every at in 0..fork.nodes.size {
+    (every instruction in body_at(fork, blocks, at) {
+      predicate_set.named_by(instruction).avoids(free)
+    }) and not (test_at(fork, blocks, at) is some(condition) and free.has(condition.predicate))
+  }
+}
+
 // Sets `code` to the instructions that replace the head's branch and the fork's sides. They may
 // overwrite the registers in `free`.
 pub fn Flattener.flatten(edit self, fork: Fork, blocks: [Block], free: PredicateSet)
     fails Exhausted {
   proved require fork.is_in(blocks)
+  proved require is_free_in(fork, blocks, free)
+
+  // From any start, the flat code has the effects that the fork had, in the same order, and leaves
+  // the same values in every register that isn't free.
+  claim if succeeds {
+    every start: Trace {
+      start.run(@code).agrees(walk(fork, blocks, start, fork.nodes.size).trace, free)
+    }
+  }
 
   // Only the fork's own instructions write a register that isn't free.
   tested claim every instruction in @code {
@@ -54,22 +72,69 @@ pub fn Flattener.flatten(edit self, fork: Fork, blocks: [Block], free: Predicate
   opener = opening.condition.predicate
   is_overwritten = fork.has_instruction(blocks, each => predicate_set.written_by(each).has(opener))
   @open(opening.condition, is_overwritten)
+  prove is_overwritten or every at in 1..fork.nodes.size {
+    every instruction in body_at(fork, blocks, at) {
+      not predicate_set.written_by(instruction).has(opener)
+    }
+  }
+
+  spec groups = @groups
+  proof passing_the_head(self, fork, blocks, opening.condition)
   for at in 1..fork.nodes.size {
-    group = @groups.find_where(each => each.has(at)) else continue
+    invariant @groups == groups and @pool.lendable == free and @has_registers(at)
+    invariant @borrows_all_guards_but(opener, is_overwritten)
+    invariant @follows(fork, blocks, at)
+
+    spec entry = self
+    group = @groups.find_where(each => each.has(at)) else {
+      proof skipping(self, fork, blocks, at)
+      continue
+    }
+
     guard = @guards[group] else panic("a node comes after the branches that decide it")
     block = blocks[fork.nodes[at].block]
+    proof reaching(groups, fork, blocks, at, group)
+    prove block.body == body_at(fork, blocks, at)
+    prove @keeps(guard.predicate, groups[group].last_member())
     @add_body(block.body, guard)
+    spec middle = self
+    prove @has_registers(at)
     if block.exit is :branch(branch) { @add_branch(at, guard, branch.condition) }
+    proof passing_a_side(entry, middle, self, fork, blocks, at, group, guard)
+    spec ending = self
+    prove @has_registers(at + 1)
     @end_loans(at)
+    proof following_alike(ending, self, fork, blocks, at + 1)
   }
 }
 
 // Defines the guards that depend on the head's branch.
 fn Flattener.open(edit self, condition: Condition, is_overwritten: Bool) {
+  proved require @code.is_empty() and @loans.is_empty() and @pool.available == @pool.lendable
+  proved require not @pool.lendable.has(condition.predicate)
+  proved require @guards.size == @groups.size and every guard in @guards { guard is none }
+  proved require every group in @groups {
+    group.edges.if_true & group.edges.if_false == 0 and group.last_member() >= 1
+  }
+
+  claim if succeeds {
+    every start: Trace { @has_opened(start, condition, @groups.size) }
+  }
+
+  claim if succeeds {
+    @has_registers(1) and @borrows_all_guards_but(condition.predicate, is_overwritten)
+  }
+
+  claim @groups == old @groups and @pool.lendable == old @pool.lendable
+
   // The groups that depend on nothing else use the branch's own register, unless a side could
   // change it. Then they share a copy.
   var last_direct_use = 0
-  for group in @groups {
+  for at, group in @groups {
+    invariant every done in 0..at {
+      if is_direct(@groups[done]) { @groups[done].last_member() <= last_direct_use }
+    }
+
     if is_direct(group) { last_direct_use = max(last_direct_use, group.last_member()) }
   }
 
@@ -79,13 +144,42 @@ fn Flattener.open(edit self, condition: Condition, is_overwritten: Bool) {
     @code.push(Instruction { operation: :set(stable.predicate, condition) })
   }
 
+  prove every start: Trace {
+    @has_opened(start, condition, 0) and start.run(@code).holds(stable) == start.holds(condition)
+  } by {
+    meaning.runs_one_more(start, [], Instruction { operation: :set(stable.predicate, condition) })
+  }
+
   for at in 0..@groups.size {
+    invariant @groups == old @groups and @pool.lendable == old @pool.lendable
+    invariant @has_registers(1) and @borrows_all_guards_but(condition.predicate, is_overwritten)
+    invariant @keeps(stable.predicate, last_direct_use)
+    invariant every each in 0..@groups.size {
+      if @guards[each] is some(guard) {
+        each < at and (is_direct(@groups[each]) or guard.predicate != stable.predicate)
+      }
+    }
+
+    invariant every start: Trace {
+      @has_opened(start, condition, at) and start.run(@code).holds(stable) == start.holds(condition)
+    }
+
+    spec before = self
     group = @groups[at]
     edge = edge_condition(group.edges, 0, stable) else continue
     if is_direct(group) {
       @guards[at] = edge
     } else {
       @code.push(Instruction { operation: :set(@start_guard(at), edge) })
+    }
+
+    prove every start: Trace {
+      @has_opened(start, condition, at + 1)
+        and start.run(@code).holds(stable) == start.holds(condition)
+    } by {
+      if not is_direct(group) {
+        meaning.runs_one_more(start, before.code, @code[@code.size - 1])
+      }
     }
   }
 }
@@ -94,6 +188,15 @@ fn is_direct(group: Group) -> Bool { group.edges.sources() == bit(0) }
 
 // Returns when a node's branch follows one of these edges, or none if it never does.
 fn edge_condition(edges: Edges, node: Int, condition: Condition) -> Condition? {
+  claim result
+    == if edges.has(node, true) {
+      condition
+    } else if edges.has(node, false) {
+      condition.opposite()
+    } else {
+      none
+    }
+
   if edges.if_true & bit(node) != 0 { return condition }
   if edges.if_false & bit(node) != 0 { return condition.opposite() }
   none
@@ -195,22 +298,109 @@ fn Flattener.add_body(edit self, body: [Instruction], guard: Condition) {
 // branch was, since later blocks may reuse its register. A guard's first definition always runs,
 // so that a block whose branch was skipped is switched off.
 fn Flattener.add_branch(edit self, node: Int, guard: Condition, condition: Condition) {
+  proved require 1 <= node < 64 and @has_registers(node + 1)
+  proved require not @pool.available.has(guard.predicate)
+    and not @pool.lendable.has(condition.predicate)
+  proved require every at in 0..@groups.size {
+    if @groups[at].edges.leave(node) {
+      awaits(@groups[at], node) and @guards[at]?.predicate != guard.predicate
+    }
+  }
+
+  claim @groups == old @groups and @pool.lendable == old @pool.lendable
+  claim if succeeds {
+    @has_registers(node + 1) and @has_only_borrowed_since(old self)
+  }
+
+  claim if succeeds {
+    every start: Trace {
+      @has_recorded(old self, start, node, guard, condition, @groups.size)
+    }
+  }
+
+  prove every group in @groups {
+    (group.edges.sources() & bit(node) != 0) == group.edges.leave(node)
+  }
+
   last = @groups.find_last_where(group => group.edges.sources() & bit(node) != 0) else return
-  for at in 0..=last {
+  for at in 0..last + 1 {
+    invariant @groups == old @groups and @pool.lendable == old @pool.lendable
+    invariant @has_registers(node + 1) and @has_only_borrowed_since(old self)
+    invariant every next in at..@groups.size { @guards[next] == (old @guards)[next] }
+    invariant at > last or not @pool.available.has(guard.predicate)
+    invariant every start: Trace {
+      @has_recorded(old self, start, node, guard, condition, at)
+        and (at > last or start.run(@code).holds(guard) == start.run(old @code).holds(guard))
+    }
+
+    spec before = self
     edge = edge_condition(@groups[at].edges, node, condition) else continue
 
     // If this is the last use of the node's own guard, the new one can take over its register.
     if at == last { @end_loans(node) }
-    if @guards[at] is some(so_far) {
-      @code.push(Instruction { operation: :either(so_far.predicate, so_far, edge), guard })
-    } else {
-      @code.push(Instruction { operation: :both(@start_guard(at), guard, edge) })
+    @add_edge(at, guard, edge, proof_only(node + 1))
+    prove every start: Trace {
+      @has_recorded(old self, start, node, guard, condition, at + 1)
+        and (at == last or start.run(@code).holds(guard) == start.run(old @code).holds(guard))
+    } by {
+      prove before.has_recorded(old self, start, node, guard, condition, at)
+      prove @has_added(before.code, before.guards, start, at, guard, edge)
+      prove start.run(before.code).holds(edge)
+        == @groups[at].edges.has(node, start.run(old @code).holds(condition))
     }
+  }
+}
+
+// Switches a group's guard on if `guard` and `edge` both hold.
+fn Flattener.add_edge(
+  edit self,
+  group: Size,
+  guard: Condition,
+  edge: Condition,
+  from: ProofOnly<Int>,
+) {
+  proved require @has_registers(from) and group < @groups.size
+  proved require @groups[group].last_member() >= from and not is_direct(@groups[group])
+
+  claim @groups == old @groups and @pool.lendable == old @pool.lendable
+  claim if succeeds { @has_registers(from) }
+  claim if succeeds {
+    @guards[group] is some(own)
+      and @guards == (old @guards).with_item_at(group, own)
+      and ((old @guards)[group] == own or (old @pool.available).has(own.predicate))
+      and every predicate: Predicate {
+        if @pool.available.has(predicate) { (old @pool.available).has(predicate) }
+      }
+  }
+
+  claim if succeeds {
+    every start: Trace {
+      @has_added(old @code, old @guards, start, group, guard, edge)
+    }
+  }
+
+  if @guards[group] is some(so_far) {
+    @code.push(Instruction { operation: :either(so_far.predicate, so_far, edge), guard })
+  } else {
+    @code.push(Instruction { operation: :both(@start_guard(group), guard, edge) })
+  }
+
+  prove every start: Trace {
+    @has_added(old @code, old @guards, start, group, guard, edge)
+  } by {
+    meaning.runs_one_more(start, old @code, @code[@code.size - 1])
   }
 }
 
 // Gives a group a register for its guard.
 fn Flattener.start_guard(edit self, group: Size) -> Predicate {
+  claim if succeeds {
+    @has_lent(old self, result, @groups[group].last_member())
+      and @guards == (old @guards).with_item_at(group, Condition { predicate: result })
+  }
+
+  claim @groups == old @groups and @code == old @code and @pool.lendable == old @pool.lendable
+
   predicate = @borrow_until(@groups[group].last_member())
   @guards[group] = Condition { predicate }
   predicate
@@ -233,6 +423,9 @@ fn Flattener.borrow(edit self) -> Predicate {
 }
 
 fn Flattener.borrow_until(edit self, last_node: Int) -> Predicate {
+  claim if succeeds { @has_lent(old self, result, last_node) }
+  claim @pool.lendable == old @pool.lendable
+
   predicate = @borrow()
   @loans.push(Loan { predicate, last_node })
   predicate

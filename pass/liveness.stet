@@ -11,9 +11,23 @@ pub data Usage {
   written: PredicateSet,   // It may write these.
 }
 
+// Every register that the block names is in `mentioned`.
+pub spec fn Usage.covers(self, block: Block) -> Bool {
+  predicate_set.tested_by(block.exit).is_within(@mentioned()) and every instruction in block.body {
+    predicate_set.named_by(instruction).is_within(@mentioned())
+  }
+}
+
 pub fn Usage.of(block: Block) -> Usage {
+  claim result.covers(block)
+
   var needed = predicate_set.empty(), replaced = needed, written = needed
-  for instruction in block.body {
+  for at, instruction in block.body {
+    invariant replaced.is_within(written)
+    invariant every done in 0..at {
+      predicate_set.named_by(block.body[done]).is_within(needed.union(written))
+    }
+
     needed = needed.union(predicate_set.read_by(instruction).without(replaced))
     written = written.union(predicate_set.written_by(instruction))
 

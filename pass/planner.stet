@@ -7,9 +7,10 @@ import ../report { Change, Costs, Reason }
 import ./cost { Estimate }
 import ./flatten { Flattener }
 import ./flow { Flow }
-import ./fork { Finder, Limits }
+import ./fork { Finder, Fork, Limits }
 import ./liveness { Usage }
 import ./predicate_set { PredicateSet }
+import ./walk { test_at }
 
 pub type Fate =
   | unchanged  // The block doesn't end in a branch.
@@ -29,6 +30,8 @@ type Facts {
   borrowable: PredicateSet,
   limits: Limits,
 }
+  claim @usages.size == @blocks.size
+  claim every at in 0..@blocks.size { @usages[at].covers(@blocks[at]) }
 
 // Returns what becomes of each block.
 pub fn plan(
@@ -37,6 +40,9 @@ pub fn plan(
   processor: Processor,
   limits: Limits,
 ) -> List<Fate> {
+  proved require usages.size == blocks.size
+  proved require every at in 0..blocks.size { usages[at].covers(blocks[at]) }
+
   edges = Flow.new(blocks)
   live = liveness.live_on_entry(usages, edges)
   facts = Facts {
@@ -107,16 +113,30 @@ fn consider(
   estimate = cost.estimate(fork, blocks, facts.processor, block => gain_of(fates[block]))
     else fail :no_profile
 
-  var busy = facts.live[fork.join].union(predicate_set.only(branch.condition.predicate))
-  for node in fork.nodes[1..] { busy = busy.union(facts.usages[node.block].mentioned()) }
-  flattener.flatten(fork, blocks, facts.borrowable.without(busy)) catch _ {
-    fail :too_few_predicates
-  }
+  free = facts.free_in(fork, branch.condition.predicate)
+  flattener.flatten(fork, blocks, free) catch _ { fail :too_few_predicates }
 
   costs = weigh(estimate, cost.straight_cost(flattener.code, facts.processor))
   branches = fork.nodes.count(node => blocks[node.block].exit is :branch(_))
   change = Change.new(blocks[head].label, branches, flattener.borrowed.size(), profile.runs, costs)
   Replacement { code: flattener.code, join: fork.join, change }
+}
+
+// Returns the registers that a fork may borrow. Its head's branch tests `opener`.
+fn Facts.free_in(self, fork: Fork, opener: Predicate) -> PredicateSet {
+  proved require fork.is_in(@blocks) and test_at(fork, @blocks, 0)?.predicate == opener
+  claim flatten.is_free_in(fork, @blocks, result)
+  claim result.is_within(@borrowable) and result.avoids(@live[fork.join])
+
+  var busy = @live[fork.join].union(predicate_set.only(opener))
+  for at in 1..fork.nodes.size {
+    invariant busy.has(opener) and @live[fork.join].is_within(busy)
+    invariant every done in 1..at { @usages[fork.nodes[done].block].mentioned().is_within(busy) }
+
+    busy = busy.union(@usages[fork.nodes[at].block].mentioned())
+  }
+
+  @borrowable.without(busy)
 }
 
 // Returns the costs to report if flattening pays. It has to beat flattening just the inner forks.

@@ -44,6 +44,12 @@ pub spec fn PredicateSet.avoids(self, other: PredicateSet) -> Bool {
   every predicate: Predicate { not (@has(predicate) and other.has(predicate)) }
 }
 
+pub spec fn PredicateSet.is_within(self, other: PredicateSet) -> Bool {
+  every predicate: Predicate {
+    if @has(predicate) { other.has(predicate) }
+  }
+}
+
 pub fn read_by(instruction: Instruction) -> PredicateSet {
   operands = match instruction.operation {
     :set(_, a) => only(a.predicate)
