@@ -39,6 +39,16 @@ pub spec fn is_free_in(fork: Fork, blocks: [Block], free: PredicateSet) -> Bool 
   }
 }
 
+pub spec fn is_logic_on(instruction: Instruction, registers: PredicateSet) -> Bool {
+  instruction.operation is :set(to, _) | :both(to, _, _) | :either(to, _, _) and registers.has(to)
+}
+
+pub spec fn is_from(instruction: Instruction, fork: Fork, blocks: [Block]) -> Bool {
+  any at in 1..fork.nodes.size {
+    any own in body_at(fork, blocks, at) { own.operation == instruction.operation }
+  }
+}
+
 // Sets `code` to the instructions that replace the head's branch and the fork's sides. They may
 // overwrite the registers in `free`.
 pub fn Flattener.flatten(edit self, fork: Fork, blocks: [Block], free: PredicateSet)
@@ -54,10 +64,11 @@ pub fn Flattener.flatten(edit self, fork: Fork, blocks: [Block], free: Predicate
     }
   }
 
-  // Only the fork's own instructions write a register that isn't free.
-  tested claim every instruction in @code {
-    predicate_set.written_by(instruction).without(free) == predicate_set.empty()
-      or fork.has_instruction(blocks, own => own.operation == instruction.operation)
+  // All that it adds to the fork's own instructions is logic that writes a free register.
+  claim if succeeds {
+    every instruction in @code {
+      is_logic_on(instruction, free) or is_from(instruction, fork, blocks)
+    }
   }
 
   @code.clear()
@@ -84,6 +95,9 @@ pub fn Flattener.flatten(edit self, fork: Fork, blocks: [Block], free: Predicate
     invariant @groups == groups and @pool.lendable == free and @has_registers(at)
     invariant @borrows_all_guards_but(opener, is_overwritten)
     invariant @follows(fork, blocks, at)
+    invariant every instruction in @code {
+      is_logic_on(instruction, free) or is_from(instruction, fork, blocks)
+    }
 
     spec entry = self
     group = @groups.find_where(each => each.has(at)) else {
@@ -126,6 +140,7 @@ fn Flattener.open(edit self, condition: Condition, is_overwritten: Bool) {
   }
 
   claim @groups == old @groups and @pool.lendable == old @pool.lendable
+  claim @has_added_only(old @code, [])
 
   // The groups that depend on nothing else use the branch's own register, unless a side could
   // change it. Then they share a copy.
@@ -152,6 +167,7 @@ fn Flattener.open(edit self, condition: Condition, is_overwritten: Bool) {
 
   for at in 0..@groups.size {
     invariant @groups == old @groups and @pool.lendable == old @pool.lendable
+    invariant @has_added_only(old @code, [])
     invariant @has_registers(1) and @borrows_all_guards_but(condition.predicate, is_overwritten)
     invariant @keeps(stable.predicate, last_direct_use)
     invariant every each in 0..@groups.size {
@@ -217,6 +233,7 @@ fn Flattener.add_body(edit self, body: [Instruction], guard: Condition) {
   }
 
   claim if succeeds { @pool == old @pool }
+  claim @has_added_only(old @code, body)
   claim @loans == old @loans and @groups == old @groups and @guards == old @guards
 
   // `scratch` holds the block's guard combined with `combined`.
@@ -225,6 +242,7 @@ fn Flattener.add_body(edit self, body: [Instruction], guard: Condition) {
   for at, instruction in body {
     invariant @loans == old @loans and @groups == old @groups and @guards == old @guards
     invariant @pool.lendable == old @pool.lendable
+    invariant @has_added_only(old @code, body)
     invariant if scratch is some(predicate) {
       spare.has(predicate) and @pool.available == spare.without(predicate_set.only(predicate))
     } else {
@@ -308,6 +326,7 @@ fn Flattener.add_branch(edit self, node: Int, guard: Condition, condition: Condi
   }
 
   claim @groups == old @groups and @pool.lendable == old @pool.lendable
+  claim @has_added_only(old @code, [])
   claim if succeeds {
     @has_registers(node + 1) and @has_only_borrowed_since(old self)
   }
@@ -325,6 +344,7 @@ fn Flattener.add_branch(edit self, node: Int, guard: Condition, condition: Condi
   last = @groups.find_last_where(group => group.edges.sources() & bit(node) != 0) else return
   for at in 0..last + 1 {
     invariant @groups == old @groups and @pool.lendable == old @pool.lendable
+    invariant @has_added_only(old @code, [])
     invariant @has_registers(node + 1) and @has_only_borrowed_since(old self)
     invariant every next in at..@groups.size { @guards[next] == (old @guards)[next] }
     invariant at > last or not @pool.available.has(guard.predicate)
@@ -363,6 +383,7 @@ fn Flattener.add_edge(
   proved require @groups[group].last_member() >= from and not is_direct(@groups[group])
 
   claim @groups == old @groups and @pool.lendable == old @pool.lendable
+  claim @has_added_only(old @code, [])
   claim if succeeds { @has_registers(from) }
   claim if succeeds {
     @guards[group] is some(own)

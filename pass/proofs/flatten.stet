@@ -366,3 +366,12 @@ proof fn passing_a_side(
     }
   }
 }
+
+// What's new in the code is logic on a borrowed register, or comes from this block.
+spec fn Flattener.has_added_only(self, before: [Instruction], body: [Instruction]) -> Bool {
+  every instruction in @code {
+    before.has(instruction)
+      or is_logic_on(instruction, @pool.lendable)
+      or any own in body { own.operation == instruction.operation }
+  }
+}
