@@ -101,6 +101,16 @@ pub data Block { label: Text, body: List<Instruction>, exit: Exit }
 // A function starts at its first block. Its labels are distinct, and its exits lead to its blocks.
 pub type Function { pub readonly blocks: List<Block> }
 
+pub spec fn Exit.leads_below(self, count: Int) -> Bool {
+  every is_true: Bool {
+    if @target(is_true) is some(target) { target < count }
+  }
+}
+
+pub spec fn lead_to_each_other(blocks: [Block]) -> Bool {
+  every block in blocks { block.exit.leads_below(blocks.size) }
+}
+
 Function is Equal
 
 pub type Malformed =

@@ -4,7 +4,7 @@
 // Those alone decide the general registers, the memory, the calls and any fault. A comparison's
 // answer comes from a list, so a claim about every start covers whatever the registers may hold.
 
-import ./code { Block, Condition, Exit, Instruction, Operation, Predicate }
+import ./code { Block, BlockId, Condition, Exit, Instruction, Operation, Predicate }
 import ./pass/predicate_set { PredicateSet }
 
 pub spec data Trace {
@@ -46,10 +46,51 @@ pub spec fn Trace.run(self, code: [Instruction]) -> Trace {
   if code.size == 0 { self } else { @run(code[..code.size - 1]).step(code[code.size - 1]) }
 }
 
+// A run that's about to enter a block, or that has returned if that's none.
+pub spec data Place { trace: Trace, block: BlockId? }
+
+pub spec fn Trace.leave(self, exit: Exit) -> Place {
+  Place { trace: self, block: exit.target(exit is :branch(branch) and @holds(branch.condition)) }
+}
+
+pub spec fn Place.next(self, blocks: [Block]) -> Place {
+  at = @block else return self
+  block = blocks.get(at) else return self
+  @trace.run(block.body).leave(block.exit)
+}
+
+// Where the run is once it has been through this many more blocks.
+pub spec fn Place.after(self, blocks: [Block], count: Int) -> Place {
+  decreases max(count, 0)
+
+  if count <= 0 { self } else { @after(blocks, count - 1).next(blocks) }
+}
+
 // The same has happened in both, and only the ignored registers may differ.
 pub spec fn Trace.agrees(self, other: Trace, ignored: PredicateSet) -> Bool {
   @effects == other.effects and @answers == other.answers and every predicate: Predicate {
     ignored.has(predicate) or @predicates[predicate] == other.predicates[predicate]
+  }
+}
+
+pub spec fn Place.agrees(self, other: Place, ignored: PredicateSet) -> Bool {
+  @block == other.block and @trace.agrees(other.trace, ignored)
+}
+
+// What these registers hold on entry to the block never makes a difference to the path, to the
+// effects or to any other register.
+pub spec fn are_dead(registers: PredicateSet, blocks: [Block], block: BlockId) -> Bool {
+  opaque
+
+  every a: Trace {
+    every b: Trace {
+      every count: Int {
+        if a.agrees(b, registers) {
+          Place { trace: a, block }.after(blocks, count)
+            .agrees(Place { trace: b, block }.after(blocks, count), registers)
+        }
+      }
+    }
   }
 }
 

@@ -1,31 +1,126 @@
 // The edges between a function's blocks.
 
-import ../code { Block, BlockId }
+import ../code { Block, BlockId, Exit }
 
 // The sources of the edges into block b are sources[starts[b]..starts[b + 1]].
 pub type Flow { starts: List<Size>, sources: List<BlockId> }
 
+pub spec fn Flow.has_edge(self, source: Int, target: Int) -> Bool {
+  0 <= target < @starts.size - 1
+    and is_among(@sources, @starts[target], @starts[target + 1], source)
+}
+
+spec fn is_among(sources: [BlockId], from: Int, to: Int, source: Int) -> Bool {
+  any at in 0..sources.size { from <= at < to and sources[at] == source }
+}
+
+pub spec fn Flow.has_every_edge(self, blocks: [Block]) -> Bool {
+  every source in 0..blocks.size {
+    every is_true: Bool {
+      if blocks[source].exit.target(is_true) is some(target) { @has_edge(source, target) }
+    }
+  }
+}
+
+spec fn edges_to(target: Int, exit: Exit) -> Int {
+  match exit {
+    :jump(only) => Int(only == target)
+    :branch(branch) => Int(branch.if_true == target) + Int(branch.if_false == target)
+    :finish => 0
+  }
+}
+
+// Counts the edges to a block from the first `count` blocks.
+spec fn edge_count(target: Int, blocks: [Block], count: Int) -> Int {
+  claim result >= 0
+
+  if not 0 < count <= blocks.size { return 0 }
+  edge_count(target, blocks, count - 1) + edges_to(target, blocks[count - 1].exit)
+}
+
+proof fn edge_count_grows(target: Int, blocks: [Block], count: Int) {
+  require 0 <= count <= blocks.size
+  decreases blocks.size - count
+  claim edge_count(target, blocks, count) <= edge_count(target, blocks, blocks.size)
+
+  if count < blocks.size { edge_count_grows(target, blocks, count + 1) }
+}
+
 pub fn Flow.new(blocks: [Block]) -> Flow {
+  claim if code.lead_to_each_other(blocks) { result.has_every_edge(blocks) }
+
   var starts = List<Size>.filled(blocks.size + 1, 0)
-  for block in blocks {
+  for at, block in blocks {
+    invariant starts.size == blocks.size + 1
+    invariant every each in 0..starts.size { starts[each] == edge_count(each, blocks, at) }
+
     block.exit.each_target(target => { starts[target] += 1 })
   }
 
-  for at in 0..blocks.size { starts[at + 1] += starts[at] }
+  spec counts = starts
+  for at in 0..blocks.size {
+    invariant starts.size == counts.size
+    invariant every each in at + 1..starts.size { starts[each] == counts[each] }
+    invariant every each in 0..at { starts[each + 1] == starts[each] + counts[each + 1] }
+    invariant every later in 0..at + 1 {
+      every earlier in 0..later { starts[earlier] <= starts[later] - counts[later] }
+    }
+
+    starts[at + 1] += starts[at]
+  }
 
   // Each entry is now the end of its block's range, and moves to the start as the range is filled.
+  spec ends = starts
   var sources = List.filled(starts[blocks.size], BlockId(0))
   for at, block in blocks {
+    invariant starts.size == ends.size
+    invariant every each in 0..starts.size {
+      starts[each] == ends[each] - edge_count(each, blocks, at)
+    }
+
+    invariant every done in 0..at {
+      every is_true: Bool {
+        if blocks[done].exit.target(is_true) is some(target) {
+          target < starts.size and is_among(sources, starts[target], ends[target], done)
+        }
+      }
+    }
+
+    prove every each in 0..starts.size { edge_count(each, blocks, at + 1) <= counts[each] } by {
+      edge_count_grows(each, blocks, at + 1)
+    }
+
+    spec (was_starts, was_sources) = (starts, sources)
     block.exit.each_target(target => {
       starts[target] -= 1
       sources[starts[target]] = BlockId(at)
     })
+
+    prove every each in 0..starts.size {
+      starts[each] == was_starts[each] - edges_to(each, block.exit)
+    }
+
+    prove every each in 0..starts.size {
+      every slot in 0..sources.size {
+        if was_starts[each] <= slot < ends[each] { sources[slot] == was_sources[slot] }
+      }
+    }
+
+    prove every is_true: Bool {
+      if block.exit.target(is_true) is some(target) {
+        starts[target] < ends[target] and sources[starts[target]] == at
+      }
+    }
   }
 
   Flow { starts, sources }
 }
 
 pub fn Flow.predecessors(self, block: BlockId) -> [BlockId] {
+  claim every source: BlockId {
+    if @has_edge(source, block) { result.has(source) }
+  }
+
   @sources[@starts[block]..@starts[Int(block) + 1]]
 }
 
