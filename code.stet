@@ -100,6 +100,17 @@ pub data Block { label: Text, body: List<Instruction>, exit: Exit }
 
 // A function starts at its first block. Its labels are distinct, and its exits lead to its blocks.
 pub type Function { pub readonly blocks: List<Block> }
+  claim are_well_formed(@blocks)
+
+pub spec fn are_well_formed(blocks: [Block]) -> Bool {
+  not blocks.is_empty() and have_distinct_labels(blocks) and lead_to_each_other(blocks)
+}
+
+pub spec fn have_distinct_labels(blocks: [Block]) -> Bool {
+  every later in 0..blocks.size {
+    every earlier in 0..later { blocks[earlier].label != blocks[later].label }
+  }
+}
 
 pub spec fn Exit.leads_below(self, count: Int) -> Bool {
   every is_true: Bool {
@@ -135,7 +146,12 @@ const label_characters = ascii_set_where(c => c is 'a'..='z' | 'A'..='Z' | '0'..
 pub fn Function.new(take blocks: List<Block>) -> Function fails Malformed {
   if blocks.is_empty() { fail :no_blocks }
   var labels = Set<Str>()
-  for block in blocks {
+  for at, block in blocks {
+    invariant have_distinct_labels(blocks[..at])
+    invariant every done in 0..at {
+      labels.has(blocks[done].label) and blocks[done].exit.leads_below(blocks.size)
+    }
+
     label = block.label
     if label.is_empty() or label.skip(0, label_characters) < label.size { fail :bad_label(label) }
     if labels.has(label) { fail :repeated_label(label) }
@@ -157,7 +173,11 @@ pub fn Function.set_profile(edit self, block: BlockId, profile: Profile) {
 }
 
 // Skips the checks, for blocks that the pass has rewritten from those of a Function.
-internal fn Function.rewritten(take blocks: List<Block>) -> Function { Function { blocks } }
+internal fn Function.rewritten(take blocks: List<Block>) -> Function {
+  proved require are_well_formed(blocks)
+
+  Function { blocks }
+}
 
 // Gives up the blocks, so that they can be changed and made into a new function.
 pub fn Function.into_blocks(take self) -> List<Block> { take @blocks }

@@ -3,7 +3,9 @@
 
 pub module
 
-import ./code { Block, BlockId, Exit, Function, Predicate }
+part proofs/ifconvert
+
+import ./code { Block, BlockId, Branch, Exit, Function, Instruction, Predicate }
 import ./pass/fork
 import ./pass/liveness { Usage }
 import ./pass/planner { Fate }
@@ -49,9 +51,31 @@ pub fn convert(
 }
 
 fn apply(take blocks: List<Block>, take fates: List<Fate>) -> Conversion {
+  proved require code.are_well_formed(blocks) and fates.size == blocks.size
+  claim is_rewritten(result.function.blocks, blocks, fates)
+  claim lists_the_changes(result.changes, fates, fates.size)
+
+  if fates[0] is :absorbed { panic("a function's first block isn't a side of a fork") }
+  spec (original, plan) = (blocks, fates)
   var changes = List<Change>(), kept = List<Kept>()
   var new_ids = List<BlockId?>.filled(blocks.size, none), count = 0
   for at, fate in take fates {
+    invariant blocks.size == original.size and new_ids.size == original.size
+    invariant count == position(plan, at) and lists_the_changes(changes, plan, at)
+    invariant every next in at..blocks.size {
+      blocks[next] == original[next] and new_ids[next] is none
+    }
+
+    invariant every done in 0..at {
+      if plan[done] is :absorbed {
+        new_ids[done] is none
+      } else {
+        new_ids[done] == position(plan, done)
+          and position(plan, done) < count
+          and is_filled_in(blocks[position(plan, done)], original[done], plan[done])
+      }
+    }
+
     match take fate {
       :absorbed => continue
       :unchanged => {}
@@ -69,11 +93,29 @@ fn apply(take blocks: List<Block>, take fates: List<Fate>) -> Conversion {
   }
 
   blocks.truncate(count)
-  for edit block in blocks { renumber(edit block.exit, new_ids) }
+  spec packed = blocks
+  prove are_new_ids(new_ids, plan)
+  for at, edit block in blocks {
+    invariant blocks.size == packed.size
+    invariant every next in at..blocks.size { blocks[next] == packed[next] }
+    invariant every done in 0..at {
+      blocks[done].label == packed[done].label
+        and blocks[done].body == packed[done].body
+        and is_renumbered(blocks[done].exit, packed[done].exit, plan)
+    }
+
+    renumber(edit block.exit, new_ids, proof_only(plan))
+  }
+
+  prove is_rewritten(blocks, original, plan)
+  proof staying_well_formed(blocks, original, plan)
   Conversion { function: Function.rewritten(blocks), changes, kept }
 }
 
-fn renumber(edit exit: Exit, new_ids: [BlockId?]) {
+fn renumber(edit exit: Exit, new_ids: [BlockId?], fates: ProofOnly<List<Fate>>) {
+  proved require are_new_ids(new_ids, fates)
+  claim is_renumbered(exit, old exit, fates)
+
   match edit exit {
     :jump(target) => target = new_id(target, new_ids)
     :branch(branch) => {

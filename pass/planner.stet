@@ -2,6 +2,7 @@
 // worked out as a whole, and not layered over those of the forks inside it.
 
 import ../code { Block, BlockId, Instruction, Predicate }
+import ../meaning { are_dead }
 import ../processor { Cycles, Processor }
 import ../report { Change, Costs, Reason }
 import ./cost { Estimate }
@@ -10,6 +11,7 @@ import ./flow { Flow }
 import ./fork { Finder, Fork, Limits }
 import ./liveness { Usage }
 import ./predicate_set { PredicateSet }
+import ./rules { Flattening }
 import ./walk { test_at }
 
 pub type Fate =
@@ -18,7 +20,34 @@ pub type Fate =
   | flattened(Box<Replacement>)
   | absorbed  // The block is inside a flattened fork.
 
-pub data Replacement { code: List<Instruction>, join: BlockId, change: Change }
+pub data Replacement {
+  code: List<Instruction>,
+  join: BlockId,
+  change: Change,
+  origin: ProofOnly<Flattening>,
+}
+
+pub spec fn Replacement.is_right_for(
+  self,
+  head: Int,
+  blocks: [Block],
+  processor: Processor,
+) -> Bool {
+  @origin.keeps_the_rules(@change, blocks, processor)
+    and @origin.fork.nodes.first()?.block == head
+    and @origin.fork.join == @join
+    and @origin.code == @code
+}
+
+pub spec fn are_right(fates: [Fate], blocks: [Block], processor: Processor) -> Bool {
+  fates.size == blocks.size and every at in 0..fates.size {
+    match fates[at] {
+      :flattened(replacement) => replacement.is_right_for(at, blocks, processor)
+      :absorbed => not rules.has_call(blocks[at].body)
+      :unchanged | :kept(_) => true
+    }
+  }
+}
 
 // What is known about the whole function before any fork is looked at.
 type Facts {
@@ -32,6 +61,10 @@ type Facts {
 }
   claim @usages.size == @blocks.size
   claim every at in 0..@blocks.size { @usages[at].covers(@blocks[at]) }
+  claim liveness.is_analysis_of(@blocks, @usages, @flow, @live)
+  claim every predicate: Predicate {
+    @borrowable.has(predicate) == rules.may_borrow(predicate, @processor)
+  }
 
 // Returns what becomes of each block.
 pub fn plan(
@@ -40,8 +73,12 @@ pub fn plan(
   processor: Processor,
   limits: Limits,
 ) -> List<Fate> {
-  proved require usages.size == blocks.size
-  proved require every at in 0..blocks.size { usages[at].covers(blocks[at]) }
+  proved require usages.size == blocks.size and code.lead_to_each_other(blocks)
+  proved require every at in 0..blocks.size {
+    usages[at].covers(blocks[at]) and usages[at].describes(blocks[at])
+  }
+
+  claim are_right(result, blocks, processor)
 
   edges = Flow.new(blocks)
   live = liveness.live_on_entry(usages, edges)
@@ -66,6 +103,8 @@ pub fn plan(
   // done without it.
   var finder = Finder.new(), flattener = Flattener.new()
   for head in flow.postorder(blocks) {
+    invariant are_right(fates, blocks, processor)
+
     if blocks[head].exit is not :branch(_) { continue }
     replacement = consider(facts, head, fates, edit finder, edit flattener) catch reason {
       fates[head] = :kept(reason)
@@ -73,7 +112,11 @@ pub fn plan(
     }
 
     fates[head] = :flattened(Box.of(replacement))
-    for node in finder.fork.nodes[1..] { fates[node.block] = :absorbed }
+    for node in finder.fork.nodes[1..] {
+      invariant are_right(fates, blocks, processor)
+
+      fates[node.block] = :absorbed
+    }
   }
 
   fates
@@ -92,9 +135,7 @@ fn consider(
     }
   }
 
-  claim if succeeds {
-    result.change.costs.flat == cost.straight_cost(result.code, facts.processor)
-  }
+  claim if succeeds { result.is_right_for(head, facts.blocks, facts.processor) }
 
   blocks = facts.blocks
   :branch(branch) = blocks[head].exit else panic("only branches are considered")
@@ -119,14 +160,19 @@ fn consider(
   costs = weigh(estimate, cost.straight_cost(flattener.code, facts.processor))
   branches = fork.nodes.count(node => blocks[node.block].exit is :branch(_))
   change = Change.new(blocks[head].label, branches, flattener.borrowed.size(), profile.runs, costs)
-  Replacement { code: flattener.code, join: fork.join, change }
+  spec origin = Flattening { fork, code: flattener.code, free }
+  prove origin.has_the_same_effects(blocks)
+  prove origin.pays(change, blocks, facts.processor)
+  prove origin.borrows_safely(blocks, facts.processor)
+  prove origin.keeps_the_rules(change, blocks, facts.processor)
+  Replacement { code: flattener.code, join: fork.join, change, origin: proof_only(origin) }
 }
 
 // Returns the registers that a fork may borrow. Its head's branch tests `opener`.
 fn Facts.free_in(self, fork: Fork, opener: Predicate) -> PredicateSet {
   proved require fork.is_in(@blocks) and test_at(fork, @blocks, 0)?.predicate == opener
   claim flatten.is_free_in(fork, @blocks, result)
-  claim result.is_within(@borrowable) and result.avoids(@live[fork.join])
+  claim result.is_within(@borrowable) and are_dead(result, @blocks, fork.join)
 
   var busy = @live[fork.join].union(predicate_set.only(opener))
   for at in 1..fork.nodes.size {
@@ -136,6 +182,14 @@ fn Facts.free_in(self, fork: Fork, opener: Predicate) -> PredicateSet {
     busy = busy.union(@usages[fork.nodes[at].block].mentioned())
   }
 
+  proof liveness.the_rest_are_dead(
+    @blocks,
+    @usages,
+    @flow,
+    @live,
+    fork.join,
+    @borrowable.without(busy),
+  )
   @borrowable.without(busy)
 }
 
