@@ -6,10 +6,13 @@ pub module
 part proofs/ifconvert
 
 import ./code { Block, BlockId, Branch, Exit, Function, Instruction, Predicate }
+import ./meaning { Place, Trace, are_dead }
 import ./pass/fork
 import ./pass/liveness { Usage }
 import ./pass/planner { Fate }
-import ./pass/predicate_set
+import ./pass/predicate_set { PredicateSet }
+import ./pass/rules
+import ./pass/walk
 import ./processor { Processor }
 import ./report { Change, Kept }
 
@@ -38,6 +41,11 @@ pub fn convert(
   processor: Processor = Processor {},
   limits: Limits = Limits {},
 ) -> Conversion fails NoSuchPredicate {
+  // Instructions take effect under exactly the conditions they did before, and in the same order.
+  claim if succeeds {
+    rules.behaves_alike(result.function.blocks, function.blocks, processor)
+  }
+
   usages = function.blocks.map(block => Usage.of(block))
   existing = predicate_set.below(processor.predicate_count)
   for at, usage in usages {
@@ -47,7 +55,10 @@ pub fn convert(
   }
 
   fates = planner.plan(function.blocks, usages, processor, limits)
-  apply(function.into_blocks(), fates)
+  spec (original, plan) = (function, fates)
+  conversion = apply(function.into_blocks(), fates)
+  proof behaving_alike(conversion.function.blocks, original, plan, processor)
+  conversion
 }
 
 fn apply(take blocks: List<Block>, take fates: List<Fate>) -> Conversion {

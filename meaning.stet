@@ -156,3 +156,11 @@ pub proof fn run_leaves_alone(start: Trace, code: [Instruction], predicate: Pred
     step_leaves_alone(start.run(rest), code[code.size - 1])
   }
 }
+
+pub proof fn moves_in_turn(place: Place, blocks: [Block], first: Int, second: Int) {
+  require first >= 0, second >= 0
+  decreases second
+  claim place.after(blocks, first).after(blocks, second) == place.after(blocks, first + second)
+
+  if second > 0 { moves_in_turn(place, blocks, first, second - 1) }
+}

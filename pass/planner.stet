@@ -210,7 +210,7 @@ fn gain_of(fate: Fate) -> Cycles {
   if fate is :flattened(replacement) { replacement.change.gain() } else { 0 }
 }
 
-fn borrowable(processor: Processor) -> PredicateSet {
+pub fn borrowable(processor: Processor) -> PredicateSet {
   claim every predicate: Predicate {
     result.has(predicate)
       == (predicate < processor.predicate_count and not processor.reserved.has(predicate))

@@ -1,7 +1,7 @@
-// What has to be true of a fork that's flattened, for claims to use.
+// The rules that the pass has to keep, for claims to use.
 
-import ../code { Block, Instruction, Predicate }
-import ../meaning { Trace, are_dead }
+import ../code { Block, BlockId, Instruction, Predicate }
+import ../meaning { Place, Trace, are_dead }
 import ../processor { Processor }
 import ../report { Change }
 import ./cost
@@ -16,6 +16,45 @@ pub spec fn has_call(body: [Instruction]) -> Bool {
 
 pub spec fn may_borrow(predicate: Predicate, processor: Processor) -> Bool {
   predicate < processor.predicate_count and not processor.reserved.has(predicate)
+}
+
+// From any start, and however long it runs, the new code does what the original does in at least as
+// many blocks.
+pub spec fn behaves_alike(new: [Block], original: [Block], processor: Processor) -> Bool {
+  every start: Trace {
+    every count: Size {
+      any steps in count..64 * count + 1 {
+        entry = Place { trace: start, block: 0 }
+        are_level(entry.after(new, count), new, entry.after(original, steps), original, processor)
+      }
+    }
+  }
+}
+
+// Two runs have had the same effects in the same order, and have both returned or come to the same
+// label. Only a register that the pass may borrow can differ.
+pub spec fn are_level(
+  a: Place,
+  new: [Block],
+  b: Place,
+  original: [Block],
+  processor: Processor,
+) -> Bool {
+  a.trace.effects == b.trace.effects
+    and are_same_block(a.block, new, b.block, original)
+    and every predicate: Predicate {
+      may_borrow(predicate, processor)
+        or a.trace.predicates[predicate] == b.trace.predicates[predicate]
+    }
+}
+
+pub spec fn are_same_block(a: BlockId?, new: [Block], b: BlockId?, original: [Block]) -> Bool {
+  a is none and b is none
+    or a is some(x)
+      and b is some(y)
+      and x < new.size
+      and y < original.size
+      and new[x].label == original[y].label
 }
 
 // A fork, the code that has replaced it, and the registers which that code could borrow.

@@ -1,7 +1,7 @@
 // How a run goes through a fork that still has its branches, for claims to use.
 
 import ../code { Block, Condition, Instruction }
-import ../meaning { Trace }
+import ../meaning { Place, Trace }
 import ./dependence { Edges }
 import ./fork { Fork }
 
@@ -42,4 +42,30 @@ pub spec fn walk(fork: Fork, blocks: [Block], start: Trace, count: Int) -> Walk 
   is_true = trace.holds(condition)
   position = if is_true { node.if_true } else { node.if_false }
   Walk { trace, position, followed: before.followed.adding(at, is_true) }
+}
+
+// How many of the first nodes a walk runs.
+pub spec fn blocks_run(fork: Fork, blocks: [Block], start: Trace, count: Int) -> Int {
+  decreases max(count, 0)
+  claim min(count, 1) <= result <= max(count, 0) and result >= 0
+
+  if count <= 0 { return 0 }
+  blocks_run(fork, blocks, start, count - 1)
+    + Int(walk(fork, blocks, start, count - 1).position == count - 1)
+}
+
+// A walk is what the function's own blocks do, once the head's instructions have run.
+pub proof fn follows_the_blocks(fork: Fork, blocks: [Block], entry: Trace, count: Int) {
+  require fork.is_in(blocks), 1 <= count <= fork.nodes.size
+  decreases count
+
+  head = fork.nodes[0].block
+  start = entry.run(blocks[head].body)
+  now = walk(fork, blocks, start, count)
+  claim count <= now.position <= fork.nodes.size
+  claim Place { trace: entry, block: head }.after(blocks, blocks_run(fork, blocks, start, count))
+    == Place { trace: now.trace, block: fork.block_at(now.position) }
+
+  prove fork.has_true_links(blocks, count - 1)
+  if count > 1 { follows_the_blocks(fork, blocks, entry, count - 1) }
 }

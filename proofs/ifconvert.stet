@@ -109,3 +109,196 @@ proof fn staying_well_formed(new: [Block], original: [Block], fates: [Fate]) {
     prove original[a].label != original[b].label
   }
 }
+
+// What one block of the new code does, with blocks numbered as they were in the original.
+spec fn leap(place: Place, original: [Block], fates: [Fate]) -> Place {
+  at = place.block else return place
+  if at >= min(original.size, fates.size) { return place }
+  place.trace.run(body_after(original[at], fates[at])).leave(exit_after(original[at], fates[at]))
+}
+
+spec fn leaps(place: Place, original: [Block], fates: [Fate], count: Int) -> Place {
+  decreases max(count, 0)
+
+  if count <= 0 {
+    place
+  } else {
+    leap(leaps(place, original, fates, count - 1), original, fates)
+  }
+}
+
+// How many of the original's blocks a leap stands for.
+spec fn leap_length(place: Place, original: [Block], fates: [Fate]) -> Int {
+  opaque
+
+  claim 1 <= result <= 64
+
+  at = place.block else return 1
+  if at >= min(original.size, fates.size) { return 1 }
+  :flattened(replacement) = fates[at] else return 1
+  flattened = replacement.origin.fork
+  if not flattened.is_in(original) { return 1 }
+  walk.blocks_run(flattened, original, place.trace.run(original[at].body), flattened.nodes.size)
+}
+
+spec fn total_length(place: Place, original: [Block], fates: [Fate], count: Int) -> Int {
+  decreases max(count, 0)
+  claim max(count, 0) <= result <= 64 * max(count, 0)
+
+  if count <= 0 { return 0 }
+  total_length(place, original, fates, count - 1)
+    + leap_length(leaps(place, original, fates, count - 1), original, fates)
+}
+
+spec fn is_borrowable(spare: PredicateSet, processor: Processor) -> Bool {
+  every predicate: Predicate {
+    spare.has(predicate) == rules.may_borrow(predicate, processor)
+  }
+}
+
+// However far the original goes on after a leap, it can't tell that from its own blocks, since they
+// differ only in registers that are dead.
+proof fn leaping_once(
+  place: Place,
+  function: Function,
+  fates: [Fate],
+  processor: Processor,
+  spare: PredicateSet,
+  more: Int,
+) {
+  original = function.blocks
+
+  require planner.are_right(fates, original, processor), is_borrowable(spare, processor)
+  require 0 <= more <= 1 << 62
+
+  length = leap_length(place, original, fates)
+  claim leap(place, original, fates)
+    .after(original, more)
+    .agrees(place.after(original, length + more), spare)
+
+  meaning.moves_in_turn(place, original, length, more)
+  unfold leap_length(place, original, fates)
+  if place.block is some(at) and at < fates.size and fates[at] is :flattened(replacement) {
+    flat = replacement.origin
+    start = place.trace.run(original[at].body)
+    a = start.run(flat.code)
+    b = walk.walk(flat.fork, original, start, flat.fork.nodes.size).trace
+    unfold flat.keeps_the_rules(replacement.change, original, processor)
+    meaning.runs_in_turn(place.trace, original[at].body, flat.code)
+    walk.follows_the_blocks(flat.fork, original, place.trace, flat.fork.nodes.size)
+    prove leap(place, original, fates) == Place { trace: a, block: flat.fork.join }
+    prove place.after(original, length) == Place { trace: b, block: flat.fork.join }
+    prove a.agrees(b, flat.free)
+    unfold are_dead(flat.free, original, flat.fork.join)
+    prove leap(place, original, fates)
+      .after(original, more)
+      .agrees(place.after(original, length).after(original, more), flat.free)
+  } else {
+    prove length == 1 and leap(place, original, fates) == place.after(original, 1)
+  }
+}
+
+proof fn leaping(
+  entry: Place,
+  function: Function,
+  fates: [Fate],
+  processor: Processor,
+  spare: PredicateSet,
+  count: Int,
+  more: Int,
+) {
+  original = function.blocks
+
+  require planner.are_right(fates, original, processor), is_borrowable(spare, processor)
+  require count >= 0, more >= 0, more + 64 * count <= 1 << 62
+  decreases count
+
+  claim leaps(entry, original, fates, count)
+    .after(original, more)
+    .agrees(entry.after(original, total_length(entry, original, fates, count) + more), spare)
+
+  if count > 0 {
+    before = leaps(entry, original, fates, count - 1)
+    leaping_once(before, function, fates, processor, spare, more)
+    leaping(
+      entry,
+      function,
+      fates,
+      processor,
+      spare,
+      count - 1,
+      leap_length(before, original, fates) + more,
+    )
+  }
+}
+
+spec fn is_moved_place(new: Place, original: Place, fates: [Fate]) -> Bool {
+  new.trace == original.trace
+    and if original.block is some(at) {
+      new.block is some(moved) and has_moved(moved, at, fates)
+    } else {
+      new.block is none
+    }
+}
+
+proof fn leaps_are_the_new_code(
+  new: [Block],
+  original: [Block],
+  fates: [Fate],
+  start: Trace,
+  count: Int,
+) {
+  require is_rewritten(new, original, fates), count >= 0
+  decreases count
+
+  entry = Place { trace: start, block: 0 }
+  claim is_moved_place(entry.after(new, count), leaps(entry, original, fates, count), fates)
+
+  if count > 0 {
+    leaps_are_the_new_code(new, original, fates, start, count - 1)
+    if leaps(entry, original, fates, count - 1).block is some(at) {
+      prove is_rewritten_at(new, original, fates, at)
+      cases exit_after(original[at], fates[at])
+    }
+  }
+}
+
+proof fn behaving_alike(new: [Block], function: Function, fates: [Fate], processor: Processor) {
+  original = function.blocks
+
+  require is_rewritten(new, original, fates), planner.are_right(fates, original, processor)
+
+  claim rules.behaves_alike(new, original, processor)
+
+  spare = planner.borrowable(processor)
+  prove every start: Trace {
+    every count: Size {
+      any steps in count..64 * count + 1 {
+        entry = Place { trace: start, block: 0 }
+        rules.are_level(
+          entry.after(new, count),
+          new,
+          entry.after(original, steps),
+          original,
+          processor,
+        )
+      }
+    }
+  } by {
+    entry = Place { trace: start, block: 0 }
+    length = total_length(entry, original, fates, count)
+    leaping(entry, function, fates, processor, spare, count, 0)
+    leaps_are_the_new_code(new, original, fates, start, count)
+    if leaps(entry, original, fates, count).block is some(at) {
+      prove is_rewritten_at(new, original, fates, at)
+    }
+
+    prove rules.are_level(
+      entry.after(new, count),
+      new,
+      entry.after(original, length),
+      original,
+      processor,
+    )
+  }
+}
