@@ -41,6 +41,10 @@ pub fn convert(
   processor: Processor = Processor {},
   limits: Limits = Limits {},
 ) -> Conversion fails NoSuchPredicate {
+  spec original = (old function).blocks
+
+  claim fails == any block in original { rules.needs_more_registers(block, processor) }
+
   // Instructions take effect under exactly the conditions they did before, and in the same order.
   claim if succeeds {
     rules.behaves_alike(result.function.blocks, function.blocks, processor)
@@ -49,15 +53,20 @@ pub fn convert(
   usages = function.blocks.map(block => Usage.of(block))
   existing = predicate_set.below(processor.predicate_count)
   for at, usage in usages {
+    invariant every done in 0..at { not rules.needs_more_registers(original[done], processor) }
+
     if usage.mentioned().without(existing).lowest() is some(predicate) {
+      prove liveness.names(original[at], predicate)
+        and rules.needs_more_registers(original[at], processor)
       fail NoSuchPredicate { label: function.blocks[at].label, predicate }
     }
   }
 
   fates = planner.plan(function.blocks, usages, processor, limits)
-  spec (original, plan) = (function, fates)
+  spec (input, plan) = (function, fates)
   conversion = apply(function.into_blocks(), fates)
-  proof behaving_alike(conversion.function.blocks, original, plan, processor)
+  proof behaving_alike(conversion.function.blocks, input, plan, processor)
+  proof accounting(conversion.function.blocks, conversion.changes, original, plan, processor)
   conversion
 }
 

@@ -2,7 +2,7 @@
 
 part proofs/liveness
 
-import ../code { Block, BlockId, Instruction }
+import ../code { Block, BlockId, Instruction, Predicate }
 import ../meaning { Place, Trace, are_dead }
 import ./flow { Flow }
 import ./predicate_set { PredicateSet }
@@ -12,6 +12,14 @@ pub data Usage {
   needed: PredicateSet,    // It may read the value that these had when it was entered.
   replaced: PredicateSet,  // It always writes these.
   written: PredicateSet,   // It may write these.
+}
+
+pub spec fn names(block: Block, predicate: Predicate) -> Bool {
+  predicate_set.tested_by(block.exit).has(predicate) or names_in(block.body, predicate)
+}
+
+spec fn names_in(body: [Instruction], predicate: Predicate) -> Bool {
+  any instruction in body { predicate_set.named_by(instruction).has(predicate) }
 }
 
 // Every register that the block names is in `mentioned`.
@@ -48,9 +56,14 @@ pub spec fn depends_only_on(
 
 pub fn Usage.of(block: Block) -> Usage {
   claim result.covers(block) and result.describes(block)
+  claim every predicate: Predicate { result.mentioned().has(predicate) == names(block, predicate) }
 
   var needed = predicate_set.empty(), replaced = needed, written = needed
   for at, instruction in block.body {
+    invariant every predicate: Predicate {
+      if needed.has(predicate) or written.has(predicate) { names_in(block.body, predicate) }
+    }
+
     invariant replaced.is_within(written) and depends_only_on(block.body[..at], needed, replaced)
     invariant every done in 0..at {
       predicate_set.named_by(block.body[done]).is_within(needed.union(written))

@@ -19,6 +19,8 @@ pub fn only(predicate: Predicate) -> PredicateSet {
 
 // Returns all the registers of a processor that has this many.
 pub fn below(count: PredicateCount) -> PredicateSet {
+  claim every each: Predicate { result.has(each) == (each < count) }
+
   PredicateSet { bits: u64.max_value() >> (64 - count) }
 }
 
@@ -26,7 +28,15 @@ pub fn PredicateSet.has(self, predicate: Predicate) -> Bool { (@bits >> predicat
 
 pub fn PredicateSet.size(self) -> Int { @bits.count_ones() }
 
-pub fn PredicateSet.lowest(self) -> Predicate? { Predicate.of(@bits.trailing_zeros()) }
+pub fn PredicateSet.lowest(self) -> Predicate? {
+  claim if result is some(predicate) {
+    @has(predicate)
+  } else {
+    every each: Predicate { not @has(each) }
+  }
+
+  Predicate.of(@bits.trailing_zeros())
+}
 
 pub fn PredicateSet.union(self, other: PredicateSet) -> PredicateSet {
   claim every each: Predicate { result.has(each) == (@has(each) or other.has(each)) }

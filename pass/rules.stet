@@ -1,17 +1,25 @@
 // The rules that the pass has to keep, for claims to use.
 
-import ../code { Block, BlockId, Instruction, Predicate }
+import ../code { Block, BlockId, Exit, Instruction, Predicate }
 import ../meaning { Place, Trace, are_dead }
 import ../processor { Processor }
 import ../report { Change }
 import ./cost
 import ./flatten
 import ./fork { Fork }
+import ./liveness
 import ./predicate_set { PredicateSet }
 import ./walk { walk }
 
 pub spec fn has_call(body: [Instruction]) -> Bool {
   any instruction in body { instruction.operation is :call(_) }
+}
+
+// The block reads, writes or tests a predicate register that the processor doesn't have.
+pub spec fn needs_more_registers(block: Block, processor: Processor) -> Bool {
+  any predicate: Predicate {
+    predicate >= processor.predicate_count and liveness.names(block, predicate)
+  }
 }
 
 pub spec fn may_borrow(predicate: Predicate, processor: Processor) -> Bool {
@@ -55,6 +63,47 @@ pub spec fn are_same_block(a: BlockId?, new: [Block], b: BlockId?, original: [Bl
       and x < new.size
       and y < original.size
       and new[x].label == original[y].label
+}
+
+// A block of the new code is one of the original's, with the same instructions and the same exit.
+pub spec fn is_untouched(block: Block, new: [Block], original: [Block]) -> Bool {
+  any was in original {
+    was.label == block.label
+      and was.body == block.body
+      and is_same_exit(block.exit, new, was.exit, original)
+  }
+}
+
+pub spec fn is_same_exit(a: Exit, new: [Block], b: Exit, original: [Block]) -> Bool {
+  are_same_block(a.target(true), new, b.target(true), original)
+    and are_same_block(a.target(false), new, b.target(false), original)
+    and if a is :branch(x) {
+      b is :branch(y) and x.condition == y.condition and x.profile == y.profile
+    } else {
+      b is not :branch(_)
+    }
+}
+
+// A block of the new code is the head of a fork, followed by that fork's flat code and a jump to
+// its join. The fork was flattened by the rules, and this change is its report.
+pub spec fn is_flattened(
+  block: Block,
+  change: Change,
+  new: [Block],
+  original: [Block],
+  processor: Processor,
+) -> Bool {
+  any flat: Flattening {
+    flat.keeps_the_rules(change, original, processor) and flat.has_made(block, new, original)
+  }
+}
+
+pub spec fn Flattening.has_made(self, block: Block, new: [Block], original: [Block]) -> Bool {
+  @fork.nodes.first() is some(node)
+    and original.get(node.block) is some(head)
+    and block.label == head.label
+    and block.body == head.body + @code
+    and is_same_exit(block.exit, new, :jump(@fork.join), original)
 }
 
 // A fork, the code that has replaced it, and the registers which that code could borrow.

@@ -302,3 +302,67 @@ proof fn behaving_alike(new: [Block], function: Function, fates: [Fate], process
     )
   }
 }
+
+proof fn placing(new: [Block], original: [Block], fates: [Fate], processor: Processor, at: Int) {
+  require is_rewritten(new, original, fates), planner.are_right(fates, original, processor)
+  require survives(fates, at)
+  claim new.get(position(fates, at)) is some(block)
+    and block.label == original[at].label
+    and original[at].body.is_prefix_of(block.body)
+    and if fates[at] is :flattened(replacement) {
+      rules.is_flattened(block, replacement.change, new, original, processor)
+    } else {
+      rules.is_untouched(block, new, original)
+    }
+
+  prove is_rewritten_at(new, original, fates, at)
+
+  made = new[position(fates, at)]
+  exit = exit_after(original[at], fates[at])
+  prove every is_true: Bool {
+    rules.are_same_block(made.exit.target(is_true), new, exit.target(is_true), original)
+  } by {
+    if exit.target(is_true) is some(target) { prove is_rewritten_at(new, original, fates, target) }
+  }
+
+  prove rules.is_same_exit(made.exit, new, exit, original)
+  if fates[at] is :flattened(flattened) { prove flattened.origin.has_made(made, new, original) }
+}
+
+proof fn accounting(
+  new: [Block],
+  changes: [Change],
+  original: [Block],
+  fates: [Fate],
+  processor: Processor,
+) {
+  require is_rewritten(new, original, fates), planner.are_right(fates, original, processor)
+  require lists_the_changes(changes, fates, fates.size)
+
+  claim every at in 0..new.size {
+    rules.is_untouched(new[at], new, original) or any change in changes {
+      rules.is_flattened(new[at], change, new, original, processor)
+    }
+  } by {
+    placing(new, original, fates, processor, origin(fates, at, fates.size))
+  }
+
+  claim every change in changes {
+    any block in new { rules.is_flattened(block, change, new, original, processor) }
+  } by {
+    if fates.find_where(fate => fate is :flattened(replacement) and replacement.change == change)
+        is some(at) {
+      placing(new, original, fates, processor, at)
+    }
+  }
+
+  claim every at in 0..original.size {
+    if rules.has_call(original[at].body) {
+      any block in new {
+        block.label == original[at].label and original[at].body.is_prefix_of(block.body)
+      }
+    }
+  } by {
+    placing(new, original, fates, processor, at)
+  }
+}
