@@ -1,7 +1,9 @@
 // Runs random functions before and after the pass, and compares everything that they do.
 
 import random { Rng }
-import ../code { BlockId, Function, Operation }
+import ../code {
+  Block, BlockId, Branch, Condition, Exit, Function, Instruction, Operation, Profile,
+}
 import ../ifconvert { Limits, convert }
 import ../pass/helpers { parse }
 import ../pass/samples
@@ -145,4 +147,61 @@ test "a fork of the most blocks that can be allowed is flattened as a whole" {
   var start = State {}
   start.registers[0] = each(0, 1, 31, 62, 63)
   expect trace(conversion.function, start, 0).effects == trace(original, start, 0).effects
+}
+
+// The proofs only cover a call that returns. The pass would panic if it took a block that has
+// another entrance for a side, so these graphs have edges to anywhere, and dead code.
+fn any_exit(number: Int, block_count: Int) -> Exit {
+  if number == 0 { return :finish }
+  if number <= block_count { return :jump(BlockId(number - 1)) }
+  pair = number - block_count - 1
+  :branch(Branch {
+    condition: Condition { predicate: 0 },
+    if_true: BlockId(pair / block_count),
+    if_false: BlockId(pair % block_count),
+    profile: Profile { runs: 1, taken: 0.5, missed: 0.5 },
+  })
+}
+
+fn exit_count(block_count: Int) -> Int { 1 + block_count + block_count * block_count }
+
+fn graph(exits: [Int]) -> Function {
+  Function.new(List.filled_by(exits.size, at => Block {
+    label: "b{at}",
+    body: [
+      Instruction { operation: :compute(0, :add, :register(0), :constant(i32(at + 1))) },
+      Instruction { operation: :compute(1, :remainder, :register(0), :constant(3)) },
+      Instruction { operation: :compare(0, :equal, :register(1), :constant(0)) },
+    ],
+    exit: any_exit(exits[at], exits.size),
+  }))
+}
+
+test "every graph of up to four blocks is converted" {
+  set_time_limit(120s)
+  size = each(1..=4)
+  choices = exit_count(size)
+  var changes = 0
+  for number in 0..choices.pow(size) {
+    exits = List.filled_by(size, at => number / choices.pow(at) % choices)
+    changes += convert(graph(exits), eager(8)).changes.size
+  }
+
+  expect changes > 0
+}
+
+test "behavior is kept in larger graphs whose edges lead anywhere" {
+  set_time_limit(120s)
+  var rng = random.new(1), nested = 0
+  for _ in 0..5000 {
+    size = rng.between(5, 8)
+    original = graph(List.filled_by(size, _ => rng.below(exit_count(size))))
+    conversion = convert(original, eager(8))
+    if conversion.changes.any(change => change.branches_removed > 1) {
+      nested += 1
+      expect_same_behavior(original, conversion.function, 0, edit rng)
+    }
+  }
+
+  expect nested > 20
 }
