@@ -47,7 +47,37 @@ pub fn convert(
 
   // Instructions take effect under exactly the conditions they did before, and in the same order.
   claim if succeeds {
-    rules.behaves_alike(result.function.blocks, function.blocks, processor)
+    rules.behaves_alike(result.function.blocks, original, processor)
+  }
+
+  // Each block is as it was, or else is a flattened fork that's reported. Such a fork has no call,
+  // borrows only registers that are free, and saves at least the gain that's reported.
+  claim if succeeds {
+    new = result.function.blocks
+    every block in new {
+      rules.is_untouched(block, new, original) or any change in result.changes {
+        rules.is_flattened(block, change, new, original, processor)
+      }
+    }
+  }
+
+  // No other gain is reported.
+  claim if succeeds {
+    new = result.function.blocks
+    every change in result.changes {
+      any block in new { rules.is_flattened(block, change, new, original, processor) }
+    }
+  }
+
+  // A block that has a call is never absorbed, so no call moves or gets a guard.
+  claim if succeeds {
+    every was in original {
+      if rules.has_call(was.body) {
+        any block in result.function.blocks {
+          block.label == was.label and was.body.is_prefix_of(block.body)
+        }
+      }
+    }
   }
 
   usages = function.blocks.map(block => Usage.of(block))

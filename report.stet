@@ -32,7 +32,11 @@ internal fn Change.new(
 }
 
 // The cycles that are saved each time the fork runs.
-pub fn Change.gain(self) -> Cycles { @costs.branching - @costs.flat }
+pub fn Change.gain(self) -> Cycles {
+  claim result > 0 and @costs.flat + result == @costs.branching
+
+  @costs.branching - @costs.flat
+}
 
 const million = 1_000_000
 
