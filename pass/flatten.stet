@@ -239,6 +239,7 @@ fn Flattener.add_body(edit self, body: [Instruction], guard: Condition) {
   // `scratch` holds the block's guard combined with `combined`.
   var scratch: Predicate? = none, combined: Condition? = none
   spec spare = @pool.available
+  spec job = BodyJob { earlier: @code, body, guard, spare }
   for at, instruction in body {
     invariant @loans == old @loans and @groups == old @groups and @guards == old @guards
     invariant @pool.lendable == old @pool.lendable
@@ -250,13 +251,9 @@ fn Flattener.add_body(edit self, body: [Instruction], guard: Condition) {
     }
 
     invariant if combined is some(own) { not spare.has(own.predicate) }
-    invariant every start: Trace {
-      is_in_step(start.run(@code), start.run(old @code), guard, body[..at], spare)
-        and is_combined(start.run(@code), scratch, guard, combined)
-    }
+    invariant keeps_step(@code, job, at, scratch, combined)
 
     spec var before = @code
-    spec had = combined
     operation = instruction.operation
     if instruction.guard is some(own) {
       predicate = scratch else @borrow()
@@ -265,27 +262,7 @@ fn Flattener.add_body(edit self, body: [Instruction], guard: Condition) {
         @code.push(Instruction { operation: :both(predicate, guard, own) })
       }
 
-      prove every start: Trace {
-        is_in_step(start.run(@code), start.run(old @code), guard, body[..at], spare)
-          and is_combined(start.run(@code), predicate, guard, own)
-      } by {
-        if had != own {
-          meaning.runs_one_more(start, before, Instruction {
-            operation: :both(predicate, guard, own),
-          })
-
-          combining(
-            start.run(before),
-            start.run(old @code),
-            guard,
-            body[..at],
-            spare,
-            predicate,
-            own,
-          )
-        }
-      }
-
+      proof combining(before, @code, job, at, predicate, combined, own)
       spec before = @code
       combined = own
       @code.push(Instruction { operation, guard: Condition { predicate } })
@@ -293,20 +270,12 @@ fn Flattener.add_body(edit self, body: [Instruction], guard: Condition) {
       @code.push(Instruction { operation, guard })
     }
 
+    spec had = combined
     if combined is some(own) and predicate_set.written_by(instruction).has(own.predicate) {
       combined = none
     }
 
-    spec added = @code[@code.size - 1]
-    prove @code == before + [added]
-    prove every start: Trace {
-      is_in_step(start.run(@code), start.run(old @code), guard, body[..at + 1], spare)
-        and is_combined(start.run(@code), scratch, guard, combined)
-    } by {
-      meaning.runs_one_more(start, before, added)
-      guarding(start.run(before), start.run(old @code), guard, body, at, spare, added)
-      meaning.step_leaves_alone(start.run(before), added)
-    }
+    proof guarding(before, @code, job, at, scratch, had, combined)
   }
 
   if scratch is some(predicate) { @pool.give_back(predicate) }

@@ -12,66 +12,107 @@ spec fn run_if(start: Trace, guard: Condition, body: [Instruction]) -> Trace {
   if start.holds(guard) { start.run(body) } else { start }
 }
 
-// The flat code has done as much of a block as it should have, and hasn't changed the block's
-// guard.
-spec fn is_in_step(
-  flat: Trace,
-  entry: Trace,
+// A block that's being added after the `earlier` code. The `spare` registers aren't on loan.
+spec data BodyJob {
+  earlier: List<Instruction>,
+  body: List<Instruction>,
   guard: Condition,
-  done: [Instruction],
   spare: PredicateSet,
-) -> Bool {
-  flat.agrees(run_if(entry, guard, done), spare) and flat.holds(guard) == entry.holds(guard)
 }
 
-spec fn is_combined(
+// The code has done what the block's first instructions should, and hasn't changed the block's
+// guard. The scratch register holds that guard together with `combined`.
+spec fn is_in_step(
   flat: Trace,
+  start: Trace,
+  job: BodyJob,
+  count: Int,
   scratch: Predicate?,
-  guard: Condition,
   combined: Condition?,
 ) -> Bool {
-  predicate = scratch else return true
-  own = combined else return true
-  flat.predicates[predicate] == (flat.holds(guard) and flat.holds(own))
+  entry = start.run(job.earlier)
+  0 <= count <= job.body.size
+    and flat.agrees(run_if(entry, job.guard, job.body[..count]), job.spare)
+    and flat.holds(job.guard) == entry.holds(job.guard)
+    and if scratch is some(predicate) and combined is some(own) {
+      flat.predicates[predicate] == (flat.holds(job.guard) and flat.holds(own))
+    } else {
+      true
+    }
+}
+
+spec fn keeps_step(
+  code: [Instruction],
+  job: BodyJob,
+  count: Int,
+  scratch: Predicate?,
+  combined: Condition?,
+) -> Bool {
+  every start: Trace {
+    is_in_step(start.run(code), start, job, count, scratch, combined)
+  }
 }
 
 proof fn combining(
-  flat: Trace,
-  entry: Trace,
-  guard: Condition,
-  done: [Instruction],
-  spare: PredicateSet,
+  before: [Instruction],
+  after: [Instruction],
+  job: BodyJob,
+  at: Int,
   scratch: Predicate,
+  had: Condition?,
   own: Condition,
 ) {
-  require is_in_step(flat, entry, guard, done, spare)
-  require spare.has(scratch), not spare.has(guard.predicate), not spare.has(own.predicate)
+  added = Instruction { operation: :both(scratch, job.guard, own) }
 
-  after = flat.step(Instruction { operation: :both(scratch, guard, own) })
-  claim is_in_step(after, entry, guard, done, spare) and is_combined(after, scratch, guard, own)
+  require keeps_step(before, job, at, scratch, had)
+  require job.spare.has(scratch),
+    not job.spare.has(job.guard.predicate),
+    not job.spare.has(own.predicate)
+  require after == if had == own { before } else { before + [added] }
+
+  claim every start: Trace { is_in_step(start.run(after), start, job, at, scratch, own) } by {
+    prove is_in_step(start.run(before), start, job, at, scratch, had)
+    meaning.runs_one_more(start, before, added)
+  }
 }
 
 proof fn guarding(
-  flat: Trace,
-  entry: Trace,
-  guard: Condition,
-  body: [Instruction],
+  before: [Instruction],
+  after: [Instruction],
+  job: BodyJob,
   at: Int,
-  spare: PredicateSet,
-  added: Instruction,
+  scratch: Predicate?,
+  had: Condition?,
+  combined: Condition?,
 ) {
-  require 0 <= at < body.size, is_in_step(flat, entry, guard, body[..at], spare)
-  require predicate_set.read_by(body[at]).avoids(spare)
-  require not predicate_set.written_by(body[at]).has(guard.predicate)
-  require added.operation == body[at].operation
-  require flat.enables(added) == (flat.holds(guard) and flat.enables(body[at]))
-  claim is_in_step(flat.step(added), entry, guard, body[..at + 1], spare)
+  require 0 <= at < job.body.size, keeps_step(before, job, at, scratch, had)
 
-  if flat.holds(guard) {
-    prove flat.step(added) == flat.step(body[at])
-    prove entry.run(body[..at + 1]) == entry.run(body[..at]).step(body[at])
-    meaning.steps_alike(flat, entry.run(body[..at]), body[at], spare)
-    meaning.step_leaves_alone(flat, body[at])
+  own = job.body[at]
+  written = predicate_set.written_by(own)
+
+  require predicate_set.named_by(own).avoids(job.spare), not written.has(job.guard.predicate)
+  require if scratch is some(predicate) { job.spare.has(predicate) }
+  require if combined is some(still) { had == still and not written.has(still.predicate) }
+  require if own.guard is none {
+    after == before + [Instruction { ..own, guard: job.guard }]
+  } else {
+    had == own.guard
+      and scratch is some(predicate)
+      and after == before + [Instruction { ..own, guard: Condition { predicate } }]
+  }
+
+  claim every start: Trace {
+    is_in_step(start.run(after), start, job, at + 1, scratch, combined)
+  } by {
+    (flat, entry, added) = (start.run(before), start.run(job.earlier), after[after.size - 1])
+    prove is_in_step(flat, start, job, at, scratch, had)
+    meaning.runs_one_more(start, before, added)
+    prove start.run(after) == if flat.holds(job.guard) { flat.step(own) } else { flat }
+    if flat.holds(job.guard) {
+      prove entry.run(job.body[..at + 1]) == entry.run(job.body[..at]).step(own)
+      meaning.steps_alike(flat, entry.run(job.body[..at]), own, job.spare)
+      meaning.step_leaves_alone(flat, own)
+    }
   }
 }
 
