@@ -83,11 +83,7 @@ pub fn convert(
   usages = function.blocks.map(block => Usage.of(block))
   existing = predicate_set.below(processor.predicate_count)
   for at, usage in usages {
-    invariant every done in 0..at { not rules.needs_more_registers(original[done], processor) }
-
     if usage.mentioned().without(existing).lowest() is some(predicate) {
-      prove liveness.names(original[at], predicate)
-        and rules.needs_more_registers(original[at], processor)
       fail NoSuchPredicate { label: function.blocks[at].label, predicate }
     }
   }
@@ -110,7 +106,6 @@ fn apply(take blocks: List<Block>, take fates: List<Fate>) -> Conversion {
   var changes = List<Change>(), kept = List<Kept>()
   var new_ids = List<BlockId?>.filled(blocks.size, none), count = 0
   for at, fate in take fates {
-    invariant blocks.size == original.size and new_ids.size == original.size
     invariant count == position(plan, at) and lists_the_changes(changes, plan, at)
     invariant every next in at..blocks.size {
       blocks[next] == original[next] and new_ids[next] is none
@@ -143,21 +138,8 @@ fn apply(take blocks: List<Block>, take fates: List<Fate>) -> Conversion {
   }
 
   blocks.truncate(count)
-  spec packed = blocks
-  prove are_new_ids(new_ids, plan)
-  for at, edit block in blocks {
-    invariant blocks.size == packed.size
-    invariant every next in at..blocks.size { blocks[next] == packed[next] }
-    invariant every done in 0..at {
-      blocks[done].label == packed[done].label
-        and blocks[done].body == packed[done].body
-        and is_renumbered(blocks[done].exit, packed[done].exit, plan)
-    }
+  for edit block in blocks { renumber(edit block.exit, new_ids, proof_only(plan)) }
 
-    renumber(edit block.exit, new_ids, proof_only(plan))
-  }
-
-  prove is_rewritten(blocks, original, plan)
   proof staying_well_formed(blocks, original, plan)
   Conversion { function: Function.rewritten(blocks), changes, kept }
 }

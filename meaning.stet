@@ -112,17 +112,10 @@ pub proof fn steps_alike(a: Trace, b: Trace, instruction: Instruction, ignored: 
       .agrees(b.step(instruction), ignored.without(predicate_set.written_by(instruction)))
   }
 
-  prove a.enables(instruction) == b.enables(instruction)
-
   operation = instruction.operation
   prove if operation is :set(_, x) { a.holds(x) == b.holds(x) }
   prove if operation is :both(_, x, y) | :either(_, x, y) {
     a.holds(x) == b.holds(x) and a.holds(y) == b.holds(y)
-  }
-
-  prove a.perform(operation)
-      .agrees(b.perform(operation), ignored.without(predicate_set.written_by(instruction))) by {
-    cases operation
   }
 }
 
@@ -153,7 +146,6 @@ pub proof fn run_leaves_alone(start: Trace, code: [Instruction], predicate: Pred
   if code.size > 0 {
     rest = code[..code.size - 1]
     run_leaves_alone(start, rest, predicate)
-    step_leaves_alone(start.run(rest), code[code.size - 1])
   }
 }
 

@@ -98,6 +98,8 @@ pub fn estimate(
   chances[0] = 1
   proof starting(fork, blocks, processor, chances)
   for at, node in fork.nodes {
+    // The total so far, and the exact cost of what each later chance leads to, are together no more
+    // than the exact cost of the fork.
     invariant is_within_total(fork, blocks, processor, total.branching, chances, at)
 
     spec (was_total, was_chances) = (total.branching, chances)
@@ -115,18 +117,15 @@ pub fn estimate(
     }
 
     total.branching += portion(cost, chance)
-    prove cost.units * million <= node_cost(fork, blocks, processor, at)
     spec taken = profile_at(fork, blocks, at)?.taken.units else million
     spec to_true = chance.units * taken / million
     spec to_false = chance.units * (million - taken) / million
-    prove have_gained(was_chances, chances, node, to_true, to_false)
     proof spending(
       fork, blocks, processor, at, was_total, was_chances, total.branching, chances, cost.units,
       to_true, to_false,
     )
   }
 
-  proof finishing(fork, blocks, processor, total.branching, chances)
   total
 }
 

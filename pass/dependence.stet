@@ -76,9 +76,10 @@ pub fn deciding_edges(fork: Fork, blocks: [Block]) -> [Edges; 65] {
   claim every at in 1..fork.nodes.size { result[at].decide(at, fork, blocks) }
 
   var deciders = [Edges {}; 65]
-  proof nothing_is_followed_at_first(fork, blocks)
   for at, node in fork.nodes {
     invariant every done in 1..at { deciders[done].decide(done, fork, blocks) }
+
+    // A later node has gathered the edges by which the earlier ones send a run to it.
     invariant every next in at..fork.nodes.size {
       deciders[next].is_ready_for(next, fork, blocks, at)
     }
@@ -110,7 +111,6 @@ pub fn deciding_edges(fork: Fork, blocks: [Block]) -> [Edges; 65] {
       deciders[node.if_true].add(edges)
     }
 
-    prove fork.has_true_links(blocks, at)
     prove every next in at + 1..fork.nodes.size {
       deciders[next].is_ready_for(next, fork, blocks, at + 1)
     } by {
@@ -159,7 +159,6 @@ pub fn find_groups(fork: Fork, blocks: [Block], edit groups: List<Group>) {
   groups.clear()
   var needed_branches: u64 = 0
   for at in reverse 1..fork.nodes.size {
-    invariant every group in groups { group.is_sound(fork, blocks) }
     invariant every group in groups { group.edges.sources() & ~needed_branches == 0 }
     invariant every done in at..fork.nodes.size {
       is_grouped(groups, done)

@@ -94,6 +94,9 @@ pub fn Flattener.flatten(edit self, fork: Fork, blocks: [Block], free: Predicate
   for at in 1..fork.nodes.size {
     invariant @groups == groups and @pool.lendable == free and @has_registers(at)
     invariant @borrows_all_guards_but(opener, is_overwritten)
+
+    // The code so far does what the earlier nodes do, and each guard that's still needed holds
+    // exactly if one of its edges has been followed.
     invariant @follows(fork, blocks, at)
     invariant every instruction in @code {
       is_logic_on(instruction, free) or is_from(instruction, fork, blocks)
@@ -241,8 +244,6 @@ fn Flattener.add_body(edit self, body: [Instruction], guard: Condition) {
   spec spare = @pool.available
   spec job = BodyJob { earlier: @code, body, guard, spare }
   for at, instruction in body {
-    invariant @loans == old @loans and @groups == old @groups and @guards == old @guards
-    invariant @pool.lendable == old @pool.lendable
     invariant @has_added_only(old @code, body)
     invariant if scratch is some(predicate) {
       spare.has(predicate) and @pool.available == spare.without(predicate_set.only(predicate))
@@ -250,7 +251,6 @@ fn Flattener.add_body(edit self, body: [Instruction], guard: Condition) {
       @pool.available == spare and combined is none
     }
 
-    invariant if combined is some(own) { not spare.has(own.predicate) }
     invariant keeps_step(@code, job, at, scratch, combined)
 
     spec var before = @code
@@ -306,15 +306,9 @@ fn Flattener.add_branch(edit self, node: Int, guard: Condition, condition: Condi
     }
   }
 
-  prove every group in @groups {
-    (group.edges.sources() & bit(node) != 0) == group.edges.leave(node)
-  }
-
   last = @groups.find_last_where(group => group.edges.sources() & bit(node) != 0) else return
   for at in 0..last + 1 {
-    invariant @groups == old @groups and @pool.lendable == old @pool.lendable
     invariant @has_added_only(old @code, [])
-    invariant @has_registers(node + 1) and @has_only_borrowed_since(old self)
     invariant every next in at..@groups.size { @guards[next] == (old @guards)[next] }
     invariant at > last or not @pool.available.has(guard.predicate)
     invariant every start: Trace {
@@ -374,12 +368,6 @@ fn Flattener.add_edge(
   } else {
     @code.push(Instruction { operation: :both(@start_guard(group), guard, edge) })
   }
-
-  prove every start: Trace {
-    @has_added(old @code, old @guards, start, group, guard, edge)
-  } by {
-    meaning.runs_one_more(start, old @code, @code[@code.size - 1])
-  }
 }
 
 // Gives a group a register for its guard.
@@ -431,15 +419,6 @@ fn Flattener.end_loans(edit self, node: Int) {
   claim @pool.lendable == old @pool.lendable
 
   while @loans.find_where(loan => loan.last_node <= node) is some(at) {
-    invariant @pool.lendable == old @pool.lendable
-    invariant every loan in @loans { (old @loans).has(loan) }
-    invariant every predicate: Predicate {
-      if @pool.available.has(predicate) {
-        (old @pool.available).has(predicate)
-          or any loan in old @loans { loan.predicate == predicate and loan.last_node <= node }
-      }
-    }
-
     @pool.give_back(@loans.swap_remove(at).predicate)
   }
 }

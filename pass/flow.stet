@@ -38,20 +38,11 @@ spec fn edge_count(target: Int, blocks: [Block], count: Int) -> Int {
   edge_count(target, blocks, count - 1) + edges_to(target, blocks[count - 1].exit)
 }
 
-proof fn edge_count_grows(target: Int, blocks: [Block], count: Int) {
-  require 0 <= count <= blocks.size
-  decreases blocks.size - count
-  claim edge_count(target, blocks, count) <= edge_count(target, blocks, blocks.size)
-
-  if count < blocks.size { edge_count_grows(target, blocks, count + 1) }
-}
-
 pub fn Flow.new(blocks: [Block]) -> Flow {
   claim if code.lead_to_each_other(blocks) { result.has_every_edge(blocks) }
 
   var starts = List<Size>.filled(blocks.size + 1, 0)
   for at, block in blocks {
-    invariant starts.size == blocks.size + 1
     invariant every each in 0..starts.size { starts[each] == edge_count(each, blocks, at) }
 
     block.exit.each_target(target => { starts[target] += 1 })
@@ -59,8 +50,6 @@ pub fn Flow.new(blocks: [Block]) -> Flow {
 
   spec counts = starts
   for at in 0..blocks.size {
-    invariant starts.size == counts.size
-    invariant every each in at + 1..starts.size { starts[each] == counts[each] }
     invariant every each in 0..at { starts[each + 1] == starts[each] + counts[each + 1] }
     invariant every later in 0..at + 1 {
       every earlier in 0..later { starts[earlier] <= starts[later] - counts[later] }
@@ -73,7 +62,6 @@ pub fn Flow.new(blocks: [Block]) -> Flow {
   spec ends = starts
   var sources = List.filled(starts[blocks.size], BlockId(0))
   for at, block in blocks {
-    invariant starts.size == ends.size
     invariant every each in 0..starts.size {
       starts[each] == ends[each] - edge_count(each, blocks, at)
     }
@@ -86,9 +74,7 @@ pub fn Flow.new(blocks: [Block]) -> Flow {
       }
     }
 
-    prove every each in 0..starts.size { edge_count(each, blocks, at + 1) <= counts[each] } by {
-      edge_count_grows(each, blocks, at + 1)
-    }
+    prove every each in 0..starts.size { edge_count(each, blocks, at + 1) <= counts[each] }
 
     spec (was_starts, was_sources) = (starts, sources)
     block.exit.each_target(target => {
@@ -103,12 +89,6 @@ pub fn Flow.new(blocks: [Block]) -> Flow {
     prove every each in 0..starts.size {
       every slot in 0..sources.size {
         if was_starts[each] <= slot < ends[each] { sources[slot] == was_sources[slot] }
-      }
-    }
-
-    prove every is_true: Bool {
-      if block.exit.target(is_true) is some(target) {
-        starts[target] < ends[target] and sources[starts[target]] == at
       }
     }
   }

@@ -73,7 +73,6 @@ pub fn Finder.find(edit self, blocks: [Block], flow: Flow, head: BlockId, limits
 
   var instruction_count = 0
   while @frontier.size > 1 {
-    invariant 1 <= @fork.nodes.size <= 64 and @fork.nodes[0].block == head
     invariant @knows_every_target(blocks)
 
     // Taking the latest finishes one side before the next, which needs fewer predicates at once.
@@ -162,10 +161,6 @@ fn Fork.link(edit self, blocks: [Block]) {
   }
 
   for at in 0..@nodes.size {
-    invariant @nodes.size == old @nodes.size and @join == old @join
-    invariant every each in 0..@nodes.size { @nodes[each].block == (old @nodes)[each].block }
-    invariant every done in 0..at { @has_true_links(blocks, done) }
-
     (if_true, if_false) = match blocks[@nodes[at].block].exit {
       :jump(target) => (target, target)
       :branch(branch) => (branch.if_true, branch.if_false)

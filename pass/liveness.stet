@@ -104,7 +104,6 @@ pub fn live_on_entry(usages: [Usage], flow: Flow) -> List<PredicateSet> {
 
   var live = usages.map(usage => usage.needed)
   var waiting = List.filled_by(usages.size, at => BlockId(at))
-  prove every at in 0..usages.size { waiting[at] == at }
   while waiting.pop() is some(block) {
     invariant has_needs(live, usages)
     invariant every source in 0..usages.size {
@@ -117,7 +116,6 @@ pub fn live_on_entry(usages: [Usage], flow: Flow) -> List<PredicateSet> {
 
     sources = flow.predecessors(block)
     for at, source in sources {
-      invariant has_needs(live, usages)
       invariant every from in 0..usages.size {
         every target in 0..usages.size {
           if flow.has_edge(from, target) {

@@ -103,6 +103,7 @@ pub fn plan(
   // done without it.
   var finder = Finder.new(), flattener = Flattener.new()
   for head in flow.postorder(blocks) {
+    // A replacement is about the original blocks, so it stays right whatever else is flattened.
     invariant are_right(fates, blocks, processor)
 
     if blocks[head].exit is not :branch(_) { continue }
@@ -112,11 +113,7 @@ pub fn plan(
     }
 
     fates[head] = :flattened(Box.of(replacement))
-    for node in finder.fork.nodes[1..] {
-      invariant are_right(fates, blocks, processor)
-
-      fates[node.block] = :absorbed
-    }
+    for node in finder.fork.nodes[1..] { fates[node.block] = :absorbed }
   }
 
   fates
@@ -162,9 +159,6 @@ fn consider(
   change = Change.new(blocks[head].label, branches, flattener.borrowed.size(), profile.runs, costs)
   spec origin = Flattening { fork, code: flattener.code, free }
   prove origin.has_the_same_effects(blocks)
-  prove origin.pays(change, blocks, facts.processor)
-  prove origin.borrows_safely(blocks, facts.processor)
-  prove origin.keeps_the_rules(change, blocks, facts.processor)
   Replacement { code: flattener.code, join: fork.join, change, origin: proof_only(origin) }
 }
 

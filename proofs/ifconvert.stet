@@ -193,8 +193,6 @@ proof fn leaping_once(
     prove leap(place, original, fates)
       .after(original, more)
       .agrees(place.after(original, length).after(original, more), flat.free)
-  } else {
-    prove length == 1 and leap(place, original, fates) == place.after(original, 1)
   }
 }
 
@@ -256,10 +254,6 @@ proof fn leaps_are_the_new_code(
 
   if count > 0 {
     leaps_are_the_new_code(new, original, fates, start, count - 1)
-    if leaps(entry, original, fates, count - 1).block is some(at) {
-      prove is_rewritten_at(new, original, fates, at)
-      cases exit_after(original[at], fates[at])
-    }
   }
 }
 
@@ -286,20 +280,8 @@ proof fn behaving_alike(new: [Block], function: Function, fates: [Fate], process
     }
   } by {
     entry = Place { trace: start, block: 0 }
-    length = total_length(entry, original, fates, count)
     leaping(entry, function, fates, processor, spare, count, 0)
     leaps_are_the_new_code(new, original, fates, start, count)
-    if leaps(entry, original, fates, count).block is some(at) {
-      prove is_rewritten_at(new, original, fates, at)
-    }
-
-    prove rules.are_level(
-      entry.after(new, count),
-      new,
-      entry.after(original, length),
-      original,
-      processor,
-    )
   }
 }
 
@@ -314,19 +296,6 @@ proof fn placing(new: [Block], original: [Block], fates: [Fate], processor: Proc
     } else {
       rules.is_untouched(block, new, original)
     }
-
-  prove is_rewritten_at(new, original, fates, at)
-
-  made = new[position(fates, at)]
-  exit = exit_after(original[at], fates[at])
-  prove every is_true: Bool {
-    rules.are_same_block(made.exit.target(is_true), new, exit.target(is_true), original)
-  } by {
-    if exit.target(is_true) is some(target) { prove is_rewritten_at(new, original, fates, target) }
-  }
-
-  prove rules.is_same_exit(made.exit, new, exit, original)
-  if fates[at] is :flattened(flattened) { prove flattened.origin.has_made(made, new, original) }
 }
 
 proof fn accounting(
@@ -349,11 +318,6 @@ proof fn accounting(
 
   claim every change in changes {
     any block in new { rules.is_flattened(block, change, new, original, processor) }
-  } by {
-    if fates.find_where(fate => fate is :flattened(replacement) and replacement.change == change)
-        is some(at) {
-      placing(new, original, fates, processor, at)
-    }
   }
 
   claim every at in 0..original.size {
@@ -362,7 +326,5 @@ proof fn accounting(
         block.label == original[at].label and original[at].body.is_prefix_of(block.body)
       }
     }
-  } by {
-    placing(new, original, fates, processor, at)
   }
 }

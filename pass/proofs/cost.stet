@@ -43,13 +43,9 @@ proof fn going_deeper(fork: Fork, blocks: [Block], processor: Processor, at: Int
   claim cost_from(fork, blocks, processor, at, depth + 1)
     == million * cost_from(fork, blocks, processor, at, depth)
 
-  unfold cost_from(fork, blocks, processor, at, depth + 1)
-  unfold cost_from(fork, blocks, processor, at, depth)
   if at < fork.nodes.size {
-    prove fork.has_true_links(blocks, at)
     going_deeper(fork, blocks, processor, fork.nodes[at].if_true, depth - 1)
     going_deeper(fork, blocks, processor, fork.nodes[at].if_false, depth - 1)
-    prove scale(depth + 1) == million * scale(depth)
   }
 }
 
@@ -74,17 +70,6 @@ proof fn starting(fork: Fork, blocks: [Block], processor: Processor, chances: [S
   claim is_within_total(fork, blocks, processor, 0, chances, 0)
 
   nothing_ahead(fork, blocks, processor, chances, 1)
-}
-
-proof fn finishing(
-  fork: Fork,
-  blocks: [Block],
-  processor: Processor,
-  spent: Cycles,
-  chances: [Share; 65],
-) {
-  require is_within_total(fork, blocks, processor, spent, chances, fork.nodes.size)
-  claim costs_at_least(spent, fork, blocks, processor)
 }
 
 proof fn sharing_out(
@@ -115,10 +100,6 @@ proof fn sharing_out(
 
   if from < fork.nodes.size {
     sharing_out(fork, blocks, processor, before, after, node, to_true, to_false, from + 1)
-    cases node.if_true == from, node.if_false == from
-  } else {
-    unfold cost_from(fork, blocks, processor, node.if_true, fork.nodes.size)
-    unfold cost_from(fork, blocks, processor, node.if_false, fork.nodes.size)
   }
 }
 
@@ -183,16 +164,10 @@ proof fn spending(
   prove fork.has_true_links(blocks, at)
   prove million * here == own * million * unit + taken * on_true + (million - taken) * on_false by {
     going_deeper(fork, blocks, processor, at, size)
-    unfold cost_from(fork, blocks, processor, at, size + 1)
-    prove scale(size + 1) == million * unit
   }
 
   sharing_out(fork, blocks, processor, before, after, node, to_true, to_false, at + 1)
-  rounding_down(to_true, chance, taken, on_true)
-  rounding_down(to_false, chance, million - taken, on_false)
-  prove added * million * million <= chance * own
   rounding_down(added * million, chance, own, million * unit)
   prove added * million * million * unit + to_true * on_true + to_false * on_false <= chance * here
   unfold is_within_total(fork, blocks, processor, was_spent, before, at)
-  unfold is_within_total(fork, blocks, processor, spent, after, at + 1)
 }

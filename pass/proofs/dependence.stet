@@ -55,10 +55,6 @@ proof fn settled_once_passed(
   }
 }
 
-proof fn nothing_is_followed_at_first(fork: Fork, blocks: [Block]) {
-  claim every node in 0..64 { Edges {}.is_ready_for(node, fork, blocks, 0) }
-}
-
 proof fn replacing_both(
   fork: Fork,
   blocks: [Block],
@@ -74,10 +70,6 @@ proof fn replacing_both(
   replaced = edges.without(source).union(earlier)
   claim replaced.is_ready_for(at, fork, blocks, at)
 
-  prove every each in 0..64 {
-    if replaced.leave(each) { edges.leave(each) or earlier.leave(each) }
-  }
-
   prove every start: Trace {
     now = walk(fork, blocks, start, at)
     replaced.meet(now.followed) == (now.position == at)
@@ -85,8 +77,6 @@ proof fn replacing_both(
     followed = walk(fork, blocks, start, at).followed
     followed_in_turn(fork, blocks, start, at, source)
     settled_once_passed(fork, blocks, start, earlier, source, at)
-    unfold earlier.lead_to(source, fork, blocks, source)
-    unfold edges.lead_to(at, fork, blocks, at)
     prove earlier.meet(followed) == followed.leave(source)
     prove replaced.meet(followed) == edges.meet(followed)
   }
@@ -118,36 +108,17 @@ proof fn passing_on(
 
   claim after.is_ready_for(next, fork, blocks, at + 1)
 
-  prove every each in 0..64 {
-    if after.leave(each) {
-      before.leave(each)
-        or edges.leave(each)
-        or each == at and test_at(fork, blocks, at) is not none
-    }
-  }
-
   prove every start: Trace {
     now = walk(fork, blocks, start, at + 1)
     after.meet(now.followed) == (now.position == next)
   } by {
     was = walk(fork, blocks, start, at)
     followed_in_turn(fork, blocks, start, at, at)
-    prove not before.leave(at)
-    unfold before.lead_to(next, fork, blocks, at)
-    unfold edges.lead_to(at, fork, blocks, at)
-    prove before.meet(was.followed) == (was.position == next)
-    prove at == 0 or edges.meet(was.followed) == (was.position == at)
     next_walk = walk(fork, blocks, start, at + 1)
     if test_at(fork, blocks, at) is some(condition) {
       is_true = next_walk.trace.holds(condition)
       prove after.meet(was.followed) == before.meet(was.followed)
-      if was.position == at {
-        prove next_walk.followed == was.followed.adding(at, is_true)
-        meeting_one_more(after, was.followed, at, is_true)
-        prove after.has(at, is_true) == (next_walk.position == next)
-      } else {
-        prove next_walk == was
-      }
+      if was.position == at { meeting_one_more(after, was.followed, at, is_true) }
     } else {
       prove at > 0 and next_walk.followed == was.followed
       prove before.union(edges).meet(was.followed)

@@ -70,10 +70,7 @@ proof fn combining(
     not job.spare.has(own.predicate)
   require after == if had == own { before } else { before + [added] }
 
-  claim every start: Trace { is_in_step(start.run(after), start, job, at, scratch, own) } by {
-    prove is_in_step(start.run(before), start, job, at, scratch, had)
-    meaning.runs_one_more(start, before, added)
-  }
+  claim every start: Trace { is_in_step(start.run(after), start, job, at, scratch, own) }
 }
 
 proof fn guarding(
@@ -105,11 +102,7 @@ proof fn guarding(
     is_in_step(start.run(after), start, job, at + 1, scratch, combined)
   } by {
     (flat, entry, added) = (start.run(before), start.run(job.earlier), after[after.size - 1])
-    prove is_in_step(flat, start, job, at, scratch, had)
-    meaning.runs_one_more(start, before, added)
-    prove start.run(after) == if flat.holds(job.guard) { flat.step(own) } else { flat }
     if flat.holds(job.guard) {
-      prove entry.run(job.body[..at + 1]) == entry.run(job.body[..at]).step(own)
       meaning.steps_alike(flat, entry.run(job.body[..at]), own, job.spare)
       meaning.step_leaves_alone(flat, own)
     }
@@ -255,11 +248,6 @@ proof fn following_alike(a: Flattener, b: Flattener, fork: Fork, blocks: [Block]
     and a.pool.lendable == b.pool.lendable
   require a.follows(fork, blocks, count)
   claim b.follows(fork, blocks, count)
-
-  prove every start: Trace { b.follows_from(start, fork, blocks, count) } by {
-    unfold a.follows(fork, blocks, count)
-    prove a.follows_from(start, fork, blocks, count)
-  }
 }
 
 proof fn passing_the_head(flattener: Flattener, fork: Fork, blocks: [Block], condition: Condition) {
@@ -274,9 +262,6 @@ proof fn passing_the_head(flattener: Flattener, fork: Fork, blocks: [Block], con
     now = walk(fork, blocks, start, 1)
     prove flattener.has_opened(start, condition, flattener.groups.size)
     prove now.trace == start and now.followed == Edges {}.adding(0, start.holds(condition))
-    prove every group in flattener.groups {
-      group.edges.meet(now.followed) == group.edges.has(0, start.holds(condition))
-    }
   }
 }
 
@@ -307,20 +292,8 @@ proof fn skipping(flattener: Flattener, fork: Fork, blocks: [Block], at: Int) {
   claim flattener.follows(fork, blocks, at + 1)
 
   prove every start: Trace { flattener.follows_from(start, fork, blocks, at + 1) } by {
-    unfold flattener.follows(fork, blocks, at)
-    prove flattener.follows_from(start, fork, blocks, at)
     taking_a_turn(fork, blocks, start, at, flattener.groups)
   }
-}
-
-proof fn has_a_last_member(group: Group, fork: Fork, blocks: [Block]) {
-  require group.is_sound(fork, blocks)
-  claim group.last_member() >= 1 and group.edges.decide(group.last_member(), fork, blocks)
-  claim every node in 0..64 {
-    if has_bit(group.members, node) { node <= group.last_member() }
-  }
-
-  prove has_bit(group.members, group.last_member())
 }
 
 // A node's own group doesn't depend on its branch, and those that do are needed later.
@@ -331,13 +304,7 @@ proof fn reaching(groups: [Group], fork: Fork, blocks: [Block], at: Int, own: In
   claim groups[own].edges.lead_to(at, fork, blocks, at)
   claim every group in groups {
     if group.edges.leave(at) { awaits(group, at) }
-  } by {
-    has_a_last_member(group, fork, blocks)
   }
-
-  prove has_bit(groups[own].members, at)
-
-  has_a_last_member(groups[own], fork, blocks)
 }
 
 proof fn passing_a_side(
@@ -384,8 +351,6 @@ proof fn passing_a_side(
     now = walk(fork, blocks, start, at + 1)
     first = start.run(entry.code)
     second = start.run(middle.code)
-    unfold entry.follows(fork, blocks, at)
-    unfold entry.groups[own].edges.lead_to(at, fork, blocks, at)
     prove entry.follows_from(start, fork, blocks, at)
     prove first.holds(guard) == (was.position == at)
     taking_a_turn(fork, blocks, start, at, entry.groups)
@@ -398,12 +363,6 @@ proof fn passing_a_side(
       }
     } by {
       if entry.guards[each] is some(its) { meaning.run_leaves_alone(first, body, its.predicate) }
-    }
-
-    prove second.holds(guard) == (was.position == at)
-    if test_at(fork, blocks, at) is some(condition) {
-      prove after.has_recorded(middle, start, at, guard, condition, after.groups.size)
-      prove second.holds(condition) == now.trace.holds(condition)
     }
   }
 }

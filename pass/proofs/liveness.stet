@@ -108,7 +108,6 @@ proof fn moving_alike(
     usage = usages[at]
     dead = ignored.without(live[at])
     (x, y) = (a.trace.run(block.body), b.trace.run(block.body))
-    unfold depends_only_on(block.body, usage.needed, usage.replaced)
     prove usage.needed.avoids(dead)
     prove x.agrees(y, dead.without(usage.replaced))
     is_true = block.exit is :branch(branch) and x.holds(branch.condition)
@@ -150,11 +149,8 @@ proof fn reading_one_more(
     }
   } by {
     if a.agrees(b, ignored) and now_needed.avoids(ignored) {
-      unfold depends_only_on(body[..at], needed, replaced)
       prove needed.avoids(ignored)
       meaning.steps_alike(a.run(body[..at]), b.run(body[..at]), body[at], ignored.without(replaced))
-      prove a.run(body[..at + 1]) == a.run(body[..at]).step(body[at])
-      prove b.run(body[..at + 1]) == b.run(body[..at]).step(body[at])
     }
   }
 }
@@ -168,7 +164,6 @@ proof fn needing_more(
   require depends_only_on(body, needed, replaced), needed.is_within(more)
   claim depends_only_on(body, more, replaced)
 
-  unfold depends_only_on(body, needed, replaced)
   prove every ignored: PredicateSet {
     if more.avoids(ignored) { needed.avoids(ignored) }
   }
