@@ -410,6 +410,11 @@ fn Flattener.borrow_until(edit self, last_node: Int) -> Predicate {
 }
 
 fn Flattener.end_loans(edit self, node: Int) {
+  // It frees the registers whose loans have run out, and none that's needed later.
+  claim every loan in old @loans {
+    if loan.last_node <= node { @pool.available.has(loan.predicate) }
+  }
+
   claim every predicate: Predicate {
     every last: Int {
       if last > node and (old self).keeps(predicate, last) { @keeps(predicate, last) }
@@ -419,6 +424,8 @@ fn Flattener.end_loans(edit self, node: Int) {
   claim @pool.lendable == old @pool.lendable
 
   while @loans.find_where(loan => loan.last_node <= node) is some(at) {
+    invariant every loan in old @loans { @loans.has(loan) or @pool.available.has(loan.predicate) }
+
     @pool.give_back(@loans.swap_remove(at).predicate)
   }
 }
