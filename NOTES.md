@@ -28,9 +28,9 @@ SPEC.md is a short brief, so these were decided without the owner.
 - A fork stays if any of its branches has no profile. The rates of its branches are taken to be
   independent, and an inner branch's `runs` doesn't affect the estimate for the fork around it.
 - Estimates are rounded down to a millionth of a cycle at each step, and a tie keeps the branch.
-- A change's total gain is rounded down: to a whole cycle in its text, and to an F64 by `total_gain`.
-  The text shows the two costs of one run to the nearest hundredth, and `gain()` is their exact
-  difference.
+- A change's total gain is rounded down: to a whole cycle in its text, and to an F64 by
+  `total_gain`. The text shows the two costs of one run to the nearest hundredth, and `gain()` is
+  their exact difference.
 - An outer fork is flattened only if that beats flattening just the forks inside it. It's then one
   change, whose gain is measured against the original code.
 - A call before the branch, or in the block where the sides rejoin, isn't in the fork.

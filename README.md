@@ -78,22 +78,50 @@ between words. `;` starts a comment. Below, `a` and `b` are registers or signed 
 | `branch c to LABEL else LABEL` | An exit. To supply its rates, add `runs 1000 taken 50% missed 40%`. |
 
 ## What's proved, and what's tested
-Proved:
-- Each reported change is to a fork that runs, and its flat cost is below its estimated cost with
-  branches. That flat cost is the cost of the instructions that were made for the fork. The
-  estimate, and putting those instructions in place, are only tested.
-- A fork is chosen only if none of the sides that were found has a call. Finding them is only
-  tested.
-- The registers that may be borrowed are those that the processor has and doesn't reserve, and a
-  register is lent only if it was marked free and isn't on loan. Working out which are free, and
-  when to give them back, is only tested.
-- In the simulator, a disabled instruction changes nothing and doesn't fault.
+These are proved of what `convert` returns, for every function, processor and limits. The claims are
+at the top of `convert`, and pass/rules.stet defines their words.
+- **Instructions take effect under exactly the conditions they did before.** From any start, and
+  through any loops, the new code performs the same moves, arithmetic, comparisons, loads, stores
+  and calls, in the same order, and returns exactly if the original does. So a load that a branch
+  protected still can't fault. Logic on predicates is judged by what it switches on, and by the
+  registers that it leaves.
+- **A fork is flattened only if its expected cost falls.** Each block of the result is either as it
+  was, or is a reported change. A change's flat cost is that of the instructions that were put in.
+  Its branching cost is higher, and is at most the exact expected cost that the rates imply. So
+  `gain()` is never too high, and the total in a change's text is rounded down from it.
+- **Only free registers are borrowed.** All that the pass adds is logic that writes a register which
+  exists, isn't reserved, isn't named in the fork, and is dead at the join: its value there can't
+  affect the rest of the run.
+- **A fork with a call stays.** No flattened fork had a call in its sides, and a block that has a
+  call keeps its label and its instructions.
+- The result is a well-formed function, and code is refused exactly if it names a predicate register
+  that the processor lacks.
+
+Where those proofs stop:
+- They go by meaning.stet, which says what code does. The simulator is proved to agree with it on
+  each instruction: one that's disabled does nothing and can't fault, and the same operation gives
+  the same values and the same fault under any guard that holds. The simulator's arithmetic, and its
+  way from block to block, are only tested.
+- They take each instruction's cost from `Processor.cost_of`, which is only tested. The lists of the
+  registers that an instruction reads and writes are proved to miss none, but only tested to have no
+  others.
+- They cover the calls that return. Three things are checked on every call, and would panic: that
+  nothing outside a fork leads to one of its sides, that no side always runs, and that a guard is
+  defined before it's used. That `convert` ends without a panic is only tested, on every graph of up
+  to four blocks, on random ones, and on a million blocks.
+- A pass that flattened nothing would meet them all.
 
 Only tested:
-- **Instructions take effect under the same conditions as before.** Every fork of up to five blocks
-  is run with every outcome of its branches. Random functions, with loops, guards and faults, are
-  run before and after the pass, and their effects are compared one by one.
-- The forks that are found, the live registers and the estimated gains agree with plain versions.
+- **A fork that should be flattened is.** On random functions, with few registers and low limits,
+  the result costs the least of any choice of inner and outer forks that a plain search finds. The
+  forks that are found and the live registers agree with plain versions, and the estimate is within
+  a thousandth of a cycle of one. How few registers a fork needs is tested on examples.
+- The reason that a branch was kept, a change's counts of branches and registers, that no change is
+  listed twice, and that `total_gain()` rounds down.
 - Text that `format` writes is read back as the same function.
+
+The main rule is also tested apart from meaning.stet, in the simulator. Every fork of up to five
+blocks is run with every outcome of its branches, and random functions are run before and after the
+pass.
 
 NOTES.md has the rules, and the choices that were made where SPEC.md is silent.
