@@ -111,6 +111,32 @@ test "an outer fork has to beat the gains of all its inner forks together" {
   expect reasons(text.replace("missed 5%", "missed 25.0001%")) == []
 }
 
+test "an outer fork has to beat its inner ones exactly, even if a side is very rare" {
+  // With just `a` flattened it costs 1 + 16 * 26.25% + 80% * 21, which is 22. Flat, it costs 22
+  // too.
+  text = """
+    h: branch p0 to a else j runs 1 taken 80% missed 26.25%
+    a: branch p1 to b else j runs 1 taken 25% missed 100%
+    b: branch p2 to c else j runs 1 taken 0.0005% missed 100%
+    c: r0 = r0 / 3, jump j
+    j: return
+    """
+
+  expect reasons(text) == [:not_cheaper(Costs { branching: 22, flat: 22 })]
+  expect reasons(text.replace("26.25%", "26.2501%")) == []
+}
+
+test "the cost of a kept fork isn't negative, even if its inner ones are very rare" {
+  text = """
+    h: branch p0 to a else j runs 1 taken 0.0001% missed 0%
+    a: branch p1 to b else j runs 1 taken 50% missed 10%
+    b: branch p2 to j else j runs 1 taken 50% missed 100%
+    j: return
+    """
+
+  expect reasons(text, Processor { branch: 0 }) == [:not_cheaper(Costs { branching: 0, flat: 0 })]
+}
+
 test "an inner branch that never ran doesn't keep the fork around it" {
   conversion = convert(parse(nested(coin, "runs 0 taken 0% missed 0%")))
   expect conversion.changes.map(change => (change.branches_removed, change.costs))
