@@ -2,9 +2,9 @@
 
 part proofs/cost
 
-import ../code { Block, BlockId, Instruction, Profile, Rate, Share }
+import ../code { Block, Instruction, Profile, Rate }
 import ../processor { Cycles, Processor }
-import ./fork { Fork, Node }
+import ./fork { Fork, Position }
 import ./walk { body_at }
 
 // In millionths of a cycle.
@@ -19,29 +19,61 @@ spec fn profile_at(fork: Fork, blocks: [Block], at: Int) -> Profile? {
   if block.exit is :branch(branch) { branch.profile } else { none }
 }
 
-// What one run of a node costs on average, in millionths of millionths of a cycle.
-spec fn node_cost(fork: Fork, blocks: [Block], processor: Processor, at: Int) -> Int {
-  claim result >= 0
+// An inner fork that's flat. Its head pays this cost in place of its branch, and goes on to `join`.
+pub data Shortcut { cost: Cycles, join: Position }
 
+// Item n is the shortcut of node n, if it has one.
+pub spec fn lead_forward(shortcuts: [Shortcut?], fork: Fork) -> Bool {
+  every at in 0..min(shortcuts.size, fork.nodes.size) {
+    if shortcuts[at] is some(shortcut) { at < shortcut.join <= fork.nodes.size }
+  }
+}
+
+// What one run of a node costs on average, in millionths of millionths of a cycle, and where it
+// goes next. `taken` is in millionths.
+spec data Step { cost: Int, taken: Int, if_true: Position, if_false: Position }
+
+spec fn step_at(
+  fork: Fork,
+  shortcuts: [Shortcut?],
+  blocks: [Block],
+  processor: Processor,
+  at: Int,
+) -> Step {
+  require 0 <= at < fork.nodes.size
+
+  node = fork.nodes[at]
   body = price(body_at(fork, blocks, at), processor) * million
-  profile = profile_at(fork, blocks, at) else return body
-  body + processor.branch.units * million + processor.penalty.units * profile.missed.units
+  plain = Step { cost: body, taken: million, if_true: node.if_true, if_false: node.if_false }
+  if at < shortcuts.size and shortcuts[at] is some(shortcut) {
+    cost = body + shortcut.cost.units * million
+    return Step { ..plain, cost, if_true: shortcut.join, if_false: shortcut.join }
+  }
+
+  profile = profile_at(fork, blocks, at) else return plain
+  cost = body + processor.branch.units * million + processor.penalty.units * profile.missed.units
+  Step { ..plain, cost, taken: profile.taken.units }
 }
 
 // The expected cost from a node to the join, over paths of up to `depth` nodes. So that nothing is
-// rounded, it's in `node_cost`'s units, and is multiplied by a million for each level of depth.
-spec fn cost_from(fork: Fork, blocks: [Block], processor: Processor, at: Int, depth: Int) -> Int {
+// rounded, it's in a Step's units, and is multiplied by a million for each level of depth.
+spec fn cost_from(
+  fork: Fork,
+  shortcuts: [Shortcut?],
+  blocks: [Block],
+  processor: Processor,
+  at: Int,
+  depth: Int,
+) -> Int {
   opaque
 
   decreases max(depth, 0)
-  claim result >= 0
 
-  node = fork.nodes.get(at) else return 0
-  if depth <= 0 { return 0 }
-  taken = profile_at(fork, blocks, at)?.taken.units else million
-  node_cost(fork, blocks, processor, at) * scale(depth)
-    + taken * cost_from(fork, blocks, processor, node.if_true, depth - 1)
-    + (million - taken) * cost_from(fork, blocks, processor, node.if_false, depth - 1)
+  if depth <= 0 or not 0 <= at < fork.nodes.size { return 0 }
+  step = step_at(fork, shortcuts, blocks, processor, at)
+  if_true = cost_from(fork, shortcuts, blocks, processor, step.if_true, depth - 1)
+  if_false = cost_from(fork, shortcuts, blocks, processor, step.if_false, depth - 1)
+  step.cost * scale(depth) + step.taken * if_true + (million - step.taken) * if_false
 }
 
 const million = 1_000_000
@@ -53,17 +85,20 @@ spec fn scale(depth: Int) -> Int {
   if depth <= 0 { 1 } else { million * scale(depth - 1) }
 }
 
-// The fork's rates imply that it costs at least this much, on average, with its branches.
+// The fork's rates imply that it costs at least this much on average, from a node to the join. With
+// no shortcuts, that's with all of its branches.
 pub spec fn costs_at_least(
   cycles: Cycles,
   fork: Fork,
+  shortcuts: [Shortcut?],
   blocks: [Block],
   processor: Processor,
+  at: Int,
 ) -> Bool {
   opaque
 
   depth = fork.nodes.size
-  cycles.units * million * scale(depth) <= cost_from(fork, blocks, processor, 0, depth)
+  cycles.units * million * scale(depth) <= cost_from(fork, shortcuts, blocks, processor, at, depth)
 }
 
 pub fn straight_cost(code: [Instruction], processor: Processor) -> Cycles {
@@ -74,63 +109,52 @@ pub fn straight_cost(code: [Instruction], processor: Processor) -> Cycles {
   total
 }
 
-pub data Estimate {
-  branching: Cycles,   // The expected cost of the fork as it was written.
-  inner_gain: Cycles,  // How much of that is saved by flattening only the forks inside it.
-}
-
-// Returns none if one of the fork's branches has no profile. `gain_at` gives what's saved each time
-// that a block runs, if it's the head of a flattened fork.
+// Returns the fork's expected cost if it takes these shortcuts, or none if a branch has no profile.
 //
-// Everything is rounded down. So the estimate is never too high, and rounding can't make a tie look
-// like a gain.
+// Only costs are rounded, and always down. So the estimate is never too high, and rounding can't
+// make a tie look like a gain. The difference of two estimates could be off either way.
 pub fn estimate(
   fork: Fork,
+  shortcuts: [Shortcut?],
   blocks: [Block],
   processor: Processor,
-  gain_at: fn(BlockId) -> Cycles,
-) -> Estimate? {
-  proved require fork.is_in(blocks)
-  claim if result is some(estimate) { costs_at_least(estimate.branching, fork, blocks, processor) }
-
-  var total = Estimate { branching: 0, inner_gain: 0 }
-  var chances = [Share(0); 65]
-  chances[0] = 1
-  proof starting(fork, blocks, processor, chances)
-  for at, node in fork.nodes {
-    // The total so far, and the exact cost of what each later chance leads to, are together no more
-    // than the exact cost of the fork.
-    invariant is_within_total(fork, blocks, processor, total.branching, chances, at)
-
-    spec (was_total, was_chances) = (total.branching, chances)
-    block = blocks[node.block]
-    chance: Rate = chances[at]
-    var cost: Cycles = if at == 0 { 0 } else { straight_cost(block.body, processor) }
-    if block.exit is :branch(branch) {
-      profile = try branch.profile
-      cost += processor.branch + portion(processor.penalty, profile.missed)
-      chances[node.if_true] += portion(chance, profile.taken)
-      chances[node.if_false] += portion(chance, 1 - profile.taken)
-      if at > 0 { total.inner_gain += portion(gain_at(node.block), chance) }
-    } else {
-      chances[node.if_true] += chance
-    }
-
-    total.branching += portion(cost, chance)
-    spec taken = profile_at(fork, blocks, at)?.taken.units else million
-    spec to_true = chance.units * taken / million
-    spec to_false = chance.units * (million - taken) / million
-    proof spending(
-      fork, blocks, processor, at, was_total, was_chances, total.branching, chances, cost.units,
-      to_true, to_false,
-    )
+) -> Cycles? {
+  proved require fork.is_in(blocks) and lead_forward(shortcuts, fork)
+  claim if result is some(cycles) {
+    costs_at_least(cycles, fork, shortcuts, blocks, processor, 0)
   }
 
-  total
+  // The expected cost from each node to the join.
+  var ahead = [Cycles(0); 65]
+  for at, node in reverse fork.nodes {
+    invariant every done in at..fork.nodes.size + 1 {
+      costs_at_least(ahead[done], fork, shortcuts, blocks, processor, done)
+    }
+
+    block = blocks[node.block]
+    var cost: Cycles = if at == 0 { 0 } else { straight_cost(block.body, processor) }
+    if at < shortcuts.size and shortcuts[at] is some(shortcut) {
+      cost += shortcut.cost + ahead[shortcut.join]
+    } else if block.exit is :branch(branch) {
+      profile = try branch.profile
+      cost += processor.branch + blend(processor.penalty, 0, profile.missed)
+      cost += blend(ahead[node.if_true], ahead[node.if_false], profile.taken)
+    } else {
+      cost += ahead[node.if_true]
+    }
+
+    proof adding_a_node(cost, ahead, fork, shortcuts, blocks, processor, at)
+    ahead[at] = cost
+  }
+
+  ahead[0]
 }
 
-fn portion<Amount: Decimal>(whole: Amount, rate: Rate) -> Amount {
-  claim if whole.units >= 0 { result.units == whole.units * rate.units / million }
+// Returns the average of a cost that's paid at this rate, and another that's paid otherwise.
+fn blend(cost: Cycles, otherwise: Cycles, rate: Rate) -> Cycles {
+  spec exact = cost.units * rate.units + otherwise.units * (million - rate.units)
 
-  whole.mul(rate, :down) else panic("a portion is no larger than the whole")
+  claim result.units * million <= exact < (result.units + 1) * million
+
+  otherwise + ((cost - otherwise).mul(rate, :floor) else panic("a rate is at most 1"))
 }

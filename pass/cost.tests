@@ -1,12 +1,8 @@
 import ./helpers { fork_at, parse }
 
-fn estimate_of(text: Str) -> Estimate? {
+fn estimate_of(text: Str, shortcuts: [Shortcut?] = []) -> Cycles? {
   function = parse(text)
-  estimate(fork_at(function), function.blocks, Processor {}, block => if block == 1 {
-    6
-  } else {
-    0
-  })
+  estimate(fork_at(function), shortcuts, function.blocks, Processor {})
 }
 
 test "each side is weighed by how often it runs, and the head's own code is left out" {
@@ -18,31 +14,33 @@ test "each side is weighed by how often it runs, and the head's own code is left
     """)
 
   // That's 1 for the branch, 1.6 for wrong guesses, 5.5 for a and 2.25 for b.
-  expect estimated == Estimate { branching: 10.35, inner_gain: 0 }
+  expect estimated == 10.35
 }
 
 test "an inner branch counts only when it's reached" {
-  estimated = estimate_of("""
+  text = """
     h: branch p0 to a else j runs 1 taken 50% missed 0%
     a: branch p1 to b else j runs 1 taken 50% missed 50%
     b: r0 = 1, jump j
     j: return
-    """)
+    """
 
-  expect estimated == Estimate { branching: 5.75, inner_gain: 3 }
+  expect estimate_of(text) == 5.75
+  expect estimate_of(text, [none, Shortcut { cost: 3.5, join: 3 }]) == 2.75
 }
 
-test "the gains of all the inner forks add up, each by how often it's reached" {
-  function = parse("""
+test "every flat inner fork counts, by how often it's reached, and so does what follows it" {
+  text = """
     h: branch p0 to a else b runs 1 taken 25% missed 0%
-    a: branch p1 to j else j runs 1 taken 50% missed 0%
-    b: branch p1 to j else j runs 1 taken 50% missed 0%
+    a: branch p1 to j else j runs 1 taken 50% missed 50%
+    b: r0 = 1, branch p1 to c else c runs 1 taken 50% missed 50%
+    c: r0 = r0 * 3, jump j
     j: return
-    """)
+    """
 
-  gains: [Cycles; 3] = [100, 4, 8]
-  estimated = estimate(fork_at(function), function.blocks, Processor {}, block => gains[block])
-  expect estimated == Estimate { branching: 2, inner_gain: 7 }
+  expect estimate_of(text) == 13
+  expect estimate_of(text, [none, Shortcut { cost: 5, join: 4 }, Shortcut { cost: 1, join: 3 }])
+    == 6
 }
 
 test "a missing rate isn't guessed" {
@@ -54,4 +52,4 @@ test "a missing rate isn't guessed" {
     is none
 }
 
-expect portion<Cycles>(0.000003, 0.5) == 0.000001
+expect blend(0.000003, 0, 0.5) == 0.000001 and blend(0, 0.000003, 0.5) == 0.000001

@@ -173,7 +173,7 @@ fn Fork.link(edit self, blocks: [Block]) {
 }
 
 // An edge that leads to no later node leads to the join, which may be the head itself.
-fn Fork.position_after(self, from: Size, target: BlockId) -> Position {
+pub fn Fork.position_after(self, from: Size, target: BlockId) -> Position {
   claim if from < @nodes.size { from < result <= @nodes.size }
   claim if @comes_after(from, target) or target == @join { @block_at(result) == target }
 

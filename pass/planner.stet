@@ -5,7 +5,7 @@ import ../code { Block, BlockId, Instruction, Predicate }
 import ../meaning { are_dead }
 import ../processor { Cycles, Processor }
 import ../report { Change, Costs, Reason }
-import ./cost { Estimate }
+import ./cost { Shortcut }
 import ./flatten { Flattener }
 import ./flow { Flow }
 import ./fork { Finder, Fork, Limits }
@@ -148,13 +148,14 @@ fn consider(
 
   fork = finder.fork
   if fork.has_instruction(blocks, each => each.operation is :call(_)) { fail :has_call }
-  estimate = cost.estimate(fork, blocks, facts.processor, block => gain_of(fates[block]))
-    else fail :no_profile
+  as_written = cost.estimate(fork, [], blocks, facts.processor) else fail :no_profile
+  if_kept = cost.estimate(fork, shortcuts_in(fork, fates), blocks, facts.processor)
+    else panic("every branch has a profile")
 
   free = facts.free_in(fork, branch.condition.predicate)
   flattener.flatten(fork, blocks, free) catch _ { fail :too_few_predicates }
 
-  costs = weigh(estimate, cost.straight_cost(flattener.code, facts.processor))
+  costs = weigh(as_written, if_kept, cost.straight_cost(flattener.code, facts.processor))
   branches = fork.nodes.count(node => blocks[node.block].exit is :branch(_))
   change = Change.new(blocks[head].label, branches, flattener.borrowed.size(), profile.runs, costs)
   spec origin = Flattening { fork, code: flattener.code, free }
@@ -187,21 +188,29 @@ fn Facts.free_in(self, fork: Fork, opener: Predicate) -> PredicateSet {
   @borrowable.without(busy)
 }
 
-// Returns the costs to report if flattening pays. It has to beat flattening just the inner forks.
-fn weigh(estimate: Estimate, flat: Cycles) -> Costs fails Reason {
-  require estimate.inner_gain >= 0
-  claim succeeds == (flat + estimate.inner_gain < estimate.branching)
-  claim if succeeds {
-    result.flat == flat and result.branching == estimate.branching
-  }
+// Returns the costs to report if flattening pays. It has to beat `if_kept`, which is the fork's
+// cost with just its inner forks flattened.
+fn weigh(as_written: Cycles, if_kept: Cycles, flat: Cycles) -> Costs fails Reason {
+  require if_kept <= as_written
+  claim succeeds == (flat < if_kept)
+  claim if succeeds { result.flat == flat and result.branching == as_written }
 
-  best_branching = estimate.branching - estimate.inner_gain
-  if flat >= best_branching { fail :not_cheaper(Costs { branching: best_branching, flat }) }
-  Costs { branching: estimate.branching, flat }
+  if flat >= if_kept { fail :not_cheaper(Costs { branching: if_kept, flat }) }
+  Costs { branching: as_written, flat }
 }
 
-fn gain_of(fate: Fate) -> Cycles {
-  if fate is :flattened(replacement) { replacement.change.gain() } else { 0 }
+// Returns a shortcut for each of the fork's nodes that's the head of a flattened fork.
+fn shortcuts_in(fork: Fork, fates: [Fate]) -> List<Shortcut?> {
+  claim cost.lead_forward(result, fork)
+
+  var shortcuts = List<Shortcut?>.filled(fork.nodes.size, none)
+  for at in 1..fork.nodes.size {
+    :flattened(inner) = fates[fork.nodes[at].block] else continue
+    join = fork.position_after(at, inner.join)
+    shortcuts[at] = Shortcut { cost: inner.change.costs.flat, join }
+  }
+
+  shortcuts
 }
 
 pub fn borrowable(processor: Processor) -> PredicateSet {

@@ -139,7 +139,7 @@ pub spec fn Flattening.pays(self, change: Change, blocks: [Block], processor: Pr
   change.label == head.label
     and (head.exit is :branch(branch) and branch.profile?.runs == change.runs)
     and change.costs.flat.units == cost.price(@code, processor)
-    and cost.costs_at_least(change.costs.branching, @fork, blocks, processor)
+    and cost.costs_at_least(change.costs.branching, @fork, [], blocks, processor, 0)
 }
 
 // All that's added to the fork's own instructions is logic that writes a free register. That's one
