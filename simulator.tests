@@ -90,3 +90,10 @@ test "an endless loop is stopped" {
     max_blocks: 50,
   }
 }
+
+test "a run that takes more cycles than can be counted fails, and doesn't panic" {
+  var state = State {}
+  function = assembly.parse("a:\nr0 = r0 / 3\njump a")
+  failure = "{run(function, edit state, Processor { divide: 1_000_000 }).cycles}" catch e { "{e}" }
+  expect failure == "the run took more cycles than can be counted (about 9 trillion)"
+}
