@@ -135,10 +135,15 @@ pub type Run {
 
 // Each branch has its own two-bit counter, and is guessed to be taken when that's 2 or 3.
 type Counter = Int where 0 <= it <= 3
+
 type History { counter: Counter = 1, runs: Size = 0, taken: Size = 0, missed: Size = 0 }
+  claim @taken <= @runs and @missed <= @runs
 
 // Returns whether the guess was wrong.
 fn History.record(edit self, is_taken: Bool) -> Bool {
+  proved require @runs < 1 << 56
+  claim @runs == old @runs + 1
+
   is_missed = is_taken != (@counter >= 2)
   @counter = if is_taken { min(@counter + 1, 3) } else { max(@counter - 1, 0) }
   @runs += 1
@@ -162,9 +167,15 @@ pub fn run(
   processor: Processor,
   max_blocks: Size = 100_000_000,
 ) -> Run fails Fault | StillRunning {
+  claim never panics
+
   var totals = Run { histories: List.filled(function.blocks.size, History {}) }
   var at: BlockId = 0
-  for _ in 0..max_blocks {
+  for done in 0..max_blocks {
+    invariant at < function.blocks.size and totals.histories.size == function.blocks.size
+    invariant totals.misses <= totals.branches <= done
+    invariant every history in totals.histories { history.runs <= done }
+
     block = function.blocks[at]
     for instruction in block.body {
       state.execute(instruction)
