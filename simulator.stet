@@ -160,13 +160,26 @@ StillRunning is Shown {
   }
 }
 
+// The run's cycles don't fit in a Cycles.
+pub data TooManyCycles {}
+
+TooManyCycles is Shown {
+  fn text(self) -> Text {
+    "the run took more cycles than can be counted (about 9 trillion)"
+  }
+}
+
+fn Run.spend(edit self, cycles: Cycles) {
+  @cycles = @cycles.checked_add(cycles) else fail TooManyCycles {}
+}
+
 // Runs a function until it returns. If it fails, the state shows how far it got.
 pub fn run(
   function: Function,
   edit state: State,
   processor: Processor,
   max_blocks: Size = 100_000_000,
-) -> Run fails Fault | StillRunning {
+) -> Run fails Fault | StillRunning | TooManyCycles {
   claim never panics
 
   var totals = Run { histories: List.filled(function.blocks.size, History {}) }
@@ -179,7 +192,7 @@ pub fn run(
     block = function.blocks[at]
     for instruction in block.body {
       state.execute(instruction)
-      totals.cycles += processor.cost_of(instruction.operation)
+      totals.spend(processor.cost_of(instruction.operation))
     }
 
     match block.exit {
@@ -188,10 +201,10 @@ pub fn run(
       :branch(branch) => {
         is_taken = state.holds(branch.condition)
         totals.branches += 1
-        totals.cycles += processor.branch
+        totals.spend(processor.branch)
         if totals.histories[at].record(is_taken) {
           totals.misses += 1
-          totals.cycles += processor.penalty
+          totals.spend(processor.penalty)
         }
 
         at = if is_taken { branch.if_true } else { branch.if_false }

@@ -94,6 +94,11 @@ test "an endless loop is stopped" {
 test "a run that takes more cycles than can be counted fails, and doesn't panic" {
   var state = State {}
   function = assembly.parse("a:\nr0 = r0 / 3\njump a")
-  failure = "{run(function, edit state, Processor { divide: 1_000_000 }).cycles}" catch e { "{e}" }
-  expect failure == "the run took more cycles than can be counted (about 9 trillion)"
+  costly = Processor { divide: 1_000_000 }
+  expect run(function, edit state, costly) fails TooManyCycles {}
+  expect "{TooManyCycles {}}" == "the run took more cycles than can be counted (about 9 trillion)"
+
+  // It counts as far as a Cycles goes.
+  expect run(function, edit state, costly, 9_223_372) fails StillRunning { .. }
+  expect run(function, edit state, costly, 9_223_373) fails TooManyCycles {}
 }
