@@ -5,7 +5,7 @@ part proofs/cost
 import ../code { Block, Instruction, Profile, Rate }
 import ../processor { Cycles, Processor }
 import ./fork { Fork, Position }
-import ./walk { body_at }
+import ./walk { body_at, test_at }
 
 // In millionths of a cycle.
 pub spec fn price(code: [Instruction], processor: Processor) -> Int {
@@ -17,6 +17,13 @@ spec fn profile_at(fork: Fork, blocks: [Block], at: Int) -> Profile? {
   node = fork.nodes.get(at) else return none
   block = blocks.get(node.block) else return none
   if block.exit is :branch(branch) { branch.profile } else { none }
+}
+
+// Each branch has a profile, from this node on. Without that, a fork has no expected cost.
+pub spec fn has_rates(fork: Fork, blocks: [Block], from: Int) -> Bool {
+  every at in from..fork.nodes.size {
+    test_at(fork, blocks, at) is none or profile_at(fork, blocks, at) is not none
+  }
 }
 
 // An inner fork that's flat. Its head pays this cost in place of its branch, and goes on to `join`.
@@ -124,9 +131,12 @@ pub fn estimate(
     costs_at_least(cycles, fork, shortcuts, blocks, processor, 0)
   }
 
+  claim if shortcuts.is_empty() { (result is not none) == has_rates(fork, blocks, 0) }
+
   // The expected cost from each node to the join.
   var ahead = [Cycles(0); 65]
   for at, node in reverse fork.nodes {
+    invariant if shortcuts.is_empty() { has_rates(fork, blocks, at) }
     invariant every done in at..fork.nodes.size + 1 {
       costs_at_least(ahead[done], fork, shortcuts, blocks, processor, done)
     }

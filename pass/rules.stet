@@ -139,6 +139,7 @@ pub spec fn Flattening.pays(self, change: Change, blocks: [Block], processor: Pr
   change.label == head.label
     and (head.exit is :branch(branch) and branch.profile?.runs == change.runs)
     and change.costs.flat.units == cost.price(@code, processor)
+    and cost.has_rates(@fork, blocks, 0)
     and cost.costs_at_least(change.costs.branching, @fork, [], blocks, processor, 0)
 }
 
