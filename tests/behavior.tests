@@ -6,6 +6,7 @@ import ../code {
 }
 import ../ifconvert { Limits, convert }
 import ../pass/helpers { parse }
+import ../pass/predicate_set
 import ../pass/samples
 import ../processor { Processor }
 import ../simulator { Fault, State }
@@ -204,4 +205,25 @@ test "behavior is kept in larger graphs whose edges lead anywhere" {
   }
 
   expect nested > 20
+}
+
+// The samples name only the first few predicate registers, so logic on a later one is the pass's.
+fn own_operations(function: Function) -> List<Text> {
+  named = predicate_set.below(samples.register_count)
+  function.blocks
+    .flat_map(block => block.body)
+    .filter(each => predicate_set.written_by(each).without(named).size() == 0)
+    .map(each => "{each.operation}")
+    .sorted()
+}
+
+// The claims would allow a second copy of an instruction, if it were always switched off.
+test "each instruction is still there exactly once, and the blocks keep their order" (seed: u64) {
+  var rng = random.new(seed)
+  original = samples.function(edit rng)
+  flat = convert(original, Processor { ..eager(12), reserved: [0, 1, 2, 3] }).function
+  expect own_operations(flat) == own_operations(original)
+
+  labels = flat.blocks.map(block => block.label)
+  expect original.blocks.map(block => block.label).filter(label => labels.has(label)) == labels
 }
