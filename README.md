@@ -58,7 +58,8 @@ with `stet build demo/main.stet -o tmp/demo`, and run `tmp/demo`.
 | report | `Change`, with `gain()` and `total_gain()`, and `Kept`, with its `reason` |
 | simulator | `run`, which counts cycles, and `Run.annotate`, which fills in the rates |
 
-The pass takes linear time. On one core, a function of a million blocks takes 0.2 to 0.6 seconds.
+The pass takes linear time. On one core, a function of a million blocks takes 0.1 to 0.3 seconds, or
+about 1.3 if all its forks are nested 32 deep.
 
 ## The machine
 It has registers `r0` to `r255` of 64 bits, up to 64 predicate registers from `p0`, and a memory of

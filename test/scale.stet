@@ -10,6 +10,7 @@ const profile = "runs 1000 taken 50% missed 40%"
 table Shape | piece_size: Int | change_count: Int {
   diamonds  | 3               | 333_333
   nests     | 4               | 250_000
+  deep      | 1               | 31_250
   chain     | 1               | 1
   ladder    | 1               | 0
 }
@@ -26,6 +27,10 @@ fn piece(shape: Shape, n: Int) -> Text {
       + "a{n}:\np0 = r1 < r2\nbranch p0 to c{n} else b{n} {profile}\n"
       + "b{n}:\np0 = r2 < r3\nbranch p0 to c{n} else {next} {profile}\n"
       + "c{n}:\nstore r1 at r0\njump {next}\n"
+
+    // Nests of 32 branches. Each level pays, and is flattened again with the one around it.
+    :deep => "s{n}:\n(p1) r2 = r2 + 1\np0 = r0 < r1\n"
+      + "branch p0 to {next} else s{(n + 1).round_up(32)} runs 1000 taken 99% missed 50%\n"
 
     // One nest, as deep as the function is long. Every search runs to the size limit.
     :chain => "s{n}:\np0 = r0 < r1\nbranch p0 to {next} else end {profile}\n"
