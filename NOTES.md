@@ -10,6 +10,9 @@ SPEC.md is a short brief, so these were decided without the owner.
   loop or not, and its gain is also given for all of its runs. One that never runs is left alone.
 - **Can callers and callees see predicate registers?** No, they belong to one function. A calling
   convention that shares some has to list them as reserved, and the pass then never borrows them.
+- **Should a report's text give exact costs?** It shows each to the nearest hundredth, so a gain of
+  0.002 can read "from 1.01 to 1.00", and one of 0.004 "from 1.00 to 1.00". `gain()`, which is their
+  exact difference, and the total aren't affected. Six places would be exact, but harder to read.
 
 ## Rules that must always hold
 1. My instructions take effect under exactly the conditions they did before, and in the same order.
@@ -27,11 +30,13 @@ SPEC.md is a short brief, so these were decided without the owner.
   read it before an unguarded write.
 - A fork stays if any of its branches has no profile. The rates of its branches are taken to be
   independent, and an inner branch's `runs` doesn't affect the estimate for the fork around it.
-- Estimates are rounded down to a millionth of a cycle at each step, and a tie keeps the branch.
+- An estimate is rounded down, by less than two millionths of a cycle for each of the fork's
+  branches. A tie keeps the branch.
 - A change's total gain is rounded down: to a whole cycle in its text, and to an F64 by
-  `total_gain`. The text shows the two costs of one run to the nearest hundredth, and `gain()` is
-  their exact difference.
+  `total_gain`.
 - An outer fork is flattened only if that beats flattening just the forks inside it. It's then one
   change, whose gain is measured against the original code.
 - A call before the branch, or in the block where the sides rejoin, isn't in the fork.
-- Code that names a predicate register that the processor lacks is refused as a whole.
+- The pass refuses, as a whole, code that names a predicate register that the processor lacks. The
+  simulator runs it, since it always has all 64.
+- The simulator counts up to about 9 trillion cycles, and a run that takes more fails.

@@ -88,15 +88,19 @@ at the top of `convert`, and pass/rules.stet defines their words.
   registers that it leaves.
 - **A fork is flattened only if its expected cost falls.** Each block of the result is either as it
   was, or is a reported change. A change's flat cost is that of the instructions that were put in.
-  Its branching cost is higher, and is at most the exact expected cost that the rates imply. So
-  `gain()` is never too high, and the total in a change's text is rounded down from it.
-- **Only free registers are borrowed.** All that the pass adds is logic that writes a register which
-  exists, isn't reserved, isn't named in the fork, and is dead at the join: its value there can't
-  affect the rest of the run.
+  Each of the fork's branches had a profile. Its branching cost is higher than the flat one, and is
+  at most the exact expected cost that those rates imply. So `gain()` is never too high, and the
+  total in a change's text is rounded down from it.
+- **Only free registers are borrowed.** Each instruction that's put in has one of the fork's own
+  operations, or else is logic that writes a register which exists, isn't reserved, isn't named in
+  the fork, and is dead at the join: its value there can't affect the rest of the run.
 - **A fork with a call stays.** No flattened fork had a call in its sides, and a block that has a
   call keeps its label and its instructions.
 - The result is a well-formed function, and code is refused exactly if it names a predicate register
   that the processor lacks.
+
+`simulator.run` is also proved never to panic. A run that goes wrong fails with a `Fault`,
+`StillRunning` or `TooManyCycles`.
 
 Where those proofs stop:
 - They go by meaning.stet, which says what code does. The simulator is proved to agree with it on
@@ -106,17 +110,23 @@ Where those proofs stop:
 - They take each instruction's cost from `Processor.cost_of`, which is only tested. The lists of the
   registers that an instruction reads and writes are proved to miss none, but only tested to have no
   others.
-- They cover the calls that return. Three things are checked on every call, and would panic: that
-  nothing outside a fork leads to one of its sides, that no side always runs, and that a guard is
-  defined before it's used. That `convert` ends without a panic is only tested, on every graph of up
+- They cover the calls that return. Some things are checked on every call, and would panic: that
+  nothing outside a fork leads to one of its sides, that the first block isn't a side, that no side
+  always runs, that a guard is defined before it's used, and that flattening its inner forks never
+  raises a fork's estimate. That `convert` ends without a panic is only tested, on every graph of up
   to four blocks, on random ones, and on a million blocks.
 - A pass that flattened nothing would meet them all.
 
 Only tested:
 - **A fork that should be flattened is.** On random functions, with few registers and low limits,
   the result costs the least of any choice of inner and outer forks that a plain search finds. The
-  forks that are found and the live registers agree with plain versions, and the estimate is within
-  a thousandth of a cycle of one. How few registers a fork needs is tested on examples.
+  forks that are found and the live registers agree with plain versions. How few registers a fork
+  needs is tested on examples.
+- **An outer fork is flattened only if that beats its inner ones.** The cost that it has to beat is
+  proved never to be too high for the inner forks that were found. Finding them is only tested, in
+  exact arithmetic, as is that an estimate is too low by no more than some millionths of a cycle.
+- That the limits on a fork's size are kept, that each instruction is still there just once, that
+  the new code reads only registers which exist, and that the blocks keep their order.
 - The reason that a branch was kept, a change's counts of branches and registers, that no change is
   listed twice, and that `total_gain()` rounds down.
 - Text that `format` writes is read back as the same function.
