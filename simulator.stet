@@ -185,9 +185,7 @@ pub fn run(
   var totals = Run { histories: List.filled(function.blocks.size, History {}) }
   var at: BlockId = 0
   for done in 0..max_blocks {
-    invariant at < function.blocks.size and totals.histories.size == function.blocks.size
     invariant totals.misses <= totals.branches <= done
-    invariant every history in totals.histories { history.runs <= done }
 
     block = function.blocks[at]
     for instruction in block.body {

@@ -137,6 +137,8 @@ pub fn estimate(
   var ahead = [Cycles(0); 65]
   for at, node in reverse fork.nodes {
     invariant if shortcuts.is_empty() { has_rates(fork, blocks, at) }
+
+    // The cost that's been worked out for each later node isn't too high.
     invariant every done in at..fork.nodes.size + 1 {
       costs_at_least(ahead[done], fork, shortcuts, blocks, processor, done)
     }

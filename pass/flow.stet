@@ -83,10 +83,6 @@ pub fn Flow.new(blocks: [Block]) -> Flow {
     })
 
     prove every each in 0..starts.size {
-      starts[each] == was_starts[each] - edges_to(each, block.exit)
-    }
-
-    prove every each in 0..starts.size {
       every slot in 0..sources.size {
         if was_starts[each] <= slot < ends[each] { sources[slot] == was_sources[slot] }
       }

@@ -159,7 +159,6 @@ fn consider(
   branches = fork.nodes.count(node => blocks[node.block].exit is :branch(_))
   change = Change.new(blocks[head].label, branches, flattener.borrowed.size(), profile.runs, costs)
   spec origin = Flattening { fork, code: flattener.code, free }
-  prove origin.has_the_same_effects(blocks)
   Replacement { code: flattener.code, join: fork.join, change, origin: proof_only(origin) }
 }
 

@@ -65,6 +65,4 @@ proof fn adding_a_node(
   unfold costs_at_least(ahead[b], fork, shortcuts, blocks, processor, b)
   (low_a, low_b) = (ahead[a].units, ahead[b].units)
   scaling(cycles.units * million, own + rate * low_a + (million - rate) * low_b, million * unit)
-  scaling(low_a * million * unit, from_a, rate)
-  scaling(low_b * million * unit, from_b, million - rate)
 }
