@@ -1,18 +1,7 @@
 # Notes
 
 ## Open questions about the spec
-SPEC.md is a short brief, so these were decided without the owner.
-- **What does a disabled instruction cost?** As much as an enabled one. That's the cautious reading
-  of "running both sides". A machine that skips a disabled load would gain from more flattening.
-- **How small is a "small" fork?** By default, its sides hold at most 64 instructions, in at most 32
-  blocks. The caller can change both limits, up to 65,535 instructions and 63 blocks.
-- **Which loops are "hot"?** There's no threshold. Any fork that runs is flattened if it pays, in a
-  loop or not, and its gain is also given for all of its runs. One that never runs is left alone.
-- **Can callers and callees see predicate registers?** No, they belong to one function. A calling
-  convention that shares some has to list them as reserved, and the pass then never borrows them.
-- **Should a report's text give exact costs?** It shows each to the nearest hundredth, so a gain of
-  0.002 can read "from 1.01 to 1.00", and one of 0.004 "from 1.00 to 1.00". `gain()`, which is their
-  exact difference, and the total aren't affected. Six places would be exact, but harder to read.
+There are none.
 
 ## Rules that must always hold
 1. My instructions take effect under exactly the conditions they did before, and in the same order.
@@ -20,23 +9,63 @@ SPEC.md is a short brief, so these were decided without the owner.
 3. A fork is flattened only when its expected cost falls, and the gain that I'm told is never more
    than my rates imply.
 4. The pass borrows only predicate registers that exist and are free. It never overwrites one that
-   my code still needs.
+   my code still needs, even if only the rare path does.
 5. A fork that contains a call stays a branch.
+6. My code leaves by a fork's exit exactly when it did before, having done just what it had done by
+   then. No load, store or division that it would have skipped takes effect or faults.
+7. The new branch to an exit never looks cheaper than the rules below make it.
 
 ## Other rules
+### Forks
+- By default, a fork's sides hold at most 64 instructions, in at most 32 blocks. The caller can
+  change both limits, up to 65,535 instructions and 63 blocks.
+- Any fork that runs is flattened if it pays, in a loop or not. One that never runs is left alone.
 - A fork that has a return, a loop or a second entrance in it stays, even if that entrance is from
   dead code. Two sides that both return don't count as rejoining.
-- A predicate register is free for a fork if the fork doesn't name it, and no path from the join may
-  read it before an unguarded write.
+- A call before the branch, or in the block where the sides rejoin, isn't in the fork.
+- Predicate registers belong to one function. A calling convention that shares some has to list them
+  as reserved, and the pass then never borrows them.
+- A predicate register is free for a fork if the fork doesn't name it, and no path from the join or
+  the exit may read it before an unguarded write.
+
+### Exits
+- A way of a branch is rare if its profile takes it less than 10% of the time. The caller can set
+  that limit from 0%, which allows no exits, to 50%.
+- A fork may have one exit: a block, other than its join, to which one or more rare ways of its inner
+  branches lead, and nothing else in the fork does. The join is the first block where all the other
+  paths meet. Either may be the block that opens the fork.
+- The exit isn't part of the fork, and stays where it is. It and what follows it may have calls,
+  loops, returns and other entrances, and don't count toward the size limits.
+- An inner fork that's itself flattened offers no way out but its own exit.
+- A branch whose whole fork is within the size limits and contains a call is kept, however rare the
+  call. It gets no exit, and no fork around it can remove it by taking one.
+- The flat code ends in one branch, to the exit or else to the join, which has the fork's runs. It's
+  taken as often as the fork left by the exit. It's missed as many times as the old branches to the
+  exit were together, or as often as it's taken if that's more, and at most 100%. Both rates are
+  worked out exactly from the old ones, and then rounded up to four places of a percent.
+
+### Costs
+- A disabled instruction costs as much as an enabled one.
 - A fork stays if any of its branches has no profile. The rates of its branches are taken to be
   independent, and an inner branch's `runs` doesn't affect the estimate for the fork around it.
-- An estimate is rounded down, by less than two millionths of a cycle for each of the fork's
-  branches. A tie keeps the branch.
+- Both of a fork's costs run as far as the join or the exit. The flat one includes the new branch
+  and its wrong guesses, at the rate written on it, and is rounded up to a millionth of a cycle.
+- An estimate of the cost with branches is rounded down, by less than two millionths of a cycle for
+  each of the fork's branches. A tie keeps the branch.
+- An outer fork is flattened only if that beats flattening just the forks inside it, which may have
+  exits of their own. Those are taken as often as the old rates say, with no rounding up. The outer
+  fork is then one change, whose gain is measured against the original code.
+- Of a fork's choices, whole or with one exit or another, the one that saves the most beyond its
+  inner forks is taken, going by those estimates. On a tie, whole wins, and then the exit that comes
+  first in the function.
+
+### The report, and the rest
+- A change counts all of its fork's old branches as removed, even if it adds one to an exit.
+- A branch that stays is given the reason why its fork can't be flattened whole.
+- A report's text shows each cost to the nearest hundredth, so a gain of 0.004 can read "from 1.00
+  to 1.00". `gain()` is their exact difference.
 - A change's total gain is rounded down: to a whole cycle in its text, and to an F64 by
   `total_gain`.
-- An outer fork is flattened only if that beats flattening just the forks inside it. It's then one
-  change, whose gain is measured against the original code.
-- A call before the branch, or in the block where the sides rejoin, isn't in the fork.
 - The pass refuses, as a whole, code that names a predicate register that the processor lacks. The
   simulator runs it, since it always has all 64.
 - The simulator counts up to about 9 trillion cycles, and a run that takes more fails.
