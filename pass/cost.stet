@@ -26,15 +26,9 @@ pub spec fn has_rates(fork: Fork, blocks: [Block], from: Int) -> Bool {
   }
 }
 
-// An inner fork that's flat. Its head pays this cost in place of its branch, and goes on to `join`.
-pub data Shortcut { cost: Cycles, join: Position }
-
-// Item n is the shortcut of node n, if it has one.
-pub spec fn lead_forward(shortcuts: [Shortcut?], fork: Fork) -> Bool {
-  every at in 0..min(shortcuts.size, fork.nodes.size) {
-    if shortcuts[at] is some(shortcut) { at < shortcut.join <= fork.nodes.size }
-  }
-}
+// A node's part in an inner fork that's flat. The head pays the flat cost in place of its branch,
+// and a side pays nothing. Their rates still say where a run comes out.
+pub type Inner = head(Cycles) | side
 
 // What one run of a node costs on average, in millionths of millionths of a cycle, and where it
 // goes next. `taken` is in millionths.
@@ -42,7 +36,7 @@ spec data Step { cost: Int, taken: Int, if_true: Position, if_false: Position }
 
 spec fn step_at(
   fork: Fork,
-  shortcuts: [Shortcut?],
+  inner: [Inner?],
   blocks: [Block],
   processor: Processor,
   at: Int,
@@ -51,22 +45,26 @@ spec fn step_at(
 
   node = fork.nodes[at]
   body = price(body_at(fork, blocks, at), processor) * million
-  plain = Step { cost: body, taken: million, if_true: node.if_true, if_false: node.if_false }
-  if at < shortcuts.size and shortcuts[at] is some(shortcut) {
-    cost = body + shortcut.cost.units * million
-    return Step { ..plain, cost, if_true: shortcut.join, if_false: shortcut.join }
+  profile = profile_at(fork, blocks, at)
+  cost = match inner.get(at) else none {
+    some(:head(flat)) => body + flat.units * million
+    some(:side) => 0
+    none => if profile is some(rates) {
+      body + processor.branch.units * million + processor.penalty.units * rates.missed.units
+    } else {
+      body
+    }
   }
 
-  profile = profile_at(fork, blocks, at) else return plain
-  cost = body + processor.branch.units * million + processor.penalty.units * profile.missed.units
-  Step { ..plain, cost, taken: profile.taken.units }
+  taken = profile?.taken.units else million
+  Step { cost, taken, if_true: node.if_true, if_false: node.if_false }
 }
 
 // The expected cost from a node to the join, over paths of up to `depth` nodes. So that nothing is
 // rounded, it's in a Step's units, and is multiplied by a million for each level of depth.
 spec fn cost_from(
   fork: Fork,
-  shortcuts: [Shortcut?],
+  inner: [Inner?],
   blocks: [Block],
   processor: Processor,
   at: Int,
@@ -77,9 +75,9 @@ spec fn cost_from(
   decreases max(depth, 0)
 
   if depth <= 0 or not 0 <= at < fork.nodes.size { return 0 }
-  step = step_at(fork, shortcuts, blocks, processor, at)
-  if_true = cost_from(fork, shortcuts, blocks, processor, step.if_true, depth - 1)
-  if_false = cost_from(fork, shortcuts, blocks, processor, step.if_false, depth - 1)
+  step = step_at(fork, inner, blocks, processor, at)
+  if_true = cost_from(fork, inner, blocks, processor, step.if_true, depth - 1)
+  if_false = cost_from(fork, inner, blocks, processor, step.if_false, depth - 1)
   step.cost * scale(depth) + step.taken * if_true + (million - step.taken) * if_false
 }
 
@@ -93,11 +91,11 @@ spec fn scale(depth: Int) -> Int {
 }
 
 // The fork's rates imply that it costs at least this much on average, from a node to the join. With
-// no shortcuts, that's with all of its branches.
+// no inner forks, that's with all of its branches.
 pub spec fn costs_at_least(
   cycles: Cycles,
   fork: Fork,
-  shortcuts: [Shortcut?],
+  inner: [Inner?],
   blocks: [Block],
   processor: Processor,
   at: Int,
@@ -105,7 +103,7 @@ pub spec fn costs_at_least(
   opaque
 
   depth = fork.nodes.size
-  cycles.units * million * scale(depth) <= cost_from(fork, shortcuts, blocks, processor, at, depth)
+  cycles.units * million * scale(depth) <= cost_from(fork, inner, blocks, processor, at, depth)
 }
 
 pub fn straight_cost(code: [Instruction], processor: Processor) -> Cycles {
@@ -116,46 +114,48 @@ pub fn straight_cost(code: [Instruction], processor: Processor) -> Cycles {
   total
 }
 
-// Returns the fork's expected cost if it takes these shortcuts, or none if a branch has no profile.
+// Returns the fork's expected cost, or none if a branch has no profile. Item n of `inner` is node
+// n's part in a flat inner fork, if it has one.
 //
 // Only costs are rounded, and always down. So the estimate is never too high, and rounding can't
 // make a tie look like a gain. The difference of two estimates could be off either way.
-pub fn estimate(
-  fork: Fork,
-  shortcuts: [Shortcut?],
-  blocks: [Block],
-  processor: Processor,
-) -> Cycles? {
-  proved require fork.is_in(blocks) and lead_forward(shortcuts, fork)
-  claim if result is some(cycles) {
-    costs_at_least(cycles, fork, shortcuts, blocks, processor, 0)
-  }
+pub fn estimate(fork: Fork, inner: [Inner?], blocks: [Block], processor: Processor) -> Cycles? {
+  proved require fork.is_in(blocks)
+  claim if result is some(cycles) { costs_at_least(cycles, fork, inner, blocks, processor, 0) }
 
-  claim if shortcuts.is_empty() { (result is not none) == has_rates(fork, blocks, 0) }
+  claim (result is not none) == has_rates(fork, blocks, 0)
 
   // The expected cost from each node to the join.
   var ahead = [Cycles(0); 65]
   for at, node in reverse fork.nodes {
-    invariant if shortcuts.is_empty() { has_rates(fork, blocks, at) }
+    invariant has_rates(fork, blocks, at)
 
     // The cost that's been worked out for each later node isn't too high.
     invariant every done in at..fork.nodes.size + 1 {
-      costs_at_least(ahead[done], fork, shortcuts, blocks, processor, done)
+      costs_at_least(ahead[done], fork, inner, blocks, processor, done)
     }
 
     block = blocks[node.block]
-    var cost: Cycles = if at == 0 { 0 } else { straight_cost(block.body, processor) }
-    if at < shortcuts.size and shortcuts[at] is some(shortcut) {
-      cost += shortcut.cost + ahead[shortcut.join]
-    } else if block.exit is :branch(branch) {
+    part = inner.get(at) else none
+    var cost: Cycles = if at == 0 or part is some(:side) {
+      0
+    } else {
+      straight_cost(block.body, processor)
+    }
+
+    if part is some(:head(flat)) { cost += flat }
+    if block.exit is :branch(branch) {
       profile = try branch.profile
-      cost += processor.branch + blend(processor.penalty, 0, profile.missed)
+      if part is none {
+        cost += processor.branch + blend(processor.penalty, 0, profile.missed)
+      }
+
       cost += blend(ahead[node.if_true], ahead[node.if_false], profile.taken)
     } else {
       cost += ahead[node.if_true]
     }
 
-    proof adding_a_node(cost, ahead, fork, shortcuts, blocks, processor, at)
+    proof adding_a_node(cost, ahead, fork, inner, blocks, processor, at)
     ahead[at] = cost
   }
 

@@ -1,8 +1,8 @@
 import ./helpers { fork_at, parse }
 
-fn estimate_of(text: Str, shortcuts: [Shortcut?] = []) -> Cycles? {
+fn estimate_of(text: Str, inner: [Inner?] = []) -> Cycles? {
   function = parse(text)
-  estimate(fork_at(function), shortcuts, function.blocks, Processor {})
+  estimate(fork_at(function), inner, function.blocks, Processor {})
 }
 
 test "each side is weighed by how often it runs, and the head's own code is left out" {
@@ -26,7 +26,7 @@ test "an inner branch counts only when it's reached" {
     """
 
   expect estimate_of(text) == 5.75
-  expect estimate_of(text, [none, Shortcut { cost: 3.5, join: 3 }]) == 2.75
+  expect estimate_of(text, [none, Inner.head(3.5), Inner.side]) == 2.75
 }
 
 test "every flat inner fork counts, by how often it's reached, and so does what follows it" {
@@ -39,8 +39,20 @@ test "every flat inner fork counts, by how often it's reached, and so does what 
     """
 
   expect estimate_of(text) == 13
-  expect estimate_of(text, [none, Shortcut { cost: 5, join: 4 }, Shortcut { cost: 1, join: 3 }])
-    == 6
+  expect estimate_of(text, [none, Inner.head(5), Inner.head(1)]) == 6
+}
+
+test "a flat inner fork that comes out in two places goes to each as often as it did" {
+  text = """
+    h: branch p0 to a else j runs 1 taken 50% missed 0%
+    a: branch p1 to b else j runs 1 taken 50% missed 50%
+    b: r0 = 1, branch p2 to c else j runs 1 taken 4% missed 4%
+    c: r0 = r0 / 3, jump j
+    j: return
+    """
+
+  // That's 1 for the branch, and half of 4 for the inner fork and of 2% of the division.
+  expect estimate_of(text, [none, Inner.head(4), Inner.side]) == 3.2
 }
 
 test "a missing rate isn't guessed" {

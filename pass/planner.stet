@@ -5,7 +5,7 @@ import ../code { Block, BlockId, Instruction, Predicate }
 import ../meaning { are_dead }
 import ../processor { Cycles, Processor }
 import ../report { Change, Costs, Reason }
-import ./cost { Shortcut }
+import ./cost { Inner }
 import ./flatten { Flattener }
 import ./flow { Flow }
 import ./fork { Finder, Fork, Limits }
@@ -149,7 +149,7 @@ fn consider(
   fork = finder.fork
   if fork.has_instruction(blocks, each => each.operation is :call(_)) { fail :has_call }
   as_written = cost.estimate(fork, [], blocks, facts.processor) else fail :no_profile
-  if_kept = cost.estimate(fork, shortcuts_in(fork, fates), blocks, facts.processor)
+  if_kept = cost.estimate(fork, inner_forks(fork, fates), blocks, facts.processor)
     else panic("every branch has a profile")
 
   free = facts.free_in(fork, branch.condition.predicate)
@@ -198,18 +198,13 @@ fn weigh(as_written: Cycles, if_kept: Cycles, flat: Cycles) -> Costs fails Reaso
   Costs { branching: as_written, flat }
 }
 
-// Returns a shortcut for each of the fork's nodes that's the head of a flattened fork.
-fn shortcuts_in(fork: Fork, fates: [Fate]) -> List<Shortcut?> {
-  claim cost.lead_forward(result, fork)
-
-  var shortcuts = List<Shortcut?>.filled(fork.nodes.size, none)
-  for at in 1..fork.nodes.size {
-    :flattened(inner) = fates[fork.nodes[at].block] else continue
-    join = fork.position_after(at, inner.join)
-    shortcuts[at] = Shortcut { cost: inner.change.costs.flat, join }
-  }
-
-  shortcuts
+// Returns each node's part in the forks inside this one that have been flattened.
+fn inner_forks(fork: Fork, fates: [Fate]) -> List<Inner?> {
+  fork.nodes.map(node => match fates[node.block] {
+    :flattened(replacement) => Inner.head(replacement.change.costs.flat)
+    :absorbed => Inner.side
+    :unchanged | :kept(_) => none
+  })
 }
 
 pub fn borrowable(processor: Processor) -> PredicateSet {

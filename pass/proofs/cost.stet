@@ -5,22 +5,22 @@ part of cost
 // Once the depth covers every path, more of it only changes the scale.
 proof fn going_deeper(
   fork: Fork,
-  shortcuts: [Shortcut?],
+  inner: [Inner?],
   blocks: [Block],
   processor: Processor,
   at: Int,
   depth: Int,
 ) {
-  require fork.is_in(blocks), lead_forward(shortcuts, fork)
+  require fork.is_in(blocks)
   require 0 <= at <= fork.nodes.size, depth >= fork.nodes.size - at
   decreases depth
-  claim cost_from(fork, shortcuts, blocks, processor, at, depth + 1)
-    == million * cost_from(fork, shortcuts, blocks, processor, at, depth)
+  claim cost_from(fork, inner, blocks, processor, at, depth + 1)
+    == million * cost_from(fork, inner, blocks, processor, at, depth)
 
   if at < fork.nodes.size {
-    step = step_at(fork, shortcuts, blocks, processor, at)
-    going_deeper(fork, shortcuts, blocks, processor, step.if_true, depth - 1)
-    going_deeper(fork, shortcuts, blocks, processor, step.if_false, depth - 1)
+    step = step_at(fork, inner, blocks, processor, at)
+    going_deeper(fork, inner, blocks, processor, step.if_true, depth - 1)
+    going_deeper(fork, inner, blocks, processor, step.if_false, depth - 1)
   }
 }
 
@@ -33,36 +33,36 @@ proof fn adding_a_node(
   cycles: Cycles,
   ahead: [Cycles; 65],
   fork: Fork,
-  shortcuts: [Shortcut?],
+  inner: [Inner?],
   blocks: [Block],
   processor: Processor,
   at: Int,
 ) {
   size = fork.nodes.size
 
-  require fork.is_in(blocks), lead_forward(shortcuts, fork), 0 <= at < size
+  require fork.is_in(blocks), 0 <= at < size
   require every later in at + 1..size + 1 {
-    costs_at_least(ahead[later], fork, shortcuts, blocks, processor, later)
+    costs_at_least(ahead[later], fork, inner, blocks, processor, later)
   }
 
-  step = step_at(fork, shortcuts, blocks, processor, at)
+  step = step_at(fork, inner, blocks, processor, at)
   (own, rate, a, b) = (step.cost, step.taken, step.if_true, step.if_false)
 
   require cycles.units * million <= own + rate * ahead[a].units + (million - rate) * ahead[b].units
 
-  claim costs_at_least(cycles, fork, shortcuts, blocks, processor, at)
+  claim costs_at_least(cycles, fork, inner, blocks, processor, at)
 
   prove fork.has_true_links(blocks, at)
   unit = scale(size)
-  here = cost_from(fork, shortcuts, blocks, processor, at, size)
-  from_a = cost_from(fork, shortcuts, blocks, processor, a, size)
-  from_b = cost_from(fork, shortcuts, blocks, processor, b, size)
+  here = cost_from(fork, inner, blocks, processor, at, size)
+  from_a = cost_from(fork, inner, blocks, processor, a, size)
+  from_b = cost_from(fork, inner, blocks, processor, b, size)
   prove million * here == own * million * unit + rate * from_a + (million - rate) * from_b by {
-    going_deeper(fork, shortcuts, blocks, processor, at, size)
+    going_deeper(fork, inner, blocks, processor, at, size)
   }
 
-  unfold costs_at_least(ahead[a], fork, shortcuts, blocks, processor, a)
-  unfold costs_at_least(ahead[b], fork, shortcuts, blocks, processor, b)
+  unfold costs_at_least(ahead[a], fork, inner, blocks, processor, a)
+  unfold costs_at_least(ahead[b], fork, inner, blocks, processor, b)
   (low_a, low_b) = (ahead[a].units, ahead[b].units)
   scaling(cycles.units * million, own + rate * low_a + (million - rate) * low_b, million * unit)
 }
