@@ -18,6 +18,8 @@ import ./report { Change, Kept }
 
 pub type BlockLimit = fork.BlockLimit
 
+pub type RareLimit = fork.RareLimit
+
 pub type Limits = fork.Limits
 
 // Each branch of the input is counted in one of the changes, or else is in `kept`. Both lists are

@@ -1,42 +1,65 @@
 // Finds the blocks between a branch and the place where its paths rejoin.
 
-import ../code { Block, BlockId, Instruction }
+import ../code { Block, BlockId, Branch, Instruction, Share }
 import ./flow { Flow }
 
 // A set of a fork's blocks is kept in a u64, and the head takes one of the bits.
 pub type BlockLimit = Int where 0 <= it <= 63
 
-// How large a fork's sides may be together, including any forks nested in them.
-pub data Limits { max_instructions: u16 = 64, max_blocks: BlockLimit = 32 }
+// Both ways of one branch can't be below this.
+pub type RareLimit = Share where 0 <= it <= 0.5
 
-// A position in a fork's nodes. The one past the last stands for the join.
-pub type Position = u8 where it <= 64
+pub data Limits {
+  // How large a fork's sides may be together, including any forks nested in them.
+  max_instructions: u16 = 64,
+  max_blocks: BlockLimit = 32,
+
+  // A way of a branch is rare if it's taken less often than this. With 0, no fork gets an exit.
+  rare_below: RareLimit = 0.1,
+}
+
+fn Limits.is_rare(self, branch: Branch, is_true: Bool) -> Bool {
+  profile = branch.profile else return false
+  (if is_true { profile.taken } else { 1 - profile.taken }) < @rare_below
+}
+
+// A position in a fork's nodes. The one past the last stands for the join, and the next for the
+// exit.
+pub type Position = u8 where it <= 65
 
 // One of a fork's blocks, and where it leads. If it ends in a jump, both positions are the same.
 pub data Node { block: BlockId, if_true: Position = 0, if_false: Position = 0 }
 
 // The first node is the head, whose branch opens the fork. The others can be entered only from
-// earlier nodes, and every path through them leads to the join. The head's own instructions run
-// before the branch, so they aren't part of the fork.
-pub data Fork { nodes: List<Node> = [], join: BlockId = 0 }
+// earlier nodes, and every path through them leads to the join, or by a rare way to the exit. The
+// head's own instructions run before the branch, so they aren't part of the fork.
+pub data Fork { nodes: List<Node> = [], join: BlockId = 0, exit: BlockId? = none }
+
+pub fn Fork.exit_position(self) -> Int { @nodes.size + 1 }
 
 pub spec fn Fork.block_at(self, position: Int) -> BlockId {
-  if 0 <= position < @nodes.size { @nodes[position].block } else { @join }
+  if 0 <= position < @nodes.size { return @nodes[position].block }
+  if position == @exit_position() and @exit is some(exit) { exit } else { @join }
 }
 
-// A node leads where its block does, which is forward and no further than the join.
+pub spec fn Fork.last_position(self) -> Int {
+  if @exit is none { @nodes.size } else { @exit_position() }
+}
+
+// A node leads where its block does, which is forward. At most one of its ways leads to the exit.
 pub spec fn Fork.has_true_links(self, blocks: [Block], at: Int) -> Bool {
   require 0 <= at < @nodes.size
 
   node = @nodes[at]
   node.block < blocks.size
-    and at < node.if_true <= @nodes.size
-    and at < node.if_false <= @nodes.size
+    and at < node.if_true <= @last_position()
+    and at < node.if_false <= @last_position()
+    and min(node.if_true, node.if_false) <= @nodes.size
     and blocks[node.block].exit.target(true) == @block_at(node.if_true)
     and blocks[node.block].exit.target(false) == @block_at(node.if_false)
 }
 
-// The fork is a true picture of the blocks from its head's branch to its join.
+// The fork is a true picture of the blocks from its head's branch to its join and its exit.
 pub spec fn Fork.is_in(self, blocks: [Block]) -> Bool {
   1 <= @nodes.size <= 64
     and (every at in 0..@nodes.size { @has_true_links(blocks, at) })
@@ -52,33 +75,59 @@ pub fn Fork.has_instruction(self, blocks: [Block], matches: fn(Instruction) -> B
 pub type Obstacle = no_join | too_large
 
 // A block that the search has reached, and how many of its entrances it hasn't come through.
-type Reached { block: BlockId, unseen_entrances: Int }
+// `is_rare` says that all the others were rare ways of inner branches.
+type Reached { block: BlockId, unseen_entrances: Int, is_rare: Bool }
 
 // Keeps its lists from one search to the next, so that a search doesn't allocate.
-pub type Finder { pub readonly fork: Fork = Fork {}, frontier: List<Reached> = [] }
+pub type Finder {
+  pub readonly fork: Fork = Fork {},
+  pub readonly possible_exits: List<BlockId> = [],
+  frontier: List<Reached> = [],
+}
 
 pub fn Finder.new() -> Finder { Finder {} }
 
 // Sets `fork` to the fork that the head's branch opens. It grows the fork by blocks that have no
 // entrance from outside it, until only one block is left ahead. A loop's header always has an
 // entrance that the search hasn't come through, so no loop gets inside.
-pub fn Finder.find(edit self, blocks: [Block], flow: Flow, head: BlockId, limits: Limits)
-    fails Obstacle {
+//
+// A search for the whole fork also lists its `possible_exits`, even if it fails. A search with an
+// exit, which has to be one of those, goes the same way until the whole one would take that block
+// as a side, or has just one other block ahead. So it's only there that exits are noted.
+pub fn Finder.find(
+  edit self,
+  blocks: [Block],
+  flow: Flow,
+  head: BlockId,
+  limits: Limits,
+  exit: BlockId? = none,
+) fails Obstacle {
   require blocks[head].exit is :branch(_)
-  claim if succeeds { @fork.is_in(blocks) and @fork.nodes[0].block == head }
+  claim if succeeds {
+    @fork.is_in(blocks) and @fork.nodes[0].block == head and @fork.exit == exit
+  }
 
   @fork.nodes.clear()
+  @fork.exit = exit
+  @possible_exits.clear()
   @frontier.clear()
-  @add(blocks, flow, head)
+  @add(blocks, flow, head, limits)
 
   var instruction_count = 0
   while @frontier.size > 1 {
     invariant @knows_every_target(blocks)
 
+    if @frontier.size == 2 {
+      for next in @frontier {
+        if next.is_rare { @possible_exits.push_unique(next.block) }
+      }
+    }
+
     // Taking the latest finishes one side before the next, which needs fewer predicates at once.
     at = @frontier.find_last_where(next => next.unseen_entrances == 0 and next.block != head)
       else fail :no_join
-    block = @frontier.remove(at).block
+    Reached { block, is_rare, .. } = @frontier.remove(at)
+    if is_rare { @possible_exits.push_unique(block) }
     if blocks[block].exit is :finish { fail :no_join }
 
     instruction_count += blocks[block].body.size
@@ -86,7 +135,7 @@ pub fn Finder.find(edit self, blocks: [Block], flow: Flow, head: BlockId, limits
       fail :too_large
     }
 
-    @add(blocks, flow, block)
+    @add(blocks, flow, block, limits)
   }
 
   @fork.join = @frontier[0].block
@@ -98,10 +147,10 @@ spec fn Fork.comes_after(self, from: Int, block: BlockId) -> Bool {
 }
 
 spec fn Finder.has_reached(self, block: BlockId) -> Bool {
-  any next in @frontier { next.block == block }
+  @fork.exit == block or any next in @frontier { next.block == block }
 }
 
-// Each edge that leaves a node leads to a later node or to the frontier.
+// Each edge that leaves a node leads to a later node, to the frontier or to the exit.
 spec fn Finder.knows_every_target(self, blocks: [Block]) -> Bool {
   every at, node in @fork.nodes {
     every is_true: Bool {
@@ -112,37 +161,42 @@ spec fn Finder.knows_every_target(self, blocks: [Block]) -> Bool {
   }
 }
 
-fn Finder.add(edit self, blocks: [Block], flow: Flow, block: BlockId) {
+fn Finder.add(edit self, blocks: [Block], flow: Flow, block: BlockId, limits: Limits)
+    fails Obstacle {
   claim @fork.nodes == old @fork.nodes + [Node { block }] and block < blocks.size
   claim every other: BlockId {
     if (old self).has_reached(other) { @has_reached(other) }
   }
 
   claim every is_true: Bool {
-    if blocks[block].exit.target(is_true) is some(target) { @has_reached(target) }
+    if succeeds and blocks[block].exit.target(is_true) is some(target) { @has_reached(target) }
   }
 
   @fork.nodes.push(Node { block })
   match blocks[block].exit {
-    :jump(target) => @reach(flow, target)
+    :jump(target) => @reach(flow, target, false)
     :branch(branch) => {
-      @reach(flow, branch.if_false)
-      @reach(flow, branch.if_true)
+      is_inner = @fork.nodes.size > 1
+      @reach(flow, branch.if_false, is_inner and limits.is_rare(branch, false))
+      @reach(flow, branch.if_true, is_inner and limits.is_rare(branch, true))
     }
     :finish => {}
   }
 }
 
-fn Finder.reach(edit self, flow: Flow, block: BlockId) {
+fn Finder.reach(edit self, flow: Flow, block: BlockId, is_rare: Bool) fails Obstacle {
   claim @has_reached(block) and @fork == old @fork
   claim every other: BlockId {
     if (old self).has_reached(other) { @has_reached(other) }
   }
 
-  if edit @frontier.first_where(next => next.block == block) is some(reached) {
+  if @fork.exit == block {
+    if not is_rare { fail :no_join }
+  } else if edit @frontier.first_where(next => next.block == block) is some(reached) {
     reached.unseen_entrances -= 1
+    reached.is_rare &= is_rare
   } else {
-    @frontier.push(Reached { block, unseen_entrances: flow.entrance_count(block) - 1 })
+    @frontier.push(Reached { block, unseen_entrances: flow.entrance_count(block) - 1, is_rare })
   }
 }
 
@@ -151,11 +205,11 @@ fn Fork.link(edit self, blocks: [Block]) {
     every is_true: Bool {
       node.block < blocks.size
         and blocks[node.block].exit.target(is_true) is some(target)
-        and (@comes_after(at, target) or target == @join)
+        and (@comes_after(at, target) or target == @join or @exit == target)
     }
   }
 
-  claim @nodes.size == old @nodes.size and @join == old @join
+  claim @nodes.size == old @nodes.size and @join == old @join and @exit == old @exit
   claim every at in 0..@nodes.size {
     @nodes[at].block == (old @nodes)[at].block and @has_true_links(blocks, at)
   }
@@ -172,11 +226,16 @@ fn Fork.link(edit self, blocks: [Block]) {
   }
 }
 
-// An edge that leads to no later node leads to the join, which may be the head itself.
-pub fn Fork.position_after(self, from: Size, target: BlockId) -> Position {
-  claim if from < @nodes.size { from < result <= @nodes.size }
-  claim if @comes_after(from, target) or target == @join { @block_at(result) == target }
+// An edge that leads neither to the exit nor to a later node leads to the join. The exit or the
+// join may be the head itself.
+fn Fork.position_after(self, from: Size, target: BlockId) -> Position {
+  claim if from < @nodes.size { from < result <= @last_position() }
+  claim (result == @exit_position()) == (@exit == target)
+  claim if @comes_after(from, target) or target == @join or @exit == target {
+    @block_at(result) == target
+  }
 
+  if @exit == target { return Position(@exit_position()) }
   for at in from + 1..@nodes.size {
     if @nodes[at].block == target { return Position(at) }
   }
