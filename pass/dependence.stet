@@ -70,12 +70,12 @@ pub spec fn Edges.leave_branches_before(self, node: Int, fork: Fork, blocks: [Bl
 
 // For each node, the edges of which one is followed exactly when that node runs. They leave earlier
 // nodes, and never include both edges of one branch. Nodes that always run together get equal sets,
-// and the head, which always runs, gets the empty one.
-pub fn deciding_edges(fork: Fork, blocks: [Block]) -> [Edges; 65] {
+// and the head, which always runs, gets the empty one. The exit gets the edges that lead to it.
+pub fn deciding_edges(fork: Fork, blocks: [Block]) -> [Edges; 66] {
   proved require fork.is_in(blocks)
   claim every at in 1..fork.nodes.size { result[at].decide(at, fork, blocks) }
 
-  var deciders = [Edges {}; 65]
+  var deciders = [Edges {}; 66]
   for at, node in fork.nodes {
     invariant every done in 1..at { deciders[done].decide(done, fork, blocks) }
 
@@ -121,12 +121,18 @@ pub fn deciding_edges(fork: Fork, blocks: [Block]) -> [Edges; 65] {
   deciders
 }
 
-// Nodes that run together, and so can share one guard.
+// Nodes that run together, and so can share one guard. A fork's exit has a group to itself, with no
+// members, whose guard is the condition of the new branch.
 pub data Group { edges: Edges, members: u64 }
+
+pub fn Group.is_exit(self) -> Bool { @members == 0 }
 
 pub fn Group.has(self, node: Int) -> Bool { @members & bit(node) != 0 }
 
-pub fn Group.last_member(self) -> Int { @members.bit_width() - 1 }
+// The exit comes after every node that a fork can have.
+pub fn Group.last_member(self) -> Int {
+  if @is_exit() { 64 } else { @members.bit_width() - 1 }
+}
 
 pub spec fn is_grouped(groups: [Group], node: Int) -> Bool {
   any group in groups { has_bit(group.members, node) }
@@ -149,7 +155,7 @@ pub spec fn covers(groups: [Group], fork: Fork, blocks: [Block], node: Int) -> B
 }
 
 // Sets `groups` to those that need a guard. A node needs one if it has instructions, or if its
-// branch decides a node that needs one. The head never does.
+// branch decides the exit or a node that needs one. The head never does. The exit's group is last.
 pub fn find_groups(fork: Fork, blocks: [Block], edit groups: List<Group>) {
   proved require fork.is_in(blocks)
   claim every group in groups { group.is_sound(fork, blocks) }
@@ -158,6 +164,12 @@ pub fn find_groups(fork: Fork, blocks: [Block], edit groups: List<Group>) {
   deciders = deciding_edges(fork, blocks)
   groups.clear()
   var needed_branches: u64 = 0
+  if fork.exit is not none {
+    edges = deciders[fork.exit_position()]
+    needed_branches = edges.sources()
+    groups.push(Group { edges, members: 0 })
+  }
+
   for at in reverse 1..fork.nodes.size {
     invariant every group in groups { group.edges.sources() & ~needed_branches == 0 }
     invariant every done in at..fork.nodes.size {

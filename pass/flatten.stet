@@ -16,6 +16,7 @@ type Loan { predicate: Predicate, last_node: Int }
 // Keeps its lists from one fork to the next, so that trying a fork doesn't allocate.
 pub type Flattener {
   pub readonly code: List<Instruction> = [],
+  pub readonly exit_condition: Condition? = none,
   pub readonly borrowed: PredicateSet = predicate_set.empty(),
   groups: List<Group> = [],
   guards: List<Condition?> = [],  // One for each group, once some code has defined it.
@@ -50,7 +51,8 @@ pub spec fn is_from(instruction: Instruction, fork: Fork, blocks: [Block]) -> Bo
 }
 
 // Sets `code` to the instructions that replace the head's branch and the fork's sides. They may
-// overwrite the registers in `free`.
+// overwrite the registers in `free`. If the fork has an exit, `exit_condition` then says whether to
+// leave by it.
 pub fn Flattener.flatten(edit self, fork: Fork, blocks: [Block], free: PredicateSet)
     fails Exhausted {
   proved require fork.is_in(blocks)
@@ -122,6 +124,12 @@ pub fn Flattener.flatten(edit self, fork: Fork, blocks: [Block], free: Predicate
     prove @has_registers(at + 1)
     @end_loans(at)
     proof following_alike(ending, self, fork, blocks, at + 1)
+  }
+
+  @exit_condition = if fork.exit is none {
+    none
+  } else {
+    @guards[@groups.size - 1] else panic("an inner branch leads to the exit")
   }
 }
 

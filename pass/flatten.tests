@@ -1,19 +1,21 @@
 import ../assembly
-import ../code { BlockId, Branch, Exit, Function }
+import ../code { BlockId, Branch, Exit, Function, Profile }
 import ../processor { Processor }
 import ../simulator { State }
 import ./helpers { fork_at, parse }
 
-// Flattens the fork at the start of a function, which may borrow that many registers from p8 up.
-fn flattened(function: Function, free_count: Int = 56) -> List<Instruction> {
+// Flattens a fork, which may borrow that many registers from p8 up.
+fn flattened(function: Function, fork: Fork, free_count: Int = 56) -> Flattener {
   var flattener = Flattener.new()
   free = predicate_set.below(8 + free_count).without(predicate_set.below(8))
-  flattener.flatten(fork_at(function), function.blocks, free)
-  flattener.code
+  flattener.flatten(fork, function.blocks, free)
+  flattener
 }
 
-fn listing(text: Str, free_count: Int) -> List<Text> {
-  block = Block { label: "a", body: flattened(parse(text), free_count), exit: :finish }
+fn listing(text: Str, free_count: Int, exit: BlockId? = none) -> List<Text> {
+  function = parse(text)
+  flat = flattened(function, fork_at(function, 0, exit), free_count)
+  block = Block { label: "a", body: flat.code, exit: :finish }
   lines = assembly.format(Function.new([block])).lines().map(line => Text(line.trim()))
   copy lines[1..lines.size - 1]
 }
@@ -83,6 +85,20 @@ test "an inner fork's registers are free again once its sides are done" {
   expect listing(text, 1) == ["p8 = p0 and p1", "(p8) r0 = 1", "p8 = p0 and p2", "(p8) r0 = 2"]
 }
 
+test "what follows a way out is switched off by it, and its condition is kept to the end" {
+  text = """
+    h: branch p0 to a else j
+    x: return
+    a: p1 = r0 == 0, branch p1 to x else b runs 1 taken 1% missed 1%
+    b: r1 = r1 / r0, jump j
+    j: return
+    """
+
+  expect listing(text, 2, 1)
+    == ["(p0) p1 = r0 == 0", "p8 = p0 and !p1", "p9 = p0 and p1", "(p8) r1 = r1 / r0"]
+  expect listing(text, 1, 1) fails Exhausted {}
+}
+
 // Lists the ways that a block can end, if it only leads forward. Block n tests pn.
 fn forward_exits(at: Int, last: Int) -> List<Exit> {
   var exits = List<Exit>()
@@ -91,6 +107,16 @@ fn forward_exits(at: Int, last: Int) -> List<Exit> {
     for b in at + 1..=last {
       condition = Condition { predicate: Predicate(at) }
       exits.push(:branch(Branch { condition, if_true: BlockId(a), if_false: BlockId(b) }))
+    }
+
+    // The block after the last is for the exit, which only a rare way leads to.
+    if at > 0 {
+      condition = Condition { predicate: Predicate(at) }
+      (on, out) = (BlockId(a), BlockId(last + 1))
+      profile = Profile { runs: 1, taken: 0, missed: 0 }
+      exits.push(:branch(Branch { condition, if_true: out, if_false: on, profile }))
+      usual = Profile { ..profile, taken: 1 }
+      exits.push(:branch(Branch { condition, if_true: on, if_false: out, profile: usual }))
     }
   }
 
@@ -108,7 +134,9 @@ fn calls_made(function: Function, outcomes: Int, is_stale: Bool) -> List<u32> {
 fn try_every_shape(edit blocks: List<Block>, last: Int) -> Int {
   at = blocks.size
   if at == last {
-    return try_shape(blocks + [Block { label: "end", body: [], exit: :finish }])
+    end = Block { label: "end", body: [], exit: :finish }
+    out = Block { label: "out", body: [Instruction { operation: :call(99) }], exit: :finish }
+    return try_shape(blocks + [end, out])
   }
 
   // A block that nothing leads to would only repeat a smaller shape.
@@ -132,10 +160,18 @@ fn try_every_shape(edit blocks: List<Block>, last: Int) -> Int {
 fn try_shape(blocks: [Block]) -> Int {
   original = Function.new(blocks)
   var rewritten = copy blocks
-  rewritten[0].body.append(flattened(original))
-  rewritten[0].exit = :jump(fork_at(original).join)
+  out = BlockId(blocks.size - 1)
+  fork = fork_at(original) catch _ { fork_at(original, 0, out) }
+  flattener = flattened(original, fork)
+  rewritten[0].body.extend(flattener.code)
+  rewritten[0].exit = if flattener.exit_condition is some(condition) {
+    :branch(Branch { condition, if_true: out, if_false: fork.join })
+  } else {
+    :jump(fork.join)
+  }
+
   flat = Function.new(rewritten)
-  for outcomes in 0..1 << (blocks.size - 1) {
+  for outcomes in 0..1 << (blocks.size - 2) {
     expected = calls_made(original, outcomes, false)
     expect calls_made(flat, outcomes, false) == expected
       and calls_made(flat, outcomes, true) == expected
