@@ -36,8 +36,9 @@ NoSuchPredicate is Shown {
 }
 
 // Flattens each fork for which that's possible and pays. Its instructions move to the end of the
-// block that branched, which then jumps to where the sides rejoined. The other blocks keep their
-// labels and their order, but not their positions.
+// block that branched, which then jumps to where the sides rejoined. If the fork has a rare way
+// out, that block may branch to it instead. The other blocks keep their labels and their order, but
+// not their positions.
 pub fn convert(
   take function: Function,
   processor: Processor = Processor {},
@@ -129,7 +130,7 @@ fn apply(take blocks: List<Block>, take fates: List<Fate>) -> Conversion {
       :kept(reason) => kept.push(Kept { label: blocks[at].label, reason })
       :flattened(replacement) => {
         blocks[at].body.extend(replacement.code)
-        blocks[at].exit = :jump(replacement.join)
+        blocks[at].exit = replacement.ending
         changes.push(replacement.change)
       }
     }

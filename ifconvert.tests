@@ -4,9 +4,15 @@ import ./report { Costs, Reason }
 // A fork that the processor guesses wrongly half the time.
 const coin = "runs 1000 taken 50% missed 50%"
 
+const no_exits = Limits { rare_below: 0 }
+
 // Returns why each branch was kept.
-fn reasons(text: Str, processor: Processor = Processor {}) -> List<Reason> {
-  convert(parse(text), processor).kept.map(kept => kept.reason)
+fn reasons(
+  text: Str,
+  processor: Processor = Processor {},
+  limits: Limits = Limits {},
+) -> List<Reason> {
+  convert(parse(text), processor, limits).kept.map(kept => kept.reason)
 }
 
 test "an unpredictable fork in a loop is flattened, and the loop's own branch stays" {
@@ -75,10 +81,12 @@ fn nested(outer: Str, inner: Str, after: Str = "") -> Text {
 }
 
 test "a predictable inner branch is flattened for the sake of the fork around it" {
-  conversion = convert(parse(nested(coin, "runs 500 taken 1% missed 1%")))
+  function = parse(nested(coin, "runs 500 taken 1% missed 1%"))
+  conversion = convert(function, limits: no_exits)
   expect conversion.function == parse("h: p2 = p0 and p1, (p2) r0 = r0 * r0, jump j, j: return")
   expect conversion.changes.map(change => (change.branches_removed, change.predicates_borrowed))
     == [(2, 1)]
+  expect convert(function).changes.map(change => (change.exit, change.costs.flat)) == [("b", 2.08)]
 }
 
 test "an outer fork stays if flattening only the inner one is better" {
@@ -122,8 +130,8 @@ test "an outer fork has to beat its inner ones exactly, even if a side is very r
     j: return
     """
 
-  expect reasons(text) == [:not_cheaper(Costs { branching: 22, flat: 22 })]
-  expect reasons(text.replace("26.25%", "26.2501%")) == []
+  expect reasons(text, limits: no_exits) == [:not_cheaper(Costs { branching: 22, flat: 22 })]
+  expect reasons(text.replace("26.25%", "26.2501%"), limits: no_exits) == []
 }
 
 test "the cost of a kept fork isn't negative, even if its inner ones are very rare" {
@@ -138,9 +146,11 @@ test "the cost of a kept fork isn't negative, even if its inner ones are very ra
 }
 
 test "an inner branch that never ran doesn't keep the fork around it" {
-  conversion = convert(parse(nested(coin, "runs 0 taken 0% missed 0%")))
+  function = parse(nested(coin, "runs 0 taken 0% missed 0%"))
+  conversion = convert(function, limits: no_exits)
   expect conversion.changes.map(change => (change.branches_removed, change.costs))
     == [(2, Costs { branching: 9.5, flat: 4 })]
+  expect convert(function).changes.map(change => (change.exit, change.costs.flat)) == [("b", 2)]
 }
 
 test "a register can be borrowed if the head's own code is the last to read it" {

@@ -7,6 +7,7 @@ import ./processor { Cycles }
 // A fork that was flattened, together with any that were nested in it.
 pub type Change {
   pub readonly label: Text,
+  pub readonly exit: Text?,  // The label of the block that its new branch leads out to.
   pub readonly branches_removed: Size,
   pub readonly predicates_borrowed: Size,
   pub readonly runs: Size,
@@ -16,7 +17,8 @@ pub type Change {
 
 Change is Equal
 
-// The expected cost of one run of a fork, with its branches and without them.
+// The expected cost of one run of a fork, as far as its join or its exit, with its old branches and
+// once it's flat.
 pub data Costs { branching: Cycles, flat: Cycles }
 
 internal fn Change.new(
@@ -25,10 +27,11 @@ internal fn Change.new(
   predicates_borrowed: Size,
   runs: Size,
   costs: Costs,
+  take exit: Text? = none,
 ) -> Change {
   proved require costs.flat < costs.branching and runs > 0
 
-  Change { label, branches_removed, predicates_borrowed, runs, costs }
+  Change { label, exit, branches_removed, predicates_borrowed, runs, costs }
 }
 
 // The cycles that are saved each time the fork runs.
@@ -64,12 +67,13 @@ fn Change.whole_cycles_saved(self) -> i128 {
 Change is Shown {
   fn text(self) -> Text {
     removed = @branches_removed.with_noun("branch", "branches")
+    added: Text = if @exit is some(exit) { ", added an exit to {exit}" } else { "" }
     costs = "{short(@costs.branching)} to {short(@costs.flat)} cycles"
-    "{@label}: removed {removed}, from {costs}, saving {@whole_cycles_saved()} in all"
+    "{@label}: removed {removed}{added}, from {costs}, saving {@whole_cycles_saved()} in all"
   }
 }
 
-// A branch that's still there.
+// A branch that's still there, and why its fork can't be flattened whole.
 pub data Kept { label: Text, reason: Reason }
 
 pub type Reason =

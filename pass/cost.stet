@@ -2,7 +2,7 @@
 
 part proofs/cost
 
-import ../code { Block, Instruction, Profile, Rate }
+import ../code { Block, Exit, Instruction, Profile, Rate }
 import ../processor { Cycles, Processor }
 import ./fork { Fork, Position }
 import ./walk { body_at, test_at }
@@ -106,12 +106,21 @@ pub spec fn costs_at_least(
   cycles.units * million * scale(depth) <= cost_from(fork, inner, blocks, processor, at, depth)
 }
 
-pub fn straight_cost(code: [Instruction], processor: Processor) -> Cycles {
+fn straight_cost(code: [Instruction], processor: Processor) -> Cycles {
   claim result.units == price(code, processor)
 
   var total: Cycles = 0
   for instruction in code { total += processor.cost_of(instruction.operation) }
   total
+}
+
+// Returns what flat code costs, with the branch that it may end in. That's rounded up.
+pub fn flat_cost(code: [Instruction], ending: Exit, processor: Processor) -> Cycles {
+  straight = straight_cost(code, processor)
+  :branch(branch) = ending else return straight
+  profile = branch.profile else panic("the branch to an exit has a profile")
+  wrong_guesses = processor.penalty.mul(profile.missed, :ceiling) else panic("a rate is at most 1")
+  straight + processor.branch + wrong_guesses
 }
 
 // Returns the fork's expected cost, or none if a branch has no profile. Item n of `inner` is node
@@ -125,8 +134,8 @@ pub fn estimate(fork: Fork, inner: [Inner?], blocks: [Block], processor: Process
 
   claim (result is not none) == has_rates(fork, blocks, 0)
 
-  // The expected cost from each node to the join.
-  var ahead = [Cycles(0); 65]
+  // The expected cost from each node to the join or the exit.
+  var ahead = [Cycles(0); 66]
   for at, node in reverse fork.nodes {
     invariant has_rates(fork, blocks, at)
 

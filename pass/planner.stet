@@ -1,7 +1,7 @@
 // Decides which forks to flatten. It reads only the original code, so an outer fork's guards are
 // worked out as a whole, and not layered over those of the forks inside it.
 
-import ../code { Block, BlockId, Instruction, Predicate }
+import ../code { Block, BlockId, Branch, Exit, Instruction, Predicate }
 import ../meaning { are_dead }
 import ../processor { Cycles, Processor }
 import ../report { Change, Costs, Reason }
@@ -11,6 +11,7 @@ import ./flow { Flow }
 import ./fork { Finder, Fork, Limits }
 import ./liveness { Usage }
 import ./predicate_set { PredicateSet }
+import ./rates
 import ./rules { Flattening }
 import ./walk { test_at }
 
@@ -22,7 +23,7 @@ pub type Fate =
 
 pub data Replacement {
   code: List<Instruction>,
-  join: BlockId,
+  ending: Exit,  // It takes the place of the head's branch.
   change: Change,
   origin: ProofOnly<Flattening>,
 }
@@ -35,7 +36,7 @@ pub spec fn Replacement.is_right_for(
 ) -> Bool {
   @origin.keeps_the_rules(@change, blocks, processor)
     and @origin.fork.nodes.first()?.block == head
-    and @origin.fork.join == @join
+    and @origin.ending == @ending
     and @origin.code == @code
 }
 
@@ -107,39 +108,75 @@ pub fn plan(
     invariant are_right(fates, blocks, processor)
 
     if blocks[head].exit is not :branch(_) { continue }
-    replacement = consider(facts, head, fates, edit finder, edit flattener) catch reason {
+    choice = choose(facts, head, fates, edit finder, edit flattener) catch reason {
       fates[head] = :kept(reason)
       continue
     }
 
-    fates[head] = :flattened(Box.of(replacement))
-    for node in finder.fork.nodes[1..] { fates[node.block] = :absorbed }
+    fates[head] = :flattened(Box.of(choice.replacement))
+    for node in choice.fork.nodes[1..] { fates[node.block] = :absorbed }
   }
 
   fates
 }
 
-fn consider(
+// A way to flatten a fork, and what it saves beyond flattening just the forks inside it.
+data Choice { fork: Fork, replacement: Replacement, saving: Cycles }
+
+spec fn Choice.is_right_for(self, head: Int, blocks: [Block], processor: Processor) -> Bool {
+  @replacement.is_right_for(head, blocks, processor) and every at in 1..@fork.nodes.size {
+    blocks.get(@fork.nodes[at].block) is some(side) and not rules.has_call(side.body)
+  }
+}
+
+// Returns the best way to flatten the head's fork, or else fails with why it can't be done whole.
+fn choose(
   facts: Facts,
   head: BlockId,
   fates: [Fate],
   edit finder: Finder,
   edit flattener: Flattener,
-) -> Replacement fails Reason {
-  claim if succeeds {
-    every node in finder.fork.nodes[1..] {
-      every instruction in facts.blocks[node.block].body { instruction.operation is not :call(_) }
-    }
+) -> Choice fails Reason {
+  claim if succeeds { result.is_right_for(head, facts.blocks, facts.processor) }
+
+  :branch(branch) = facts.blocks[head].exit else panic("only branches are considered")
+  profile = branch.profile else fail :no_profile
+  if profile.runs == 0 { fail :never_runs }
+
+  var best: Choice? = none, obstacle: Reason? = none
+  {
+    best = consider(facts, head, none, fates, edit finder, edit flattener)
+  } catch reason {
+    if reason is :has_call { fail reason }
+    obstacle = reason
   }
 
+  // The earlier choice wins a tie.
+  for exit in finder.possible_exits.sorted() {
+    // A flat inner fork has no way out to one of its own sides.
+    if fates[exit] is :absorbed { continue }
+    choice = consider(facts, head, exit, fates, edit finder, edit flattener) catch _ { continue }
+    if choice.saving > (best?.saving else 0) { best = choice }
+  }
+
+  best else fail (obstacle else panic("the whole fork is flattened, or there's a reason"))
+}
+
+// Tries the head's fork with this exit, or whole.
+fn consider(
+  facts: Facts,
+  head: BlockId,
+  exit: BlockId?,
+  fates: [Fate],
+  edit finder: Finder,
+  edit flattener: Flattener,
+) -> Choice fails Reason {
   claim if succeeds { result.is_right_for(head, facts.blocks, facts.processor) }
 
   blocks = facts.blocks
   :branch(branch) = blocks[head].exit else panic("only branches are considered")
   profile = branch.profile else fail :no_profile
-  if profile.runs == 0 { fail :never_runs }
-
-  finder.find(blocks, facts.flow, head, facts.limits) catch obstacle {
+  finder.find(blocks, facts.flow, head, facts.limits, exit) catch obstacle {
     fail match obstacle {
       :no_join => Reason.no_join
       :too_large => Reason.too_large
@@ -148,18 +185,40 @@ fn consider(
 
   fork = finder.fork
   if fork.has_instruction(blocks, each => each.operation is :call(_)) { fail :has_call }
+
+  // An inner branch that's kept for a call stays, even if that call is beyond the exit.
+  if fork.nodes[1..].any(node => fates[node.block] is :kept(:has_call)) { fail :has_call }
+
   as_written = cost.estimate(fork, [], blocks, facts.processor) else fail :no_profile
   if_kept = cost.estimate(fork, inner_forks(fork, fates), blocks, facts.processor)
     else panic("every branch has a profile")
 
   free = facts.free_in(fork, branch.condition.predicate)
   flattener.flatten(fork, blocks, free) catch _ { fail :too_few_predicates }
+  ending: Exit = if exit is some(target) {
+    :branch(Branch {
+      condition: flattener.exit_condition else panic("an exit has a condition"),
+      if_true: target,
+      if_false: fork.join,
+      profile: rates.exit_profile(fork, blocks, profile.runs),
+    })
+  } else {
+    :jump(fork.join)
+  }
 
-  costs = weigh(as_written, if_kept, cost.straight_cost(flattener.code, facts.processor))
-  branches = fork.nodes.count(node => blocks[node.block].exit is :branch(_))
-  change = Change.new(blocks[head].label, branches, flattener.borrowed.size(), profile.runs, costs)
-  spec origin = Flattening { fork, code: flattener.code, free }
-  Replacement { code: flattener.code, join: fork.join, change, origin: proof_only(origin) }
+  costs = weigh(as_written, if_kept, cost.flat_cost(flattener.code, ending, facts.processor))
+  change = Change.new(
+    blocks[head].label,
+    fork.nodes.count(node => blocks[node.block].exit is :branch(_)),
+    flattener.borrowed.size(),
+    profile.runs,
+    costs,
+    exit.map(target => blocks[target].label),
+  )
+
+  spec origin = Flattening { fork, code: flattener.code, ending, free }
+  replacement = Replacement { code: flattener.code, ending, change, origin: proof_only(origin) }
+  Choice { fork, replacement, saving: if_kept - costs.flat }
 }
 
 // Returns the registers that a fork may borrow. Its head's branch tests `opener`.
@@ -169,6 +228,7 @@ fn Facts.free_in(self, fork: Fork, opener: Predicate) -> PredicateSet {
   claim result.is_within(@borrowable) and are_dead(result, @blocks, fork.join)
 
   var busy = @live[fork.join].union(predicate_set.only(opener))
+  if fork.exit is some(exit) { busy = busy.union(@live[exit]) }
   for at in 1..fork.nodes.size {
     invariant busy.has(opener) and @live[fork.join].is_within(busy)
     invariant every done in 1..at { @usages[fork.nodes[done].block].mentioned().is_within(busy) }

@@ -103,11 +103,11 @@ pub spec fn Flattening.has_made(self, block: Block, new: [Block], original: [Blo
     and original.get(node.block) is some(head)
     and block.label == head.label
     and block.body == head.body + @code
-    and is_same_exit(block.exit, new, :jump(@fork.join), original)
+    and is_same_exit(block.exit, new, @ending, original)
 }
 
 // A fork, the code that has replaced it, and the registers which that code could borrow.
-pub data Flattening { fork: Fork, code: List<Instruction>, free: PredicateSet }
+pub data Flattening { fork: Fork, code: List<Instruction>, ending: Exit, free: PredicateSet }
 
 pub spec fn Flattening.keeps_the_rules(
   self,

@@ -42,7 +42,7 @@ spec fn body_after(block: Block, fate: Fate) -> [Instruction] {
 }
 
 spec fn exit_after(block: Block, fate: Fate) -> Exit {
-  if fate is :flattened(replacement) { :jump(replacement.join) } else { block.exit }
+  if fate is :flattened(replacement) { replacement.ending } else { block.exit }
 }
 
 spec fn is_filled_in(new: Block, original: Block, fate: Fate) -> Bool {

@@ -21,6 +21,9 @@ const pricey = Processor {
   penalty: 17,
 }
 
+// The plain version here knows only whole forks. exits.tests has one that knows exits too.
+const no_exits = Limits { rare_below: 0 }
+
 fn plain_cost(body: [Instruction]) -> F64 {
   var total = 0.0
   for instruction in body {
@@ -66,7 +69,7 @@ fn find(function: Function, label: Str) -> Size {
 test "each change lowers the expected cost, by what it reports or a rounding more" (seed: u64) {
   var rng = random.new(seed)
   original = samples.function(edit rng)
-  conversion = convert(original, pricey)
+  conversion = convert(original, pricey, no_exits)
   for change in conversion.changes {
     head = find(original, change.label)
     flat = conversion.function.blocks[find(conversion.function, change.label)]
@@ -129,7 +132,7 @@ test "every fork is found, and those with calls are kept" (seed: u64) {
   var rng = random.new(seed)
   original = samples.function(edit rng)
   blocks = original.blocks
-  conversion = convert(original, pricey)
+  conversion = convert(original, pricey, no_exits)
   for kept in conversion.kept {
     if kept.reason is :never_runs { continue }
     sides = plain_sides(blocks, find(original, kept.label))
@@ -156,7 +159,8 @@ test "the report accounts for every branch" (seed: u64) {
   var rng = random.new(seed)
   original = samples.function(edit rng)
   conversion = convert(original, pricey)
-  expect conversion.kept.size == branch_count(conversion.function)
+  added = conversion.changes.count(change => change.exit is not none)
+  expect conversion.kept.size + added == branch_count(conversion.function)
   expect conversion.changes.sum(change => change.branches_removed)
     == branch_count(original) - conversion.kept.size
 }
@@ -177,7 +181,11 @@ fn tight_job(edit rng: Rng) -> Job {
   Job {
     function: Function.new(blocks),
     processor: Processor { ..pricey, predicate_count: rng.between(4, 8), reserved },
-    limits: Limits { max_instructions: u16(rng.between(4, 20)), max_blocks: rng.between(2, 12) },
+    limits: Limits {
+      ..no_exits,
+      max_instructions: u16(rng.between(4, 20)),
+      max_blocks: rng.between(2, 12),
+    },
   }
 }
 

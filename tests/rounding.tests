@@ -4,13 +4,16 @@
 import big { Integer }
 import random { Rng }
 import ../code { Block, BlockId, Function, Rate }
-import ../ifconvert { convert }
+import ../ifconvert { Limits, convert }
 import ../pass/fork { Fork }
 import ../pass/helpers { fork_at }
 import ../pass/samples
 import ../processor { Cost, Cycles, Processor }
 
 const million = 1_000_000
+
+// The costs of forks with exits are compared in exits.tests.
+const no_exits = Limits { rare_below: 0 }
 
 // No path in a sample has this many branches, so each of their rates divides an amount evenly.
 const depth = 16
@@ -66,7 +69,7 @@ fn cost_if_kept(original: Function, fork: Fork, processor: Processor) -> Integer
     }
   }
 
-  rest = convert(Function.new(blocks), processor).function.blocks
+  rest = convert(Function.new(blocks), processor, no_exits).function.blocks
   head = find(rest, original.blocks[fork.nodes[0].block].label)
   cost_until(rest, head, original.blocks[fork.join].label, processor)
 }
@@ -96,7 +99,7 @@ test "a fork is weighed against costs that are exact, or a few millionths of a c
     original = samples.function(edit rng)
     blocks = original.blocks
     processor = any_processor(edit rng)
-    conversion = convert(original, processor)
+    conversion = convert(original, processor, no_exits)
     for change in conversion.changes {
       head = find(blocks, change.label)
       fork = fork_at(original, BlockId(head))

@@ -31,7 +31,7 @@ proof fn scaling(low: Int, high: Int, factor: Int) {
 
 proof fn adding_a_node(
   cycles: Cycles,
-  ahead: [Cycles; 65],
+  ahead: [Cycles; 66],
   fork: Fork,
   inner: [Inner?],
   blocks: [Block],
