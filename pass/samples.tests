@@ -22,6 +22,26 @@ pub fn function(edit rng: Rng) -> Function {
   Function.new(blocks)
 }
 
+// Many of its branches have a rare way, and some of those share a block that may be anywhere.
+pub fn with_rare_ways(edit rng: Rng) -> Function {
+  var blocks = function(edit rng).into_blocks()
+  common = BlockId(rng.below(blocks.size))
+  for edit block in blocks {
+    if edit block.exit is :branch(branch) and edit branch.profile is some(profile) {
+      if rng.chance(0.5) { continue }
+      if rng.chance(0.4) { branch.if_false = common }
+      profile.taken = 1 - rate(edit rng).div(8, :down)
+      profile.missed = rate(edit rng).div(4, :down)
+      if rng.chance(0.5) {
+        (branch.if_true, branch.if_false) = (branch.if_false, branch.if_true)
+        profile.taken = 1 - profile.taken
+      }
+    }
+  }
+
+  Function.new(blocks)
+}
+
 fn exit(edit rng: Rng, at: Int, count: Int) -> Exit {
   if at == count - 1 or rng.chance(0.02) { return :finish }
   if rng.chance(0.4) { return :jump(target(edit rng, at, count)) }

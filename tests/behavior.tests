@@ -2,7 +2,7 @@
 
 import random { Rng }
 import ../code {
-  Block, BlockId, Branch, Condition, Exit, Function, Instruction, Operation, Profile,
+  Block, BlockId, Branch, Condition, Exit, Function, Instruction, Operation, Profile, Rate,
 }
 import ../ifconvert { Limits, convert }
 import ../pass/helpers { parse }
@@ -117,6 +117,25 @@ test "behavior is kept in many nested forks, and many that run out of registers"
   expect nested > 50 and starved > 50
 }
 
+test "behavior is kept in many forks that get an exit" {
+  set_time_limit(120s)
+  var rng = random.new(1), exits = 0
+  for _ in 0..5000 {
+    original = samples.with_rare_ways(edit rng)
+    conversion = convert(original, eager(rng.between(4, 7)))
+    if conversion.changes.all(change => change.exit is none) { continue }
+    exits += 1
+    expect_same_behavior(original, conversion.function, 0, edit rng)
+    expect_same_behavior(original, convert(conversion.function, eager(8)).function, 0, edit rng)
+
+    flat = convert(original, Processor { ..eager(12), reserved: [0, 1, 2, 3, 4] }).function
+    expect_same_behavior(original, flat, 5, edit rng)
+    expect own_operations(flat) == own_operations(original)
+  }
+
+  expect exits > 200
+}
+
 test "a null pointer isn't followed, even when the register of the skipped test is stale" {
   conversion = convert(parse("""
     h: p1 = 0 == 0, p0 = r0 >= 0, branch p0 to a else j runs 1 taken 50% missed 50%
@@ -150,9 +169,25 @@ test "a fork of the most blocks that can be allowed is flattened as a whole" {
   expect trace(conversion.function, start, 0).effects == trace(original, start, 0).effects
 }
 
+test "a fork of the most blocks that can be allowed may still have an exit" {
+  var text = "b0: p0 = r0 > 0, branch p0 to b1 else end runs 1 taken 50% missed 50%,"
+  for at in 1..=63 {
+    next: Text = if at == 63 { "end" } else { "b{at + 1}" }
+    text.add("b{at}: p0 = r0 == {at}, branch p0 to out else {next} runs 1 taken 0.1% missed 0%,")
+  }
+
+  original = parse(text + "end: return, out: r1 = 1, return")
+  conversion = convert(original, eager(64), Limits { max_blocks: 63 })
+  expect conversion.changes.map(change => (change.branches_removed, change.exit)) == [(64, "out")]
+
+  var start = State {}
+  start.registers[0] = each(0, 1, 31, 63, 64)
+  expect trace(conversion.function, start, 0).effects == trace(original, start, 0).effects
+}
+
 // The proofs only cover a call that returns. The pass would panic if it took a block that has
 // another entrance for a side, so these graphs have edges to anywhere, and dead code.
-fn any_exit(number: Int, block_count: Int) -> Exit {
+fn any_exit(number: Int, block_count: Int, taken: Rate) -> Exit {
   if number == 0 { return :finish }
   if number <= block_count { return :jump(BlockId(number - 1)) }
   pair = number - block_count - 1
@@ -160,13 +195,14 @@ fn any_exit(number: Int, block_count: Int) -> Exit {
     condition: Condition { predicate: 0 },
     if_true: BlockId(pair / block_count),
     if_false: BlockId(pair % block_count),
-    profile: Profile { runs: 1, taken: 0.5, missed: 0.5 },
+    profile: Profile { runs: 1, taken, missed: min(taken, 1 - taken) },
   })
 }
 
 fn exit_count(block_count: Int) -> Int { 1 + block_count + block_count * block_count }
 
-fn graph(exits: [Int]) -> Function {
+// Block n's branch is taken at rate n, or else half the time.
+fn graph(exits: [Int], rates: [Rate] = []) -> Function {
   Function.new(List.filled_by(exits.size, at => Block {
     label: "b{at}",
     body: [
@@ -174,7 +210,7 @@ fn graph(exits: [Int]) -> Function {
       Instruction { operation: :compute(1, :remainder, :register(0), :constant(3)) },
       Instruction { operation: :compare(0, :equal, :register(1), :constant(0)) },
     ],
-    exit: any_exit(exits[at], exits.size),
+    exit: any_exit(exits[at], exits.size, rates.get(at) else 0.5),
   }))
 }
 
@@ -186,6 +222,7 @@ test "every graph of up to four blocks is converted" {
   for number in 0..choices.pow(size) {
     exits = List.filled_by(size, at => number / choices.pow(at) % choices)
     changes += convert(graph(exits), eager(8)).changes.size
+    changes += convert(graph(exits, [0.5, 0.01, 0.01, 0.01]), eager(8)).changes.size
   }
 
   expect changes > 0
@@ -205,6 +242,24 @@ test "behavior is kept in larger graphs whose edges lead anywhere" {
   }
 
   expect nested > 20
+}
+
+test "behavior is kept in such graphs when they have rare ways" {
+  set_time_limit(120s)
+  var rng = random.new(1), exits = 0
+  choices: [Rate; 3] = [0.01, 0.5, 0.99]
+  for _ in 0..10_000 {
+    size = rng.between(4, 8)
+    rates = List.filled_by(size, _ => choices[rng.below(3)])
+    original = graph(List.filled_by(size, _ => rng.below(exit_count(size))), rates)
+    conversion = convert(original, eager(8))
+    if conversion.changes.any(change => change.exit is not none) {
+      exits += 1
+      expect_same_behavior(original, conversion.function, 0, edit rng)
+    }
+  }
+
+  expect exits > 100
 }
 
 // The samples name only the first few predicate registers, so logic on a later one is the pass's.

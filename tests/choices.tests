@@ -10,7 +10,7 @@ import ../pass/samples
 import ../processor { Processor }
 
 // No two costs are alike, so a mix-up shows.
-const pricey = Processor {
+pub const pricey = Processor {
   predicate_count: 32,
   simple: 0.25,
   multiply: 3,
@@ -21,7 +21,7 @@ const pricey = Processor {
   penalty: 17,
 }
 
-// The plain version here knows only whole forks. exits.tests has one that knows exits too.
+// The choices here are only among whole forks. exits.tests has those with exits.
 const no_exits = Limits { rare_below: 0 }
 
 fn plain_cost(body: [Instruction]) -> F64 {
@@ -81,7 +81,7 @@ test "each change lowers the expected cost, by what it reports or a rounding mor
   }
 }
 
-fn targets(block: Block) -> List<Int> {
+pub fn targets(block: Block) -> List<Int> {
   match block.exit {
     :finish => []
     :jump(target) => [target]
@@ -89,26 +89,26 @@ fn targets(block: Block) -> List<Int> {
   }
 }
 
-// Adds the blocks between the end of `path` and the join. Returns false for a return or a loop.
-fn gather(blocks: [Block], path: [Int], join: Int, edit sides: Set<Int>) -> Bool {
+// Adds the blocks between the end of `path` and the `ends`. Returns false for a return or a loop.
+fn gather(blocks: [Block], path: [Int], ends: [Int?], edit sides: Set<Int>) -> Bool {
   for next in targets(blocks[path[path.size - 1]]) {
-    if next == join { continue }
+    if ends.has(next) { continue }
     if path.has(next) or blocks[next].exit is :finish { return false }
     sides.add(next)
-    if not gather(blocks, path + [next], join, edit sides) { return false }
+    if not gather(blocks, path + [next], ends, edit sides) { return false }
   }
 
   true
 }
 
-data PlainFork { sides: List<Int>, join: Int }
+pub data PlainFork { sides: List<Int>, join: Int, exit: Int? }
 
-// Tries every block as the join, and returns the smallest fork.
-fn plain_fork(blocks: [Block], head: Int) -> PlainFork? {
+// Tries every block as the join, and returns the smallest fork. It follows no way to the exit.
+pub fn plain_fork(blocks: [Block], head: Int, exit: Int? = none) -> PlainFork? {
   var best: PlainFork? = none
   for join in 0..blocks.size {
     var sides = Set<Int>()
-    if not gather(blocks, [head], join, edit sides) { continue }
+    if exit == join or not gather(blocks, [head], [join, exit], edit sides) { continue }
     var has_entrance = sides.has(0)
     for at, block in blocks {
       if at != head and not sides.has(at) {
@@ -117,7 +117,7 @@ fn plain_fork(blocks: [Block], head: Int) -> PlainFork? {
     }
 
     if not has_entrance and sides.size < (best?.sides.size else blocks.size) {
-      best = PlainFork { sides: sides.keys(), join }
+      best = PlainFork { sides: sides.keys(), join, exit }
     }
   }
 
@@ -126,7 +126,7 @@ fn plain_fork(blocks: [Block], head: Int) -> PlainFork? {
 
 fn plain_sides(blocks: [Block], head: Int) -> List<Int>? { plain_fork(blocks, head)?.sides }
 
-fn calls_in(block: Block) -> Bool { block.body.any(each => each.operation is :call(_)) }
+pub fn calls_in(block: Block) -> Bool { block.body.any(each => each.operation is :call(_)) }
 
 test "every fork is found, and those with calls are kept" (seed: u64) {
   var rng = random.new(seed)
@@ -165,11 +165,11 @@ test "the report accounts for every branch" (seed: u64) {
     == branch_count(original) - conversion.kept.size
 }
 
-data Job { function: Function, processor: Processor, limits: Limits }
+pub data Job { function: Function, processor: Processor, limits: Limits }
 
 // Registers are scarce and limits are low, and a few branches never ran or have no profile.
-fn tight_job(edit rng: Rng) -> Job {
-  var blocks = samples.function(edit rng).into_blocks()
+pub fn tight_job(take function: Function, edit rng: Rng) -> Job {
+  var blocks = function.into_blocks()
   for edit block in blocks {
     if edit block.exit is :branch(branch) {
       if edit branch.profile is some(profile) and rng.chance(0.05) { profile.runs = 0 }
@@ -201,7 +201,7 @@ fn names(block: Block, predicate: Predicate) -> Bool {
     )
 }
 
-fn free_count(job: Job, opener: Predicate, fork: PlainFork) -> Int {
+pub fn free_count(job: Job, opener: Predicate, fork: PlainFork) -> Int {
   blocks = job.function.blocks
   var count = 0
   for number in 0..job.processor.predicate_count {
@@ -211,18 +211,23 @@ fn free_count(job: Job, opener: Predicate, fork: PlainFork) -> Int {
       or job.processor.reserved.has(predicate)
       or fork.sides.any(at => names(blocks[at], predicate))
       or may_read(blocks, BlockId(fork.join), predicate, edit seen)
+      or fork.exit is some(exit) and may_read(blocks, BlockId(exit), predicate, edit seen)
     count += Int(not is_busy)
   }
 
   count
 }
 
-// Returns a fork's cost once it's flat, or none if the rules keep it whatever it costs.
-fn flat_cost(job: Job, head: Int, fork: PlainFork) -> F64? {
+pub fn is_too_large(job: Job, fork: PlainFork) -> Bool {
+  fork.sides.size > job.limits.max_blocks
+    or fork.sides.sum(at => job.function.blocks[at].body.size) > job.limits.max_instructions
+}
+
+// Returns a fork's flat code, or none if the rules keep it whatever it costs.
+pub fn flat_code(job: Job, head: Int, fork: PlainFork) -> List<Instruction>? {
   blocks = job.function.blocks
   :branch(branch) = blocks[head].exit else return none
-  if (try branch.profile).runs == 0 or fork.sides.size > job.limits.max_blocks { return none }
-  if fork.sides.sum(at => blocks[at].body.size) > job.limits.max_instructions { return none }
+  if (try branch.profile).runs == 0 or is_too_large(job, fork) { return none }
   for at in fork.sides {
     if calls_in(blocks[at]) or blocks[at].exit is :branch(inner) and inner.profile is none {
       return none
@@ -232,9 +237,14 @@ fn flat_cost(job: Job, head: Int, fork: PlainFork) -> F64? {
   // Only the flat code itself comes from the pass, which is given all the registers that it wants.
   var flattener = Flattener.new()
   plenty = predicate_set.below(64).without(predicate_set.below(8))
-  flattener.flatten(fork_at(job.function, BlockId(head)), blocks, plenty)
+  found = fork_at(job.function, BlockId(head), fork.exit.map(exit => BlockId(exit)))
+  flattener.flatten(found, blocks, plenty)
   if flattener.borrowed.size() > free_count(job, branch.condition.predicate, fork) { return none }
-  plain_cost(flattener.code)
+  flattener.code
+}
+
+fn flat_cost(job: Job, head: Int, fork: PlainFork) -> F64? {
+  plain_cost(try flat_code(job, head, fork))
 }
 
 // Returns the least cost from a block's exit until the join, of any choice of forks to flatten.
@@ -300,12 +310,15 @@ fn expect_best_choices(job: Job) -> Int {
 
 test "no other choice of forks would cost less" (seed: u64) {
   var rng = random.new(seed)
-  _ = expect_best_choices(tight_job(edit rng))
+  _ = expect_best_choices(tight_job(samples.function(edit rng), edit rng))
 }
 
 test "the best choice is made in many functions, where it's often just the inner forks" {
   set_time_limit(120s)
   var rng = random.new(1), outdone = 0
-  for _ in 0..3000 { outdone += expect_best_choices(tight_job(edit rng)) }
+  for _ in 0..3000 {
+    outdone += expect_best_choices(tight_job(samples.function(edit rng), edit rng))
+  }
+
   expect outdone > 20
 }

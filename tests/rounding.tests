@@ -18,9 +18,11 @@ const no_exits = Limits { rare_below: 0 }
 // No path in a sample has this many branches, so each of their rates divides an amount evenly.
 const depth = 16
 
-fn exactly(cycles: Cycles) -> Integer { Integer.from_int(million).pow(depth).mul_int(cycles.units) }
+pub fn exactly(cycles: Cycles) -> Integer {
+  Integer.from_int(million).pow(depth).mul_int(cycles.units)
+}
 
-fn portion(whole: Integer, rate: Rate) -> Integer {
+pub fn portion(whole: Integer, rate: Rate) -> Integer {
   division =
     whole.mul_int(rate.units).div_rem_floor(Integer.from_int(million)) else panic("it isn't zero")
   expect division.remainder.is_zero()
@@ -54,7 +56,7 @@ fn cost_from(blocks: [Block], at: Int, join: Str, processor: Processor) -> Integ
 
 // Each of a fork's branches may lose a millionth of a cycle twice: in its penalty, and in its
 // sides.
-fn expect_rounded_down(estimate: Cycles, exact: Integer) {
+pub fn expect_rounded_down(estimate: Cycles, exact: Integer) {
   expect estimate >= 0 and exactly(estimate).compare(exact) <= 0
   expect exactly(estimate + Cycles.units(2 * depth)).compare(exact) > 0
 }
@@ -77,7 +79,7 @@ fn cost_if_kept(original: Function, fork: Fork, processor: Processor) -> Integer
 // Costs run from nothing to the highest that's allowed, since an error may grow with them.
 fn any_cost(edit rng: Rng) -> Cost { Cycles.units(rng.below(10.pow(rng.between(0, 12)) + 1)) }
 
-fn any_processor(edit rng: Rng) -> Processor {
+pub fn any_processor(edit rng: Rng) -> Processor {
   Processor {
     predicate_count: 32,
     simple: any_cost(edit rng),

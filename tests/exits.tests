@@ -1,0 +1,216 @@
+// Compares the pass with a plain version, which tries every block as each fork's exit, and works
+// out its rates and costs exactly.
+
+import big { Integer }
+import random { Rng }
+import ../code { Block, Profile, Rate, Share }
+import ../ifconvert { Limits, convert }
+import ../pass/flow
+import ../pass/samples
+import ../processor { Cycles, Processor }
+import ./choices {
+  Job, PlainFork, calls_in, flat_code, is_too_large, plain_fork, targets, tight_job,
+}
+import ./rounding { any_processor, exactly, expect_rounded_down, portion }
+
+fn profile_of(block: Block) -> Profile? {
+  if block.exit is :branch(branch) { branch.profile } else { none }
+}
+
+// Returns how often a block goes to each of its targets.
+fn ways(block: Block) -> List<(Int, Rate)> {
+  taken = profile_of(block)?.taken else 0.5
+  match targets(block) {
+    [a, b] => [(a, taken), (b, 1 - taken)]
+    [a] => [(a, 1)]
+    else => []
+  }
+}
+
+// Returns the expected sum of `amounts` over the blocks that are run, from this one to a fork's
+// end.
+fn expected(blocks: [Block], at: Int, fork: PlainFork, amounts: [Integer]) -> Integer {
+  var total = copy amounts[at]
+  for (next, rate) in ways(blocks[at]) {
+    if fork.sides.has(next) {
+      total = total.add(portion(expected(blocks, next, fork, amounts), rate))
+    }
+  }
+
+  total
+}
+
+// Returns a number of millionths.
+fn rounded_up(amount: Integer) -> Int {
+  amount.div_rounded(exactly(0.000001), :ceiling)?.to_int() else panic("it fits")
+}
+
+// Returns how often something happens in a run of the fork, given its rate at each block.
+fn frequency(blocks: [Block], head: Int, fork: PlainFork, rates: [Share]) -> Share {
+  amounts = rates.map(rate => exactly(Cycles.units(rate.units)))
+  Share.units(rounded_up(expected(blocks, head, fork, amounts)))
+}
+
+fn new_profile(blocks: [Block], head: Int, fork: PlainFork) -> Profile {
+  var leaving = List<Share>.filled(blocks.size, 0), missing = copy leaving
+  for at in fork.sides {
+    way = ways(blocks[at]).first_where(each => fork.exit == each.0) else continue
+    leaving[at] = way.1
+    missing[at] = profile_of(blocks[at])?.missed else panic("only a branch has a rare way")
+  }
+
+  taken = frequency(blocks, head, fork, leaving)
+  missed = min(max(frequency(blocks, head, fork, missing), taken), 1)
+  Profile { runs: profile_of(blocks[head])?.runs else 0, taken, missed }
+}
+
+data Plan {
+  fork: PlainFork,
+  profile: Profile?,
+  flat: Cycles,
+  as_written: Integer,
+  if_kept: Integer,
+}
+
+fn Plan.saving(self) -> Integer { @if_kept.sub(exactly(@flat)) }
+
+fn is_kept_for_a_call(job: Job, head: Int) -> Bool {
+  blocks = job.function.blocks
+  whole = plain_fork(blocks, head) else return false
+  (profile_of(blocks[head])?.runs else 0) > 0
+    and not is_too_large(job, whole)
+    and whole.sides.any(at => calls_in(blocks[at]))
+}
+
+fn may_leave_by(job: Job, head: Int, fork: PlainFork, exit: Int, plans: [Plan?]) -> Bool {
+  blocks = job.function.blocks
+  rates = fork.sides.flat_map(at => ways(blocks[at])).filter(way => way.0 == exit).map(way => way.1)
+  if targets(blocks[head]).has(exit) or rates.is_empty() { return false }
+  if rates.any(rate => rate >= job.limits.rare_below) { return false }
+  for at in fork.sides {
+    inner = plans[at] else continue
+    leads_out = ([at] + inner.fork.sides).any(node => targets(blocks[node]).has(exit))
+    if leads_out and inner.fork.exit != exit { return false }
+  }
+
+  true
+}
+
+// Returns what it would cost to flatten a fork, or none if the rules keep it whatever it costs.
+fn weigh(job: Job, head: Int, exit: Int?, plans: [Plan?]) -> Plan? {
+  (blocks, processor) = (job.function.blocks, job.processor)
+  fork = try plain_fork(blocks, head, exit)
+  if exit is some(out) and not may_leave_by(job, head, fork, out, plans) { return none }
+  if ([head] + fork.sides).any(at => is_kept_for_a_call(job, at)) { return none }
+
+  var flat: Cycles = (try flat_code(job, head, fork)).sum(each => processor.cost_of(each.operation))
+  profile: Profile? = if exit is none { none } else { new_profile(blocks, head, fork) }
+  if profile is some(rates) {
+    wrong_guesses = rounded_up(portion(exactly(processor.penalty), rates.missed))
+    flat += processor.branch + Cycles.units(wrong_guesses)
+  }
+
+  costs = List.filled_by(blocks.size, at => {
+    body = blocks[at].body.sum(each => processor.cost_of(each.operation))
+    own = exactly(if at == head { 0 } else { body })
+    rates = profile_of(blocks[at]) else return own
+    own.add(exactly(processor.branch)).add(portion(exactly(processor.penalty), rates.missed))
+  })
+
+  gains = plans.map(plan => {
+    if plan is some(inner) { inner.as_written.sub(exactly(inner.flat)) } else { exactly(0) }
+  })
+
+  as_written = expected(blocks, head, fork, costs)
+  if_kept = as_written.sub(expected(blocks, head, fork, gains))
+  Plan { fork, profile, flat, as_written, if_kept }
+}
+
+// How often the cases that are hard to reach came up.
+data Tally { exits: Int = 0, rivals: Int = 0, inner_exits: Int = 0, close_calls: Int = 0 }
+
+// Returns the plan for each head of a flattened fork that isn't inside another. Returns none if
+// a choice turns on so little that the pass, whose estimates are rounded, may rightly go either
+// way.
+fn plain_plans(job: Job, edit tally: Tally) -> List<Plan?>? {
+  blocks = job.function.blocks
+  var plans = List<Plan?>.filled(blocks.size, none)
+  for head in flow.postorder(blocks) {
+    if blocks[head].exit is not :branch(_) { continue }
+    var best: Plan? = none
+    for number in -1..blocks.size {
+      plan = weigh(job, head, if number < 0 { none } else { number }, plans) else continue
+      tally.inner_exits += Int(plan.fork.sides.any(at => plans[at]?.profile is not none))
+      tally.rivals += Int(best is not none and plan.saving().sign() > 0)
+      margin = plan.saving().sub(best?.saving() else exactly(0))
+      rounding = exactly(Cycles.units(2 * blocks.size))
+      if not margin.is_zero() and margin.abs().compare(rounding) < 0 { return none }
+      if margin.sign() > 0 { best = plan }
+    }
+
+    chosen = best else continue
+    for at in chosen.fork.sides { plans[at] = none }
+    plans[head] = chosen
+  }
+
+  plans
+}
+
+fn expect_plain_choices(job: Job, edit tally: Tally) {
+  blocks = job.function.blocks
+  plans = plain_plans(job, edit tally) else {
+    tally.close_calls += 1
+    return
+  }
+
+  conversion = convert(job.function, job.processor, job.limits)
+  new = conversion.function.blocks
+  expect new.size == blocks.size - plans.sum(plan => plan?.fork.sides.size else 0)
+  for head, block in blocks {
+    if conversion.kept.first_where(kept => kept.label == block.label) is some(kept) {
+      if kept.reason is :never_runs { continue }
+      whole = weigh(job, head, none, plans)
+      expect (kept.reason is :has_call) == is_kept_for_a_call(job, head)
+      expect (kept.reason is :not_cheaper(_)) == (whole is not none)
+      if kept.reason is :not_cheaper(costs) and whole is some(plan) {
+        expect costs.flat == plan.flat
+        expect_rounded_down(costs.branching, plan.if_kept)
+      }
+    }
+
+    found = conversion.changes.first_where(change => change.label == block.label)
+    expect (found is none) == (plans[head] is none)
+    if found is some(change) and plans[head] is some(plan) {
+      expect change.exit == plan.fork.exit.map(exit => blocks[exit].label)
+      expect change.branches_removed
+        == 1 + plan.fork.sides.count(at => blocks[at].exit is :branch(_))
+      expect change.costs.flat == plan.flat
+      expect_rounded_down(change.costs.branching, plan.as_written)
+
+      flat = new.first_where(each => each.label == block.label) else panic("a head stays")
+      expect profile_of(flat) == plan.profile
+      expect targets(flat).map(at => new[at].label)
+        == [plan.fork.exit, plan.fork.join].filter_map(end => end.map(at => blocks[at].label))
+      tally.exits += Int(change.exit is not none)
+    }
+  }
+}
+
+fn any_job(edit rng: Rng) -> Job {
+  var job = tight_job(samples.with_rare_ways(edit rng), edit rng)
+  if rng.chance(0.5) {
+    (job.processor.predicate_count, job.limits) = (32, Limits {})
+  }
+
+  if rng.chance(0.3) { job.processor = any_processor(edit rng) }
+  job.limits.rare_below = if rng.chance(0.5) { 0.1 } else { Share.units(rng.below(5) * 125_000) }
+  job
+}
+
+test "each fork is flattened whole, with an exit or not at all, as in the plain version" {
+  set_time_limit(120s)
+  var rng = random.new(1), tally = Tally {}
+  for _ in 0..4000 { expect_plain_choices(any_job(edit rng), edit tally) }
+  expect tally.exits > 100 and tally.rivals > 20 and tally.inner_exits > 20
+  expect tally.close_calls < 80
+}
