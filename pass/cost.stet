@@ -106,7 +106,7 @@ pub spec fn costs_at_least(
   cycles.units * million * scale(depth) <= cost_from(fork, inner, blocks, processor, at, depth)
 }
 
-fn straight_cost(code: [Instruction], processor: Processor) -> Cycles {
+pub fn straight_cost(code: [Instruction], processor: Processor) -> Cycles {
   claim result.units == price(code, processor)
 
   var total: Cycles = 0
@@ -119,7 +119,7 @@ pub fn flat_cost(code: [Instruction], ending: Exit, processor: Processor) -> Cyc
   straight = straight_cost(code, processor)
   :branch(branch) = ending else return straight
   profile = branch.profile else panic("the branch to an exit has a profile")
-  wrong_guesses = processor.penalty.mul(profile.missed, :ceiling) else panic("a rate is at most 1")
+  wrong_guesses = Cycles.units((processor.penalty.units * profile.missed.units).ceil_div(million))
   straight + processor.branch + wrong_guesses
 }
 
@@ -177,5 +177,6 @@ fn blend(cost: Cycles, otherwise: Cycles, rate: Rate) -> Cycles {
 
   claim result.units * million <= exact < (result.units + 1) * million
 
+  if cost == otherwise { return cost }
   otherwise + ((cost - otherwise).mul(rate, :floor) else panic("a rate is at most 1"))
 }

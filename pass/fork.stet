@@ -18,9 +18,10 @@ pub data Limits {
   rare_below: RareLimit = 0.1,
 }
 
-fn Limits.is_rare(self, branch: Branch, is_true: Bool) -> Bool {
-  profile = branch.profile else return false
-  (if is_true { profile.taken } else { 1 - profile.taken }) < @rare_below
+// Returns the value of a branch's condition that's rare, if one is.
+fn Limits.rare_way(self, branch: Branch) -> Bool? {
+  taken = (try branch.profile).taken
+  if taken < @rare_below { true } else if 1 - taken < @rare_below { false } else { none }
 }
 
 // A position in a fork's nodes. The one past the last stands for the join, and the next for the
@@ -83,6 +84,7 @@ pub type Finder {
   pub readonly fork: Fork = Fork {},
   pub readonly possible_exits: List<BlockId> = [],
   frontier: List<Reached> = [],
+  has_met_a_rare_way: Bool = false,
 }
 
 pub fn Finder.new() -> Finder { Finder {} }
@@ -92,8 +94,7 @@ pub fn Finder.new() -> Finder { Finder {} }
 // entrance that the search hasn't come through, so no loop gets inside.
 //
 // A search for the whole fork also lists its `possible_exits`, even if it fails. A search with an
-// exit, which has to be one of those, goes the same way until the whole one would take that block
-// as a side, or has just one other block ahead. So it's only there that exits are noted.
+// exit has to be given one of those.
 pub fn Finder.find(
   edit self,
   blocks: [Block],
@@ -111,23 +112,18 @@ pub fn Finder.find(
   @fork.exit = exit
   @possible_exits.clear()
   @frontier.clear()
+  @has_met_a_rare_way = false
   @add(blocks, flow, head, limits)
 
   var instruction_count = 0
   while @frontier.size > 1 {
     invariant @knows_every_target(blocks)
 
-    if @frontier.size == 2 {
-      for next in @frontier {
-        if next.is_rare { @possible_exits.push_unique(next.block) }
-      }
-    }
-
     // Taking the latest finishes one side before the next, which needs fewer predicates at once.
-    at = @frontier.find_last_where(next => next.unseen_entrances == 0 and next.block != head)
-      else fail :no_join
-    Reached { block, is_rare, .. } = @frontier.remove(at)
-    if is_rare { @possible_exits.push_unique(block) }
+    ready = @frontier.find_last_where(next => next.unseen_entrances == 0 and next.block != head)
+    if @has_met_a_rare_way { @note_exits(ready) }
+    at = ready else fail :no_join
+    block = @frontier.remove(at).block
     if blocks[block].exit is :finish { fail :no_join }
 
     instruction_count += blocks[block].body.size
@@ -140,6 +136,16 @@ pub fn Finder.find(
 
   @fork.join = @frontier[0].block
   @fork.link(blocks)
+}
+
+// A search with an exit goes the same way as the whole one, until that takes the exit as its next
+// side, or has just one other block ahead. So no other block is worth trying.
+fn Finder.note_exits(edit self, next_side: Size?) {
+  for at, reached in @frontier {
+    if reached.is_rare and (next_side == at or @frontier.size == 2) {
+      @possible_exits.push_unique(reached.block)
+    }
+  }
 }
 
 spec fn Fork.comes_after(self, from: Int, block: BlockId) -> Bool {
@@ -161,7 +167,7 @@ spec fn Finder.knows_every_target(self, blocks: [Block]) -> Bool {
   }
 }
 
-fn Finder.add(edit self, blocks: [Block], flow: Flow, block: BlockId, limits: Limits)
+inline fn Finder.add(edit self, blocks: [Block], flow: Flow, block: BlockId, limits: Limits)
     fails Obstacle {
   claim @fork.nodes == old @fork.nodes + [Node { block }] and block < blocks.size
   claim every other: BlockId {
@@ -176,15 +182,16 @@ fn Finder.add(edit self, blocks: [Block], flow: Flow, block: BlockId, limits: Li
   match blocks[block].exit {
     :jump(target) => @reach(flow, target, false)
     :branch(branch) => {
-      is_inner = @fork.nodes.size > 1
-      @reach(flow, branch.if_false, is_inner and limits.is_rare(branch, false))
-      @reach(flow, branch.if_true, is_inner and limits.is_rare(branch, true))
+      rare_way = if @fork.nodes.size > 1 { limits.rare_way(branch) } else { none }
+      @has_met_a_rare_way |= rare_way is not none
+      @reach(flow, branch.if_false, rare_way == false)
+      @reach(flow, branch.if_true, rare_way == true)
     }
     :finish => {}
   }
 }
 
-fn Finder.reach(edit self, flow: Flow, block: BlockId, is_rare: Bool) fails Obstacle {
+inline fn Finder.reach(edit self, flow: Flow, block: BlockId, is_rare: Bool) fails Obstacle {
   claim @has_reached(block) and @fork == old @fork
   claim every other: BlockId {
     if (old self).has_reached(other) { @has_reached(other) }

@@ -113,7 +113,7 @@ pub fn plan(
       continue
     }
 
-    fates[head] = :flattened(Box.of(choice.replacement))
+    fates[head] = :flattened(choice.replacement)
     for node in choice.fork.nodes[1..] { fates[node.block] = :absorbed }
   }
 
@@ -121,7 +121,7 @@ pub fn plan(
 }
 
 // A way to flatten a fork, and what it saves beyond flattening just the forks inside it.
-data Choice { fork: Fork, replacement: Replacement, saving: Cycles }
+data Choice { fork: Fork, replacement: Box<Replacement>, saving: Cycles }
 
 spec fn Choice.is_right_for(self, head: Int, blocks: [Block], processor: Processor) -> Bool {
   @replacement.is_right_for(head, blocks, processor) and every at in 1..@fork.nodes.size {
@@ -147,7 +147,7 @@ fn choose(
   {
     best = consider(facts, head, none, fates, edit finder, edit flattener)
   } catch reason {
-    if reason is :has_call { fail reason }
+    if reason is :has_call or finder.possible_exits.is_empty() { fail reason }
     obstacle = reason
   }
 
@@ -187,11 +187,20 @@ fn consider(
   if fork.has_instruction(blocks, each => each.operation is :call(_)) { fail :has_call }
 
   // An inner branch that's kept for a call stays, even if that call is beyond the exit.
-  if fork.nodes[1..].any(node => fates[node.block] is :kept(:has_call)) { fail :has_call }
+  if exit is not none and fork.nodes.any(node => fates[node.block] is :kept(:has_call)) {
+    fail :has_call
+  }
 
   as_written = cost.estimate(fork, [], blocks, facts.processor) else fail :no_profile
   if_kept = cost.estimate(fork, inner_forks(fork, fates), blocks, facts.processor)
     else panic("every branch has a profile")
+
+  // A large fork can have many exits that don't pay, and this is a quick way to see that.
+  if exit is not none {
+    least =
+      fork.nodes[1..].sum(node => cost.straight_cost(blocks[node.block].body, facts.processor))
+    _ = weigh(as_written, if_kept, least)
+  }
 
   free = facts.free_in(fork, branch.condition.predicate)
   flattener.flatten(fork, blocks, free) catch _ { fail :too_few_predicates }
@@ -218,7 +227,7 @@ fn consider(
 
   spec origin = Flattening { fork, code: flattener.code, ending, free }
   replacement = Replacement { code: flattener.code, ending, change, origin: proof_only(origin) }
-  Choice { fork, replacement, saving: if_kept - costs.flat }
+  Choice { fork, replacement: Box.of(replacement), saving: if_kept - costs.flat }
 }
 
 // Returns the registers that a fork may borrow. Its head's branch tests `opener`.

@@ -6,13 +6,17 @@ import ../ifconvert
 
 const block_count = 1_000_000
 const profile = "runs 1000 taken 50% missed 40%"
+const rare = "runs 1000 taken 2% missed 2%"
 
-table Shape | piece_size: Int | change_count: Int {
-  diamonds  | 3               | 333_333
-  nests     | 4               | 250_000
-  deep      | 1               | 31_250
-  chain     | 1               | 1
-  ladder    | 1               | 0
+table Shape  | piece_size: Int | change_count: Int {
+  diamonds   | 3               | 333_333
+  nests      | 4               | 250_000
+  deep       | 1               | 31_250
+  chain      | 1               | 1
+  ladder     | 1               | 0
+  exits      | 3               | 333_333
+  deep_exits | 1               | 31_250
+  rivals     | 2               | 0
 }
 
 // Returns the blocks of one piece, which starts at s{n} and goes on to s{n + 1}.
@@ -37,6 +41,23 @@ fn piece(shape: Shape, n: Int) -> Text {
 
     // Each block also leads back, so what's live has to travel the whole way in both directions.
     :ladder => "s{n}:\n(p{n % 8}) r0 = 1\nbranch p0 to {next} else s{max(n - 1, 0)} {profile}\n"
+
+    // A fork with a rare way out.
+    :exits => "s{n}:\np0 = r0 < r1\nbranch p0 to a{n} else b{n} {profile}\n"
+      + "a{n}:\np1 = r1 < r2\nbranch p1 to end else {next} {rare}\n"
+      + "b{n}:\nr2 = 0\njump {next}\n"
+
+    // Nests of 31 branches around one that leads out, so each level has rates to work out.
+    :deep_exits => if n % 32 == 31 {
+      "s{n}:\np0 = r0 < r1\nbranch p0 to end else {next} {rare}\n"
+    } else {
+      "s{n}:\np0 = r0 < r1\nbranch p0 to {next} else s{(n + 1).round_up(32)} "
+        + "runs 1000 taken 98.7654% missed 50%\n"
+    }
+
+    // Nests of 16 branches, each with a rare side that could be the exit. None of them pays.
+    :rivals => "s{n}:\np0 = r0 < r1\nbranch p0 to a{n} else {next} {rare}\n"
+      + "a{n}:\nr2 = r2 / 3\njump s{(n + 1).round_up(16)}\n"
   }
 }
 
