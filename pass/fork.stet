@@ -182,10 +182,14 @@ inline fn Finder.add(edit self, blocks: [Block], flow: Flow, block: BlockId, lim
   match blocks[block].exit {
     :jump(target) => @reach(flow, target, false)
     :branch(branch) => {
-      rare_way = if @fork.nodes.size > 1 { limits.rare_way(branch) } else { none }
-      @has_met_a_rare_way |= rare_way is not none
-      @reach(flow, branch.if_false, rare_way == false)
-      @reach(flow, branch.if_true, rare_way == true)
+      if limits.rare_way(branch) is some(way) and @fork.nodes.size > 1 {
+        @has_met_a_rare_way = true
+        @reach(flow, branch.if_false, not way)
+        @reach(flow, branch.if_true, way)
+      } else {
+        @reach(flow, branch.if_false, false)
+        @reach(flow, branch.if_true, false)
+      }
     }
     :finish => {}
   }
@@ -197,11 +201,11 @@ inline fn Finder.reach(edit self, flow: Flow, block: BlockId, is_rare: Bool) fai
     if (old self).has_reached(other) { @has_reached(other) }
   }
 
-  if @fork.exit == block {
-    if not is_rare { fail :no_join }
-  } else if edit @frontier.first_where(next => next.block == block) is some(reached) {
+  if edit @frontier.first_where(next => next.block == block) is some(reached) {
     reached.unseen_entrances -= 1
     reached.is_rare &= is_rare
+  } else if @fork.exit == block {
+    if not is_rare { fail :no_join }
   } else {
     @frontier.push(Reached { block, unseen_entrances: flow.entrance_count(block) - 1, is_rare })
   }
