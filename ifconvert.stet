@@ -54,7 +54,8 @@ pub fn convert(
   }
 
   // Each block is as it was, or else is a flattened fork that's reported. Such a fork has no call,
-  // borrows only registers that are free, and saves at least the gain that's reported.
+  // borrows only registers that are free, and saves at least the gain that's reported. If it has an
+  // exit, its new branch has the rates that the old ones imply.
   claim if succeeds {
     new = result.function.blocks
     every block in new {

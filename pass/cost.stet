@@ -13,7 +13,7 @@ pub spec fn price(code: [Instruction], processor: Processor) -> Int {
 }
 
 // The profile of a node's branch.
-spec fn profile_at(fork: Fork, blocks: [Block], at: Int) -> Profile? {
+pub spec fn profile_at(fork: Fork, blocks: [Block], at: Int) -> Profile? {
   node = fork.nodes.get(at) else return none
   block = blocks.get(node.block) else return none
   if block.exit is :branch(branch) { branch.profile } else { none }
@@ -60,8 +60,9 @@ spec fn step_at(
   Step { cost, taken, if_true: node.if_true, if_false: node.if_false }
 }
 
-// The expected cost from a node to the join, over paths of up to `depth` nodes. So that nothing is
-// rounded, it's in a Step's units, and is multiplied by a million for each level of depth.
+// The expected cost from a node to the join or the exit, over paths of up to `depth` nodes. So that
+// nothing is rounded, it's in a Step's units, and is multiplied by a million for each level of
+// depth.
 spec fn cost_from(
   fork: Fork,
   inner: [Inner?],
@@ -83,14 +84,14 @@ spec fn cost_from(
 
 const million = 1_000_000
 
-spec fn scale(depth: Int) -> Int {
+pub spec fn scale(depth: Int) -> Int {
   decreases max(depth, 0)
   claim result >= 1
 
   if depth <= 0 { 1 } else { million * scale(depth - 1) }
 }
 
-// The fork's rates imply that it costs at least this much on average, from a node to the join. With
+// The fork's rates imply that it costs at least this much on average, from a node to its end. With
 // no inner forks, that's with all of its branches.
 pub spec fn costs_at_least(
   cycles: Cycles,
@@ -114,8 +115,25 @@ pub fn straight_cost(code: [Instruction], processor: Processor) -> Cycles {
   total
 }
 
+// The cost of the instructions, and of a branch at the rate that's written on it, if they end in
+// one. It's not too low at all, and is too high by less than a millionth of a cycle.
+pub spec fn is_flat_cost(
+  cycles: Cycles,
+  code: [Instruction],
+  ending: Exit,
+  processor: Processor,
+) -> Bool {
+  :branch(branch) = ending else return cycles.units == price(code, processor)
+  profile = branch.profile else return false
+  exact = (price(code, processor) + processor.branch.units) * million
+    + processor.penalty.units * profile.missed.units
+  exact <= cycles.units * million < exact + million
+}
+
 // Returns what flat code costs, with the branch that it may end in. That's rounded up.
 pub fn flat_cost(code: [Instruction], ending: Exit, processor: Processor) -> Cycles {
+  claim is_flat_cost(result, code, ending, processor)
+
   straight = straight_cost(code, processor)
   :branch(branch) = ending else return straight
   profile = branch.profile else panic("the branch to an exit has a profile")
@@ -140,7 +158,7 @@ pub fn estimate(fork: Fork, inner: [Inner?], blocks: [Block], processor: Process
     invariant has_rates(fork, blocks, at)
 
     // The cost that's been worked out for each later node isn't too high.
-    invariant every done in at..fork.nodes.size + 1 {
+    invariant every done in at..fork.nodes.size + 2 {
       costs_at_least(ahead[done], fork, inner, blocks, processor, done)
     }
 

@@ -62,6 +62,13 @@ pub spec fn Edges.decide(self, node: Int, fork: Fork, blocks: [Block]) -> Bool {
     and @lead_to(node, fork, blocks, node)
 }
 
+// One of the edges has been followed by the fork's end exactly if the run leaves by the exit.
+pub spec fn Edges.decide_the_exit(self, fork: Fork, blocks: [Block]) -> Bool {
+  @leave_branches_before(fork.nodes.size, fork, blocks)
+    and @if_true & @if_false == 0
+    and @lead_to(fork.exit_position(), fork, blocks, fork.nodes.size)
+}
+
 pub spec fn Edges.leave_branches_before(self, node: Int, fork: Fork, blocks: [Block]) -> Bool {
   every source in 0..64 {
     if @leave(source) { source < node and test_at(fork, blocks, source) is not none }
@@ -74,15 +81,18 @@ pub spec fn Edges.leave_branches_before(self, node: Int, fork: Fork, blocks: [Bl
 pub fn deciding_edges(fork: Fork, blocks: [Block]) -> [Edges; 66] {
   proved require fork.is_in(blocks)
   claim every at in 1..fork.nodes.size { result[at].decide(at, fork, blocks) }
+  claim result[fork.exit_position()].decide_the_exit(fork, blocks)
 
   var deciders = [Edges {}; 66]
   for at, node in fork.nodes {
     invariant every done in 1..at { deciders[done].decide(done, fork, blocks) }
 
     // A later node has gathered the edges by which the earlier ones send a run to it.
-    invariant every next in at..fork.nodes.size {
+    invariant every next in at..fork.nodes.size + 2 {
       deciders[next].is_ready_for(next, fork, blocks, at)
     }
+
+    invariant deciders[fork.exit_position()].if_true & deciders[fork.exit_position()].if_false == 0
 
     // Following either edge of a branch only means that the branch ran. The latest goes first, so
     // that each is replaced once.
@@ -111,7 +121,9 @@ pub fn deciding_edges(fork: Fork, blocks: [Block]) -> [Edges; 66] {
       deciders[node.if_true].add(edges)
     }
 
-    prove every next in at + 1..fork.nodes.size {
+    prove fork.has_true_links(blocks, at)
+    prove not before[fork.exit_position()].leave(at)
+    prove every next in at + 1..fork.nodes.size + 2 {
       deciders[next].is_ready_for(next, fork, blocks, at + 1)
     } by {
       passing_on(fork, blocks, at, edges, next, before[next], deciders[next])
@@ -138,9 +150,9 @@ pub spec fn is_grouped(groups: [Group], node: Int) -> Bool {
   any group in groups { has_bit(group.members, node) }
 }
 
-// The group has members, and its edges decide each of them.
+// The group's edges decide each of its members, or else the exit.
 pub spec fn Group.is_sound(self, fork: Fork, blocks: [Block]) -> Bool {
-  @members != 0 and every at in 0..64 {
+  (not @is_exit() or @edges.decide_the_exit(fork, blocks)) and every at in 0..64 {
     if has_bit(@members, at) {
       1 <= at < fork.nodes.size and @edges.decide(at, fork, blocks)
     }
@@ -160,6 +172,7 @@ pub fn find_groups(fork: Fork, blocks: [Block], edit groups: List<Group>) {
   proved require fork.is_in(blocks)
   claim every group in groups { group.is_sound(fork, blocks) }
   claim every at in 1..fork.nodes.size { covers(groups, fork, blocks, at) }
+  claim if fork.exit is not none { groups.last() is some(last) and last.is_exit() }
 
   deciders = deciding_edges(fork, blocks)
   groups.clear()
@@ -171,6 +184,8 @@ pub fn find_groups(fork: Fork, blocks: [Block], edit groups: List<Group>) {
   }
 
   for at in reverse 1..fork.nodes.size {
+    invariant if fork.exit is not none { groups.first() is some(first) and first.is_exit() }
+    invariant every group in groups { group.is_sound(fork, blocks) }
     invariant every group in groups { group.edges.sources() & ~needed_branches == 0 }
     invariant every done in at..fork.nodes.size {
       is_grouped(groups, done)
@@ -180,7 +195,8 @@ pub fn find_groups(fork: Fork, blocks: [Block], edit groups: List<Group>) {
     if blocks[fork.nodes[at].block].body.is_empty() and needed_branches & bit(at) == 0 { continue }
     edges = deciders[at]
     needed_branches |= edges.sources()
-    if edit groups.first_where(group => group.edges == edges) is some(group) {
+    if edit groups.first_where(group => group.edges == edges and not group.is_exit())
+        is some(group) {
       group.members |= bit(at)
     } else {
       groups.push(Group { edges, members: bit(at) })

@@ -66,6 +66,15 @@ pub fn Flattener.flatten(edit self, fork: Fork, blocks: [Block], free: Predicate
     }
   }
 
+  // The exit's condition then holds exactly if the fork would have left by it.
+  claim if succeeds { (@exit_condition is none) == (fork.exit is none) }
+  claim if succeeds and @exit_condition is some(condition) {
+    every start: Trace {
+      start.run(@code).holds(condition)
+        == (walk(fork, blocks, start, fork.nodes.size).position == fork.exit_position())
+    }
+  }
+
   // All that it adds to the fork's own instructions is logic that writes a free register.
   claim if succeeds {
     every instruction in @code {
@@ -126,6 +135,7 @@ pub fn Flattener.flatten(edit self, fork: Fork, blocks: [Block], free: Predicate
     proof following_alike(ending, self, fork, blocks, at + 1)
   }
 
+  proof reaching_the_end(self, fork, blocks)
   @exit_condition = if fork.exit is none {
     none
   } else {

@@ -56,6 +56,7 @@ pub spec fn Fork.has_true_links(self, blocks: [Block], at: Int) -> Bool {
     and at < node.if_true <= @last_position()
     and at < node.if_false <= @last_position()
     and min(node.if_true, node.if_false) <= @nodes.size
+    and (blocks[node.block].exit is :branch(_) or node.if_true == node.if_false)
     and blocks[node.block].exit.target(true) == @block_at(node.if_true)
     and blocks[node.block].exit.target(false) == @block_at(node.if_false)
 }
@@ -117,7 +118,7 @@ pub fn Finder.find(
 
   var instruction_count = 0
   while @frontier.size > 1 {
-    invariant @knows_every_target(blocks)
+    invariant @knows_every_target(blocks) and @fork.exit == exit
 
     // Taking the latest finishes one side before the next, which needs fewer predicates at once.
     ready = @frontier.find_last_where(next => next.unseen_entrances == 0 and next.block != head)
@@ -156,11 +157,17 @@ spec fn Finder.has_reached(self, block: BlockId) -> Bool {
   @fork.exit == block or any next in @frontier { next.block == block }
 }
 
+// At least one of the block's ways doesn't lead to the exit.
+spec fn may_go_on(block: Block, exit: BlockId?) -> Bool {
+  block.exit is :finish or block.exit.target(true) != exit or block.exit.target(false) != exit
+}
+
 // Each edge that leaves a node leads to a later node, to the frontier or to the exit.
 spec fn Finder.knows_every_target(self, blocks: [Block]) -> Bool {
   every at, node in @fork.nodes {
     every is_true: Bool {
       node.block < blocks.size
+        and may_go_on(blocks[node.block], @fork.exit)
         and blocks[node.block].exit.target(is_true) is some(target)
         and (@fork.comes_after(at, target) or @has_reached(target))
     }
@@ -170,6 +177,8 @@ spec fn Finder.knows_every_target(self, blocks: [Block]) -> Bool {
 inline fn Finder.add(edit self, blocks: [Block], flow: Flow, block: BlockId, limits: Limits)
     fails Obstacle {
   claim @fork.nodes == old @fork.nodes + [Node { block }] and block < blocks.size
+  claim @fork.exit == old @fork.exit
+  claim if succeeds { may_go_on(blocks[block], @fork.exit) }
   claim every other: BlockId {
     if (old self).has_reached(other) { @has_reached(other) }
   }
@@ -201,11 +210,11 @@ inline fn Finder.reach(edit self, flow: Flow, block: BlockId, is_rare: Bool) fai
     if (old self).has_reached(other) { @has_reached(other) }
   }
 
-  if edit @frontier.first_where(next => next.block == block) is some(reached) {
+  if @fork.exit == block {
+    if not is_rare { fail :no_join }
+  } else if edit @frontier.first_where(next => next.block == block) is some(reached) {
     reached.unseen_entrances -= 1
     reached.is_rare &= is_rare
-  } else if @fork.exit == block {
-    if not is_rare { fail :no_join }
   } else {
     @frontier.push(Reached { block, unseen_entrances: flow.entrance_count(block) - 1, is_rare })
   }
@@ -215,6 +224,7 @@ fn Fork.link(edit self, blocks: [Block]) {
   proved require every at, node in @nodes {
     every is_true: Bool {
       node.block < blocks.size
+        and may_go_on(blocks[node.block], @exit)
         and blocks[node.block].exit.target(is_true) is some(target)
         and (@comes_after(at, target) or target == @join or @exit == target)
     }
@@ -226,14 +236,20 @@ fn Fork.link(edit self, blocks: [Block]) {
   }
 
   for at in 0..@nodes.size {
+    invariant @nodes.size == old @nodes.size and @join == old @join and @exit == old @exit
+    invariant every each in 0..@nodes.size { @nodes[each].block == (old @nodes)[each].block }
+    invariant every done in 0..at { @has_true_links(blocks, done) }
+
     (if_true, if_false) = match blocks[@nodes[at].block].exit {
       :jump(target) => (target, target)
       :branch(branch) => (branch.if_true, branch.if_false)
       :finish => panic("a fork has no return in it")
     }
 
-    @nodes[at].if_true = @position_after(at, if_true)
-    @nodes[at].if_false = @position_after(at, if_false)
+    (@nodes[at].if_true, @nodes[at].if_false) =
+      (@position_after(at, if_true), @position_after(at, if_false))
+    prove may_go_on(blocks[@nodes[at].block], @exit)
+    prove @has_true_links(blocks, at)
   }
 }
 

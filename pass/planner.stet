@@ -153,6 +153,8 @@ fn choose(
 
   // The earlier choice wins a tie.
   for exit in finder.possible_exits.sorted() {
+    invariant if best is some(choice) { choice.is_right_for(head, facts.blocks, facts.processor) }
+
     // A flat inner fork has no way out to one of its own sides.
     if fates[exit] is :absorbed { continue }
     choice = consider(facts, head, exit, fates, edit finder, edit flattener) catch _ { continue }
@@ -171,11 +173,13 @@ fn consider(
   edit finder: Finder,
   edit flattener: Flattener,
 ) -> Choice fails Reason {
+  proved require facts.blocks.get(head)?.exit is some(:branch(opening))
+    and (opening.profile?.runs else 0) > 0
   claim if succeeds { result.is_right_for(head, facts.blocks, facts.processor) }
 
   blocks = facts.blocks
   :branch(branch) = blocks[head].exit else panic("only branches are considered")
-  profile = branch.profile else fail :no_profile
+  runs = branch.profile?.runs else panic("only branches that run are considered")
   finder.find(blocks, facts.flow, head, facts.limits, exit) catch obstacle {
     fail match obstacle {
       :no_join => Reason.no_join
@@ -209,7 +213,7 @@ fn consider(
       condition: flattener.exit_condition else panic("an exit has a condition"),
       if_true: target,
       if_false: fork.join,
-      profile: rates.exit_profile(fork, blocks, profile.runs),
+      profile: rates.exit_profile(fork, blocks, runs),
     })
   } else {
     :jump(fork.join)
@@ -220,12 +224,16 @@ fn consider(
     blocks[head].label,
     fork.nodes.count(node => blocks[node.block].exit is :branch(_)),
     flattener.borrowed.size(),
-    profile.runs,
+    runs,
     costs,
     exit.map(target => blocks[target].label),
   )
 
   spec origin = Flattening { fork, code: flattener.code, ending, free }
+  prove origin.has_the_same_effects(blocks) by { rules.leaving_alike(origin, blocks) }
+  prove origin.ends_as_reported(change, blocks)
+  prove origin.pays(change, blocks, facts.processor)
+  prove origin.borrows_safely(blocks, facts.processor)
   replacement = Replacement { code: flattener.code, ending, change, origin: proof_only(origin) }
   Choice { fork, replacement: Box.of(replacement), saving: if_kept - costs.flat }
 }
@@ -235,25 +243,22 @@ fn Facts.free_in(self, fork: Fork, opener: Predicate) -> PredicateSet {
   proved require fork.is_in(@blocks) and test_at(fork, @blocks, 0)?.predicate == opener
   claim flatten.is_free_in(fork, @blocks, result)
   claim result.is_within(@borrowable) and are_dead(result, @blocks, fork.join)
+  claim if fork.exit is some(exit) { are_dead(result, @blocks, exit) }
 
   var busy = @live[fork.join].union(predicate_set.only(opener))
   if fork.exit is some(exit) { busy = busy.union(@live[exit]) }
   for at in 1..fork.nodes.size {
     invariant busy.has(opener) and @live[fork.join].is_within(busy)
+    invariant if fork.exit is some(exit) { @live[exit].is_within(busy) }
     invariant every done in 1..at { @usages[fork.nodes[done].block].mentioned().is_within(busy) }
 
     busy = busy.union(@usages[fork.nodes[at].block].mentioned())
   }
 
-  proof liveness.the_rest_are_dead(
-    @blocks,
-    @usages,
-    @flow,
-    @live,
-    fork.join,
-    @borrowable.without(busy),
-  )
-  @borrowable.without(busy)
+  free = @borrowable.without(busy)
+  proof liveness.the_rest_are_dead(@blocks, @usages, @flow, @live, fork.join, free)
+  proof liveness.the_rest_are_dead(@blocks, @usages, @flow, @live, fork.exit else fork.join, free)
+  free
 }
 
 // Returns the costs to report if flattening pays. It has to beat `if_kept`, which is the fork's

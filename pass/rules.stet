@@ -9,7 +9,8 @@ import ./flatten
 import ./fork { Fork }
 import ./liveness
 import ./predicate_set { PredicateSet }
-import ./walk { walk }
+import ./rates
+import ./walk { passing_the_nodes, walk }
 
 pub spec fn has_call(body: [Instruction]) -> Bool {
   any instruction in body { instruction.operation is :call(_) }
@@ -84,8 +85,8 @@ pub spec fn is_same_exit(a: Exit, new: [Block], b: Exit, original: [Block]) -> B
     }
 }
 
-// A block of the new code is the head of a fork, followed by that fork's flat code and a jump to
-// its join. The fork was flattened by the rules, and this change is its report.
+// A block of the new code is the head of a fork, followed by that fork's flat code and its new
+// ending. The fork was flattened by the rules, and this change is its report.
 pub spec fn is_flattened(
   block: Block,
   change: Change,
@@ -106,7 +107,7 @@ pub spec fn Flattening.has_made(self, block: Block, new: [Block], original: [Blo
     and is_same_exit(block.exit, new, @ending, original)
 }
 
-// A fork, the code that has replaced it, and the registers which that code could borrow.
+// A fork, the code and the ending that have replaced it, and the registers which they could borrow.
 pub data Flattening { fork: Fork, code: List<Instruction>, ending: Exit, free: PredicateSet }
 
 pub spec fn Flattening.keeps_the_rules(
@@ -119,15 +120,34 @@ pub spec fn Flattening.keeps_the_rules(
 
   @fork.is_in(blocks)
     and @has_the_same_effects(blocks)
+    and @ends_as_reported(change, blocks)
     and @pays(change, blocks, processor)
     and @borrows_safely(blocks, processor)
     and every node in @fork.nodes[1..] { not has_call(blocks[node.block].body) }
 }
 
+// It goes on to the same block as the fork did, which is the join or the exit, having done the
+// same.
 pub spec fn Flattening.has_the_same_effects(self, blocks: [Block]) -> Bool {
   every start: Trace {
-    start.run(@code).agrees(walk(@fork, blocks, start, @fork.nodes.size).trace, @free)
+    end = walk(@fork, blocks, start, @fork.nodes.size)
+    start.run(@code).agrees(end.trace, @free)
+      and start.run(@code).leave(@ending).block == @fork.block_at(end.position)
   }
+}
+
+// It ends in a jump to the join, or else in a branch to the exit that the change names. That branch
+// has the fork's runs, and the rates that the old branches imply.
+pub spec fn Flattening.ends_as_reported(self, change: Change, blocks: [Block]) -> Bool {
+  exit = @fork.exit else return @ending == :jump(@fork.join) and change.exit is none
+  @ending is :branch(branch)
+    and branch.if_true == exit
+    and branch.if_false == @fork.join
+    and blocks.get(exit) is some(block)
+    and change.exit == block.label
+    and branch.profile is some(profile)
+    and profile.runs == change.runs
+    and rates.is_exit_profile(profile, @fork, blocks)
 }
 
 // The change gives the true cost of the code, and no more than the true cost of the fork. A Change
@@ -138,13 +158,13 @@ pub spec fn Flattening.pays(self, change: Change, blocks: [Block], processor: Pr
   head = blocks[@fork.nodes[0].block]
   change.label == head.label
     and (head.exit is :branch(branch) and branch.profile?.runs == change.runs)
-    and change.costs.flat.units == cost.price(@code, processor)
+    and cost.is_flat_cost(change.costs.flat, @code, @ending, processor)
     and cost.has_rates(@fork, blocks, 0)
     and cost.costs_at_least(change.costs.branching, @fork, [], blocks, processor, 0)
 }
 
 // All that's added to the fork's own instructions is logic that writes a free register. That's one
-// which exists, isn't reserved, isn't named in the fork, and is dead at the join.
+// which exists, isn't reserved, isn't named in the fork, and is dead at the join and at the exit.
 pub spec fn Flattening.borrows_safely(self, blocks: [Block], processor: Processor) -> Bool {
   (every instruction in @code {
     flatten.is_logic_on(instruction, @free) or flatten.is_from(instruction, @fork, blocks)
@@ -154,4 +174,34 @@ pub spec fn Flattening.borrows_safely(self, blocks: [Block], processor: Processo
     })
     and flatten.is_free_in(@fork, blocks, @free)
     and are_dead(@free, blocks, @fork.join)
+    and if @fork.exit is some(exit) { are_dead(@free, blocks, exit) } else { true }
+}
+
+pub proof fn leaving_alike(flat: Flattening, blocks: [Block]) {
+  size = flat.fork.nodes.size
+
+  require flat.fork.is_in(blocks)
+  require every start: Trace {
+    start.run(flat.code).agrees(walk(flat.fork, blocks, start, size).trace, flat.free)
+  }
+
+  require if flat.fork.exit is some(exit) {
+    flat.ending is :branch(branch)
+      and branch.if_true == exit
+      and branch.if_false == flat.fork.join
+      and every start: Trace {
+        start.run(flat.code).holds(branch.condition)
+          == (walk(flat.fork, blocks, start, size).position == flat.fork.exit_position())
+      }
+  } else {
+    flat.ending == :jump(flat.fork.join)
+  }
+
+  claim every start: Trace {
+    end = walk(flat.fork, blocks, start, size)
+    start.run(flat.code).agrees(end.trace, flat.free)
+      and start.run(flat.code).leave(flat.ending).block == flat.fork.block_at(end.position)
+  } by {
+    passing_the_nodes(flat.fork, blocks, start, size)
+  }
 }

@@ -54,6 +54,18 @@ pub spec fn blocks_run(fork: Fork, blocks: [Block], start: Trace, count: Int) ->
     + Int(walk(fork, blocks, start, count - 1).position == count - 1)
 }
 
+// A walk only goes forward, so after the last node it's at the join or the exit.
+pub proof fn passing_the_nodes(fork: Fork, blocks: [Block], start: Trace, count: Int) {
+  require fork.is_in(blocks), 0 <= count <= fork.nodes.size
+  decreases count
+  claim count <= walk(fork, blocks, start, count).position <= fork.last_position()
+
+  if count > 0 {
+    prove fork.has_true_links(blocks, count - 1)
+    passing_the_nodes(fork, blocks, start, count - 1)
+  }
+}
+
 // A walk is what the function's own blocks do, once the head's instructions have run.
 pub proof fn follows_the_blocks(fork: Fork, blocks: [Block], entry: Trace, count: Int) {
   require fork.is_in(blocks), 1 <= count <= fork.nodes.size
@@ -62,7 +74,7 @@ pub proof fn follows_the_blocks(fork: Fork, blocks: [Block], entry: Trace, count
   head = fork.nodes[0].block
   start = entry.run(blocks[head].body)
   now = walk(fork, blocks, start, count)
-  claim count <= now.position <= fork.nodes.size
+  claim count <= now.position <= fork.last_position()
   claim Place { trace: entry, block: head }.after(blocks, blocks_run(fork, blocks, start, count))
     == Place { trace: now.trace, block: fork.block_at(now.position) }
 

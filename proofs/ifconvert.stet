@@ -182,14 +182,16 @@ proof fn leaping_once(
     flat = replacement.origin
     start = place.trace.run(original[at].body)
     a = start.run(flat.code)
-    b = walk.walk(flat.fork, original, start, flat.fork.nodes.size).trace
+    end = walk.walk(flat.fork, original, start, flat.fork.nodes.size)
+    (b, next) = (end.trace, flat.fork.block_at(end.position))
     unfold flat.keeps_the_rules(replacement.change, original, processor)
     meaning.runs_in_turn(place.trace, original[at].body, flat.code)
     walk.follows_the_blocks(flat.fork, original, place.trace, flat.fork.nodes.size)
-    prove leap(place, original, fates) == Place { trace: a, block: flat.fork.join }
-    prove place.after(original, length) == Place { trace: b, block: flat.fork.join }
+    prove leap(place, original, fates) == Place { trace: a, block: next }
+    prove place.after(original, length) == Place { trace: b, block: next }
     prove a.agrees(b, flat.free)
-    unfold are_dead(flat.free, original, flat.fork.join)
+    prove are_dead(flat.free, original, next)
+    unfold are_dead(flat.free, original, next)
     prove leap(place, original, fates)
       .after(original, more)
       .agrees(place.after(original, length).after(original, more), flat.free)

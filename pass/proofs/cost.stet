@@ -12,7 +12,7 @@ proof fn going_deeper(
   depth: Int,
 ) {
   require fork.is_in(blocks)
-  require 0 <= at <= fork.nodes.size, depth >= fork.nodes.size - at
+  require 0 <= at <= fork.exit_position(), depth >= max(fork.nodes.size - at, 0)
   decreases depth
   claim cost_from(fork, inner, blocks, processor, at, depth + 1)
     == million * cost_from(fork, inner, blocks, processor, at, depth)
@@ -41,7 +41,7 @@ proof fn adding_a_node(
   size = fork.nodes.size
 
   require fork.is_in(blocks), 0 <= at < size
-  require every later in at + 1..size + 1 {
+  require every later in at + 1..size + 2 {
     costs_at_least(ahead[later], fork, inner, blocks, processor, later)
   }
 

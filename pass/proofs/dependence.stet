@@ -93,7 +93,7 @@ proof fn passing_on(
   before: Edges,
   after: Edges,
 ) {
-  require fork.is_in(blocks), 0 <= at < next < fork.nodes.size
+  require fork.is_in(blocks), 0 <= at < fork.nodes.size, at < next <= fork.exit_position()
   require edges.is_ready_for(at, fork, blocks, at), before.is_ready_for(next, fork, blocks, at)
 
   node = fork.nodes[at]

@@ -367,6 +367,28 @@ proof fn passing_a_side(
   }
 }
 
+// After the last node, the code has done all that the fork does, and the exit's guard is its
+// condition.
+proof fn reaching_the_end(flattener: Flattener, fork: Fork, blocks: [Block]) {
+  size = fork.nodes.size
+
+  require size <= 64, flattener.follows(fork, blocks, size)
+  require every group in flattener.groups { group.is_sound(fork, blocks) }
+
+  claim every start: Trace {
+    start.run(flattener.code).agrees(walk(fork, blocks, start, size).trace, flattener.pool.lendable)
+  } by {
+    prove flattener.follows_from(start, fork, blocks, size)
+  }
+
+  claim if flattener.groups.last() is some(group) and group.is_exit() {
+    every start: Trace {
+      is_on(start.run(flattener.code), flattener.guards, flattener.groups.size - 1)
+        == (walk(fork, blocks, start, size).position == fork.exit_position())
+    }
+  }
+}
+
 // What's new in the code is logic on a borrowed register, or comes from this block.
 spec fn Flattener.has_added_only(self, before: [Instruction], body: [Instruction]) -> Bool {
   every instruction in @code {

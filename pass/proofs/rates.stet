@@ -1,0 +1,118 @@
+// Why the digits are the exact rates.
+
+part of rates
+
+// The number that these digits spell, in units of the last.
+spec fn value(digits: Digits, first: Int, last: Int) -> Int {
+  decreases max(last - first + 1, 0)
+  claim result >= 0
+
+  if not 0 <= first <= last <= 64 { return 0 }
+  digits[first] * scale(last - first) + value(digits, first + 1, last)
+}
+
+spec fn has_places(digits: Digits, places: Int) -> Bool {
+  every at in 1..65 { digits[at] < million and (at <= places or digits[at] == 0) }
+}
+
+spec fn is_count(
+  digits: Digits,
+  event: Event,
+  fork: Fork,
+  blocks: [Block],
+  at: Int,
+  places: Int,
+) -> Bool {
+  has_places(digits, places)
+    and value(digits, 0, places) == count_from(event, fork, blocks, at, places)
+}
+
+proof fn having_no_places(digits: Digits, places: Int) {
+  require places == 0, digits[0] == 0
+  claim value(digits, 0, places) == 0
+}
+
+proof fn being_alike(a: Digits, b: Digits, first: Int, last: Int) {
+  require first >= 0, every at in first..65 { a[at] == b[at] }
+  decreases max(last - first + 1, 0)
+  claim value(a, first, last) == value(b, first, last)
+
+  if first <= last { being_alike(a, b, first + 1, last) }
+}
+
+proof fn carrying(
+  a: Digits,
+  b: Digits,
+  digits: Digits,
+  rate: Int,
+  carried: Int,
+  carry: Int,
+  at: Int,
+  places: Int,
+) {
+  require 0 <= at < places <= 64
+  require carry * million + digits[at + 1] == rate * a[at] + (million - rate) * b[at] + carried
+  require carried * scale(places - at - 1) + value(digits, at + 2, places)
+    == rate * value(a, at + 1, places - 1) + (million - rate) * value(b, at + 1, places - 1)
+  claim carry * scale(places - at) + value(digits, at + 1, places)
+    == rate * value(a, at, places - 1) + (million - rate) * value(b, at, places - 1)
+
+  unit = scale(places - at - 1)
+  prove scale(places - at) == million * unit
+  prove value(a, at, places - 1) == a[at] * unit + value(a, at + 1, places - 1)
+  prove value(b, at, places - 1) == b[at] * unit + value(b, at + 1, places - 1)
+  prove value(digits, at + 1, places) == digits[at + 1] * unit + value(digits, at + 2, places)
+  prove (carry * million + digits[at + 1]) * unit
+    == (rate * a[at] + (million - rate) * b[at] + carried) * unit
+}
+
+proof fn adding_a_zero(digits: Digits, first: Int, last: Int) {
+  require 0 <= first <= last + 1 <= 64, digits[last + 1] == 0
+  decreases last + 1 - first
+  claim value(digits, first, last + 1) == million * value(digits, first, last)
+
+  if first <= last {
+    adding_a_zero(digits, first + 1, last)
+    prove scale(last + 1 - first) == million * scale(last - first)
+  }
+}
+
+// Once the depth covers every path, more of it only changes the scale.
+proof fn going_deeper(event: Event, fork: Fork, blocks: [Block], at: Int, depth: Int) {
+  require fork.is_in(blocks), at >= 0, depth >= max(fork.nodes.size - at, 0)
+  decreases depth
+  claim count_from(event, fork, blocks, at, depth + 1)
+    == million * count_from(event, fork, blocks, at, depth)
+
+  if at < fork.nodes.size {
+    prove fork.has_true_links(blocks, at)
+    going_deeper(event, fork, blocks, fork.nodes[at].if_true, depth - 1)
+    going_deeper(event, fork, blocks, fork.nodes[at].if_false, depth - 1)
+  }
+}
+
+proof fn adding_a_place(
+  digits: Digits,
+  event: Event,
+  fork: Fork,
+  blocks: [Block],
+  at: Int,
+  places: Int,
+) {
+  require fork.is_in(blocks), at >= 0, max(fork.nodes.size - at, 0) <= places < 64
+  require is_count(digits, event, fork, blocks, at, places)
+  claim is_count(digits, event, fork, blocks, at, places + 1)
+
+  adding_a_zero(digits, 0, places)
+  going_deeper(event, fork, blocks, at, places)
+}
+
+// A fraction is less than a whole, and is nothing only if all its digits are.
+proof fn rounding_up(digits: Digits, first: Int, last: Int) {
+  require 1 <= first <= last + 1 <= 65, has_places(digits, last)
+  decreases last + 1 - first
+  claim value(digits, first, last) < scale(last + 1 - first)
+  claim (value(digits, first, last) == 0) == every at in first..last + 1 { digits[at] == 0 }
+
+  if first <= last { rounding_up(digits, first + 1, last) }
+}
