@@ -155,8 +155,6 @@ pub fn estimate(fork: Fork, inner: [Inner?], blocks: [Block], processor: Process
   // The expected cost from each node to the join or the exit.
   var ahead = [Cycles(0); 66]
   for at, node in reverse fork.nodes {
-    invariant has_rates(fork, blocks, at)
-
     // The cost that's been worked out for each later node isn't too high.
     invariant every done in at..fork.nodes.size + 2 {
       costs_at_least(ahead[done], fork, inner, blocks, processor, done)

@@ -184,7 +184,6 @@ pub fn find_groups(fork: Fork, blocks: [Block], edit groups: List<Group>) {
   }
 
   for at in reverse 1..fork.nodes.size {
-    invariant if fork.exit is not none { groups.first() is some(first) and first.is_exit() }
     invariant every group in groups { group.is_sound(fork, blocks) }
     invariant every group in groups { group.edges.sources() & ~needed_branches == 0 }
     invariant every done in at..fork.nodes.size {

@@ -126,13 +126,9 @@ pub fn Flattener.flatten(edit self, fork: Fork, blocks: [Block], free: Predicate
     prove @keeps(guard.predicate, groups[group].last_member())
     @add_body(block.body, guard)
     spec middle = self
-    prove @has_registers(at)
     if block.exit is :branch(branch) { @add_branch(at, guard, branch.condition) }
     proof passing_a_side(entry, middle, self, fork, blocks, at, group, guard)
-    spec ending = self
-    prove @has_registers(at + 1)
     @end_loans(at)
-    proof following_alike(ending, self, fork, blocks, at + 1)
   }
 
   proof reaching_the_end(self, fork, blocks)
@@ -334,21 +330,11 @@ fn Flattener.add_branch(edit self, node: Int, guard: Condition, condition: Condi
         and (at > last or start.run(@code).holds(guard) == start.run(old @code).holds(guard))
     }
 
-    spec before = self
     edge = edge_condition(@groups[at].edges, node, condition) else continue
 
     // If this is the last use of the node's own guard, the new one can take over its register.
     if at == last { @end_loans(node) }
     @add_edge(at, guard, edge, proof_only(node + 1))
-    prove every start: Trace {
-      @has_recorded(old self, start, node, guard, condition, at + 1)
-        and (at == last or start.run(@code).holds(guard) == start.run(old @code).holds(guard))
-    } by {
-      prove before.has_recorded(old self, start, node, guard, condition, at)
-      prove @has_added(before.code, before.guards, start, at, guard, edge)
-      prove start.run(before.code).holds(edge)
-        == @groups[at].edges.has(node, start.run(old @code).holds(condition))
-    }
   }
 }
 

@@ -50,7 +50,6 @@ pub fn Flow.new(blocks: [Block]) -> Flow {
 
   spec counts = starts
   for at in 0..blocks.size {
-    invariant every each in 0..at { starts[each + 1] == starts[each] + counts[each + 1] }
     invariant every later in 0..at + 1 {
       every earlier in 0..later { starts[earlier] <= starts[later] - counts[later] }
     }

@@ -236,10 +236,6 @@ fn Fork.link(edit self, blocks: [Block]) {
   }
 
   for at in 0..@nodes.size {
-    invariant @nodes.size == old @nodes.size and @join == old @join and @exit == old @exit
-    invariant every each in 0..@nodes.size { @nodes[each].block == (old @nodes)[each].block }
-    invariant every done in 0..at { @has_true_links(blocks, done) }
-
     (if_true, if_false) = match blocks[@nodes[at].block].exit {
       :jump(target) => (target, target)
       :branch(branch) => (branch.if_true, branch.if_false)
@@ -248,8 +244,6 @@ fn Fork.link(edit self, blocks: [Block]) {
 
     (@nodes[at].if_true, @nodes[at].if_false) =
       (@position_after(at, if_true), @position_after(at, if_false))
-    prove may_go_on(blocks[@nodes[at].block], @exit)
-    prove @has_true_links(blocks, at)
   }
 }
 

@@ -79,15 +79,11 @@ fn frequency(event: Event, fork: Fork, blocks: [Block]) -> Share {
 
   // How often it happens from each node on.
   var ahead = List<Digits>.filled(fork.nodes.size + 2, [0; 65])
-  proof having_no_places([0; 65], 0)
   for at, node in reverse fork.nodes {
-    invariant ahead.size == fork.nodes.size + 2
     invariant every done in at..fork.nodes.size + 2 {
       is_count(ahead[done], event, fork, blocks, done, fork.nodes.size - at)
     }
 
-    prove fork.has_true_links(blocks, at)
-    spec before = ahead
     var taken: Rate = 1, here: Rate = 0
     if blocks[node.block].exit is :branch(branch) {
       profile = branch.profile else panic("every branch has a profile")
@@ -96,34 +92,9 @@ fn frequency(event: Event, fork: Fork, blocks: [Block]) -> Share {
       if node.if_false == fork.exit_position() { here = event.rate(profile, false) }
     }
 
-    ahead[at] = blend(here, ahead[node.if_true], ahead[node.if_false], taken, fork.nodes.size - at)
-    prove here.units == count_at(event, fork, blocks, at)
-    prove taken.units == (profile_at(fork, blocks, at)?.taken.units else million)
-    prove is_count(
-      before[node.if_true],
-      event,
-      fork,
-      blocks,
-      node.if_true,
-      fork.nodes.size - at - 1,
-    )
-    prove is_count(
-      before[node.if_false],
-      event,
-      fork,
-      blocks,
-      node.if_false,
-      fork.nodes.size - at - 1,
-    )
-    prove is_count(ahead[at], event, fork, blocks, at, fork.nodes.size - at) by {
-      unfold count_from(event, fork, blocks, at, fork.nodes.size - at)
-    }
-
-    prove every done in at + 1..fork.nodes.size + 2 {
-      is_count(ahead[done], event, fork, blocks, done, fork.nodes.size - at)
-    } by {
-      adding_a_place(before[done], event, fork, blocks, done, fork.nodes.size - at - 1)
-    }
+    digits = blend(here, ahead[node.if_true], ahead[node.if_false], taken, fork.nodes.size - at)
+    proof adding_a_node(digits, ahead, event, fork, blocks, at)
+    ahead[at] = digits
   }
 
   proof rounding_up(ahead[0], 1, fork.nodes.size)
@@ -150,20 +121,16 @@ fn blend(base: Rate, a: Digits, b: Digits, rate: Rate, places: Int) -> Digits {
 
   var digits: Digits = [0; 65], carry = 0
   for at in reverse 0..places {
-    invariant carry >= 0 and has_places(digits, places)
     invariant carry * scale(places - at) + value(digits, at + 1, places)
       == rate.units * value(a, at, places - 1) + (million - rate.units) * value(b, at, places - 1)
 
-    spec (before, carried) = (digits, carry)
+    spec before = digits
     sum = rate.units * a[at] + (million - rate.units) * b[at] + carry
     digits[at + 1] = u32(sum % million)
     carry = sum / million
     proof being_alike(before, digits, at + 2, places)
-    proof carrying(a, b, digits, rate.units, carried, carry, at, places)
   }
 
-  spec fraction = digits
   digits[0] = u32(base.units + carry)
-  proof being_alike(fraction, digits, 1, places)
   digits
 }

@@ -60,10 +60,7 @@ pub proof fn passing_the_nodes(fork: Fork, blocks: [Block], start: Trace, count:
   decreases count
   claim count <= walk(fork, blocks, start, count).position <= fork.last_position()
 
-  if count > 0 {
-    prove fork.has_true_links(blocks, count - 1)
-    passing_the_nodes(fork, blocks, start, count - 1)
-  }
+  if count > 0 { passing_the_nodes(fork, blocks, start, count - 1) }
 }
 
 // A walk is what the function's own blocks do, once the head's instructions have run.

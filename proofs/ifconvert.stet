@@ -177,7 +177,6 @@ proof fn leaping_once(
     .agrees(place.after(original, length + more), spare)
 
   meaning.moves_in_turn(place, original, length, more)
-  unfold leap_length(place, original, fates)
   if place.block is some(at) and at < fates.size and fates[at] is :flattened(replacement) {
     flat = replacement.origin
     start = place.trace.run(original[at].body)

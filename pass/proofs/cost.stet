@@ -61,7 +61,6 @@ proof fn adding_a_node(
     going_deeper(fork, inner, blocks, processor, at, size)
   }
 
-  unfold costs_at_least(ahead[a], fork, inner, blocks, processor, a)
   unfold costs_at_least(ahead[b], fork, inner, blocks, processor, b)
   (low_a, low_b) = (ahead[a].units, ahead[b].units)
   scaling(cycles.units * million, own + rate * low_a + (million - rate) * low_b, million * unit)

@@ -120,7 +120,6 @@ proof fn passing_on(
       prove after.meet(was.followed) == before.meet(was.followed)
       if was.position == at { meeting_one_more(after, was.followed, at, is_true) }
     } else {
-      prove at > 0 and next_walk.followed == was.followed
       prove before.union(edges).meet(was.followed)
         == (before.meet(was.followed) or edges.meet(was.followed))
     }

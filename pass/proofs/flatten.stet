@@ -241,15 +241,6 @@ spec fn Flattener.follows(self, fork: Fork, blocks: [Block], count: Int) -> Bool
   every start: Trace { @follows_from(start, fork, blocks, count) }
 }
 
-proof fn following_alike(a: Flattener, b: Flattener, fork: Fork, blocks: [Block], count: Int) {
-  require a.code == b.code
-    and a.groups == b.groups
-    and a.guards == b.guards
-    and a.pool.lendable == b.pool.lendable
-  require a.follows(fork, blocks, count)
-  claim b.follows(fork, blocks, count)
-}
-
 proof fn passing_the_head(flattener: Flattener, fork: Fork, blocks: [Block], condition: Condition) {
   require test_at(fork, blocks, 0) == condition
   require every start: Trace {
@@ -377,8 +368,6 @@ proof fn reaching_the_end(flattener: Flattener, fork: Fork, blocks: [Block]) {
 
   claim every start: Trace {
     start.run(flattener.code).agrees(walk(fork, blocks, start, size).trace, flattener.pool.lendable)
-  } by {
-    prove flattener.follows_from(start, fork, blocks, size)
   }
 
   claim if flattener.groups.last() is some(group) and group.is_exit() {

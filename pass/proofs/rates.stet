@@ -27,11 +27,6 @@ spec fn is_count(
     and value(digits, 0, places) == count_from(event, fork, blocks, at, places)
 }
 
-proof fn having_no_places(digits: Digits, places: Int) {
-  require places == 0, digits[0] == 0
-  claim value(digits, 0, places) == 0
-}
-
 proof fn being_alike(a: Digits, b: Digits, first: Int, last: Int) {
   require first >= 0, every at in first..65 { a[at] == b[at] }
   decreases max(last - first + 1, 0)
@@ -40,41 +35,12 @@ proof fn being_alike(a: Digits, b: Digits, first: Int, last: Int) {
   if first <= last { being_alike(a, b, first + 1, last) }
 }
 
-proof fn carrying(
-  a: Digits,
-  b: Digits,
-  digits: Digits,
-  rate: Int,
-  carried: Int,
-  carry: Int,
-  at: Int,
-  places: Int,
-) {
-  require 0 <= at < places <= 64
-  require carry * million + digits[at + 1] == rate * a[at] + (million - rate) * b[at] + carried
-  require carried * scale(places - at - 1) + value(digits, at + 2, places)
-    == rate * value(a, at + 1, places - 1) + (million - rate) * value(b, at + 1, places - 1)
-  claim carry * scale(places - at) + value(digits, at + 1, places)
-    == rate * value(a, at, places - 1) + (million - rate) * value(b, at, places - 1)
-
-  unit = scale(places - at - 1)
-  prove scale(places - at) == million * unit
-  prove value(a, at, places - 1) == a[at] * unit + value(a, at + 1, places - 1)
-  prove value(b, at, places - 1) == b[at] * unit + value(b, at + 1, places - 1)
-  prove value(digits, at + 1, places) == digits[at + 1] * unit + value(digits, at + 2, places)
-  prove (carry * million + digits[at + 1]) * unit
-    == (rate * a[at] + (million - rate) * b[at] + carried) * unit
-}
-
 proof fn adding_a_zero(digits: Digits, first: Int, last: Int) {
   require 0 <= first <= last + 1 <= 64, digits[last + 1] == 0
   decreases last + 1 - first
   claim value(digits, first, last + 1) == million * value(digits, first, last)
 
-  if first <= last {
-    adding_a_zero(digits, first + 1, last)
-    prove scale(last + 1 - first) == million * scale(last - first)
-  }
+  if first <= last { adding_a_zero(digits, first + 1, last) }
 }
 
 // Once the depth covers every path, more of it only changes the scale.
@@ -85,7 +51,6 @@ proof fn going_deeper(event: Event, fork: Fork, blocks: [Block], at: Int, depth:
     == million * count_from(event, fork, blocks, at, depth)
 
   if at < fork.nodes.size {
-    prove fork.has_true_links(blocks, at)
     going_deeper(event, fork, blocks, fork.nodes[at].if_true, depth - 1)
     going_deeper(event, fork, blocks, fork.nodes[at].if_false, depth - 1)
   }
@@ -105,6 +70,43 @@ proof fn adding_a_place(
 
   adding_a_zero(digits, 0, places)
   going_deeper(event, fork, blocks, at, places)
+}
+
+proof fn adding_a_node(
+  digits: Digits,
+  ahead: [Digits],
+  event: Event,
+  fork: Fork,
+  blocks: [Block],
+  at: Int,
+) {
+  size = fork.nodes.size
+  places = size - at
+
+  require fork.is_in(blocks), 0 <= at < size, ahead.size == size + 2
+  require every done in at + 1..size + 2 {
+    is_count(ahead[done], event, fork, blocks, done, places - 1)
+  }
+
+  node = fork.nodes[at]
+  taken = profile_at(fork, blocks, at)?.taken.units else million
+
+  require has_places(digits, places)
+  require value(digits, 0, places)
+    == count_at(event, fork, blocks, at) * scale(places)
+      + taken * value(ahead[node.if_true], 0, places - 1)
+      + (million - taken) * value(ahead[node.if_false], 0, places - 1)
+
+  claim is_count(digits, event, fork, blocks, at, places)
+  claim every done in at + 1..size + 2 {
+    is_count(ahead[done], event, fork, blocks, done, places)
+  } by {
+    adding_a_place(ahead[done], event, fork, blocks, done, places - 1)
+  }
+
+  prove fork.has_true_links(blocks, at)
+  prove is_count(ahead[node.if_true], event, fork, blocks, node.if_true, places - 1)
+  prove is_count(ahead[node.if_false], event, fork, blocks, node.if_false, places - 1)
 }
 
 // A fraction is less than a whole, and is nothing only if all its digits are.
