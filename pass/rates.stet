@@ -124,11 +124,9 @@ fn blend(base: Rate, a: Digits, b: Digits, rate: Rate, places: Int) -> Digits {
     invariant carry * scale(places - at) + value(digits, at + 1, places)
       == rate.units * value(a, at, places - 1) + (million - rate.units) * value(b, at, places - 1)
 
-    spec before = digits
     sum = rate.units * a[at] + (million - rate.units) * b[at] + carry
     digits[at + 1] = u32(sum % million)
     carry = sum / million
-    proof being_alike(before, digits, at + 2, places)
   }
 
   digits[0] = u32(base.units + carry)

@@ -177,6 +177,7 @@ pub spec fn Flattening.borrows_safely(self, blocks: [Block], processor: Processo
     and if @fork.exit is some(exit) { are_dead(@free, blocks, exit) } else { true }
 }
 
+// If the new branch is taken exactly when the fork left by its exit, both go on to the same block.
 pub proof fn leaving_alike(flat: Flattening, blocks: [Block]) {
   size = flat.fork.nodes.size
 

@@ -190,7 +190,6 @@ proof fn leaping_once(
     prove place.after(original, length) == Place { trace: b, block: next }
     prove a.agrees(b, flat.free)
     prove are_dead(flat.free, original, next)
-    unfold are_dead(flat.free, original, next)
     prove leap(place, original, fates)
       .after(original, more)
       .agrees(place.after(original, length).after(original, more), flat.free)

@@ -27,14 +27,6 @@ spec fn is_count(
     and value(digits, 0, places) == count_from(event, fork, blocks, at, places)
 }
 
-proof fn being_alike(a: Digits, b: Digits, first: Int, last: Int) {
-  require first >= 0, every at in first..65 { a[at] == b[at] }
-  decreases max(last - first + 1, 0)
-  claim value(a, first, last) == value(b, first, last)
-
-  if first <= last { being_alike(a, b, first + 1, last) }
-}
-
 proof fn adding_a_zero(digits: Digits, first: Int, last: Int) {
   require 0 <= first <= last + 1 <= 64, digits[last + 1] == 0
   decreases last + 1 - first
@@ -103,10 +95,6 @@ proof fn adding_a_node(
   } by {
     adding_a_place(ahead[done], event, fork, blocks, done, places - 1)
   }
-
-  prove fork.has_true_links(blocks, at)
-  prove is_count(ahead[node.if_true], event, fork, blocks, node.if_true, places - 1)
-  prove is_count(ahead[node.if_false], event, fork, blocks, node.if_false, places - 1)
 }
 
 // A fraction is less than a whole, and is nothing only if all its digits are.
