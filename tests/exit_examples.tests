@@ -143,3 +143,61 @@ test "an outer fork takes over its inner one's exit, if it beats flattening just
   // With just `top` flattened, it costs 8.08 too.
   expect outcome(after_first(source, "25%")) == usual() + ["first no_join"]
 }
+
+test "an inner fork that's flattened whole offers no way out" {
+  text = with_out("r4 = r4 * 3, jump next")
+  small = Limits { max_instructions: 3 }
+  expect outcome(text, limits: small) == usual()
+  expect outcome(text.replace("missed 2%", "missed 20%"), limits: small)
+    == ["a: removed 1 branch, from 4.26 to 3.00 cycles, saving 630 in all", "top too_large"]
+}
+
+fn exits_of(text: Str, processor: Processor = Processor {}) -> List<Text?> {
+  convert(parse(text), processor).changes.map(change => change.exit)
+}
+
+test "on a tie, whole wins" {
+  // The new branch would cost just what the rare path's multiplication does.
+  text = with_out("r4 = r4 * 3, jump next").replace("taken 2% missed 2%", "taken 0% missed 0%")
+  expect exits_of(text, Processor { branch: 3 }) == [none]
+  expect exits_of(text, Processor { branch: 2.999999 }) == ["out"]
+}
+
+test "of two exits, the one that saves more wins, and then the one that comes first" {
+  text = """
+    top: branch p0 to a else b runs 1000 taken 50% missed 50%
+    a: branch p1 to x else next runs 500 taken 2% missed 2%
+    b: branch p1 to y else next runs 500 taken 2% missed 2%
+    next: return
+    """
+
+  (x, y) = ("x: r4 = r4 * 3, jump next", "y: r4 = r4 * 3, jump next")
+  expect exits_of("{text}, {x}, {y}") == ["x"]
+  expect exits_of("{text}, {y}, {x}") == ["y"]
+  expect exits_of("{text}, {x}, {y.replace("*", "/")}") == ["y"]
+}
+
+test "the flat cost is rounded up" {
+  conversion = convert(parse(with_rates("taken 0.0001% missed 0%")), Processor { penalty: 16.1 })
+  expect conversion.changes.map(change => change.costs.flat) == [5.000017]
+}
+
+test "a rare `continue` is an exit to the fork's own head" {
+  conversion = convert(parse(source.replace("to out", "to top")))
+  expect conversion.changes.map(change => (change.label, change.exit)) == [("top", "top")]
+}
+
+test "the highest costs, the most runs and the longest sides don't overflow with an exit" {
+  set_time_limit(120s)
+  costly = Processor { simple: 0, divide: 1_000_000, branch: 1_000_000, penalty: 1_000_000 }
+  function = parse("""
+    h: branch p0 to a else j runs {1 << 56} taken 100% missed 100%
+    a: {"r0 = r0 / 3,".repeat(65_535)} branch p1 to x else j runs 1 taken 49.9999% missed 100%
+    j: return
+    x: return
+    """)
+
+  limits = Limits { max_instructions: 65_535, rare_below: 0.5 }
+  expect convert(function, costly, limits).changes.map(change => (change.exit, change.gain()))
+    == [("x", 2_000_000)]
+}
