@@ -31,9 +31,9 @@ There are none.
 ### Exits
 - A way of a branch is rare if its profile takes it less than 10% of the time. The caller can set
   that limit from 0%, which allows no exits, to 50%.
-- A fork may have one exit: a block, other than its join, to which one or more rare ways of its inner
-  branches lead, and nothing else in the fork does. The join is the first block where all the other
-  paths meet. Either may be the block that opens the fork.
+- A fork may have one exit: a block, other than its join, to which one or more rare ways of its
+  inner branches lead, and nothing else in the fork does. The join is the first block where all the
+  other paths meet. Either may be the block that opens the fork.
 - The exit isn't part of the fork, and stays where it is. It and what follows it may have calls,
   loops, returns and other entrances, and don't count toward the size limits.
 - An inner fork that's itself flattened offers no way out but its own exit.

@@ -1,8 +1,9 @@
 # ifconvert
 A compiler pass that flattens short, unpredictable branches into predicated instructions, where that
 costs less than the processor's wrong guesses. It handles `if`, `if`/`else`, nests of those, the
-shared sides that `and` and `or` leave, and code that's already predicated. It returns the new code,
-the estimated gain of each change, and the reason that each other branch was kept.
+shared sides that `and` and `or` leave, a rare way out such as a `break`, and code that's already
+predicated. It returns the new code, the estimated gain of each change, and the reason that each
+other branch was kept.
 
 ## Using it
 Add the package to your project with `stet add PATH/TO/THIS/FOLDER local/ifconvert`.
@@ -51,19 +52,39 @@ with `stet build demo/main.stet -o tmp/demo`, and run `tmp/demo`.
 
 | Module | What it has |
 |-|-|
-| ifconvert | `convert`, and the `Limits` on a fork's size |
+| ifconvert | `convert`, and the `Limits` on a fork's size and on what's rare |
 | code | Instructions and blocks, and `Function.new`, to build code without text |
 | assembly | `parse` and `format` |
 | processor | The costs of instructions and wrong guesses, and the predicate registers to use |
-| report | `Change`, with `gain()` and `total_gain()`, and `Kept`, with its `reason` |
+| report | `Change`, with its `exit`, `gain()` and `total_gain()`, and `Kept`, with its `reason` |
 | simulator | `run`, which counts cycles, and `Run.annotate`, which fills in the rates |
 
 The pass takes linear time. On one core, a function of a million blocks takes 0.1 to 0.3 seconds, or
-about 1.3 if all its forks are nested 32 deep.
+about 1.4 if all its forks are nested 32 deep. Deep nests with rare ways take up to three times
+that.
+
+## A rare way out
+A `break`, an error return or a slow path needn't keep a whole fork. If only the rare ways of inner
+branches lead to a block, it can be the fork's *exit*. The rest is flattened, and ends in one
+branch, which has a profile:
+```text
+top:
+  p0 = r1 == 0
+  (p0) r4 = r4 + r2
+  (p0) p1 = r4 > 100
+  p2 = p0 and p1
+  (!p0) r4 = r4 - 1
+  branch p2 to out else next runs 1000 taken 1% missed 1%
+
+top: removed 2 branches, added an exit to out, from 11.16 to 5.16 cycles, saving 6000 in all
+```
+A way is rare if it's taken less than 10% of the time. To change that, pass `convert` a limit such
+as `Limits { rare_below: 0.05 }`. It can be from 0, which allows no exits, to 0.5. A fork has at
+most one exit, and gets it only if that saves more than flattening it whole.
 
 ## The machine
 It has registers `r0` to `r255` of 64 bits, up to 64 predicate registers from `p0`, and a memory of
-64-bit words. A block is a label, its instructions and one exit, each on its own line, with spaces
+64-bit words. A block is a label, its instructions and one ending, each on its own line, with spaces
 between words. `;` starts a comment. Below, `a` and `b` are registers or signed 32-bit constants, and
 `c` and `d` are conditions such as `p1` or `!p1`.
 
@@ -75,8 +96,8 @@ between words. `;` starts a comment. Below, `a` and `b` are registers or signed 
 | `p1 = c`, `p1 = c and d`, `p1 = c or d` | Logic on predicates |
 | `call f3` | Calls an outside routine |
 | `(c) INSTRUCTION` | Does nothing, and can't fault, unless `c` holds |
-| `jump LABEL`, `return` | Exits |
-| `branch c to LABEL else LABEL` | An exit. To supply its rates, add `runs 1000 taken 50% missed 40%`. |
+| `jump LABEL`, `return` | Endings |
+| `branch c to LABEL else LABEL` | An ending. To supply its rates, add `runs 1000 taken 50% missed 40%`. |
 
 ## What's proved, and what's tested
 These are proved of what `convert` returns, for every function, processor and limits. The claims are
@@ -86,14 +107,21 @@ at the top of `convert`, and pass/rules.stet defines their words.
   and calls, in the same order, and returns exactly if the original does. So a load that a branch
   protected still can't fault. Logic on predicates is judged by what it switches on, and by the
   registers that it leaves.
+- **Code leaves by an exit exactly when it did before,** having done just what it had done by then.
+- **The branch to an exit has the rates that the old ones imply.** It has the fork's runs, and is
+  taken as often as the fork left by the exit. It's missed as often as the old branches to the exit
+  were together, or as it's taken if that's more, and at most 100%. Each rate is the exact one,
+  rounded up to four places of a percent.
 - **A fork is flattened only if its expected cost falls.** Each block of the result is either as it
-  was, or is a reported change. A change's flat cost is that of the instructions that were put in.
-  Each of the fork's branches had a profile. Its branching cost is higher than the flat one, and is
-  at most the exact expected cost that those rates imply. So `gain()` is never too high, and the
-  total in a change's text is rounded down from it.
+  was, or is a reported change. A change's flat cost is that of the instructions that were put in,
+  and of any new branch at the rate written on it, rounded up to a millionth of a cycle. Each of the
+  fork's branches had a profile. Its branching cost is higher than the flat one, and is at most the
+  exact expected cost that those rates imply. So `gain()` is never too high, and the total in a
+  change's text is rounded down from it.
 - **Only free registers are borrowed.** Each instruction that's put in has one of the fork's own
   operations, or else is logic that writes a register which exists, isn't reserved, isn't named in
-  the fork, and is dead at the join: its value there can't affect the rest of the run.
+  the fork, and is dead at the join and at the exit: its value there can't affect the rest of the
+  run.
 - **A fork with a call stays.** No flattened fork had a call in its sides, and a block that has a
   call keeps its label and its instructions.
 - The result is a well-formed function, and code is refused exactly if it names a predicate register
@@ -112,16 +140,19 @@ Where those proofs stop:
   others.
 - They cover the calls that return. Some things are checked on every call, and would panic: that
   nothing outside a fork leads to one of its sides, that the first block isn't a side, that no side
-  always runs, that a guard is defined before it's used, and that flattening its inner forks never
-  raises a fork's estimate. That `convert` ends without a panic is only tested, on every graph of up
-  to four blocks, on random ones, and on a million blocks.
+  always runs, that a guard or an exit's condition is defined before it's used, and that flattening
+  its inner forks never raises a fork's estimate. That `convert` ends without a panic is only
+  tested, on every graph of up to four blocks, on random ones, and on a million blocks.
 - A pass that flattened nothing would meet them all.
 
 Only tested:
-- **A fork that should be flattened is.** On random functions, with few registers and low limits,
-  the result costs the least of any choice of inner and outer forks that a plain search finds. The
-  forks that are found and the live registers agree with plain versions. How few registers a fork
-  needs is tested on examples.
+- **A fork that should be flattened is.** On random functions, with few registers, low limits and
+  no exits, the result costs the least of any choice of inner and outer forks that a plain search
+  finds. The forks that are found and the live registers agree with plain versions. How few
+  registers a fork needs is tested on examples.
+- **Which exit a fork gets, if any.** That only rare ways lead to it, that it's the choice that
+  saves the most, and that a branch which is kept for a call gets none, are compared with a plain
+  version that tries every block, in exact arithmetic.
 - **An outer fork is flattened only if that beats its inner ones.** The cost that it has to beat is
   proved never to be too high for the inner forks that were found. Finding them is only tested, in
   exact arithmetic, as is that an estimate is too low by no more than some millionths of a cycle.
@@ -132,7 +163,7 @@ Only tested:
 - Text that `format` writes is read back as the same function.
 
 The main rule is also tested apart from meaning.stet, in the simulator. Every fork of up to five
-blocks is run with every outcome of its branches, and random functions are run before and after the
-pass.
+blocks, with an exit or without, is run with every outcome of its branches, and random functions are
+run before and after the pass.
 
-NOTES.md has the rules, and the choices that were made where SPEC.md is silent.
+NOTES.md has the rules in full.
