@@ -1,7 +1,11 @@
 # Notes
 
 ## Open questions about the spec
-There are none.
+1. Should a fork that has an exit share its ending? The ticket says that a shared ending needs no
+   guard, since each side would have run it. A run that leaves by the exit wouldn't have, so rules
+   1, 2 and 6 below forbid that. For now, such a fork has its ending once, with a guard that's off
+   when it leaves by the exit. The ending could go unguarded in a new block after the branch, but
+   that branch would then no longer lead to the join.
 
 ## Rules that must always hold
 1. My instructions take effect under exactly the conditions they did before, and in the same order.
@@ -14,11 +18,13 @@ There are none.
 6. My code leaves by a fork's exit exactly when it did before, having done just what it had done by
    then. No load, store or division that it would have skipped takes effect or faults.
 7. The new branch to an exit never looks cheaper than the rules below make it.
+8. A change's flat cost is that of the code that I get.
+9. The pass takes linear time.
 
 ## Other rules
 ### Forks
 - By default, a fork's sides hold at most 64 instructions, in at most 32 blocks. The caller can
-  change both limits, up to 65,535 instructions and 63 blocks.
+  change both limits, up to 65,535 instructions and 63 blocks. Every copy of a shared ending counts.
 - Any fork that runs is flattened if it pays, in a loop or not. One that never runs is left alone.
 - A fork that has a return, a loop or a second entrance in it stays, even if that entrance is from
   dead code. Two sides that both return don't count as rejoining.
@@ -44,8 +50,24 @@ There are none.
   exit were together, or as often as it's taken if that's more, and at most 100%. Both rates are
   worked out exactly from the old ones, and then rounded up to four places of a percent.
 
+### Shared endings
+- A fork has a shared ending if every way to its join is a jump, there are two or more of those, and
+  their blocks all end with the same instructions. It's the longest such run, and may be the whole
+  of a block. Those are the blocks as I wrote them, whatever becomes of the forks inside.
+- Instructions are the same if `format` writes them the same, guards included. So `load r1 + 0` is
+  `load r1`, but `r1 + r2` isn't `r2 + r1`.
+- The flat code has the ending once, after the fork's other instructions. In a fork with no exit,
+  it's just as I wrote it, and takes no logic and no borrowed register.
+- In a fork with an exit, the ending is guarded by the opposite of the new branch's condition. Any
+  guard of its own is combined with that, which takes logic and a borrowed register, as in a side.
+- Only a fork's own join counts. An outer fork that's flattened has every copy of an ending that
+  comes before some other block. Instructions that the sides begin with aren't merged.
+- A shared ending is still in the fork, so a call in it keeps the branch, and the registers that it
+  names aren't free.
+
 ### Costs
 - A disabled instruction costs as much as an enabled one.
+- The flat cost counts a shared ending once, for a branch that's kept too.
 - A fork stays if any of its branches has no profile. The rates of its branches are taken to be
   independent, and an inner branch's `runs` doesn't affect the estimate for the fork around it.
 - Both of a fork's costs run as far as the join or the exit. The flat one includes the new branch
