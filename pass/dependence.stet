@@ -2,9 +2,10 @@
 
 part proofs/dependence
 
-import ../code { Block }
+import ../code { Block, Instruction }
 import ../meaning { Trace }
 import ./fork { Fork, Position }
+import ./sharing { own_body }
 import ./walk { body_at, test_at, walk }
 
 // A set of the edges that leave a fork's branches. Bit n stands for the branch of node n.
@@ -166,9 +167,10 @@ pub spec fn covers(groups: [Group], fork: Fork, blocks: [Block], node: Int) -> B
       and every group in groups { not group.edges.leave(node) }
 }
 
-// Sets `groups` to those that need a guard. A node needs one if it has instructions, or if its
-// branch decides the exit or a node that needs one. The head never does. The exit's group is last.
-pub fn find_groups(fork: Fork, blocks: [Block], edit groups: List<Group>) {
+// Sets `groups` to those that need a guard. A node needs one if it has instructions before the
+// shared ending, or if its branch decides the exit or a node that needs one. The head never does.
+// The exit's group is last.
+pub fn find_groups(fork: Fork, blocks: [Block], shared: [Instruction], edit groups: List<Group>) {
   proved require fork.is_in(blocks)
   claim every group in groups { group.is_sound(fork, blocks) }
   claim every at in 1..fork.nodes.size { covers(groups, fork, blocks, at) }
@@ -191,7 +193,7 @@ pub fn find_groups(fork: Fork, blocks: [Block], edit groups: List<Group>) {
         or body_at(fork, blocks, done).is_empty() and not has_bit(needed_branches, done)
     }
 
-    if blocks[fork.nodes[at].block].body.is_empty() and needed_branches & bit(at) == 0 { continue }
+    if own_body(fork, blocks, at, shared).is_empty() and needed_branches & bit(at) == 0 { continue }
     edges = deciders[at]
     needed_branches |= edges.sources()
     if edit groups.first_where(group => group.edges == edges and not group.is_exit())

@@ -5,7 +5,7 @@ fn groups_of(text: Str) -> List<Text> {
   function = parse(text)
   fork = fork_at(function)
   var groups = List<Group>()
-  find_groups(fork, function.blocks, edit groups)
+  find_groups(fork, function.blocks, [], edit groups)
   groups.map(group => {
     var members = "", edges = ""
     for at, node in fork.nodes {

@@ -1,4 +1,5 @@
-// Turns a fork into straight-line code, in which each instruction has a guard.
+// Turns a fork into straight-line code, in which each side's instructions have a guard. An ending
+// that the sides share comes once, after the rest.
 
 part proofs/flatten
 
@@ -8,6 +9,7 @@ import ./dependence { Edges, Group, bit }
 import ./fork { Fork }
 import ./pool { Exhausted, Pool }
 import ./predicate_set { PredicateSet }
+import ./sharing { own_body }
 import ./walk { body_at, test_at, walk }
 
 // A register that's borrowed until the end of a node.
@@ -86,13 +88,14 @@ pub fn Flattener.flatten(edit self, fork: Fork, blocks: [Block], free: Predicate
   @borrowed = predicate_set.empty()
   @loans.clear()
   @pool = Pool.new(free)
-  dependence.find_groups(fork, blocks, edit @groups)
+  shared: [Instruction] = if fork.exit is none { sharing.shared_ending(fork, blocks) } else { [] }
+  dependence.find_groups(fork, blocks, shared, edit @groups)
   @guards.clear()
   @guards.grow_by(@groups.size, none)
 
   :branch(opening) = blocks[fork.nodes[0].block].exit else panic("a fork opens with a branch")
   opener = opening.condition.predicate
-  is_overwritten = fork.has_instruction(blocks, each => predicate_set.written_by(each).has(opener))
+  is_overwritten = is_written_early(opener, fork, blocks, shared)
   @open(opening.condition, is_overwritten)
   prove is_overwritten or every at in 1..fork.nodes.size {
     every instruction in body_at(fork, blocks, at) {
@@ -124,7 +127,7 @@ pub fn Flattener.flatten(edit self, fork: Fork, blocks: [Block], free: Predicate
     proof reaching(groups, fork, blocks, at, group)
     prove block.body == body_at(fork, blocks, at)
     prove @keeps(guard.predicate, groups[group].last_member())
-    @add_body(block.body, guard)
+    @add_body(own_body(fork, blocks, at, shared), guard)
     spec middle = self
     if block.exit is :branch(branch) { @add_branch(at, guard, branch.condition) }
     proof passing_a_side(entry, middle, self, fork, blocks, at, group, guard)
@@ -137,6 +140,24 @@ pub fn Flattener.flatten(edit self, fork: Fork, blocks: [Block], free: Predicate
   } else {
     @guards[@groups.size - 1] else panic("an inner branch leads to the exit")
   }
+
+  @code.extend(shared)
+}
+
+// Returns whether a side may write the register before the shared ending, when guards still read
+// it.
+fn is_written_early(
+  predicate: Predicate,
+  fork: Fork,
+  blocks: [Block],
+  shared: [Instruction],
+) -> Bool {
+  for at in 1..fork.nodes.size {
+    body = own_body(fork, blocks, at, shared)
+    if body.any(each => predicate_set.written_by(each).has(predicate)) { return true }
+  }
+
+  false
 }
 
 // Defines the guards that depend on the head's branch.

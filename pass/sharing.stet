@@ -16,3 +16,9 @@ pub fn shared_ending(fork: Fork, blocks: [Block]) -> [Instruction] {
 
   if way_count >= 2 { shared } else { [] }
 }
+
+// Returns a side's instructions, without its copy of the shared ending.
+pub fn own_body(fork: Fork, blocks: [Block], at: Int, shared: [Instruction]) -> [Instruction] {
+  body = blocks[fork.nodes[at].block].body
+  if fork.leads_to_join(at) { body[..body.size - shared.size] } else { body }
+}
