@@ -88,7 +88,7 @@ pub fn Flattener.flatten(edit self, fork: Fork, blocks: [Block], free: Predicate
   @borrowed = predicate_set.empty()
   @loans.clear()
   @pool = Pool.new(free)
-  shared: [Instruction] = if fork.exit is none { sharing.shared_ending(fork, blocks) } else { [] }
+  shared = sharing.shared_ending(fork, blocks)
   dependence.find_groups(fork, blocks, shared, edit @groups)
   @guards.clear()
   @guards.grow_by(@groups.size, none)
@@ -141,7 +141,17 @@ pub fn Flattener.flatten(edit self, fork: Fork, blocks: [Block], free: Predicate
     @guards[@groups.size - 1] else panic("an inner branch leads to the exit")
   }
 
-  @code.extend(shared)
+  @add_ending(shared)
+}
+
+// Adds the shared ending. Every run that gets to the join would have run it, so it needs a guard
+// only if there's an exit.
+fn Flattener.add_ending(edit self, shared: [Instruction]) {
+  if @exit_condition is some(leaving) {
+    @add_body(shared, leaving.opposite())
+  } else {
+    @code.extend(shared)
+  }
 }
 
 // Returns whether a side may write the register before the shared ending, when guards still read

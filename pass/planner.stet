@@ -13,6 +13,7 @@ import ./liveness { Usage }
 import ./predicate_set { PredicateSet }
 import ./rates
 import ./rules { Flattening }
+import ./sharing
 import ./walk { test_at }
 
 pub type Fate =
@@ -201,9 +202,7 @@ fn consider(
 
   // A large fork can have many exits that don't pay, and this is a quick way to see that.
   if exit is not none {
-    least =
-      fork.nodes[1..].sum(node => cost.straight_cost(blocks[node.block].body, facts.processor))
-    _ = weigh(as_written, if_kept, least)
+    _ = weigh(as_written, if_kept, least_cost(fork, blocks, facts.processor))
   }
 
   free = facts.free_in(fork, branch.condition.predicate)
@@ -259,6 +258,17 @@ fn Facts.free_in(self, fork: Fork, opener: Predicate) -> PredicateSet {
   proof liveness.the_rest_are_dead(@blocks, @usages, @flow, @live, fork.join, free)
   proof liveness.the_rest_are_dead(@blocks, @usages, @flow, @live, fork.exit else fork.join, free)
   free
+}
+
+// Returns the cost of the fork's own instructions in its flat code, before any logic is added.
+fn least_cost(fork: Fork, blocks: [Block], processor: Processor) -> Cycles {
+  shared = sharing.shared_ending(fork, blocks)
+  var total = cost.straight_cost(shared, processor)
+  for at in 1..fork.nodes.size {
+    total += cost.straight_cost(sharing.own_body(fork, blocks, at, shared), processor)
+  }
+
+  total
 }
 
 // Returns the costs to report if flattening pays. It has to beat `if_kept`, which is the fork's

@@ -3,6 +3,7 @@
 import ../ifconvert { Limits, convert }
 import ../pass/helpers { parse }
 import ../processor { Processor }
+import ../simulator { State }
 
 const ending = "r5 = r4 / 7, store r5 at r6"
 
@@ -129,4 +130,51 @@ test "what the sides begin with isn't merged" {
     source("r2 = 1, r4 = 2", "r2 = 1, r4 = 3"),
     "(p0) r2 = 1, (p0) r4 = 2, (!p0) r2 = 1, (!p0) r4 = 3",
   )
+}
+
+// It leaves early if r4 is zero, which protects the division.
+fn with_exit(last: Str = "r5 = r2 / r4, store r5 at r6") -> Text {
+  """
+    top: p0 = r1 == 0, branch p0 to a else b runs 1000 taken 50% missed 50%
+    a: r4 = r3, p1 = r4 == 0, branch p1 to out else c runs 500 taken 2% missed 2%
+    b: r4 = 7, {last}, jump next
+    c: {last}, jump next
+    next: return
+    out: return
+    """
+}
+
+fn expect_flat_with_exit(text: Str, last: Str, processor: Processor = Processor {}) {
+  expect convert(parse(text), processor).function == parse("""
+    top: p0 = r1 == 0, (p0) r4 = r3, (p0) p1 = r4 == 0, p2 = p0 and p1, (!p0) r4 = 7, {last}
+    branch p2 to out else next runs 1000 taken 1% missed 1%
+    next: return
+    out: return
+    """)
+}
+
+test "a fork with an exit has its ending once, guarded by the opposite of the exit's condition" {
+  expect_flat_with_exit(with_exit(), "(!p2) r5 = r2 / r4, (!p2) store r5 at r6")
+  expect outcome(with_exit()) == [
+    "top: removed 2 branches, added an exit to out, from 31.95 to 26.16 cycles, saving 5790 in all",
+  ]
+}
+
+test "a run that leaves by the exit doesn't divide or store" {
+  conversion = convert(parse(with_exit()))
+  expect conversion.kept == []
+  (r1, r3, stored) = each((0, 0, -1), (0, 2, 21), (1, 0, 6))
+  var state = State { memory: [-1] }
+  (state.registers[1], state.registers[2], state.registers[3]) = (r1, 42, r3)
+  _ = simulator.run(conversion.function, edit state, Processor {})
+  expect state.memory == [stored]
+}
+
+test "with an exit, the ending's own guards take a register, but its comparisons need no copy" {
+  text = with_exit("(p1) store r5 at r6")
+  expect_flat_with_exit(text, "p3 = !p2 and p1, (p3) store r5 at r6")
+  expect convert(parse(text), Processor { predicate_count: 3 }).changes == []
+
+  three = Processor { predicate_count: 3 }
+  expect_flat_with_exit(with_exit("p0 = r5 < 9"), "(!p2) p0 = r5 < 9", three)
 }
