@@ -42,6 +42,39 @@ pub fn with_rare_ways(edit rng: Rng) -> Function {
   Function.new(blocks)
 }
 
+// Makes every way to some of the blocks a jump, and gives those jumps' blocks a common ending. A
+// few get only the last of it, or a different guard.
+pub fn with_shared_endings(take original: Function, edit rng: Rng) -> Function {
+  var blocks = original.into_blocks()
+  count = blocks.size
+  for number in 1..count {
+    if rng.chance(0.6) { continue }
+    join = BlockId(number)
+    for at in 0..count {
+      :branch(was) = blocks[at].exit else continue
+      var branch = was
+      if branch.if_true == join { branch.if_true = add_jump(edit blocks, join) }
+      if branch.if_false == join { branch.if_false = add_jump(edit blocks, join) }
+      blocks[at].exit = :branch(branch)
+    }
+
+    ending = List.filled_by(rng.between(1, 3), _ => instruction(edit rng))
+    for edit block in blocks {
+      if block.exit != :jump(join) { continue }
+      var own = copy ending[Int(rng.chance(0.05))..]
+      if not own.is_empty() and rng.chance(0.05) { own[0].guard = condition(edit rng) }
+      block.body.extend(own)
+    }
+  }
+
+  Function.new(blocks)
+}
+
+fn add_jump(edit blocks: List<Block>, to: BlockId) -> BlockId {
+  blocks.push(Block { label: "b{blocks.size}", body: [], exit: :jump(to) })
+  BlockId(blocks.size - 1)
+}
+
 fn exit(edit rng: Rng, at: Int, count: Int) -> Exit {
   if at == count - 1 or rng.chance(0.02) { return :finish }
   if rng.chance(0.4) { return :jump(target(edit rng, at, count)) }

@@ -1,7 +1,7 @@
 // Compares the pass's choices and estimates with a plain version, which follows every path.
 
 import random { Rng }
-import ../code { Block, BlockId, Function, Instruction, Predicate }
+import ../code { Block, BlockId, Condition, Function, Instruction, Predicate }
 import ../ifconvert { Limits, convert }
 import ../pass/flatten { Flattener }
 import ../pass/helpers { fork_at, may_read }
@@ -126,6 +126,23 @@ pub fn plain_fork(blocks: [Block], head: Int, exit: Int? = none) -> PlainFork? {
 
 fn plain_sides(blocks: [Block], head: Int) -> List<Int>? { plain_fork(blocks, head)?.sides }
 
+// A fork's shared ending, and the blocks that have a copy of it.
+pub data PlainEnding { code: List<Instruction> = [], blocks: List<Int> = [] }
+
+// Tries every length, from the longest.
+pub fn plain_ending(blocks: [Block], head: Int, fork: PlainFork) -> PlainEnding {
+  ways = ([head] + fork.sides).filter(at => targets(blocks[at]).has(fork.join))
+  if ways.size < 2 or ways.any(at => blocks[at].exit is not :jump(_)) { return PlainEnding {} }
+  first = blocks[ways[0]].body
+  for start in 0..first.size {
+    if ways.all(at => blocks[at].body.ends_with(first[start..])) {
+      return PlainEnding { code: first[start..], blocks: ways }
+    }
+  }
+
+  PlainEnding {}
+}
+
 pub fn calls_in(block: Block) -> Bool { block.body.any(each => each.operation is :call(_)) }
 
 test "every fork is found, and those with calls are kept" (seed: u64) {
@@ -234,13 +251,47 @@ pub fn flat_code(job: Job, head: Int, fork: PlainFork) -> List<Instruction>? {
     }
   }
 
-  // Only the flat code itself comes from the pass, which is given all the registers that it wants.
+  ending = plain_ending(blocks, head, fork)
+  var cut = copy blocks
+  for at in ending.blocks {
+    cut[at].body.truncate(blocks[at].body.size - ending.code.size)
+  }
+
+  // Only the flat code before the ending comes from the pass, which is given all the registers that
+  // it wants.
   var flattener = Flattener.new()
   plenty = predicate_set.below(64).without(predicate_set.below(8))
   found = fork_at(job.function, BlockId(head), fork.exit.map(exit => BlockId(exit)))
-  flattener.flatten(found, blocks, plenty)
-  if flattener.borrowed.size() > free_count(job, branch.condition.predicate, fork) { return none }
-  flattener.code
+  flattener.flatten(found, cut, plenty)
+  var last = copy ending.code, needed = flattener.borrowed.size()
+  if flattener.exit_condition is some(leaving) {
+    last = guarded(ending.code, leaving.opposite())
+    if ending.code.any(each => each.guard is not none) { needed = max(needed, 2) }
+  }
+
+  if needed > free_count(job, branch.condition.predicate, fork) { return none }
+  flattener.code + last
+}
+
+// Puts code under a guard. That's combined with an instruction's own in p63, unless it's there
+// already.
+fn guarded(body: [Instruction], guard: Condition) -> List<Instruction> {
+  var code = List<Instruction>(), combined: Condition? = none
+  for instruction in body {
+    if instruction.guard is some(own) {
+      if combined != own { code.push(Instruction { operation: :both(63, guard, own) }) }
+      combined = own
+      code.push(Instruction { ..instruction, guard: Condition { predicate: 63 } })
+    } else {
+      code.push(Instruction { ..instruction, guard })
+    }
+
+    if combined is some(own) and predicate_set.written_by(instruction).has(own.predicate) {
+      combined = none
+    }
+  }
+
+  code
 }
 
 fn flat_cost(job: Job, head: Int, fork: PlainFork) -> F64? {
@@ -321,4 +372,15 @@ test "the best choice is made in many functions, where it's often just the inner
   }
 
   expect outdone > 20
+}
+
+test "the best choice is made when sides share their endings" {
+  set_time_limit(120s)
+  var rng = random.new(1), outdone = 0
+  for _ in 0..2000 {
+    function = samples.with_shared_endings(samples.function(edit rng), edit rng)
+    outdone += expect_best_choices(tight_job(function, edit rng))
+  }
+
+  expect outdone > 10
 }

@@ -3,13 +3,13 @@
 
 import big { Integer }
 import random { Rng }
-import ../code { Block, Profile, Rate, Share }
+import ../code { Block, Function, Profile, Rate, Share }
 import ../ifconvert { Limits, convert }
 import ../pass/flow
 import ../pass/samples
 import ../processor { Cycles, Processor }
 import ./choices {
-  Job, PlainFork, calls_in, flat_code, is_too_large, plain_fork, targets, tight_job,
+  Job, PlainFork, calls_in, flat_code, is_too_large, plain_ending, plain_fork, targets, tight_job,
 }
 import ./rounding { any_processor, exactly, expect_rounded_down, portion }
 
@@ -127,7 +127,14 @@ fn weigh(job: Job, head: Int, exit: Int?, plans: [Plan?]) -> Plan? {
 }
 
 // How often the cases that are hard to reach came up.
-data Tally { exits: Int = 0, rivals: Int = 0, inner_exits: Int = 0, close_calls: Int = 0 }
+data Tally {
+  exits: Int = 0,
+  rivals: Int = 0,
+  inner_exits: Int = 0,
+  close_calls: Int = 0,
+  endings: Int = 0,
+  endings_with_exits: Int = 0,
+}
 
 // Returns the plan for each head of a flattened fork that isn't inside another. Returns none if
 // a choice turns on so little that the pass, whose estimates are rounded, may rightly go either
@@ -192,12 +199,16 @@ fn expect_plain_choices(job: Job, edit tally: Tally) {
       expect targets(flat).map(at => new[at].label)
         == [plan.fork.exit, plan.fork.join].filter_map(end => end.map(at => blocks[at].label))
       tally.exits += Int(change.exit is not none)
+      if not plain_ending(blocks, head, plan.fork).code.is_empty() {
+        tally.endings += 1
+        tally.endings_with_exits += Int(change.exit is not none)
+      }
     }
   }
 }
 
-fn any_job(edit rng: Rng) -> Job {
-  var job = tight_job(samples.with_rare_ways(edit rng), edit rng)
+fn any_job(take function: Function, edit rng: Rng) -> Job {
+  var job = tight_job(function, edit rng)
   if rng.chance(0.5) {
     (job.processor.predicate_count, job.limits) = (32, Limits {})
   }
@@ -210,7 +221,21 @@ fn any_job(edit rng: Rng) -> Job {
 test "each fork is flattened whole, with an exit or not at all, as in the plain version" {
   set_time_limit(120s)
   var rng = random.new(1), tally = Tally {}
-  for _ in 0..4000 { expect_plain_choices(any_job(edit rng), edit tally) }
+  for _ in 0..4000 {
+    expect_plain_choices(any_job(samples.with_rare_ways(edit rng), edit rng), edit tally)
+  }
+
   expect tally.exits > 100 and tally.rivals > 20 and tally.inner_exits > 20
   expect tally.close_calls < 80
+}
+
+test "the choices and the costs are those of the plain version when sides share their endings" {
+  set_time_limit(120s)
+  var rng = random.new(1), tally = Tally {}
+  for _ in 0..4000 {
+    function = samples.with_shared_endings(samples.with_rare_ways(edit rng), edit rng)
+    expect_plain_choices(any_job(function, edit rng), edit tally)
+  }
+
+  expect tally.endings > 500 and tally.endings_with_exits > 30 and tally.close_calls < 80
 }
