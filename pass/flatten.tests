@@ -136,7 +136,7 @@ fn try_every_shape(edit blocks: List<Block>, last: Int) -> Int {
   if at == last {
     end = Block { label: "end", body: [], exit: :finish }
     out = Block { label: "out", body: [Instruction { operation: :call(99) }], exit: :finish }
-    return try_shape(blocks + [end, out])
+    return try_shape(blocks + [end, out]) + try_shape(with_ending(blocks) + [end, out])
   }
 
   // A block that nothing leads to would only repeat a smaller shape.
@@ -155,6 +155,19 @@ fn try_every_shape(edit blocks: List<Block>, last: Int) -> Int {
   }
 
   count
+}
+
+// Ends each block that jumps past the last with the same call. In every other one, that's all it
+// has.
+fn with_ending(take blocks: List<Block>) -> List<Block> {
+  end = BlockId(blocks.size)
+  for at, edit block in blocks {
+    if block.exit != :jump(end) { continue }
+    if at % 2 == 0 { block.body.clear() }
+    block.body.push(Instruction { operation: :call(50) })
+  }
+
+  blocks
 }
 
 fn try_shape(blocks: [Block]) -> Int {

@@ -17,6 +17,7 @@ table Shape  | piece_size: Int | change_count: Int {
   exits      | 3               | 333_333
   deep_exits | 1               | 31_250
   rivals     | 2               | 0
+  endings    | 2               | 31_250
 }
 
 // Returns the blocks of one piece, which starts at s{n} and goes on to s{n + 1}.
@@ -58,6 +59,17 @@ fn piece(shape: Shape, n: Int) -> Text {
     // Nests of 16 branches, each with a rare side that could be the exit. None of them pays.
     :rivals => "s{n}:\np0 = r0 < r1\nbranch p0 to a{n} else {next} {rare}\n"
       + "a{n}:\nr2 = r2 / 3\njump s{(n + 1).round_up(16)}\n"
+
+    // Nests of 15 branches, whose 16 sides all end alike. Each level shares that ending again.
+    :endings => {
+      rest = "r2 = r2 / 3\nstore r2 at r0\njump s{(n + 1).round_up(16)}\n"
+      if n % 16 == 15 {
+        "s{n}:\njump a{n}\na{n}:\n{rest}"
+      } else {
+        "s{n}:\np0 = r0 < r1\nbranch p0 to a{n} else {next} runs 1000 taken 10% missed 60%\n"
+          + "a{n}:\nr2 = r1\n{rest}"
+      }
+    }
   }
 }
 

@@ -4,12 +4,13 @@ import random { Rng }
 import ../code {
   Block, BlockId, Branch, Condition, Exit, Function, Instruction, Operation, Profile, Rate,
 }
-import ../ifconvert { Limits, convert }
+import ../ifconvert { Conversion, Limits, convert }
 import ../pass/helpers { parse }
 import ../pass/predicate_set
 import ../pass/samples
 import ../processor { Processor }
 import ../simulator { Fault, State }
+import ./choices { find, plain_ending, plain_fork }
 
 // An instruction that took effect, and the values that the function's author could see before it.
 data Effect { operation: Operation, registers: List<Int>, predicates: List<Bool> }
@@ -128,9 +129,9 @@ test "behavior is kept in many forks that get an exit" {
     expect_same_behavior(original, conversion.function, 0, edit rng)
     expect_same_behavior(original, convert(conversion.function, eager(8)).function, 0, edit rng)
 
-    flat = convert(original, Processor { ..eager(12), reserved: [0, 1, 2, 3, 4] }).function
-    expect_same_behavior(original, flat, 5, edit rng)
-    expect own_operations(flat) == own_operations(original)
+    roomy = convert(original, Processor { ..eager(12), reserved: [0, 1, 2, 3, 4] })
+    expect_same_behavior(original, roomy.function, 5, edit rng)
+    expect_each_instruction_once(original, roomy)
   }
 
   expect exits > 200
@@ -263,22 +264,55 @@ test "behavior is kept in such graphs when they have rare ways" {
 }
 
 // The samples name only the first few predicate registers, so logic on a later one is the pass's.
-fn own_operations(function: Function) -> List<Text> {
+fn own_operations(code: [Instruction]) -> List<Text> {
   named = predicate_set.below(samples.register_count)
-  function.blocks
-    .flat_map(block => block.body)
+  code
     .filter(each => predicate_set.written_by(each).without(named).size() == 0)
     .map(each => "{each.operation}")
     .sorted()
+}
+
+// Only the second and later copies of a flattened fork's shared ending may be gone.
+fn expect_each_instruction_once(original: Function, conversion: Conversion) {
+  blocks = original.blocks
+  var found = conversion.function.blocks.flat_map(block => block.body)
+  for change in conversion.changes {
+    head = find(original, change.label)
+    fork = plain_fork(blocks, head, change.exit.map(label => find(original, label)))
+      else panic("that wasn't a fork")
+    ending = plain_ending(blocks, head, fork)
+    for _ in 1..ending.blocks.size { found.extend(ending.code) }
+  }
+
+  expect own_operations(found) == own_operations(blocks.flat_map(block => block.body))
 }
 
 // The claims would allow a second copy of an instruction, if it were always switched off.
 test "each instruction is still there exactly once, and the blocks keep their order" (seed: u64) {
   var rng = random.new(seed)
   original = samples.function(edit rng)
-  flat = convert(original, Processor { ..eager(12), reserved: [0, 1, 2, 3] }).function
-  expect own_operations(flat) == own_operations(original)
+  conversion = convert(original, Processor { ..eager(12), reserved: [0, 1, 2, 3] })
+  expect_each_instruction_once(original, conversion)
 
-  labels = flat.blocks.map(block => block.label)
+  labels = conversion.function.blocks.map(block => block.label)
   expect original.blocks.map(block => block.label).filter(label => labels.has(label)) == labels
 }
+
+test "behavior is kept when sides share their endings, and each ending is there once" {
+  set_time_limit(120s)
+  var rng = random.new(1), shrunk = 0
+  for _ in 0..3000 {
+    original = samples.with_shared_endings(samples.with_rare_ways(edit rng), edit rng)
+    flat = convert(original, eager(rng.between(4, 7))).function
+    expect_same_behavior(original, flat, 0, edit rng)
+
+    conversion = convert(original, Processor { ..eager(12), reserved: [0, 1, 2, 3, 4] })
+    expect_same_behavior(original, conversion.function, 5, edit rng)
+    expect_each_instruction_once(original, conversion)
+    shrunk += Int(instruction_count(conversion.function) < instruction_count(original))
+  }
+
+  expect shrunk > 500
+}
+
+fn instruction_count(function: Function) -> Int { function.blocks.sum(block => block.body.size) }

@@ -62,7 +62,7 @@ fn cost_from(blocks: [Block], at: Int, join: Str) -> F64 {
   }
 }
 
-fn find(function: Function, label: Str) -> Size {
+pub fn find(function: Function, label: Str) -> Size {
   function.blocks.find_where(block => block.label == label) else panic("{label} is gone")
 }
 
