@@ -55,7 +55,8 @@ pub fn convert(
 
   // Each block is as it was, or else is a flattened fork that's reported. Such a fork has no call,
   // borrows only registers that are free, and saves at least the gain that's reported. If it has an
-  // exit, its new branch has the rates that the old ones imply.
+  // exit, its new branch has the rates that the old ones imply. If it has none, its code ends with
+  // its shared ending, just as that was written.
   claim if succeeds {
     new = result.function.blocks
     every block in new {

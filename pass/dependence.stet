@@ -5,8 +5,8 @@ part proofs/dependence
 import ../code { Block, Instruction }
 import ../meaning { Trace }
 import ./fork { Fork, Position }
-import ./sharing { own_body }
-import ./walk { body_at, test_at, walk }
+import ./sharing { own_body, own_body_at }
+import ./walk { test_at, walk }
 
 // A set of the edges that leave a fork's branches. Bit n stands for the branch of node n.
 pub data Edges { if_true: u64 = 0, if_false: u64 = 0 }
@@ -161,9 +161,15 @@ pub spec fn Group.is_sound(self, fork: Fork, blocks: [Block]) -> Bool {
 }
 
 // A node that's in no group can be left out, since it does nothing and decides nothing.
-pub spec fn covers(groups: [Group], fork: Fork, blocks: [Block], node: Int) -> Bool {
+pub spec fn covers(
+  groups: [Group],
+  fork: Fork,
+  blocks: [Block],
+  shared: [Instruction],
+  node: Int,
+) -> Bool {
   is_grouped(groups, node)
-    or body_at(fork, blocks, node).is_empty()
+    or own_body_at(fork, blocks, node, shared).is_empty()
       and every group in groups { not group.edges.leave(node) }
 }
 
@@ -173,7 +179,7 @@ pub spec fn covers(groups: [Group], fork: Fork, blocks: [Block], node: Int) -> B
 pub fn find_groups(fork: Fork, blocks: [Block], shared: [Instruction], edit groups: List<Group>) {
   proved require fork.is_in(blocks)
   claim every group in groups { group.is_sound(fork, blocks) }
-  claim every at in 1..fork.nodes.size { covers(groups, fork, blocks, at) }
+  claim every at in 1..fork.nodes.size { covers(groups, fork, blocks, shared, at) }
   claim if fork.exit is not none { groups.last() is some(last) and last.is_exit() }
 
   deciders = deciding_edges(fork, blocks)
@@ -190,7 +196,7 @@ pub fn find_groups(fork: Fork, blocks: [Block], shared: [Instruction], edit grou
     invariant every group in groups { group.edges.sources() & ~needed_branches == 0 }
     invariant every done in at..fork.nodes.size {
       is_grouped(groups, done)
-        or body_at(fork, blocks, done).is_empty() and not has_bit(needed_branches, done)
+        or own_body_at(fork, blocks, done, shared).is_empty() and not has_bit(needed_branches, done)
     }
 
     if own_body(fork, blocks, at, shared).is_empty() and needed_branches & bit(at) == 0 { continue }

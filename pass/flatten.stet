@@ -9,8 +9,8 @@ import ./dependence { Edges, Group, bit }
 import ./fork { Fork }
 import ./pool { Exhausted, Pool }
 import ./predicate_set { PredicateSet }
-import ./sharing { own_body }
-import ./walk { body_at, test_at, walk }
+import ./sharing { before_ending, is_shared, own_body, own_body_at }
+import ./walk { body_at, passing_the_nodes, test_at, walk }
 
 // A register that's borrowed until the end of a node.
 type Loan { predicate: Predicate, last_node: Int }
@@ -84,6 +84,9 @@ pub fn Flattener.flatten(edit self, fork: Fork, blocks: [Block], free: Predicate
     }
   }
 
+  // If there's no exit, it ends with the fork's shared ending, just as that was written.
+  claim if succeeds and fork.exit is none { sharing.comes_last(@code, fork, blocks) }
+
   @code.clear()
   @borrowed = predicate_set.empty()
   @loans.clear()
@@ -97,60 +100,97 @@ pub fn Flattener.flatten(edit self, fork: Fork, blocks: [Block], free: Predicate
   opener = opening.condition.predicate
   is_overwritten = is_written_early(opener, fork, blocks, shared)
   @open(opening.condition, is_overwritten)
-  prove is_overwritten or every at in 1..fork.nodes.size {
-    every instruction in body_at(fork, blocks, at) {
-      not predicate_set.written_by(instruction).has(opener)
-    }
-  }
 
   spec groups = @groups
-  proof passing_the_head(self, fork, blocks, opening.condition)
+  proof passing_the_head(self, fork, blocks, shared, opening.condition)
   for at in 1..fork.nodes.size {
     invariant @groups == groups and @pool.lendable == free and @has_registers(at)
     invariant @borrows_all_guards_but(opener, is_overwritten)
 
-    // The code so far does what the earlier nodes do, and each guard that's still needed holds
-    // exactly if one of its edges has been followed.
-    invariant @follows(fork, blocks, at)
+    // The code so far does what the earlier nodes do before the ending, and each guard that's still
+    // needed holds exactly if one of its edges has been followed.
+    invariant @follows(fork, blocks, shared, at)
     invariant every instruction in @code {
       is_logic_on(instruction, free) or is_from(instruction, fork, blocks)
     }
 
     spec entry = self
     group = @groups.find_where(each => each.has(at)) else {
-      proof skipping(self, fork, blocks, at)
+      proof skipping(self, fork, blocks, shared, at)
       continue
     }
 
     guard = @guards[group] else panic("a node comes after the branches that decide it")
     block = blocks[fork.nodes[at].block]
     proof reaching(groups, fork, blocks, at, group)
-    prove block.body == body_at(fork, blocks, at)
+    proof sharing.staying_in_the_body(fork, blocks, at, shared)
     prove @keeps(guard.predicate, groups[group].last_member())
     @add_body(own_body(fork, blocks, at, shared), guard)
     spec middle = self
     if block.exit is :branch(branch) { @add_branch(at, guard, branch.condition) }
-    proof passing_a_side(entry, middle, self, fork, blocks, at, group, guard)
+    proof passing_a_side(entry, middle, self, fork, blocks, shared, at, group, guard)
     @end_loans(at)
   }
 
-  proof reaching_the_end(self, fork, blocks)
+  proof reaching_the_end(self, fork, blocks, shared)
   @exit_condition = if fork.exit is none {
     none
   } else {
     @guards[@groups.size - 1] else panic("an inner branch leads to the exit")
   }
 
+  spec sides = self
+  proof sharing.coming_from_a_side(shared, fork, blocks)
   @add_ending(shared)
+  proof ending(sides.code, @code, @exit_condition, fork, blocks, shared, free, sides.pool.available)
 }
 
 // Adds the shared ending. Every run that gets to the join would have run it, so it needs a guard
 // only if there's an exit.
 fn Flattener.add_ending(edit self, shared: [Instruction]) {
+  proved require if @exit_condition is some(leaving) { not @pool.available.has(leaving.predicate) }
+  proved require every instruction in shared {
+    predicate_set.named_by(instruction).avoids(@pool.lendable)
+  }
+
+  claim if succeeds {
+    every start: Trace {
+      has_ended(
+        start.run(@code),
+        start.run(old @code),
+        shared,
+        @exit_condition,
+        old @pool.available,
+      )
+    }
+  }
+
+  claim if @exit_condition is none { @code == old @code + shared }
+  claim @has_added_only(old @code, shared)
+  claim @exit_condition == old @exit_condition and @pool.lendable == old @pool.lendable
+
   if @exit_condition is some(leaving) {
+    if not @pool.lendable.has(leaving.predicate) {
+      panic("an exit's condition is in a borrowed register")
+    }
+
     @add_body(shared, leaving.opposite())
+    prove every start: Trace {
+      has_ended(
+        start.run(@code),
+        start.run(old @code),
+        shared,
+        @exit_condition,
+        old @pool.available,
+      )
+    } by {
+      meaning.run_leaves_alone(start.run(old @code), shared, leaving.predicate)
+    }
   } else {
     @code.extend(shared)
+    prove every start: Trace { start.run(@code) == start.run(old @code).run(shared) } by {
+      meaning.runs_in_turn(start, old @code, shared)
+    }
   }
 }
 
@@ -162,6 +202,12 @@ fn is_written_early(
   blocks: [Block],
   shared: [Instruction],
 ) -> Bool {
+  claim result or every at in 1..fork.nodes.size {
+    every instruction in own_body_at(fork, blocks, at, shared) {
+      not predicate_set.written_by(instruction).has(predicate)
+    }
+  }
+
   for at in 1..fork.nodes.size {
     body = own_body(fork, blocks, at, shared)
     if body.any(each => predicate_set.written_by(each).has(predicate)) { return true }

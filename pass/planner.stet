@@ -262,6 +262,8 @@ fn Facts.free_in(self, fork: Fork, opener: Predicate) -> PredicateSet {
 
 // Returns the cost of the fork's own instructions in its flat code, before any logic is added.
 fn least_cost(fork: Fork, blocks: [Block], processor: Processor) -> Cycles {
+  proved require fork.is_in(blocks)
+
   shared = sharing.shared_ending(fork, blocks)
   var total = cost.straight_cost(shared, processor)
   for at in 1..fork.nodes.size {

@@ -10,6 +10,7 @@ import ./fork { Fork }
 import ./liveness
 import ./predicate_set { PredicateSet }
 import ./rates
+import ./sharing
 import ./walk { passing_the_nodes, walk }
 
 pub spec fn has_call(body: [Instruction]) -> Bool {
@@ -121,6 +122,7 @@ pub spec fn Flattening.keeps_the_rules(
   @fork.is_in(blocks)
     and @has_the_same_effects(blocks)
     and @ends_as_reported(change, blocks)
+    and (@fork.exit is not none or sharing.comes_last(@code, @fork, blocks))
     and @pays(change, blocks, processor)
     and @borrows_safely(blocks, processor)
     and every node in @fork.nodes[1..] { not has_call(blocks[node.block].body) }

@@ -217,42 +217,57 @@ spec fn awaits(group: Group, node: Int) -> Bool {
     and not (group.edges.has(node, true) and group.edges.has(node, false))
 }
 
-// The flat code has done what the first `count` nodes do, and each guard that's still needed holds
-// exactly if one of its edges has been followed.
+// The flat code has done what the first `count` nodes do before the shared ending, and each guard
+// that's still needed holds exactly if one of its edges has been followed.
 spec fn Flattener.follows_from(
   self,
   start: Trace,
   fork: Fork,
   blocks: [Block],
+  shared: [Instruction],
   count: Int,
 ) -> Bool {
   flat = start.run(@code)
   now = walk(fork, blocks, start, count)
-  flat.agrees(now.trace, @pool.lendable) and every at in 0..@groups.size {
+  rest = before_ending(fork, blocks, shared, start, count)
+  flat.agrees(rest, @pool.lendable) and every at in 0..@groups.size {
     if @groups[at].last_member() >= count {
       is_on(flat, @guards, at) == @groups[at].edges.meet(now.followed)
     }
   }
 }
 
-spec fn Flattener.follows(self, fork: Fork, blocks: [Block], count: Int) -> Bool {
+spec fn Flattener.follows(
+  self,
+  fork: Fork,
+  blocks: [Block],
+  shared: [Instruction],
+  count: Int,
+) -> Bool {
   opaque
 
-  every start: Trace { @follows_from(start, fork, blocks, count) }
+  every start: Trace { @follows_from(start, fork, blocks, shared, count) }
 }
 
-proof fn passing_the_head(flattener: Flattener, fork: Fork, blocks: [Block], condition: Condition) {
+proof fn passing_the_head(
+  flattener: Flattener,
+  fork: Fork,
+  blocks: [Block],
+  shared: [Instruction],
+  condition: Condition,
+) {
   require test_at(fork, blocks, 0) == condition
   require every start: Trace {
     flattener.has_opened(start, condition, flattener.groups.size)
   }
 
-  claim flattener.follows(fork, blocks, 1)
+  claim flattener.follows(fork, blocks, shared, 1)
 
-  prove every start: Trace { flattener.follows_from(start, fork, blocks, 1) } by {
+  prove every start: Trace { flattener.follows_from(start, fork, blocks, shared, 1) } by {
     now = walk(fork, blocks, start, 1)
     prove flattener.has_opened(start, condition, flattener.groups.size)
-    prove now.trace == start and now.followed == Edges {}.adding(0, start.holds(condition))
+    prove before_ending(fork, blocks, shared, start, 1) == start
+    prove now.followed == Edges {}.adding(0, start.holds(condition))
   }
 }
 
@@ -276,13 +291,19 @@ proof fn taking_a_turn(fork: Fork, blocks: [Block], start: Trace, at: Int, group
   }
 }
 
-proof fn skipping(flattener: Flattener, fork: Fork, blocks: [Block], at: Int) {
-  require 1 <= at < fork.nodes.size <= 64, flattener.follows(fork, blocks, at)
-  require body_at(fork, blocks, at).is_empty()
+proof fn skipping(
+  flattener: Flattener,
+  fork: Fork,
+  blocks: [Block],
+  shared: [Instruction],
+  at: Int,
+) {
+  require 1 <= at < fork.nodes.size <= 64, flattener.follows(fork, blocks, shared, at)
+  require own_body_at(fork, blocks, at, shared).is_empty()
   require every group in flattener.groups { not group.edges.leave(at) }
-  claim flattener.follows(fork, blocks, at + 1)
+  claim flattener.follows(fork, blocks, shared, at + 1)
 
-  prove every start: Trace { flattener.follows_from(start, fork, blocks, at + 1) } by {
+  prove every start: Trace { flattener.follows_from(start, fork, blocks, shared, at + 1) } by {
     taking_a_turn(fork, blocks, start, at, flattener.groups)
   }
 }
@@ -304,15 +325,17 @@ proof fn passing_a_side(
   after: Flattener,
   fork: Fork,
   blocks: [Block],
+  shared: [Instruction],
   at: Int,
   own: Int,
   guard: Condition,
 ) {
   free = entry.pool.lendable
-  body = body_at(fork, blocks, at)
+  body = own_body_at(fork, blocks, at, shared)
 
+  require fork.is_in(blocks), is_shared(shared, fork, blocks)
   require 1 <= at < fork.nodes.size <= 64, is_free_in(fork, blocks, free)
-  require entry.has_registers(at), entry.follows(fork, blocks, at)
+  require entry.has_registers(at), entry.follows(fork, blocks, shared, at)
   require 0 <= own < entry.groups.size, entry.guards[own] == guard
   require entry.groups[own].last_member() >= at,
     entry.groups[own].edges.lead_to(at, fork, blocks, at)
@@ -335,19 +358,23 @@ proof fn passing_a_side(
     after.code == middle.code and after.guards == middle.guards
   }
 
-  claim after.follows(fork, blocks, at + 1)
+  claim after.follows(fork, blocks, shared, at + 1)
 
-  prove every start: Trace { after.follows_from(start, fork, blocks, at + 1) } by {
+  prove every start: Trace { after.follows_from(start, fork, blocks, shared, at + 1) } by {
     was = walk(fork, blocks, start, at)
     now = walk(fork, blocks, start, at + 1)
     first = start.run(entry.code)
     second = start.run(middle.code)
-    prove entry.follows_from(start, fork, blocks, at)
+    prove entry.follows_from(start, fork, blocks, shared, at)
     prove first.holds(guard) == (was.position == at)
     taking_a_turn(fork, blocks, start, at, entry.groups)
-    meaning.runs_alike(first, was.trace, body, free)
+    sharing.ending_last(fork, blocks, shared, start, at)
+    sharing.staying_in_the_body(fork, blocks, at, shared)
+    rest = before_ending(fork, blocks, shared, start, at + 1)
+    prove if was.position == at and test_at(fork, blocks, at) is not none { now.trace == rest }
+    meaning.runs_alike(first, before_ending(fork, blocks, shared, start, at), body, free)
     prove second.agrees(run_if(first, guard, body), entry.pool.available)
-    prove second.agrees(now.trace, free)
+    prove second.agrees(rest, free)
     prove every each in 0..entry.groups.size {
       if entry.groups[each].last_member() >= at {
         is_on(second, entry.guards, each) == is_on(first, entry.guards, each)
@@ -358,16 +385,22 @@ proof fn passing_a_side(
   }
 }
 
-// After the last node, the code has done all that the fork does, and the exit's guard is its
-// condition.
-proof fn reaching_the_end(flattener: Flattener, fork: Fork, blocks: [Block]) {
+// After the last node, the code has done all that the fork does before the shared ending, and the
+// exit's guard is its condition.
+proof fn reaching_the_end(
+  flattener: Flattener,
+  fork: Fork,
+  blocks: [Block],
+  shared: [Instruction],
+) {
   size = fork.nodes.size
 
-  require size <= 64, flattener.follows(fork, blocks, size)
+  require size <= 64, flattener.follows(fork, blocks, shared, size)
   require every group in flattener.groups { group.is_sound(fork, blocks) }
 
   claim every start: Trace {
-    start.run(flattener.code).agrees(walk(fork, blocks, start, size).trace, flattener.pool.lendable)
+    start.run(flattener.code)
+      .agrees(before_ending(fork, blocks, shared, start, size), flattener.pool.lendable)
   }
 
   claim if flattener.groups.last() is some(group) and group.is_exit() {
@@ -375,6 +408,64 @@ proof fn reaching_the_end(flattener: Flattener, fork: Fork, blocks: [Block]) {
       is_on(start.run(flattener.code), flattener.guards, flattener.groups.size - 1)
         == (walk(fork, blocks, start, size).position == fork.exit_position())
     }
+  }
+}
+
+// The shared ending has been run unless the exit's condition held, and that condition is as it was.
+spec fn has_ended(
+  flat: Trace,
+  entry: Trace,
+  shared: [Instruction],
+  exit_condition: Condition?,
+  spare: PredicateSet,
+) -> Bool {
+  leaving = exit_condition else return flat == entry.run(shared)
+  flat.agrees(run_if(entry, leaving.opposite(), shared), spare)
+    and flat.holds(leaving) == entry.holds(leaving)
+}
+
+// With the shared ending, the code has done all that the fork does.
+proof fn ending(
+  before: [Instruction],
+  after: [Instruction],
+  exit_condition: Condition?,
+  fork: Fork,
+  blocks: [Block],
+  shared: [Instruction],
+  free: PredicateSet,
+  spare: PredicateSet,
+) {
+  size = fork.nodes.size
+
+  require fork.is_in(blocks), is_shared(shared, fork, blocks), spare.is_within(free)
+  require every instruction in shared { predicate_set.named_by(instruction).avoids(free) }
+  require (exit_condition is none) == (fork.exit is none)
+  require every start: Trace {
+    start.run(before).agrees(before_ending(fork, blocks, shared, start, size), free)
+  }
+
+  require if exit_condition is some(leaving) {
+    every start: Trace {
+      start.run(before).holds(leaving)
+        == (walk(fork, blocks, start, size).position == fork.exit_position())
+    }
+  }
+
+  require every start: Trace {
+    has_ended(start.run(after), start.run(before), shared, exit_condition, spare)
+  }
+
+  claim every start: Trace {
+    start.run(after).agrees(walk(fork, blocks, start, size).trace, free)
+  } by {
+    passing_the_nodes(fork, blocks, start, size)
+    sharing.ending_last(fork, blocks, shared, start, size)
+    meaning.runs_alike(
+      start.run(before),
+      before_ending(fork, blocks, shared, start, size),
+      shared,
+      free,
+    )
   }
 }
 
