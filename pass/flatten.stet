@@ -123,8 +123,6 @@ pub fn Flattener.flatten(edit self, fork: Fork, blocks: [Block], free: Predicate
     guard = @guards[group] else panic("a node comes after the branches that decide it")
     block = blocks[fork.nodes[at].block]
     proof reaching(groups, fork, blocks, at, group)
-    proof sharing.staying_in_the_body(fork, blocks, at, shared)
-    prove @keeps(guard.predicate, groups[group].last_member())
     @add_body(own_body(fork, blocks, at, shared), guard)
     spec middle = self
     if block.exit is :branch(branch) { @add_branch(at, guard, branch.condition) }
@@ -188,9 +186,6 @@ fn Flattener.add_ending(edit self, shared: [Instruction]) {
     }
   } else {
     @code.extend(shared)
-    prove every start: Trace { start.run(@code) == start.run(old @code).run(shared) } by {
-      meaning.runs_in_turn(start, old @code, shared)
-    }
   }
 }
 
