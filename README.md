@@ -2,8 +2,8 @@
 A compiler pass that flattens short, unpredictable branches into predicated instructions, where that
 costs less than the processor's wrong guesses. It handles `if`, `if`/`else`, nests of those, the
 shared sides that `and` and `or` leave, a rare way out such as a `break`, and code that's already
-predicated. It returns the new code, the estimated gain of each change, and the reason that each
-other branch was kept.
+predicated. It pays only once for an ending that a fork's sides share. It returns the new code, the
+estimated gain of each change, and the reason that each other branch was kept.
 
 ## Using it
 Add the package to your project with `stet add PATH/TO/THIS/FOLDER local/ifconvert`.
@@ -82,6 +82,25 @@ A way is rare if it's taken less than 10% of the time. To change that, pass `con
 as `Limits { rare_below: 0.05 }`. It can be from 0, which allows no exits, to 0.5. A fork has at
 most one exit, and gets it only if that saves more than flattening it whole.
 
+## A shared ending
+If every way from a fork to its join is a jump, and the blocks that make those jumps all end with
+the same instructions, the flat code has them once, and its cost counts them once. Here each side
+worked out `r4`, and then divided it and stored it:
+```text
+top:
+  p0 = r1 == 0
+  (p0) r4 = r2 + r3
+  (!p0) r4 = r2 - r3
+  r5 = r4 / 7
+  store r5 at r6
+  jump next
+
+top: removed 1 branch, from 31.00 to 23.00 cycles, saving 8000 in all
+```
+The instructions have to be written the same, guards included, and the size limits still count every
+copy. The ending gets no new guard, unless the fork has an exit. Then it's switched off in the runs
+that leave by the exit, since those never ran it.
+
 ## The machine
 It has registers `r0` to `r255` of 64 bits, up to 64 predicate registers from `p0`, and a memory of
 64-bit words. A block is a label, its instructions and one ending, each on its own line, with spaces
@@ -108,6 +127,8 @@ at the top of `convert`, and pass/rules.stet defines their words.
   protected still can't fault. Logic on predicates is judged by what it switches on, and by the
   registers that it leaves.
 - **Code leaves by an exit exactly when it did before,** having done just what it had done by then.
+- **A flattened fork with no exit ends with its shared ending,** just as you wrote it. That's the
+  longest run that all the ways to its join end with.
 - **The branch to an exit has the rates that the old ones imply.** It has the fork's runs, and is
   taken as often as the fork left by the exit. It's missed as often as the old branches to the exit
   were together, or as it's taken if that's more, and at most 100%. Each rate is the exact one,
@@ -140,9 +161,10 @@ Where those proofs stop:
   others.
 - They cover the calls that return. Some things are checked on every call, and would panic: that
   nothing outside a fork leads to one of its sides, that the first block isn't a side, that no side
-  always runs, that a guard or an exit's condition is defined before it's used, and that flattening
-  its inner forks never raises a fork's estimate. That `convert` ends without a panic is only
-  tested, on every graph of up to four blocks, on random ones, and on a million blocks.
+  always runs, that a guard or an exit's condition is defined before it's used, that an exit's
+  condition is in a borrowed register, and that flattening its inner forks never raises a fork's
+  estimate. That `convert` ends without a panic is only tested, on every graph of up to four blocks,
+  on random ones, and on a million blocks.
 - A pass that flattened nothing would meet them all.
 
 Only tested:
@@ -156,14 +178,16 @@ Only tested:
 - **An outer fork is flattened only if that beats its inner ones.** The cost that it has to beat is
   proved never to be too high for the inner forks that were found. Finding them is only tested, in
   exact arithmetic, as is that an estimate is too low by no more than some millionths of a cycle.
-- That the limits on a fork's size are kept, that each instruction is still there just once, that
-  the new code reads only registers which exist, and that the blocks keep their order.
+- **A shared ending is there only once,** and takes no logic or borrowed register unless the fork
+  has an exit. The costs and the choices agree with a plain version that cuts out the copies first.
+- That the limits on a fork's size are kept, that each other instruction is still there just once,
+  that the new code reads only registers which exist, and that the blocks keep their order.
 - The reason that a branch was kept, a change's counts of branches and registers, that no change is
   listed twice, and that `total_gain()` rounds down.
 - Text that `format` writes is read back as the same function.
 
 The main rule is also tested apart from meaning.stet, in the simulator. Every fork of up to five
-blocks, with an exit or without, is run with every outcome of its branches, and random functions are
-run before and after the pass.
+blocks is run with every outcome of its branches, with and without an exit and a shared ending.
+Random functions are also run before and after the pass.
 
 NOTES.md has the rules in full.
