@@ -124,8 +124,8 @@ at the top of `convert`, and pass/rules.stet defines their words.
 - **Instructions take effect under exactly the conditions they did before.** From any start, and
   through any loops, the new code performs the same moves, arithmetic, comparisons, loads, stores
   and calls, in the same order, and returns exactly if the original does. So a load that a branch
-  protected still can't fault. Logic on predicates is judged by what it switches on, and by the
-  registers that it leaves.
+  protected still can't fault. Your own logic on predicates still switches the same instructions on,
+  and leaves the same values in reserved registers.
 - **Code leaves by an exit exactly when it did before,** having done just what it had done by then.
 - **A flattened fork with no exit ends with its shared ending,** just as you wrote it. That's the
   longest run that all the ways to its join end with.
@@ -133,51 +133,54 @@ at the top of `convert`, and pass/rules.stet defines their words.
   taken as often as the fork left by the exit. It's missed as often as the old branches to the exit
   were together, or as it's taken if that's more, and at most 100%. Each rate is the exact one,
   rounded up to four places of a percent.
-- **A fork is flattened only if its expected cost falls.** Each block of the result is either as it
-  was, or is a reported change. A change's flat cost is that of the instructions that were put in,
-  and of any new branch at the rate written on it, rounded up to a millionth of a cycle. Each of the
-  fork's branches had a profile. Its branching cost is higher than the flat one, and is at most the
-  exact expected cost that those rates imply. So `gain()` is never too high, and the total in a
-  change's text is rounded down from it.
-- **Only free registers are borrowed.** Each instruction that's put in has one of the fork's own
-  operations, or else is logic that writes a register which exists, isn't reserved, isn't named in
-  the fork, and is dead at the join and at the exit: its value there can't affect the rest of the
-  run.
-- **A fork with a call stays.** No flattened fork had a call in its sides, and a block that has a
-  call keeps its label and its instructions.
-- The result is a well-formed function, and code is refused exactly if it names a predicate register
-  that the processor lacks.
+- **A fork is flattened only if its expected cost falls,** and all of its branches have rates. Each
+  block of the result is either as it was, or is a reported change.
+- **A change's flat cost is that of the code that you get:** the instructions that were put in, and
+  any new branch at the rate written on it, rounded up to a millionth of a cycle.
+- **A gain is never more than your rates imply,** taking the branches to be independent. The total
+  in a change's text is rounded down.
+- **Only free registers are borrowed.** Besides the fork's own instructions, the pass puts in only
+  logic that writes a free predicate register. That's one which exists, isn't reserved, isn't named
+  in the fork, and whose value at the join or the exit can't affect the rest of the function.
+- **A call never moves or gets a new guard.** No flattened fork had a call in its sides, and a block
+  that has a call keeps its label and its instructions. An exit isn't a side, so a fork can still be
+  flattened when its rare way out leads to a call.
+- The result is a well-formed function, and code is refused if it names a predicate register that
+  the processor lacks.
 
 `simulator.run` is also proved never to panic. A run that goes wrong fails with a `Fault`,
 `StillRunning` or `TooManyCycles`.
 
 Where those proofs stop:
+- They assume that the routines you call don't use your predicate registers, and that your caller
+  doesn't read them. **If you pass a value in one, list it in the processor's `reserved`,** or the
+  pass may overwrite it.
 - They go by meaning.stet, which says what code does. The simulator is proved to agree with it on
   each instruction: one that's disabled does nothing and can't fault, and the same operation gives
-  the same values and the same fault under any guard that holds. The simulator's arithmetic, and its
-  way from block to block, are only tested.
-- They take each instruction's cost from `Processor.cost_of`, which is only tested. The lists of the
-  registers that an instruction reads and writes are proved to miss none, but only tested to have no
-  others.
-- They cover the calls that return. Some things are checked on every call, and would panic: that
-  nothing outside a fork leads to one of its sides, that the first block isn't a side, that no side
-  always runs, that a guard or an exit's condition is defined before it's used, that an exit's
-  condition is in a borrowed register, and that flattening its inner forks never raises a fork's
-  estimate. That `convert` ends without a panic is only tested, on every graph of up to four blocks,
-  on random ones, and on a million blocks.
+  the same values and the same fault under any guard that holds. The simulator's arithmetic, its way
+  from block to block, and the cycles and rates that it measures are only tested.
+- They take each instruction's cost from `Processor.cost_of`, which is only tested.
+- The pass is proved to notice every predicate register that an instruction uses. That it counts no
+  others, and so refuses no code needlessly, is only tested.
+- That `convert` ends without a panic is only tested: on every graph of up to four blocks, on random
+  ones, and on a million blocks. It checks these on every call, and would panic if one were false:
+  - A fork's sides are entered only from inside it. None is the first block, and none always runs.
+  - Each new guard is set before it's used. So is an exit's condition, in a borrowed register.
+  - Flattening its inner forks never raises a fork's estimate.
 - A pass that flattened nothing would meet them all.
 
 Only tested:
 - **A fork that should be flattened is.** On random functions, with few registers, low limits and
   no exits, the result costs the least of any choice of inner and outer forks that a plain search
   finds. The forks that are found and the live registers agree with plain versions. How few
-  registers a fork needs is tested on examples.
+  registers a fork needs is tested on examples, and isn't always the fewest possible.
 - **Which exit a fork gets, if any.** That only rare ways lead to it, that it's the choice that
   saves the most, and that a branch which is kept for a call gets none, are compared with a plain
-  version that tries every block, in exact arithmetic.
+  version that tries every block, in exact arithmetic. Inner forks are settled first, so a small
+  gain there can rule out an exit that would have saved more.
 - **An outer fork is flattened only if that beats its inner ones.** The cost that it has to beat is
-  proved never to be too high for the inner forks that were found. Finding them is only tested, in
-  exact arithmetic, as is that an estimate is too low by no more than some millionths of a cycle.
+  proved never to be too high, given the inner forks that were found. Finding them is only tested.
+- An estimate is too low by no more than some millionths of a cycle.
 - **A shared ending is there only once,** and takes no logic or borrowed register unless the fork
   has an exit. The costs and the choices agree with a plain version that cuts out the copies first.
 - That the limits on a fork's size are kept, that each other instruction is still there just once,
