@@ -1,10 +1,11 @@
 // Measures functions over many calls.
 
+import random { Rng }
 import ../assembly
-import ../code { Function }
+import ../code { Function, Profile }
 import ../ifconvert { convert }
 import ../pass/helpers { parse }
-import ../processor { Processor }
+import ../processor { Cycles, Processor }
 import ../simulator { Run, State }
 
 const source = """
@@ -53,4 +54,50 @@ test "a branch that alternates from call to call is always missed, and is flatte
   expect assembly.format(function).contains("runs 1000 taken 50% missed 100%")
   expect report(function)
     == ["top: removed 1 branch, from 21.50 to 9.00 cycles, saving 12500 in all"]
+}
+
+// Returns blocks that lead forward, as far as b{count}. Block n branches on bit n of r1.
+fn branches(count: Int, edit rng: Rng) -> Text {
+  var text = ""
+  for at in 0..count {
+    (a, b) = (at + 1 + rng.below(count - at), at + 1 + rng.below(count - at))
+    text.add("b{at}: r2 = r1 & {1 << at}, p0 = r2 != 0, branch p0 to b{a} else b{b},")
+  }
+
+  text
+}
+
+fn profiles(function: Function) -> List<Profile> {
+  function.blocks.filter_map(block => if block.exit is :branch(branch) {
+    branch.profile
+  } else {
+    none
+  })
+}
+
+test "many calls measure each branch as one loop does that sends it the same ways" (seed: u64) {
+  var rng = random.new(seed)
+  count = rng.between(1, 6)
+  body = branches(count, edit rng)
+  inputs = List.filled_by(rng.between(1, 40), _ => rng.below(1 << count))
+
+  var called = parse("{body} b{count}: return")
+  calls = measure(edit called, inputs)
+
+  var looped = parse("""
+    top: r1 = load r0, jump b0, {body}
+    b{count}: r0 = r0 + 1, p0 = r0 < {inputs.size}, branch p0 to top else end
+    end: return
+    """)
+
+  var state = State { memory: inputs }
+  one = simulator.run(looped, edit state, Processor {})
+  one.annotate(edit looped)
+  expect profiles(called) == profiles(looped)[..count]
+
+  // The loop itself takes 5 cycles each time, and if it repeats, its first and last guess are
+  // wrong.
+  own_misses = if inputs.size > 1 { 2 } else { 0 }
+  expect calls.branches == one.branches - inputs.size and calls.misses == one.misses - own_misses
+  expect calls.cycles == one.cycles - Cycles(5 * inputs.size + 16 * own_misses)
 }
