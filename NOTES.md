@@ -20,6 +20,8 @@
 7. The new branch to an exit never looks cheaper than the rules below make it.
 8. A change's flat cost is that of the code that I get.
 9. The pass takes linear time.
+10. Over many calls, the simulator counts each branch's runs and wrong guesses as it would if one
+    loop had sent it the same ways.
 
 ## Other rules
 ### Forks
@@ -90,4 +92,7 @@
   `total_gain`.
 - The pass refuses, as a whole, code that names a predicate register that the processor lacks. The
   simulator runs it, since it always has all 64.
-- The simulator counts up to about 9 trillion cycles, and a run that takes more fails.
+- The simulator counts up to about 9 trillion cycles and 2^56 branches, over all of a run's calls. A
+  call that would take more fails. `max_blocks` is for each call.
+- Going on from a run checks only the function's number of blocks. Each call is charged by the
+  processor that it's given. One that fails leaves the machine's state as far as it got.

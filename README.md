@@ -57,11 +57,37 @@ with `stet build demo/main.stet -o tmp/demo`, and run `tmp/demo`.
 | assembly | `parse` and `format` |
 | processor | The costs of instructions and wrong guesses, and the predicate registers to use |
 | report | `Change`, with its `exit`, `gain()` and `total_gain()`, and `Kept`, with its `reason` |
-| simulator | `run`, which counts cycles, and `Run.annotate`, which fills in the rates |
+| simulator | `run` and `Run.go_on`, which count cycles, and `Run.annotate`, which fills in the rates |
 
 The pass takes linear time. On one core, a function of a million blocks takes 0.1 to 0.3 seconds, or
 about 1.4 if all its forks are nested 32 deep. Deep nests with rare ways take up to three times
 that.
+
+## Measuring rates
+`simulator.run` calls a function once. **A fresh run guesses that no branch is taken,** and learns
+from there, so a branch that's taken in a single call looks as if it's always missed. To measure many
+calls, go on from the first:
+```stet
+import local/ifconvert/code { Function }
+import local/ifconvert/processor { Processor }
+import local/ifconvert/simulator { State }
+
+fn measure(edit function: Function, processor: Processor) {
+  var state = State {}
+  var run = simulator.run(function, edit state, processor)
+  for input in 1..1000 {
+    state = State {}  // Each call can start in any state.
+    state.registers[1] = input
+    run.go_on(function, edit state, processor)
+  }
+
+  run.annotate(edit function)
+}
+```
+The guesses carry over, and the run's `cycles`, `branches`, `misses` and rates are those of all the
+calls so far. **`annotate` replaces the function's old rates,** and doesn't add to them. A call that
+fails leaves the run as it was. Going on with a different number of blocks fails with
+`DifferentFunction`.
 
 ## A rare way out
 A `break`, an error return or a slow path needn't keep a whole fork. If only the rare ways of inner
@@ -148,8 +174,9 @@ at the top of `convert`, and pass/rules.stet defines their words.
 - The result is a well-formed function, and code is refused if it names a predicate register that
   the processor lacks.
 
-`simulator.run` is also proved never to panic. A run that goes wrong fails with a `Fault`,
-`StillRunning` or `TooManyCycles`.
+`simulator.run` and `Run.go_on` are also proved never to panic. A call that goes wrong fails with a
+`Fault`, `StillRunning` or `TooManyCycles`. `go_on` is proved to refuse a different number of blocks,
+and to leave the measurements and the guesses alone whenever it fails.
 
 Where those proofs stop:
 - They assume that the routines you call don't use your predicate registers, and that your caller
@@ -187,6 +214,7 @@ Only tested:
   that the new code reads only registers which exist, and that the blocks keep their order.
 - The reason that a branch was kept, a change's counts of branches and registers, that no change is
   listed twice, and that `total_gain()` rounds down.
+- Many calls give each branch the counts that one loop would, if it sent the branch the same ways.
 - Text that `format` writes is read back as the same function.
 
 The main rule is also tested apart from meaning.stet, in the simulator. Every fork of up to five

@@ -126,12 +126,14 @@ table compare(relation: Relation, a: Int, b: Int) -> Bool {
   :at_least  | _ | _ => a >= b
 }
 
+// What has been measured in one or more calls of a function.
 pub type Run {
   pub readonly cycles: Cycles = 0,
   pub readonly branches: Size = 0,
   pub readonly misses: Size = 0,
   histories: List<History>,  // One for each block.
 }
+  claim @misses <= @branches and every history in @histories { history.runs <= @branches }
 
 // Each branch has its own two-bit counter, and is guessed to be taken when that's 2 or 3.
 type Counter = Int where 0 <= it <= 3
@@ -152,6 +154,8 @@ fn History.record(edit self, is_taken: Bool) -> Bool {
   is_missed
 }
 
+const default_max_blocks = 100_000_000
+
 pub data StillRunning { max_blocks: Size }
 
 StillRunning is Shown {
@@ -169,40 +173,89 @@ TooManyCycles is Shown {
   }
 }
 
+// A run can't go on with a function that has a different number of blocks.
+pub data DifferentFunction { earlier_blocks: Size, blocks: Size }
+
+DifferentFunction is Shown {
+  fn text(self) -> Text {
+    size = @blocks.with_noun("block", "blocks")
+    "this function has {size}, but the one that was run earlier had {@earlier_blocks}"
+  }
+}
+
 fn Run.spend(edit self, cycles: Cycles) {
   @cycles = @cycles.checked_add(cycles) else fail TooManyCycles {}
 }
 
-// Runs a function until it returns. If it fails, the state shows how far it got.
+// Runs a function until it returns, and at first guesses that no branch is taken. If it fails, the
+// state shows how far it got.
 pub fn run(
   function: Function,
   edit state: State,
   processor: Processor,
-  max_blocks: Size = 100_000_000,
+  max_blocks: Size = default_max_blocks,
 ) -> Run fails Fault | StillRunning | TooManyCycles {
   claim never panics
 
-  var totals = Run { histories: List.filled(function.blocks.size, History {}) }
+  fresh = Run { histories: List.filled(function.blocks.size, History {}) }
+  fresh.with_call(function, edit state, processor, max_blocks)
+}
+
+// Calls the same function again, in any state, with the guesses that the earlier calls have left.
+// The measurements are then those of all the calls. If it fails, the state shows how far it got.
+pub fn Run.go_on(
+  edit self,
+  function: Function,
+  edit state: State,
+  processor: Processor,
+  max_blocks: Size = default_max_blocks,
+) fails Fault | StillRunning | TooManyCycles | DifferentFunction {
+  claim never panics
+  claim if fails { identical(self, old self) }
+  claim if function.blocks.size != (old @histories).size {
+    fails DifferentFunction and identical(state, old state)
+  }
+
+  if function.blocks.size != @histories.size {
+    fail DifferentFunction { earlier_blocks: @histories.size, blocks: function.blocks.size }
+  }
+
+  // The branches of all the calls have to fit in a Size, as one call's do.
+  limit = min(max_blocks, (1 << 56) - @branches)
+  self = (copy self).with_call(function, edit state, processor, limit)
+}
+
+// Returns the measurements after one more call.
+fn Run.with_call(
+  take self,
+  function: Function,
+  edit state: State,
+  processor: Processor,
+  max_blocks: Size,
+) -> Run {
+  proved require @histories.size == function.blocks.size and @branches + max_blocks <= 1 << 56
+  claim never panics
+
   var at: BlockId = 0
   for done in 0..max_blocks {
-    invariant totals.misses <= totals.branches <= done
+    invariant @branches <= old @branches + done
 
     block = function.blocks[at]
     for instruction in block.body {
       state.execute(instruction)
-      totals.spend(processor.cost_of(instruction.operation))
+      @spend(processor.cost_of(instruction.operation))
     }
 
     match block.exit {
-      :finish => return totals
+      :finish => return self
       :jump(target) => at = target
       :branch(branch) => {
         is_taken = state.holds(branch.condition)
-        totals.branches += 1
-        totals.spend(processor.branch)
-        if totals.histories[at].record(is_taken) {
-          totals.misses += 1
-          totals.spend(processor.penalty)
+        @branches += 1
+        @spend(processor.branch)
+        if @histories[at].record(is_taken) {
+          @misses += 1
+          @spend(processor.penalty)
         }
 
         at = if is_taken { branch.if_true } else { branch.if_false }
@@ -213,7 +266,8 @@ pub fn run(
   fail StillRunning { max_blocks }
 }
 
-// Gives each branch of the function that was run the profile that it had in this run.
+// Gives each branch of the function that was run the profile that it had in all the calls so far,
+// in place of any that it has.
 pub fn Run.annotate(self, edit function: Function) {
   require function.blocks.size == @histories.size
 

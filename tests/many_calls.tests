@@ -6,7 +6,7 @@ import ../code { Function, Profile }
 import ../ifconvert { convert }
 import ../pass/helpers { parse }
 import ../processor { Cycles, Processor }
-import ../simulator { Run, State }
+import ../simulator { DifferentFunction, Run, State, StillRunning }
 
 const source = """
   top: p0 = r1 == 0, branch p0 to next else slow
@@ -25,9 +25,8 @@ fn measure(edit function: Function, inputs: [Int]) -> Run {
   var state = with_r1(inputs[0])
   var totals = simulator.run(function, edit state, Processor {})
   for input in inputs[1..] {
-    totals.annotate(edit function)
     state = with_r1(input)
-    totals = simulator.run(function, edit state, Processor {})
+    totals.go_on(function, edit state, Processor {})
   }
 
   totals.annotate(edit function)
@@ -54,6 +53,26 @@ test "a branch that alternates from call to call is always missed, and is flatte
   expect assembly.format(function).contains("runs 1000 taken 50% missed 100%")
   expect report(function)
     == ["top: removed 1 branch, from 21.50 to 9.00 cycles, saving 12500 in all"]
+}
+
+test "a call that fails or is refused leaves the measurements and the guesses as they were" {
+  var function = parse(source)
+  var totals = measure(edit function, List.filled_by(1000, at => at % 2))
+  earlier = copy totals
+
+  // This one gets as far as the branch.
+  var state = with_r1(0)
+  expect totals.go_on(function, edit state, Processor {}, 1) fails StillRunning { max_blocks: 1 }
+  expect totals == earlier
+
+  refusal = DifferentFunction { earlier_blocks: 3, blocks: 2 }
+  expect totals.go_on(
+    parse("a: jump b, b: return"),
+    edit state,
+    Processor {},
+  ) fails DifferentFunction { earlier_blocks: 3, blocks: 2 }
+  expect totals == earlier
+  expect "{refusal}" == "this function has 2 blocks, but the one that was run earlier had 3"
 }
 
 // Returns blocks that lead forward, as far as b{count}. Block n branches on bit n of r1.
