@@ -108,6 +108,26 @@ test "a branch that's kept for a call isn't removed by a fork that's too large t
   expect outcome(text, limits: Limits { max_instructions: 3 }) == ["top too_large", "a has_call"]
 }
 
+fn with_a_call_after(count: Size) -> Text {
+  """
+    top: p0 = r1 == 0, branch p0 to a else b runs 1000 taken 50% missed 50%
+    a: p1 = r4 > 100, branch p1 to slow else next runs 0 taken 0% missed 0%
+    b: r4 = r4 - 1, jump next
+    slow: {"r5 = r5 + 1,".repeat(count)} call f1, jump next
+    next: return
+    """
+}
+
+test "a branch with a call stays even if it never ran, unless its fork is over the size limits" {
+  text = with_a_call_after(63)
+  expect outcome(text) == ["top too_large", "a never_runs"]
+  expect convert(parse(text)).function == parse(text)
+  expect outcome(with_a_call_after(64)) == [
+    "top: removed 2 branches, added an exit to slow, from 10.50 to 4.00 cycles, saving 6500 in all",
+    "slow else next runs 1000 taken 0% missed 0%",
+  ]
+}
+
 test "a register that the rare path needs isn't borrowed" {
   text = with_out("(p2) r4 = 0, return")
   expect outcome(text, Processor { predicate_count: 3 }) == both_kept("no_join")
