@@ -3,7 +3,7 @@
 
 import big { Integer }
 import random { Rng }
-import ../code { Block, Function, Profile, Rate, Share }
+import ../code { Block, Function, Instruction, Profile, Rate, Share }
 import ../ifconvert { Limits, convert }
 import ../pass/flow
 import ../pass/samples
@@ -77,9 +77,7 @@ fn Plan.saving(self) -> Integer { @if_kept.sub(exactly(@flat)) }
 fn is_kept_for_a_call(job: Job, head: Int) -> Bool {
   blocks = job.function.blocks
   whole = plain_fork(blocks, head) else return false
-  (profile_of(blocks[head])?.runs else 0) > 0
-    and not is_too_large(job, whole)
-    and whole.sides.any(at => calls_in(blocks[at]))
+  not is_too_large(job, whole) and whole.sides.any(at => calls_in(blocks[at]))
 }
 
 fn may_leave_by(job: Job, head: Int, fork: PlainFork, exit: Int, plans: [Plan?]) -> Bool {
@@ -177,7 +175,8 @@ fn expect_plain_choices(job: Job, edit tally: Tally) {
     if conversion.kept.first_where(kept => kept.label == block.label) is some(kept) {
       if kept.reason is :never_runs { continue }
       whole = weigh(job, head, none, plans)
-      expect (kept.reason is :has_call) == is_kept_for_a_call(job, head)
+      expect (kept.reason is :has_call)
+        == (profile_of(block) is not none and is_kept_for_a_call(job, head))
       expect (kept.reason is :not_cheaper(_)) == (whole is not none)
       if kept.reason is :not_cheaper(costs) and whole is some(plan) {
         expect costs.flat == plan.flat
@@ -238,4 +237,41 @@ test "the choices and the costs are those of the plain version when sides share 
   }
 
   expect tally.endings > 500 and tally.endings_with_exits > 30 and tally.close_calls < 80
+}
+
+// Many of its blocks have a call, and many of its branches never ran.
+fn with_calls(take function: Function, edit rng: Rng) -> Function {
+  var blocks = function.into_blocks()
+  for edit block in blocks {
+    if rng.chance(0.2) { block.body.push(Instruction { operation: :call(1) }) }
+    if edit block.exit is :branch(branch) and edit branch.profile is some(profile) {
+      if rng.chance(0.4) { profile.runs = 0 }
+    }
+  }
+
+  Function.new(blocks)
+}
+
+test "a branch whose fork is within the limits and has a call stays, whatever its profile" {
+  set_time_limit(120s)
+  var rng = random.new(1), count = 0
+  eager = Processor { predicate_count: 32, penalty: 1000 }
+  for _ in 0..6000 {
+    function = with_calls(samples.with_rare_ways(edit rng), edit rng)
+    limits = Limits { max_blocks: rng.between(1, 4), rare_below: 0.5 }
+    job = Job { function, processor: eager, limits }
+    new = convert(function, eager, limits).function.blocks
+    for head, block in function.blocks {
+      if block.exit is not :branch(_) or not is_kept_for_a_call(job, head) { continue }
+      expect new.any(
+        each => each.label == block.label
+          and each.body == block.body
+          and each.exit is :branch(_)
+          and profile_of(each) == profile_of(block)
+      )
+      count += 1
+    }
+  }
+
+  expect count > 500
 }
