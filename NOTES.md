@@ -14,7 +14,8 @@
    than my rates imply.
 4. The pass borrows only predicate registers that exist and are free. It never overwrites one that
    my code still needs, even if only the rare path does.
-5. A fork that contains a call stays a branch.
+5. A fork that contains a call stays a branch. So a branch whose whole fork is within the size limits
+   and contains a call stays, whatever its profile.
 6. My code leaves by a fork's exit exactly when it did before, having done just what it had done by
    then. No load, store or division that it would have skipped takes effect or faults.
 7. The new branch to an exit never looks cheaper than the rules below make it.
@@ -46,7 +47,8 @@
   loops, returns and other entrances, and don't count toward the size limits.
 - An inner fork that's itself flattened offers no way out but its own exit.
 - A branch whose whole fork is within the size limits and contains a call is kept, however rare the
-  call. It gets no exit, and no fork around it can remove it by taking one.
+  call. It gets no exit, and no fork around it can remove it by taking one. If it never ran, that's
+  still the reason that's reported.
 - The flat code ends in one branch, to the exit or else to the join, which has the fork's runs. It's
   taken as often as the fork left by the exit. It's missed as many times as the old branches to the
   exit were together, or as often as it's taken if that's more, and at most 100%. Both rates are

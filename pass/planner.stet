@@ -5,6 +5,7 @@ import ../code { Block, BlockId, Branch, Exit, Instruction, Predicate }
 import ../meaning { are_dead }
 import ../processor { Cycles, Processor }
 import ../report { Change, Costs, Reason }
+import ./calls { Calls }
 import ./cost { Inner }
 import ./flatten { Flattener }
 import ./flow { Flow }
@@ -103,13 +104,13 @@ pub fn plan(
 
   // An inner fork comes first in this order, so an outer one is compared with the best that can be
   // done without it.
-  var finder = Finder.new(), flattener = Flattener.new()
+  var finder = Finder.new(), flattener = Flattener.new(), calls = Calls.new(blocks.size)
   for head in flow.postorder(blocks) {
     // A replacement is about the original blocks, so it stays right whatever else is flattened.
     invariant are_right(fates, blocks, processor)
 
     if blocks[head].exit is not :branch(_) { continue }
-    choice = choose(facts, head, fates, edit finder, edit flattener) catch reason {
+    choice = choose(facts, head, fates, edit finder, edit flattener, edit calls) catch reason {
       fates[head] = :kept(reason)
       continue
     }
@@ -137,6 +138,7 @@ fn choose(
   fates: [Fate],
   edit finder: Finder,
   edit flattener: Flattener,
+  edit calls: Calls,
 ) -> Choice fails Reason {
   claim if succeeds { result.is_right_for(head, facts.blocks, facts.processor) }
 
@@ -146,7 +148,7 @@ fn choose(
 
   var best: Choice? = none, obstacle: Reason? = none
   {
-    best = consider(facts, head, none, fates, edit finder, edit flattener)
+    best = consider(facts, head, none, fates, edit finder, edit flattener, edit calls)
   } catch reason {
     if reason is :has_call or finder.possible_exits.is_empty() { fail reason }
     obstacle = reason
@@ -158,7 +160,10 @@ fn choose(
 
     // A flat inner fork has no way out to one of its own sides.
     if fates[exit] is :absorbed { continue }
-    choice = consider(facts, head, exit, fates, edit finder, edit flattener) catch _ { continue }
+    choice = consider(facts, head, exit, fates, edit finder, edit flattener, edit calls) catch _ {
+      continue
+    }
+
     if choice.saving > (best?.saving else 0) { best = choice }
   }
 
@@ -173,6 +178,7 @@ fn consider(
   fates: [Fate],
   edit finder: Finder,
   edit flattener: Flattener,
+  edit calls: Calls,
 ) -> Choice fails Reason {
   proved require facts.blocks.get(head)?.exit is some(:branch(opening))
     and (opening.profile?.runs else 0) > 0
@@ -191,9 +197,12 @@ fn consider(
   fork = finder.fork
   if fork.has_instruction(blocks, each => each.operation is :call(_)) { fail :has_call }
 
-  // An inner branch that's kept for a call stays, even if that call is beyond the exit.
-  if exit is not none and fork.nodes.any(node => fates[node.block] is :kept(:has_call)) {
-    fail :has_call
+  // An inner branch whose own fork has a call stays, even if that call is beyond the exit.
+  if exit is not none {
+    for node in fork.nodes[1..] {
+      if fates[node.block] is not :kept(:has_call | :never_runs) { continue }
+      if calls.keep(node.block, blocks, facts.flow, facts.limits) { fail :has_call }
+    }
   }
 
   as_written = cost.estimate(fork, [], blocks, facts.processor) else fail :no_profile
