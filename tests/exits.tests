@@ -6,6 +6,7 @@ import random { Rng }
 import ../code { Block, Function, Instruction, Profile, Rate, Share }
 import ../ifconvert { Limits, convert }
 import ../pass/flow
+import ../pass/helpers { parse }
 import ../pass/samples
 import ../processor { Cycles, Processor }
 import ./choices {
@@ -80,25 +81,18 @@ fn is_kept_for_a_call(job: Job, head: Int) -> Bool {
   not is_too_large(job, whole) and whole.sides.any(at => calls_in(blocks[at]))
 }
 
-fn may_leave_by(job: Job, head: Int, fork: PlainFork, exit: Int, plans: [Plan?]) -> Bool {
+fn may_leave_by(job: Job, head: Int, fork: PlainFork, exit: Int) -> Bool {
   blocks = job.function.blocks
   rates = fork.sides.flat_map(at => ways(blocks[at])).filter(way => way.0 == exit).map(way => way.1)
   if targets(blocks[head]).has(exit) or rates.is_empty() { return false }
-  if rates.any(rate => rate >= job.limits.rare_below) { return false }
-  for at in fork.sides {
-    inner = plans[at] else continue
-    leads_out = ([at] + inner.fork.sides).any(node => targets(blocks[node]).has(exit))
-    if leads_out and inner.fork.exit != exit { return false }
-  }
-
-  true
+  rates.all(rate => rate < job.limits.rare_below)
 }
 
 // Returns what it would cost to flatten a fork, or none if the rules keep it whatever it costs.
 fn weigh(job: Job, head: Int, exit: Int?, plans: [Plan?]) -> Plan? {
   (blocks, processor) = (job.function.blocks, job.processor)
   fork = try plain_fork(blocks, head, exit)
-  if exit is some(out) and not may_leave_by(job, head, fork, out, plans) { return none }
+  if exit is some(out) and not may_leave_by(job, head, fork, out) { return none }
   if ([head] + fork.sides).any(at => is_kept_for_a_call(job, at)) { return none }
 
   var flat: Cycles = (try flat_code(job, head, fork)).sum(each => processor.cost_of(each.operation))
@@ -129,9 +123,22 @@ data Tally {
   exits: Int = 0,
   rivals: Int = 0,
   inner_exits: Int = 0,
+  undone: Int = 0,
+  not_undone: Int = 0,
+  flat_beyond: Int = 0,
   close_calls: Int = 0,
   endings: Int = 0,
   endings_with_exits: Int = 0,
+}
+
+// Drops the plans of the heads that are inside a flattened fork, from the outside in.
+fn standing(blocks: [Block], take plans: List<Plan?>) -> List<Plan?> {
+  for head in reverse flow.postorder(blocks) {
+    sides = plans[head]?.fork.sides else continue
+    for at in sides { plans[at] = none }
+  }
+
+  plans
 }
 
 // Returns the plan for each head of a flattened fork that isn't inside another. Returns none if
@@ -139,13 +146,17 @@ data Tally {
 // way.
 fn plain_plans(job: Job, edit tally: Tally) -> List<Plan?>? {
   blocks = job.function.blocks
-  var plans = List<Plan?>.filled(blocks.size, none)
+  var own_plans = List<Plan?>.filled(blocks.size, none), plans = copy own_plans
   for head in flow.postorder(blocks) {
     if blocks[head].exit is not :branch(_) { continue }
     var best: Plan? = none
     for number in -1..blocks.size {
       plan = weigh(job, head, if number < 0 { none } else { number }, plans) else continue
       tally.inner_exits += Int(plan.fork.sides.any(at => plans[at]?.profile is not none))
+      if plans.any(inner => inner is some(each) and each.fork.sides.has(number)) {
+        if plan.saving().sign() > 0 { tally.undone += 1 } else { tally.not_undone += 1 }
+      }
+
       tally.rivals += Int(best is not none and plan.saving().sign() > 0)
       margin = plan.saving().sub(best?.saving() else exactly(0))
       rounding = exactly(Cycles.units(2 * blocks.size))
@@ -153,9 +164,11 @@ fn plain_plans(job: Job, edit tally: Tally) -> List<Plan?>? {
       if margin.sign() > 0 { best = plan }
     }
 
-    chosen = best else continue
-    for at in chosen.fork.sides { plans[at] = none }
-    plans[head] = chosen
+    own_plans[head] = best
+    earlier = replace(edit plans, standing(blocks, own_plans))
+    for at, plan in plans {
+      tally.flat_beyond += Int(at != head and plan is not none and earlier[at] is none)
+    }
   }
 
   plans
@@ -237,6 +250,31 @@ test "the choices and the costs are those of the plain version when sides share 
   }
 
   expect tally.endings > 500 and tally.endings_with_exits > 30 and tally.close_calls < 80
+}
+
+// Returns the blocks of a nest that starts at this label and rejoins at `end`. Most of its branches
+// have a rare way, which may lead to more of them.
+fn nest(label: Str, branch_count: Int, edit rng: Rng) -> Text {
+  body = ["", "r0 = 1,", "r0 = r0 * 3,", "r0 = r0 / 3,"][rng.below(4)]
+  if branch_count == 0 { return "{label}: {body} jump end," }
+  taken = ["2", "5", "7.7777", "50", "95", "98.7654"][rng.below(6)]
+  profile = "runs 9 taken {taken}% missed {rng.below(101)}%"
+  share = rng.below(branch_count)
+  "{label}: {body} branch p0 to {label}t else {label}f {profile},"
+    + nest("{label}t", share, edit rng)
+    + nest("{label}f", branch_count - 1 - share, edit rng)
+}
+
+test "an exit undoes inner changes just where the plain version's does, however they're nested" {
+  set_time_limit(120s)
+  var rng = random.new(1), tally = Tally {}
+  for _ in 0..600 {
+    function = parse("{nest("b", rng.between(2, 7), edit rng)} end: return")
+    expect_plain_choices(any_job(function, edit rng), edit tally)
+  }
+
+  expect tally.undone > 100 and tally.not_undone > 100 and tally.flat_beyond > 30
+  expect tally.close_calls < 30
 }
 
 // Many of its blocks have a call, and many of its branches never ran.
