@@ -11,7 +11,7 @@
 1. My instructions take effect under exactly the conditions they did before, and in the same order.
 2. A load, a store or a division that a branch protected never faults once the branch is gone.
 3. A fork is flattened only when its expected cost falls, and the gain that I'm told is never more
-   than my rates imply.
+   than my rates imply. No change that was undone is reported.
 4. The pass borrows only predicate registers that exist and are free. It never overwrites one that
    my code still needs, even if only the rare path does.
 5. A fork that contains a call stays a branch. So a branch whose whole fork is within the size limits
@@ -45,7 +45,8 @@
   other paths meet. Either may be the block that opens the fork.
 - The exit isn't part of the fork, and stays where it is. It and what follows it may have calls,
   loops, returns and other entrances, and don't count toward the size limits.
-- An inner fork that's itself flattened offers no way out but its own exit.
+- The exit may be a side of an inner fork that would be flattened. That change is then undone, and
+  isn't reported. Forks beyond the exit are flattened where they pay, as if it had never been made.
 - A branch whose whole fork is within the size limits and contains a call is kept, however rare the
   call. It gets no exit, and no fork around it can remove it by taking one. If it never ran, that's
   still the reason that's reported.
@@ -81,6 +82,10 @@
 - An outer fork is flattened only if that beats flattening just the forks inside it, which may have
   exits of their own. Those are taken as often as the old rates say, with no rounding up. The outer
   fork is then one change, whose gain is measured against the original code.
+- So an exit has to save more than the inner changes that it replaces or undoes. Each counts with its
+  whole gain, weighed by how often the outer fork's rates reach it, and a tie keeps them. Forks
+  beyond the exit count for nothing on the exit's side. An undone gain is rounded up, by less than
+  two millionths of a cycle for each of its branches.
 - Of a fork's choices, whole or with one exit or another, the one that saves the most beyond its
   inner forks is taken, going by those estimates. On a tie, whole wins, and then the exit that comes
   first in the function.

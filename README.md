@@ -108,6 +108,10 @@ A way is rare if it's taken less than 10% of the time. To change that, pass `con
 as `Limits { rare_below: 0.05 }`. It can be from 0, which allows no exits, to 0.5. A fork has at
 most one exit, and gets it only if that saves more than flattening it whole.
 
+The exit can be a side of an inner fork that would otherwise be flattened. It then has to save more
+than the inner changes that it replaces or undoes, which aren't reported. Forks beyond the exit are
+still flattened where they pay.
+
 ## A shared ending
 If every way from a fork to its join is a jump, and the blocks that make those jumps all end with
 the same instructions, the flat code has them once, and its cost counts them once. Here each side
@@ -203,8 +207,8 @@ Only tested:
   registers a fork needs is tested on examples, and isn't always the fewest possible.
 - **Which exit a fork gets, if any.** That only rare ways lead to it, that it's the choice that
   saves the most, and that a branch which is kept for a call gets none, are compared with a plain
-  version that tries every block, in exact arithmetic. Inner forks are settled first, so a small
-  gain there can rule out an exit that would have saved more.
+  version that tries every block, in exact arithmetic. So are the inner changes that an exit undoes,
+  and what becomes of the forks beyond it.
 - **An outer fork is flattened only if that beats its inner ones.** The cost that it has to beat is
   proved never to be too high, given the inner forks that were found. Finding them is only tested.
 - An estimate is too low by no more than some millionths of a cycle.

@@ -28,7 +28,12 @@ pub spec fn has_rates(fork: Fork, blocks: [Block], from: Int) -> Bool {
 
 // A node's part in an inner fork that's flat. The head pays the flat cost in place of its branch,
 // and a side pays nothing. Their rates still say where a run comes out.
-pub type Inner = head(Cycles) | side
+//
+// If the outer fork's exit is one of its sides, only part of it is inside. That part pays what it
+// does as written, and the whole gain that the exit would undo is taken off at its head.
+pub type Inner = head(Cycles) | side | undone(Cycles)
+
+pub type Rounding = down | up
 
 // What one run of a node costs on average, in millionths of millionths of a cycle, and where it
 // goes next. `taken` is in millionths.
@@ -46,14 +51,17 @@ spec fn step_at(
   node = fork.nodes[at]
   body = price(body_at(fork, blocks, at), processor) * million
   profile = profile_at(fork, blocks, at)
+  as_written = if profile is some(rates) {
+    body + processor.branch.units * million + processor.penalty.units * rates.missed.units
+  } else {
+    body
+  }
+
   cost = match inner.get(at) else none {
     some(:head(flat)) => body + flat.units * million
     some(:side) => 0
-    none => if profile is some(rates) {
-      body + processor.branch.units * million + processor.penalty.units * rates.missed.units
-    } else {
-      body
-    }
+    some(:undone(gain)) => as_written - gain.units * million
+    none => as_written
   }
 
   taken = profile?.taken.units else million
@@ -91,10 +99,15 @@ pub spec fn scale(depth: Int) -> Int {
   if depth <= 0 { 1 } else { million * scale(depth - 1) }
 }
 
-// The fork's rates imply that it costs at least this much on average, from a node to its end. With
-// no inner forks, that's with all of its branches.
-pub spec fn costs_at_least(
+spec fn Rounding.allows(self, rounded: Int, exact: Int) -> Bool {
+  if self is :down { rounded <= exact } else { rounded >= exact }
+}
+
+// The fork's rates imply that it costs at least this much on average, from a node to its end, or at
+// most this much if the rounding is up. With no inner forks, that's with all of its branches.
+pub spec fn is_bound(
   cycles: Cycles,
+  rounding: Rounding,
   fork: Fork,
   inner: [Inner?],
   blocks: [Block],
@@ -104,7 +117,8 @@ pub spec fn costs_at_least(
   opaque
 
   depth = fork.nodes.size
-  cycles.units * million * scale(depth) <= cost_from(fork, inner, blocks, processor, at, depth)
+  exact = cost_from(fork, inner, blocks, processor, at, depth)
+  rounding.allows(cycles.units * million * scale(depth), exact)
 }
 
 pub fn straight_cost(code: [Instruction], processor: Processor) -> Cycles {
@@ -144,20 +158,28 @@ pub fn flat_cost(code: [Instruction], ending: Exit, processor: Processor) -> Cyc
 // Returns the fork's expected cost, or none if a branch has no profile. Item n of `inner` is node
 // n's part in a flat inner fork, if it has one.
 //
-// Only costs are rounded, and always down. So the estimate is never too high, and rounding can't
-// make a tie look like a gain. The difference of two estimates could be off either way.
-pub fn estimate(fork: Fork, inner: [Inner?], blocks: [Block], processor: Processor) -> Cycles? {
+// Only costs are rounded, and all the same way. So by default the estimate is never too high, and
+// rounding can't make a tie look like a gain.
+pub fn estimate(
+  fork: Fork,
+  inner: [Inner?],
+  blocks: [Block],
+  processor: Processor,
+  rounding: Rounding = :down,
+) -> Cycles? {
   proved require fork.is_in(blocks)
-  claim if result is some(cycles) { costs_at_least(cycles, fork, inner, blocks, processor, 0) }
+  claim if result is some(cycles) {
+    is_bound(cycles, rounding, fork, inner, blocks, processor, 0)
+  }
 
   claim (result is not none) == has_rates(fork, blocks, 0)
 
   // The expected cost from each node to the join or the exit.
   var ahead = [Cycles(0); 66]
   for at, node in reverse fork.nodes {
-    // The cost that's been worked out for each later node isn't too high.
+    // The cost that's been worked out for each later node isn't off the wrong way.
     invariant every done in at..fork.nodes.size + 2 {
-      costs_at_least(ahead[done], fork, inner, blocks, processor, done)
+      is_bound(ahead[done], rounding, fork, inner, blocks, processor, done)
     }
 
     block = blocks[node.block]
@@ -169,18 +191,19 @@ pub fn estimate(fork: Fork, inner: [Inner?], blocks: [Block], processor: Process
     }
 
     if part is some(:head(flat)) { cost += flat }
+    if part is some(:undone(gain)) { cost -= gain }
     if block.exit is :branch(branch) {
       profile = try branch.profile
-      if part is none {
-        cost += processor.branch + blend(processor.penalty, 0, profile.missed)
+      if part is none | some(:undone(_)) {
+        cost += processor.branch + blend(processor.penalty, 0, profile.missed, rounding)
       }
 
-      cost += blend(ahead[node.if_true], ahead[node.if_false], profile.taken)
+      cost += blend(ahead[node.if_true], ahead[node.if_false], profile.taken, rounding)
     } else {
       cost += ahead[node.if_true]
     }
 
-    proof adding_a_node(cost, ahead, fork, inner, blocks, processor, at)
+    proof adding_a_node(cost, rounding, ahead, fork, inner, blocks, processor, at)
     ahead[at] = cost
   }
 
@@ -188,11 +211,13 @@ pub fn estimate(fork: Fork, inner: [Inner?], blocks: [Block], processor: Process
 }
 
 // Returns the average of a cost that's paid at this rate, and another that's paid otherwise.
-fn blend(cost: Cycles, otherwise: Cycles, rate: Rate) -> Cycles {
+fn blend(cost: Cycles, otherwise: Cycles, rate: Rate, rounding: Rounding) -> Cycles {
   spec exact = cost.units * rate.units + otherwise.units * (million - rate.units)
 
-  claim result.units * million <= exact < (result.units + 1) * million
+  claim rounding.allows(result.units * million, exact)
+  claim (result.units - 1) * million < exact < (result.units + 1) * million
 
   if cost == otherwise { return cost }
-  otherwise + ((cost - otherwise).mul(rate, :floor) else panic("a rate is at most 1"))
+  extra = (cost - otherwise).mul(rate, if rounding is :down { :floor } else { :ceiling })
+  otherwise + (extra else panic("a rate is at most 1"))
 }

@@ -64,4 +64,5 @@ test "a missing rate isn't guessed" {
     is none
 }
 
-expect blend(0.000003, 0, 0.5) == 0.000001 and blend(0, 0.000003, 0.5) == 0.000001
+expect blend(0.000003, 0, 0.5, :down) == 0.000001 and blend(0, 0.000003, 0.5, :down) == 0.000001
+expect blend(0.000003, 0, 0.5, :up) == 0.000002 and blend(0, 0.000003, 0.5, :up) == 0.000002

@@ -1,7 +1,9 @@
 // Decides which forks to flatten. It reads only the original code, so an outer fork's guards are
 // worked out as a whole, and not layered over those of the forks inside it.
 
-import ../code { Block, BlockId, Branch, Exit, Instruction, Predicate }
+part choosing
+
+import ../code { Block, BlockId, Branch, Condition, Exit, Instruction, Predicate }
 import ../meaning { are_dead }
 import ../processor { Cycles, Processor }
 import ../report { Change, Costs, Reason }
@@ -9,13 +11,12 @@ import ./calls { Calls }
 import ./cost { Inner }
 import ./flatten { Flattener }
 import ./flow { Flow }
-import ./fork { Finder, Fork, Limits }
+import ./fork { Finder, Fork, Limits, Position }
 import ./liveness { Usage }
 import ./predicate_set { PredicateSet }
 import ./rates
 import ./rules { Flattening }
 import ./sharing
-import ./walk { test_at }
 
 pub type Fate =
   | unchanged  // The block doesn't end in a branch.
@@ -95,168 +96,121 @@ pub fn plan(
     limits,
   }
 
-  // Dead code isn't visited, and keeps this fate.
-  var fates: List<Fate> = blocks.map(block => if block.exit is :branch(_) {
-    Fate.kept(:never_runs)
-  } else {
-    Fate.unchanged
+  order = flow.postorder(blocks)
+  verdicts = judge(facts, order)
+  var fates: List<Fate> = verdicts.map(verdict => match verdict {
+    :keep(reason) => Fate.kept(reason)
+    :no_branch | :flatten(_) => Fate.unchanged
   })
 
-  // An inner fork comes first in this order, so an outer one is compared with the best that can be
-  // done without it.
-  var finder = Finder.new(), flattener = Flattener.new(), calls = Calls.new(blocks.size)
-  for head in flow.postorder(blocks) {
+  // An outer fork comes first in this order. It overrules the verdicts on its own sides, and no
+  // others. So if it undoes an inner change, the blocks beyond its exit go by their own again.
+  var finder = Finder.new(), flattener = Flattener.new()
+  for head in reverse order {
     // A replacement is about the original blocks, so it stays right whatever else is flattened.
     invariant are_right(fates, blocks, processor)
 
-    if blocks[head].exit is not :branch(_) { continue }
-    choice = choose(facts, head, fates, edit finder, edit flattener, edit calls) catch reason {
-      fates[head] = :kept(reason)
-      continue
+    :flatten(choice) = verdicts[head] else continue
+    if fates[head] is :absorbed { continue }
+    {
+      facts.find(head, choice.exit, edit finder)
+      fates[head] = :flattened(Box.of(facts.replacement_for(finder.fork, edit flattener)))
+    } catch _ {
+      panic("a fork that was chosen can be flattened")
     }
 
-    fates[head] = :flattened(choice.replacement)
-    for node in choice.fork.nodes[1..] { fates[node.block] = :absorbed }
+    for node in finder.fork.nodes[1..] { fates[node.block] = :absorbed }
   }
 
   fates
 }
 
-// A way to flatten a fork, and what it saves beyond flattening just the forks inside it.
-data Choice { fork: Fork, replacement: Box<Replacement>, saving: Cycles }
-
-spec fn Choice.is_right_for(self, head: Int, blocks: [Block], processor: Processor) -> Bool {
-  @replacement.is_right_for(head, blocks, processor) and every at in 1..@fork.nodes.size {
-    blocks.get(@fork.nodes[at].block) is some(side) and not rules.has_call(side.body)
-  }
-}
-
-// Returns the best way to flatten the head's fork, or else fails with why it can't be done whole.
-fn choose(
-  facts: Facts,
-  head: BlockId,
-  fates: [Fate],
-  edit finder: Finder,
-  edit flattener: Flattener,
-  edit calls: Calls,
-) -> Choice fails Reason {
-  claim if succeeds { result.is_right_for(head, facts.blocks, facts.processor) }
-
-  :branch(branch) = facts.blocks[head].exit else panic("only branches are considered")
-  profile = branch.profile else fail :no_profile
-  if profile.runs == 0 { fail :never_runs }
-
-  var best: Choice? = none, obstacle: Reason? = none
-  {
-    best = consider(facts, head, none, fates, edit finder, edit flattener, edit calls)
-  } catch reason {
-    if reason is :has_call or finder.possible_exits.is_empty() { fail reason }
-    obstacle = reason
+// Finds the head's fork, with this exit or whole. It may not have a call.
+fn Facts.find(self, head: BlockId, exit: BlockId?, edit finder: Finder) fails Reason {
+  claim if succeeds {
+    fork = finder.fork
+    fork.is_in(@blocks) and fork.nodes[0].block == head and has_no_call(fork, @blocks)
   }
 
-  // The earlier choice wins a tie.
-  for exit in finder.possible_exits.sorted() {
-    invariant if best is some(choice) { choice.is_right_for(head, facts.blocks, facts.processor) }
-
-    // A flat inner fork has no way out to one of its own sides.
-    if fates[exit] is :absorbed { continue }
-    choice = consider(facts, head, exit, fates, edit finder, edit flattener, edit calls) catch _ {
-      continue
-    }
-
-    if choice.saving > (best?.saving else 0) { best = choice }
-  }
-
-  best else fail (obstacle else panic("the whole fork is flattened, or there's a reason"))
-}
-
-// Tries the head's fork with this exit, or whole.
-fn consider(
-  facts: Facts,
-  head: BlockId,
-  exit: BlockId?,
-  fates: [Fate],
-  edit finder: Finder,
-  edit flattener: Flattener,
-  edit calls: Calls,
-) -> Choice fails Reason {
-  proved require facts.blocks.get(head)?.exit is some(:branch(opening))
-    and (opening.profile?.runs else 0) > 0
-  claim if succeeds { result.is_right_for(head, facts.blocks, facts.processor) }
-
-  blocks = facts.blocks
-  :branch(branch) = blocks[head].exit else panic("only branches are considered")
-  runs = branch.profile?.runs else panic("only branches that run are considered")
-  finder.find(blocks, facts.flow, head, facts.limits, exit) catch obstacle {
+  finder.find(@blocks, @flow, head, @limits, exit) catch obstacle {
     fail match obstacle {
       :no_join => Reason.no_join
       :too_large => Reason.too_large
     }
   }
 
-  fork = finder.fork
-  if fork.has_instruction(blocks, each => each.operation is :call(_)) { fail :has_call }
+  if finder.fork.has_instruction(@blocks, each => each.operation is :call(_)) { fail :has_call }
+}
 
-  // An inner branch whose own fork has a call stays, even if that call is beyond the exit.
-  if exit is not none {
-    for node in fork.nodes[1..] {
-      if fates[node.block] is not :kept(:has_call | :never_runs) { continue }
-      if calls.keep(node.block, blocks, facts.flow, facts.limits) { fail :has_call }
-    }
+spec fn has_no_call(fork: Fork, blocks: [Block]) -> Bool {
+  every at in 1..fork.nodes.size {
+    blocks.get(fork.nodes[at].block) is some(side) and not rules.has_call(side.body)
+  }
+}
+
+// Flattens a fork, if that beats the code as written.
+fn Facts.replacement_for(self, fork: Fork, edit flattener: Flattener) -> Replacement fails Reason {
+  proved require fork.is_in(@blocks) and has_no_call(fork, @blocks)
+  claim if succeeds {
+    result.is_right_for(fork.nodes[0].block, @blocks, @processor)
   }
 
-  as_written = cost.estimate(fork, [], blocks, facts.processor) else fail :no_profile
-  if_kept = cost.estimate(fork, inner_forks(fork, fates), blocks, facts.processor)
-    else panic("every branch has a profile")
-
-  // A large fork can have many exits that don't pay, and this is a quick way to see that.
-  if exit is not none {
-    _ = weigh(as_written, if_kept, least_cost(fork, blocks, facts.processor))
-  }
-
-  free = facts.free_in(fork, branch.condition.predicate)
+  blocks = @blocks
+  head = blocks[fork.nodes[0].block]
+  runs = runs_of(head)
+  free = @free_in(fork)
   flattener.flatten(fork, blocks, free) catch _ { fail :too_few_predicates }
-  ending: Exit = if exit is some(target) {
-    :branch(Branch {
-      condition: flattener.exit_condition else panic("an exit has a condition"),
-      if_true: target,
-      if_false: fork.join,
-      profile: rates.exit_profile(fork, blocks, runs),
-    })
-  } else {
-    :jump(fork.join)
-  }
-
-  costs = weigh(as_written, if_kept, cost.flat_cost(flattener.code, ending, facts.processor))
+  ending = new_ending(fork, blocks, flattener.exit_condition, runs)
+  as_written = cost.estimate(fork, [], blocks, @processor) else fail :no_profile
   change = Change.new(
-    blocks[head].label,
+    head.label,
     fork.nodes.count(node => blocks[node.block].exit is :branch(_)),
     flattener.borrowed.size(),
     runs,
-    costs,
-    exit.map(target => blocks[target].label),
+    weigh(as_written, cost.flat_cost(flattener.code, ending, @processor)),
+    fork.exit.map(target => blocks[target].label),
   )
 
   spec origin = Flattening { fork, code: flattener.code, ending, free }
   prove origin.has_the_same_effects(blocks) by { rules.leaving_alike(origin, blocks) }
   prove origin.ends_as_reported(change, blocks)
-  prove origin.pays(change, blocks, facts.processor)
-  prove origin.borrows_safely(blocks, facts.processor)
-  replacement = Replacement { code: flattener.code, ending, change, origin: proof_only(origin) }
-  Choice { fork, replacement: Box.of(replacement), saving: if_kept - costs.flat }
+  prove origin.pays(change, blocks, @processor)
+  prove origin.borrows_safely(blocks, @processor)
+  Replacement { code: flattener.code, ending, change, origin: proof_only(origin) }
 }
 
-// Returns the registers that a fork may borrow. Its head's branch tests `opener`.
-fn Facts.free_in(self, fork: Fork, opener: Predicate) -> PredicateSet {
-  proved require fork.is_in(@blocks) and test_at(fork, @blocks, 0)?.predicate == opener
+fn runs_of(head: Block) -> Size fails Reason {
+  :branch(branch) = head.exit else panic("a fork opens with a branch")
+  profile = branch.profile else fail :no_profile
+  if profile.runs == 0 { fail :never_runs }
+  profile.runs
+}
+
+// Returns what takes the place of the head's branch.
+fn new_ending(fork: Fork, blocks: [Block], exit_condition: Condition?, runs: Size) -> Exit {
+  proved require fork.is_in(blocks)
+
+  exit = fork.exit else return :jump(fork.join)
+  :branch(Branch {
+    condition: exit_condition else panic("an exit has a condition"),
+    if_true: exit,
+    if_false: fork.join,
+    profile: rates.exit_profile(fork, blocks, runs),
+  })
+}
+
+// Returns the registers that a fork may borrow.
+fn Facts.free_in(self, fork: Fork) -> PredicateSet {
+  proved require fork.is_in(@blocks)
   claim flatten.is_free_in(fork, @blocks, result)
   claim result.is_within(@borrowable) and are_dead(result, @blocks, fork.join)
   claim if fork.exit is some(exit) { are_dead(result, @blocks, exit) }
 
-  var busy = @live[fork.join].union(predicate_set.only(opener))
+  opener = predicate_set.tested_by(@blocks[fork.nodes[0].block].exit)
+  var busy = @live[fork.join].union(opener)
   if fork.exit is some(exit) { busy = busy.union(@live[exit]) }
   for at in 1..fork.nodes.size {
-    invariant busy.has(opener) and @live[fork.join].is_within(busy)
+    invariant opener.is_within(busy) and @live[fork.join].is_within(busy)
     invariant if fork.exit is some(exit) { @live[exit].is_within(busy) }
     invariant every done in 1..at { @usages[fork.nodes[done].block].mentioned().is_within(busy) }
 
@@ -269,37 +223,14 @@ fn Facts.free_in(self, fork: Fork, opener: Predicate) -> PredicateSet {
   free
 }
 
-// Returns the cost of the fork's own instructions in its flat code, before any logic is added.
-fn least_cost(fork: Fork, blocks: [Block], processor: Processor) -> Cycles {
-  proved require fork.is_in(blocks)
+// Returns both costs, if flattening pays.
+fn weigh(branching: Cycles, flat: Cycles) -> Costs fails Reason {
+  claim succeeds == (flat < branching)
+  claim if succeeds { result.flat == flat and result.branching == branching }
 
-  shared = sharing.shared_ending(fork, blocks)
-  var total = cost.straight_cost(shared, processor)
-  for at in 1..fork.nodes.size {
-    total += cost.straight_cost(sharing.own_body(fork, blocks, at, shared), processor)
-  }
-
-  total
-}
-
-// Returns the costs to report if flattening pays. It has to beat `if_kept`, which is the fork's
-// cost with just its inner forks flattened.
-fn weigh(as_written: Cycles, if_kept: Cycles, flat: Cycles) -> Costs fails Reason {
-  require if_kept <= as_written
-  claim succeeds == (flat < if_kept)
-  claim if succeeds { result.flat == flat and result.branching == as_written }
-
-  if flat >= if_kept { fail :not_cheaper(Costs { branching: if_kept, flat }) }
-  Costs { branching: as_written, flat }
-}
-
-// Returns each node's part in the forks inside this one that have been flattened.
-fn inner_forks(fork: Fork, fates: [Fate]) -> List<Inner?> {
-  fork.nodes.map(node => match fates[node.block] {
-    :flattened(replacement) => Inner.head(replacement.change.costs.flat)
-    :absorbed => Inner.side
-    :unchanged | :kept(_) => none
-  })
+  costs = Costs { branching, flat }
+  if flat >= branching { fail :not_cheaper(costs) }
+  costs
 }
 
 pub fn borrowable(processor: Processor) -> PredicateSet {

@@ -162,7 +162,7 @@ pub spec fn Flattening.pays(self, change: Change, blocks: [Block], processor: Pr
     and (head.exit is :branch(branch) and branch.profile?.runs == change.runs)
     and cost.is_flat_cost(change.costs.flat, @code, @ending, processor)
     and cost.has_rates(@fork, blocks, 0)
-    and cost.costs_at_least(change.costs.branching, @fork, [], blocks, processor, 0)
+    and cost.is_bound(change.costs.branching, :down, @fork, [], blocks, processor, 0)
 }
 
 // All that's added to the fork's own instructions is logic that writes a free register. That's one

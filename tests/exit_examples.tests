@@ -164,12 +164,12 @@ test "an outer fork takes over its inner one's exit, if it beats flattening just
   expect outcome(after_first(source, "25%")) == usual() + ["first no_join"]
 }
 
-test "an inner fork that's flattened whole offers no way out" {
+test "an inner fork that would be flattened whole still offers a way out" {
   text = with_out("r4 = r4 * 3, jump next")
   small = Limits { max_instructions: 3 }
   expect outcome(text, limits: small) == usual()
   expect outcome(text.replace("missed 2%", "missed 20%"), limits: small)
-    == ["a: removed 1 branch, from 4.26 to 3.00 cycles, saving 630 in all", "top too_large"]
+    == exit_to_out("12.60 to 6.60", 6000, "taken 1% missed 10%")
 }
 
 fn exits_of(text: Str, processor: Processor = Processor {}) -> List<Text?> {

@@ -268,7 +268,7 @@ fn nest(label: Str, branch_count: Int, edit rng: Rng) -> Text {
 test "an exit undoes inner changes just where the plain version's does, however they're nested" {
   set_time_limit(120s)
   var rng = random.new(1), tally = Tally {}
-  for _ in 0..600 {
+  for _ in 0..1000 {
     function = parse("{nest("b", rng.between(2, 7), edit rng)} end: return")
     expect_plain_choices(any_job(function, edit rng), edit tally)
   }

@@ -1,4 +1,5 @@
-// Why the estimate is never too high. If that's so from each later node, it's so from this one.
+// Why the estimate is never off the wrong way. If that's so from each later node, it's so from this
+// one.
 
 part of cost
 
@@ -24,13 +25,14 @@ proof fn going_deeper(
   }
 }
 
-proof fn scaling(low: Int, high: Int, factor: Int) {
-  require low <= high, factor >= 0
-  claim low * factor <= high * factor
+proof fn scaling(rounding: Rounding, rounded: Int, exact: Int, factor: Int) {
+  require rounding.allows(rounded, exact), factor >= 0
+  claim rounding.allows(rounded * factor, exact * factor)
 }
 
 proof fn adding_a_node(
   cycles: Cycles,
+  rounding: Rounding,
   ahead: [Cycles; 66],
   fork: Fork,
   inner: [Inner?],
@@ -42,15 +44,17 @@ proof fn adding_a_node(
 
   require fork.is_in(blocks), 0 <= at < size
   require every later in at + 1..size + 2 {
-    costs_at_least(ahead[later], fork, inner, blocks, processor, later)
+    is_bound(ahead[later], rounding, fork, inner, blocks, processor, later)
   }
 
   step = step_at(fork, inner, blocks, processor, at)
   (own, rate, a, b) = (step.cost, step.taken, step.if_true, step.if_false)
 
-  require cycles.units * million <= own + rate * ahead[a].units + (million - rate) * ahead[b].units
+  average = own + rate * ahead[a].units + (million - rate) * ahead[b].units
 
-  claim costs_at_least(cycles, fork, inner, blocks, processor, at)
+  require rounding.allows(cycles.units * million, average)
+
+  claim is_bound(cycles, rounding, fork, inner, blocks, processor, at)
 
   prove fork.has_true_links(blocks, at)
   unit = scale(size)
@@ -61,7 +65,6 @@ proof fn adding_a_node(
     going_deeper(fork, inner, blocks, processor, at, size)
   }
 
-  unfold costs_at_least(ahead[b], fork, inner, blocks, processor, b)
-  (low_a, low_b) = (ahead[a].units, ahead[b].units)
-  scaling(cycles.units * million, own + rate * low_a + (million - rate) * low_b, million * unit)
+  unfold is_bound(ahead[b], rounding, fork, inner, blocks, processor, b)
+  scaling(rounding, cycles.units * million, average, million * unit)
 }

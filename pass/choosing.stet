@@ -1,0 +1,135 @@
+// Works out the best thing to do with each branch, supposing that no fork around it is flattened.
+
+part of planner
+
+type Verdict = no_branch | keep(Reason) | flatten(Choice)
+
+// A way to flatten a fork. Its gain over the code as written is rounded up, since that's what the
+// forks around it have to beat.
+data Choice { join: BlockId, exit: BlockId?, flat: Cycles, gain: Cycles }
+
+type Judge { verdicts: List<Verdict>, finder: Finder, flattener: Flattener, calls: Calls }
+
+// Returns the verdict on each block. An inner fork comes first in `order`, so an outer one is
+// compared with the best that can be done without it.
+fn judge(facts: Facts, order: [BlockId]) -> List<Verdict> {
+  blocks = facts.blocks
+
+  // Dead code isn't visited, and keeps this verdict.
+  verdicts = blocks.map(block => if block.exit is :branch(_) {
+    Verdict.keep(:never_runs)
+  } else {
+    Verdict.no_branch
+  })
+
+  var state = Judge {
+    verdicts,
+    finder: Finder.new(),
+    flattener: Flattener.new(),
+    calls: Calls.new(blocks.size),
+  }
+
+  for head in order {
+    if blocks[head].exit is not :branch(_) { continue }
+    verdict = (Verdict.flatten(state.choose(facts, head))) catch reason { Verdict.keep(reason) }
+    state.verdicts[head] = verdict
+  }
+
+  take state.verdicts
+}
+
+// Returns the best way to flatten the head's fork, or else fails with why it can't be done whole.
+fn Judge.choose(edit self, facts: Facts, head: BlockId) -> Choice fails Reason {
+  runs = runs_of(facts.blocks[head])
+  var best: Offer? = none, obstacle: Reason? = none
+  {
+    best = @consider(facts, head, runs, none)
+  } catch reason {
+    if reason is :has_call or @finder.possible_exits.is_empty() { fail reason }
+    obstacle = reason
+  }
+
+  // The earlier choice wins a tie.
+  for exit in @finder.possible_exits.sorted() {
+    offer = @consider(facts, head, runs, exit) catch _ { continue }
+    if offer.saving > (best?.saving else 0) { best = offer }
+  }
+
+  best?.choice else fail (obstacle else panic("the whole fork is flattened, or there's a reason"))
+}
+
+// A choice, and what it saves beyond the inner changes that it would replace or undo.
+data Offer { choice: Choice, saving: Cycles }
+
+// Tries the head's fork with this exit, or whole.
+fn Judge.consider(edit self, facts: Facts, head: BlockId, runs: Size, exit: BlockId?) -> Offer
+    fails Reason {
+  (blocks, processor) = (facts.blocks, facts.processor)
+  facts.find(head, exit, edit @finder)
+  fork = @finder.fork
+
+  // An inner branch whose own fork has a call stays, even if that call is beyond the exit.
+  if exit is not none {
+    for node in fork.nodes[1..] {
+      if @verdicts[node.block] is not :keep(:has_call | :never_runs) { continue }
+      if @calls.keep(node.block, blocks, facts.flow, facts.limits) { fail :has_call }
+    }
+  }
+
+  if_kept =
+    cost.estimate(fork, inner_forks(fork, @verdicts), blocks, processor) else fail :no_profile
+
+  // A large fork can have many exits that don't pay, and this is a quick way to see that.
+  if exit is not none { _ = weigh(if_kept, least_cost(fork, blocks, processor)) }
+
+  @flattener.flatten(fork, blocks, facts.free_in(fork)) catch _ { fail :too_few_predicates }
+  ending = new_ending(fork, blocks, @flattener.exit_condition, runs)
+  flat = weigh(if_kept, cost.flat_cost(@flattener.code, ending, processor)).flat
+  as_written =
+    cost.estimate(fork, [], blocks, processor, :up) else panic("every branch has a profile")
+  Offer {
+    choice: Choice { join: fork.join, exit, flat, gain: as_written - flat },
+    saving: if_kept - flat,
+  }
+}
+
+// Returns the cost of the fork's own instructions in its flat code, before any logic is added.
+fn least_cost(fork: Fork, blocks: [Block], processor: Processor) -> Cycles {
+  proved require fork.is_in(blocks)
+
+  shared = sharing.shared_ending(fork, blocks)
+  var total = cost.straight_cost(shared, processor)
+  for at in 1..fork.nodes.size {
+    total += cost.straight_cost(sharing.own_body(fork, blocks, at, shared), processor)
+  }
+
+  total
+}
+
+// Returns each node's part in the changes that would be made inside the fork, if it were kept.
+fn inner_forks(fork: Fork, verdicts: [Verdict]) -> List<Inner?> {
+  // The head of the change that each node is in, and then the same for the join and the exit.
+  var heads: [Position?; 66] = [none; 66]
+  for at, node in fork.nodes {
+    head = heads[at] else Position(at)
+    :flatten(choice) = verdicts[fork.nodes[head].block] else continue
+    heads[at] = head
+    for next in [node.if_true, node.if_false] {
+      block = fork.block_at(next)
+      if block != choice.join and choice.exit != block { heads[next] = head }
+    }
+  }
+
+  undone = heads[fork.exit_position()]
+  List.filled_by(fork.nodes.size, at => {
+    head = try heads[at]
+    :flatten(choice) = verdicts[fork.nodes[head].block] else panic("a change was chosen")
+    if undone == head {
+      if at == head { Inner.undone(choice.gain) } else { none }
+    } else if at == head {
+      Inner.head(choice.flat)
+    } else {
+      Inner.side
+    }
+  })
+}
