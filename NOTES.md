@@ -36,6 +36,10 @@
   as reserved, and the pass then never borrows them.
 - A predicate register is free for a fork if the fork doesn't name it, and no path from the join or
   the exit may read it before an unguarded write.
+- An `else if` chain whose sides are single blocks gets the same choice and cost, and borrows as few
+  registers, whichever way round each branch is written. Other forks may not borrow the fewest.
+- In flat code, a branch's taken side comes first, unless the pass finds an order that borrows fewer
+  registers.
 
 ### Exits
 - A way of a branch is rare if its profile takes it less than 10% of the time. The caller can set

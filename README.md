@@ -205,6 +205,9 @@ Only tested:
   no exits, the result costs the least of any choice of inner and outer forks that a plain search
   finds. The forks that are found and the live registers agree with plain versions. How few
   registers a fork needs is tested on examples, and isn't always the fewest possible.
+- **An `else if` chain fares the same whichever way round its branches are written,** if its sides
+  are single blocks. Random chains get the same choices, costs and count of borrowed registers in
+  every mixture.
 - **Which exit a fork gets, if any.** That only rare ways lead to it, that it's the choice that
   saves the most, and that a branch which is kept for a call gets none, are compared with a plain
   version that tries every block, in exact arithmetic. So are the inner changes that an exit undoes,

@@ -10,9 +10,9 @@ data Choice { join: BlockId, exit: BlockId?, flat: Cycles, gain: Cycles }
 
 type Judge { verdicts: List<Verdict>, finder: Finder, flattener: Flattener, calls: Calls }
 
-// Returns the verdict on each block. An inner fork comes first in `order`, so an outer one is
+// Returns the verdict on each block. An inner fork comes first in `postorder`, so an outer one is
 // compared with the best that can be done without it.
-fn judge(facts: Facts, order: [BlockId]) -> List<Verdict> {
+fn judge(facts: Facts, postorder: [BlockId]) -> List<Verdict> {
   blocks = facts.blocks
 
   // Dead code isn't visited, and keeps this verdict.
@@ -29,7 +29,7 @@ fn judge(facts: Facts, order: [BlockId]) -> List<Verdict> {
     calls: Calls.new(blocks.size),
   }
 
-  for head in order {
+  for head in postorder {
     if blocks[head].exit is not :branch(_) { continue }
     verdict = (Verdict.flatten(state.choose(facts, head))) catch reason { Verdict.keep(reason) }
     state.verdicts[head] = verdict
@@ -82,7 +82,7 @@ fn Judge.consider(edit self, facts: Facts, head: BlockId, runs: Size, exit: Bloc
   // A large fork can have many exits that don't pay, and this is a quick way to see that.
   if exit is not none { _ = weigh(if_kept, least_cost(fork, blocks, processor)) }
 
-  @flattener.flatten(fork, blocks, facts.free_in(fork)) catch _ { fail :too_few_predicates }
+  facts.flatten_in_any_order(fork, edit @flattener)
   ending = new_ending(fork, blocks, @flattener.exit_condition, runs)
   flat = weigh(if_kept, cost.flat_cost(@flattener.code, ending, processor)).flat
   as_written =
@@ -90,6 +90,20 @@ fn Judge.consider(edit self, facts: Facts, head: BlockId, runs: Size, exit: Bloc
   Offer {
     choice: Choice { join: fork.join, exit, flat, gain: as_written - flat },
     saving: if_kept - flat,
+  }
+}
+
+// Every order costs the same, so the first that fits in the free registers will do for a verdict.
+fn Facts.flatten_in_any_order(self, fork: Fork, edit flattener: Flattener) fails Reason {
+  proved require fork.is_in(@blocks)
+
+  flattener.flatten(fork, @blocks, @free_in(fork)) catch _ {
+    for other in order.alternatives(fork, @blocks) {
+      flattener.flatten(other, @blocks, @free_in(other)) catch _ { continue }
+      return
+    }
+
+    fail :too_few_predicates
   }
 }
 

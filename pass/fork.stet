@@ -42,6 +42,10 @@ pub fn Fork.leads_to_join(self, at: Int) -> Bool {
   @nodes[at].if_true == @nodes.size or @nodes[at].if_false == @nodes.size
 }
 
+pub fn Fork.leads_to_exit(self, at: Int) -> Bool {
+  @nodes[at].if_true == @exit_position() or @nodes[at].if_false == @exit_position()
+}
+
 pub fn Fork.block_at(self, position: Int) -> BlockId {
   if 0 <= position < @nodes.size { return @nodes[position].block }
   if position == @exit_position() and @exit is some(exit) { exit } else { @join }

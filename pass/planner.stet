@@ -13,6 +13,7 @@ import ./flatten { Flattener }
 import ./flow { Flow }
 import ./fork { Finder, Fork, Limits, Position }
 import ./liveness { Usage }
+import ./order
 import ./predicate_set { PredicateSet }
 import ./rates
 import ./rules { Flattening }
@@ -96,8 +97,8 @@ pub fn plan(
     limits,
   }
 
-  order = flow.postorder(blocks)
-  verdicts = judge(facts, order)
+  postorder = flow.postorder(blocks)
+  verdicts = judge(facts, postorder)
   var fates: List<Fate> = verdicts.map(verdict => match verdict {
     :keep(reason) => Fate.kept(reason)
     :no_branch | :flatten(_) => Fate.unchanged
@@ -106,19 +107,16 @@ pub fn plan(
   // An outer fork comes first in this order. It overrules the verdicts on its own sides, and no
   // others. So if it undoes an inner change, the blocks beyond its exit go by their own again.
   var finder = Finder.new(), flattener = Flattener.new()
-  for head in reverse order {
+  for head in reverse postorder {
     // A replacement is about the original blocks, so it stays right whatever else is flattened.
     invariant are_right(fates, blocks, processor)
 
     :flatten(choice) = verdicts[head] else continue
     if fates[head] is :absorbed { continue }
-    {
-      facts.find(head, choice.exit, edit finder)
-      fates[head] = :flattened(Box.of(facts.replacement_for(finder.fork, edit flattener)))
-    } catch _ {
-      panic("a fork that was chosen can be flattened")
-    }
-
+    facts.find(head, choice.exit, edit finder) catch _ { panic("it was found when it was chosen") }
+    replacement = facts.best_replacement(finder.fork, edit flattener)
+      else panic("it fitted and paid when it was chosen")
+    fates[head] = :flattened(Box.of(replacement))
     for node in finder.fork.nodes[1..] { fates[node.block] = :absorbed }
   }
 
@@ -146,6 +144,29 @@ spec fn has_no_call(fork: Fork, blocks: [Block]) -> Bool {
   every at in 1..fork.nodes.size {
     blocks.get(fork.nodes[at].block) is some(side) and not rules.has_call(side.body)
   }
+}
+
+// Flattens a fork in the order in which it was found, unless another borrows fewer registers.
+fn Facts.best_replacement(self, fork: Fork, edit flattener: Flattener) -> Replacement? {
+  proved require fork.is_in(@blocks) and has_no_call(fork, @blocks)
+  spec head = fork.nodes[0].block
+  claim if result is some(found) { found.is_right_for(head, @blocks, @processor) }
+
+  var best: Replacement? = @replacement_for(fork, edit flattener) catch _ { none }
+  if best is some(first) and first.change.predicates_borrowed <= 1 { return best }
+  for other in order.alternatives(fork, @blocks) {
+    invariant if best is some(found) { found.is_right_for(head, @blocks, @processor) }
+
+    next = @replacement_for(other, edit flattener) catch _ { continue }
+    if best is some(so_far)
+        and so_far.change.predicates_borrowed <= next.change.predicates_borrowed {
+      continue
+    }
+
+    best = next
+  }
+
+  best
 }
 
 // Flattens a fork, if that beats the code as written.

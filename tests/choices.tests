@@ -5,6 +5,7 @@ import ../code { Block, BlockId, Condition, Function, Instruction, Predicate }
 import ../ifconvert { Limits, convert }
 import ../pass/flatten { Flattener }
 import ../pass/helpers { fork_at, may_read }
+import ../pass/order
 import ../pass/predicate_set
 import ../pass/samples
 import ../processor { Processor }
@@ -258,12 +259,19 @@ pub fn flat_code(job: Job, head: Int, fork: PlainFork) -> List<Instruction>? {
   }
 
   // Only the flat code before the ending comes from the pass, which is given all the registers that
-  // it wants.
+  // it wants. So do the orders that it may come in, each of which has to have as much logic.
   var flattener = Flattener.new()
   plenty = predicate_set.below(64).without(predicate_set.below(8))
   found = fork_at(job.function, BlockId(head), fork.exit.map(exit => BlockId(exit)))
   flattener.flatten(found, cut, plenty)
   var last = copy ending.code, needed = flattener.borrowed.size()
+  size = flattener.code.size
+  for other in order.alternatives(found, cut) {
+    flattener.flatten(other, cut, plenty)
+    expect flattener.code.size == size
+    needed = min(needed, flattener.borrowed.size())
+  }
+
   if flattener.exit_condition is some(leaving) {
     last = guarded(ending.code, leaving.opposite())
     if ending.code.any(each => each.guard is not none) { needed = max(needed, 2) }
