@@ -2,7 +2,7 @@
 // that grew faster than the function would never finish here.
 
 import ../assembly
-import ../ifconvert
+import ../ifconvert { Limits }
 
 const block_count = 1_000_000
 const profile = "runs 1000 taken 50% missed 40%"
@@ -18,6 +18,8 @@ table Shape  | piece_size: Int | change_count: Int {
   deep_exits | 1               | 31_250
   rivals     | 2               | 0
   endings    | 2               | 31_250
+  cases      | 2               | 31_250
+  long_cases | 2               | 15_625
 }
 
 // Returns the blocks of one piece, which starts at s{n} and goes on to s{n + 1}.
@@ -70,7 +72,20 @@ fn piece(shape: Shape, n: Int) -> Text {
           + "a{n}:\nr2 = r1\n{rest}"
       }
     }
+
+    // `else if` chains whose cases are all rare. Each could be the exit, and many of those pay.
+    :cases => rare_case(n, 16, "taken 5% missed 5%")
+    :long_cases => rare_case(n, 32, "taken 1% missed 8%")
   }
+}
+
+fn rare_case(n: Int, test_count: Int, rates: Str) -> Text {
+  "s{n}:\np0 = r0 < r1\nbranch p0 to a{n} else s{n + 1} runs 1000 {rates}\n"
+    + "a{n}:\nr2 = {n}\njump s{(n + 1).round_up(test_count)}\n"
+}
+
+fn limits_for(shape: Shape) -> Limits {
+  if shape is :long_cases { Limits { max_blocks: 63 } } else { Limits {} }
 }
 
 fn main() -> u8 {
@@ -83,7 +98,7 @@ fn main() -> u8 {
     start = Clock.monotonic()
     function = assembly.parse(text)
     parsed = Clock.monotonic()
-    conversion = ifconvert.convert(function)
+    conversion = ifconvert.convert(function, limits: limits_for(shape))
     converted = Clock.monotonic()
 
     counts = "{conversion.changes.size} changes, {conversion.kept.size} kept"

@@ -1,0 +1,51 @@
+// Times `else if` chains whose cases are all rare, so that each of them could be the exit. To allow
+// for the machine, each is compared with itself when no exits are allowed.
+
+import ../assembly
+import ../code { Function }
+import ../ifconvert { Limits }
+
+// Returns 6,400 blocks, in chains of this many tests.
+fn chains(test_count: Int, side: Str, is_turned: Bool) -> Function {
+  (taken, missed) = if test_count <= 16 { (5, 5) } else { (1, 8) }
+  var text = ""
+  for n in 0..3200 {
+    ways: Text = if is_turned {
+      "!p0 to s{n + 1} else a{n} runs 1000 taken {100 - taken}%"
+    } else {
+      "p0 to a{n} else s{n + 1} runs 1000 taken {taken}%"
+    }
+
+    text.add("s{n}:\np0 = r0 < r1\nbranch {ways} missed {missed}%\n")
+    text.add("a{n}:\n{side}\njump s{(n + 1).round_up(test_count)}\n")
+  }
+
+  assembly.parse("{text}s3200:\nreturn\n")
+}
+
+fn time(function: Function, limits: Limits) -> Int {
+  start = Clock.monotonic()
+  _ = ifconvert.convert(function, limits: limits)
+  (Clock.monotonic() - start).micros()
+}
+
+// Flattening a chain again for each of its exits would take about as many times longer as it has
+// tests. The tries take turns, and their medians count, since a busy machine can slow any of them.
+fn is_quick(test_count: Int, side: Str, is_turned: Bool) -> Bool {
+  function = chains(test_count, side, is_turned)
+  limits = Limits { max_blocks: min(2 * test_count, 63) }
+  var with_exits = List<Int>(), without = List<Int>()
+  for _ in 0..7 {
+    with_exits.push(time(function, limits))
+    without.push(time(function, Limits { ..limits, rare_below: 0 }))
+  }
+
+  ratio = F64(with_exits.sorted()[3]) / F64(without.sorted()[3])
+  way = if is_turned { "last" } else { "first" }
+  Console.print("{test_count} tests, `{side}` {way}: {ratio.to_fixed(1)} times as long with exits")
+  ratio < 0.75 * F64(test_count)
+}
+
+fn main() -> u8 {
+  if is_quick(16, "r2 = 1", false) and is_quick(32, "r2 = 1", false) { 0 } else { 1 }
+}
