@@ -47,5 +47,14 @@ fn is_quick(test_count: Int, side: Str, is_turned: Bool) -> Bool {
 }
 
 fn main() -> u8 {
-  if is_quick(16, "r2 = 1", false) and is_quick(32, "r2 = 1", false) { 0 } else { 1 }
+  var slow_count = 0
+  for test_count in [16, 32] {
+    for side in ["r2 = 1", "r2 = r2 * 3", "(p1) r2 = 1"] {
+      for is_turned in [false, true] {
+        slow_count += Int(not is_quick(test_count, side, is_turned))
+      }
+    }
+  }
+
+  if slow_count == 0 { 0 } else { 1 }
 }
