@@ -43,7 +43,7 @@ fn Judge.choose(edit self, facts: Facts, head: BlockId) -> Choice fails Reason {
   runs = runs_of(facts.blocks[head])
   var best: Offer? = none, obstacle: Reason? = none
   {
-    best = @consider(facts, head, runs, none)
+    best = @consider(facts, head, runs, none, 0)
   } catch reason {
     if reason is :has_call or @finder.possible_exits.is_empty() { fail reason }
     obstacle = reason
@@ -51,8 +51,7 @@ fn Judge.choose(edit self, facts: Facts, head: BlockId) -> Choice fails Reason {
 
   // The earlier choice wins a tie.
   for exit in @finder.possible_exits.sorted() {
-    offer = @consider(facts, head, runs, exit) catch _ { continue }
-    if offer.saving > (best?.saving else 0) { best = offer }
+    best = @consider(facts, head, runs, exit, best?.saving else 0) catch _ { continue }
   }
 
   best?.choice else fail (obstacle else panic("the whole fork is flattened, or there's a reason"))
@@ -61,9 +60,15 @@ fn Judge.choose(edit self, facts: Facts, head: BlockId) -> Choice fails Reason {
 // A choice, and what it saves beyond the inner changes that it would replace or undo.
 data Offer { choice: Choice, saving: Cycles }
 
-// Tries the head's fork with this exit, or whole.
-fn Judge.consider(edit self, facts: Facts, head: BlockId, runs: Size, exit: BlockId?) -> Offer
-    fails Reason {
+// Tries the head's fork with this exit, or whole. It has to save more than `to_beat`.
+fn Judge.consider(
+  edit self,
+  facts: Facts,
+  head: BlockId,
+  runs: Size,
+  exit: BlockId?,
+  to_beat: Cycles,
+) -> Offer fails Reason {
   (blocks, processor) = (facts.blocks, facts.processor)
   facts.find(head, exit, edit @finder)
   fork = @finder.fork
@@ -79,12 +84,13 @@ fn Judge.consider(edit self, facts: Facts, head: BlockId, runs: Size, exit: Bloc
   if_kept =
     cost.estimate(fork, inner_forks(fork, @verdicts), blocks, processor) else fail :no_profile
 
-  // A large fork can have many exits that don't pay, and this is a quick way to see that.
-  if exit is not none { _ = weigh(if_kept, least_cost(fork, blocks, processor)) }
+  // A large fork can have many exits, and this is a quick way to see that most of them lose.
+  limit = if_kept - to_beat
+  if exit is not none { _ = weigh(limit, facts.least_cost_with_exit(fork)) }
 
   facts.flatten_in_any_order(fork, edit @flattener)
   ending = new_ending(fork, blocks, @flattener.exit_condition, runs)
-  flat = weigh(if_kept, cost.flat_cost(@flattener.code, ending, processor)).flat
+  flat = weigh(limit, cost.flat_cost(@flattener.code, ending, processor)).flat
   as_written =
     cost.estimate(fork, [], blocks, processor, :up) else panic("every branch has a profile")
   Offer {
@@ -107,21 +113,41 @@ fn Facts.flatten_in_any_order(self, fork: Fork, edit flattener: Flattener) fails
   }
 }
 
-// Returns the cost of the fork's own instructions in its flat code, before any logic is added.
-fn least_cost(fork: Fork, blocks: [Block], processor: Processor) -> Cycles {
-  proved require fork.is_in(blocks)
+// Returns a cost that the flat code can't be below, without making that code.
+fn Facts.least_cost_with_exit(self, fork: Fork) -> Cycles {
+  proved require fork.is_in(@blocks)
 
-  shared = sharing.shared_ending(fork, blocks)
-  var total = cost.straight_cost(shared, processor)
+  shared = sharing.shared_ending(fork, @blocks)
+  var total: Cycles = @processor.branch + cost.straight_cost(shared, @processor)
+  var logic_count = 0, written = predicate_set.empty(), is_after_a_branch = [false; 66]
   for at in 1..fork.nodes.size {
-    total += cost.straight_cost(sharing.own_body(fork, blocks, at, shared), processor)
+    node = fork.nodes[at]
+    body = sharing.own_body(fork, @blocks, at, shared)
+    for instruction in body {
+      total += @processor.cost_of(instruction.operation)
+      written = written.union(predicate_set.written_by(instruction))
+    }
+
+    // It takes logic to note each way to the exit, and to guard code that one inner way leads to.
+    logic_count += Int(fork.leads_to_exit(at))
+    logic_count += Int(
+      is_after_a_branch[at] and not body.is_empty() and @flow.entrance_count(node.block) == 1
+    )
+    if node.if_true != node.if_false {
+      (is_after_a_branch[node.if_true], is_after_a_branch[node.if_false]) = (true, true)
+    }
   }
 
-  total
+  // The head's condition is copied if a side overwrites it.
+  :branch(opening) = @blocks[fork.nodes[0].block].exit else panic("a fork opens with a branch")
+  logic_count += Int(written.has(opening.condition.predicate))
+  total + @processor.simple * logic_count
 }
 
 // Returns each node's part in the changes that would be made inside the fork, if it were kept.
 fn inner_forks(fork: Fork, verdicts: [Verdict]) -> List<Inner?> {
+  if fork.nodes.all(node => verdicts[node.block] is not :flatten(_)) { return [] }
+
   // The head of the change that each node is in, and then the same for the join and the exit.
   var heads: [Position?; 66] = [none; 66]
   for at, node in fork.nodes {

@@ -218,6 +218,7 @@ fn blend(cost: Cycles, otherwise: Cycles, rate: Rate, rounding: Rounding) -> Cyc
   claim (result.units - 1) * million < exact < (result.units + 1) * million
 
   if cost == otherwise { return cost }
-  extra = (cost - otherwise).mul(rate, if rounding is :down { :floor } else { :ceiling })
+  gap = cost - otherwise
+  extra = if rounding is :down { gap.mul(rate, :floor) } else { gap.mul(rate, :ceiling) }
   otherwise + (extra else panic("a rate is at most 1"))
 }

@@ -130,7 +130,7 @@ pub fn Finder.find(
 
     // Taking the latest finishes one side before the next, which needs fewer predicates at once.
     ready = @frontier.find_last_where(next => next.unseen_entrances == 0 and next.block != head)
-    if @has_met_a_rare_way { @note_exits(ready) }
+    if exit is none and @has_met_a_rare_way { @note_exits(ready) }
     at = ready else fail :no_join
     block = @frontier.remove(at).block
     if blocks[block].exit is :finish { fail :no_join }
@@ -218,13 +218,15 @@ inline fn Finder.reach(edit self, flow: Flow, block: BlockId, is_rare: Bool) fai
     if (old self).has_reached(other) { @has_reached(other) }
   }
 
+  entrance_count = flow.entrance_count(block)
   if @fork.exit == block {
     if not is_rare { fail :no_join }
-  } else if edit @frontier.first_where(next => next.block == block) is some(reached) {
+  } else if entrance_count > 1
+      and edit @frontier.first_where(next => next.block == block) is some(reached) {
     reached.unseen_entrances -= 1
     reached.is_rare &= is_rare
   } else {
-    @frontier.push(Reached { block, unseen_entrances: flow.entrance_count(block) - 1, is_rare })
+    @frontier.push(Reached { block, unseen_entrances: entrance_count - 1, is_rare })
   }
 }
 
@@ -265,6 +267,7 @@ fn Fork.position_after(self, from: Size, target: BlockId) -> Position {
   }
 
   if @exit == target { return Position(@exit_position()) }
+  if @join == target { return Position(@nodes.size) }
   for at in from + 1..@nodes.size {
     if @nodes[at].block == target { return Position(at) }
   }
