@@ -1,49 +1,51 @@
-// Works out the best thing to do with each branch, supposing that no fork around it is flattened.
+// Works out the best thing to do with a branch, as if no fork around it were flattened.
 
 part of planner
 
-type Verdict = no_branch | keep(Reason) | flatten(Choice)
+// A way to flatten a fork, and what it saves beyond the inner changes that it replaces or undoes.
+data Choice { fork: Fork, replacement: Box<Replacement>, saving: Cycles }
 
-// A way to flatten a fork. Its gain over the code as written is rounded up, since that's what the
-// forks around it have to beat.
-data Choice { join: BlockId, exit: BlockId?, flat: Cycles, gain: Cycles }
+spec fn Choice.is_right_for(self, head: Int, blocks: [Block], processor: Processor) -> Bool {
+  @replacement.is_right_for(head, blocks, processor) and has_no_call(@fork, blocks)
+}
 
-type Judge { verdicts: List<Verdict>, finder: Finder, flattener: Flattener, calls: Calls }
+// What the forks around a branch need to know of its choice. The gain is rounded up, and is only
+// worked out if a side is rare, since no exit can undo the change otherwise.
+data Summary { join: BlockId, exit: BlockId?, flat: Cycles, gain: Cycles? }
 
-// Returns the verdict on each block. An inner fork comes first in `postorder`, so an outer one is
-// compared with the best that can be done without it.
-fn judge(facts: Facts, postorder: [BlockId]) -> List<Verdict> {
-  blocks = facts.blocks
-
-  // Dead code isn't visited, and keeps this verdict.
-  verdicts = blocks.map(block => if block.exit is :branch(_) {
-    Verdict.keep(:never_runs)
+fn Choice.summary(self, facts: Facts) -> Summary {
+  flat = @replacement.change.costs.flat
+  gain = if @fork.has_rare_side(facts.blocks, facts.limits) {
+    cost.estimate(@fork, [], facts.blocks, facts.processor, :up).map(cycles => cycles - flat)
   } else {
-    Verdict.no_branch
-  })
+    none
+  }
 
-  var state = Judge {
-    verdicts,
+  Summary { join: @fork.join, exit: @fork.exit, flat, gain }
+}
+
+// A block keeps its summary when it's absorbed, since that may be undone.
+type Chooser { summaries: List<Summary?>, finder: Finder, flattener: Flattener, calls: Calls }
+
+fn Chooser.new(block_count: Size) -> Chooser {
+  Chooser {
+    summaries: List.filled(block_count, none),
     finder: Finder.new(),
     flattener: Flattener.new(),
-    calls: Calls.new(blocks.size),
+    calls: Calls.new(block_count),
   }
-
-  for head in postorder {
-    if blocks[head].exit is not :branch(_) { continue }
-    verdict = (Verdict.flatten(state.choose(facts, head))) catch reason { Verdict.keep(reason) }
-    state.verdicts[head] = verdict
-  }
-
-  take state.verdicts
 }
 
 // Returns the best way to flatten the head's fork, or else fails with why it can't be done whole.
-fn Judge.choose(edit self, facts: Facts, head: BlockId) -> Choice fails Reason {
-  runs = runs_of(facts.blocks[head])
-  var best: Offer? = none, obstacle: Reason? = none
+fn Chooser.choose(edit self, facts: Facts, head: BlockId, fates: [Fate]) -> Choice fails Reason {
+  claim if succeeds { result.is_right_for(head, facts.blocks, facts.processor) }
+
+  // A branch that has no profile or never runs needs no search.
+  _ = runs_of(facts.blocks[head])
+
+  var best: Choice? = none, obstacle: Reason? = none
   {
-    best = @consider(facts, head, runs, none, 0)
+    best = @consider(facts, head, none, 0, fates)
   } catch reason {
     if reason is :has_call or @finder.possible_exits.is_empty() { fail reason }
     obstacle = reason
@@ -51,66 +53,49 @@ fn Judge.choose(edit self, facts: Facts, head: BlockId) -> Choice fails Reason {
 
   // The earlier choice wins a tie.
   for exit in @finder.possible_exits.sorted() {
-    best = @consider(facts, head, runs, exit, best?.saving else 0) catch _ { continue }
+    invariant if best is some(found) { found.is_right_for(head, facts.blocks, facts.processor) }
+
+    best = @consider(facts, head, exit, best?.saving else 0, fates) catch _ { continue }
   }
 
-  best?.choice else fail (obstacle else panic("the whole fork is flattened, or there's a reason"))
+  choice = best else fail (obstacle else panic("the whole fork is flattened, or there's a reason"))
+  @summaries[head] = choice.summary(facts)
+  choice
 }
 
-// A choice, and what it saves beyond the inner changes that it would replace or undo.
-data Offer { choice: Choice, saving: Cycles }
-
-// Tries the head's fork with this exit, or whole. It has to save more than `to_beat`.
-fn Judge.consider(
+// Tries the head's fork with this exit, or whole. It has to save more than `best_saving`.
+fn Chooser.consider(
   edit self,
   facts: Facts,
   head: BlockId,
-  runs: Size,
   exit: BlockId?,
-  to_beat: Cycles,
-) -> Offer fails Reason {
-  (blocks, processor) = (facts.blocks, facts.processor)
+  best_saving: Cycles,
+  fates: [Fate],
+) -> Choice fails Reason {
+  claim if succeeds { result.is_right_for(head, facts.blocks, facts.processor) }
+
+  blocks = facts.blocks
   facts.find(head, exit, edit @finder)
   fork = @finder.fork
 
   // An inner branch whose own fork has a call stays, even if that call is beyond the exit.
   if exit is not none {
     for node in fork.nodes[1..] {
-      if @verdicts[node.block] is not :keep(:has_call | :never_runs) { continue }
+      if fates[node.block] is not :kept(:has_call | :never_runs) { continue }
       if @calls.keep(node.block, blocks, facts.flow, facts.limits) { fail :has_call }
     }
   }
 
-  if_kept =
-    cost.estimate(fork, inner_forks(fork, @verdicts), blocks, processor) else fail :no_profile
+  if_kept = cost.estimate(fork, inner_forks(fork, @summaries), blocks, facts.processor)
+    else fail :no_profile
+  to_beat = if_kept - best_saving
 
   // A large fork can have many exits, and this is a quick way to see that most of them lose.
-  limit = if_kept - to_beat
-  if exit is not none { _ = weigh(limit, facts.least_cost_with_exit(fork)) }
+  if exit is not none { _ = weigh(to_beat, facts.least_cost_with_exit(fork)) }
 
-  facts.flatten_in_any_order(fork, edit @flattener)
-  ending = new_ending(fork, blocks, @flattener.exit_condition, runs)
-  flat = weigh(limit, cost.flat_cost(@flattener.code, ending, processor)).flat
-  as_written =
-    cost.estimate(fork, [], blocks, processor, :up) else panic("every branch has a profile")
-  Offer {
-    choice: Choice { join: fork.join, exit, flat, gain: as_written - flat },
-    saving: if_kept - flat,
-  }
-}
-
-// Every order costs the same, so the first that fits in the free registers will do for a verdict.
-fn Facts.flatten_in_any_order(self, fork: Fork, edit flattener: Flattener) fails Reason {
-  proved require fork.is_in(@blocks)
-
-  flattener.flatten(fork, @blocks, @free_in(fork)) catch _ {
-    for other in order.alternatives(fork, @blocks) {
-      flattener.flatten(other, @blocks, @free_in(other)) catch _ { continue }
-      return
-    }
-
-    fail :too_few_predicates
-  }
+  replacement = facts.best_replacement(fork, to_beat, edit @flattener)
+  saving = if_kept - replacement.change.costs.flat
+  Choice { fork, replacement: Box.of(replacement), saving }
 }
 
 // Returns a cost that the flat code can't be below, without making that code.
@@ -145,29 +130,34 @@ fn Facts.least_cost_with_exit(self, fork: Fork) -> Cycles {
 }
 
 // Returns each node's part in the changes that would be made inside the fork, if it were kept.
-fn inner_forks(fork: Fork, verdicts: [Verdict]) -> List<Inner?> {
-  if fork.nodes.all(node => verdicts[node.block] is not :flatten(_)) { return [] }
+fn inner_forks(fork: Fork, summaries: [Summary?]) -> List<Inner?> {
+  if fork.nodes[1..].all(node => summaries[node.block] is none) { return [] }
 
   // The head of the change that each node is in, and then the same for the join and the exit.
   var heads: [Position?; 66] = [none; 66]
-  for at, node in fork.nodes {
+  for at in 1..fork.nodes.size {
+    node = fork.nodes[at]
     head = heads[at] else Position(at)
-    :flatten(choice) = verdicts[fork.nodes[head].block] else continue
+    change = summaries[fork.nodes[head].block] else continue
     heads[at] = head
     for next in [node.if_true, node.if_false] {
       block = fork.block_at(next)
-      if block != choice.join and choice.exit != block { heads[next] = head }
+      if block != change.join and change.exit != block { heads[next] = head }
     }
   }
 
   undone = heads[fork.exit_position()]
   List.filled_by(fork.nodes.size, at => {
     head = try heads[at]
-    :flatten(choice) = verdicts[fork.nodes[head].block] else panic("a change was chosen")
+    change = summaries[fork.nodes[head].block] else panic("a change was chosen")
     if undone == head {
-      if at == head { Inner.undone(choice.gain) } else { none }
+      if at == head {
+        Inner.undone(change.gain else panic("only a rare way leads to an exit"))
+      } else {
+        none
+      }
     } else if at == head {
-      Inner.head(choice.flat)
+      Inner.head(change.flat)
     } else {
       Inner.side
     }

@@ -82,6 +82,15 @@ pub fn Fork.has_instruction(self, blocks: [Block], matches: fn(Instruction) -> B
   @nodes[1..].any(node => blocks[node.block].body.any(each => matches(each)))
 }
 
+// Returns whether a rare way leads to one of the fork's sides.
+pub fn Fork.has_rare_side(self, blocks: [Block], limits: Limits) -> Bool {
+  @nodes.any(node => {
+    :branch(branch) = blocks[node.block].exit else return false
+    way = limits.rare_way(branch) else return false
+    (if way { node.if_true } else { node.if_false }) < @nodes.size
+  })
+}
+
 pub type Obstacle = no_join | too_large
 
 // A block that the search has reached, and how many of its entrances it hasn't come through.

@@ -14,7 +14,10 @@ pub fn alternatives(fork: Fork, blocks: [Block]) -> List<Fork> {
   proved require fork.is_in(blocks)
   claim every other in result { other.is_in(blocks) and has_blocks_of(other, fork) }
 
+  // In most forks, no side has room to move.
   sides = single_sides(fork)
+  if sides.all(side => side.before == side.after + 2) { return [] }
+
   shared = sharing.shared_ending(fork, blocks)
   var choices: List<List<Side>> = [[]]
   if sides.last_where(

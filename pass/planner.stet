@@ -97,30 +97,56 @@ pub fn plan(
     limits,
   }
 
-  postorder = flow.postorder(blocks)
-  verdicts = judge(facts, postorder)
-  var fates: List<Fate> = verdicts.map(verdict => match verdict {
-    :keep(reason) => Fate.kept(reason)
-    :no_branch | :flatten(_) => Fate.unchanged
+  // Dead code isn't visited, and keeps this fate.
+  var fates: List<Fate> = blocks.map(block => if block.exit is :branch(_) {
+    Fate.kept(:never_runs)
+  } else {
+    Fate.unchanged
   })
 
-  // An outer fork comes first in this order. It overrules the verdicts on its own sides, and no
-  // others. So if it undoes an inner change, the blocks beyond its exit go by their own again.
-  var finder = Finder.new(), flattener = Flattener.new()
-  for head in reverse postorder {
+  // An inner fork comes first in this order, so an outer one is compared with the best that can be
+  // done without it.
+  postorder = flow.postorder(blocks)
+  var chooser = Chooser.new(blocks.size)
+  for at in postorder {
     // A replacement is about the original blocks, so it stays right whatever else is flattened.
     invariant are_right(fates, blocks, processor)
 
-    :flatten(choice) = verdicts[head] else continue
-    if fates[head] is :absorbed { continue }
-    facts.find(head, choice.exit, edit finder) catch _ { panic("it was found when it was chosen") }
-    replacement = facts.best_replacement(finder.fork, edit flattener)
-      else panic("it fitted and paid when it was chosen")
-    fates[head] = :flattened(Box.of(replacement))
-    for node in finder.fork.nodes[1..] { fates[node.block] = :absorbed }
+    settle(at, facts, edit fates, edit chooser)
+  }
+
+  // If the new code enters an absorbed block, an exit has undone the change that absorbed it, so it
+  // goes back to its own choice. Waiting until now means that no block is settled more than twice.
+  var is_entered = List.filled_by(blocks.size, at => at == 0)
+  for at in reverse postorder {
+    invariant are_right(fates, blocks, processor)
+
+    if not is_entered[at] { continue }
+    if fates[at] is :absorbed { settle(at, facts, edit fates, edit chooser) }
+    ending = if fates[at] is :flattened(replacement) { replacement.ending } else { blocks[at].exit }
+    ending.each_target(target => { is_entered[target] = true })
   }
 
   fates
+}
+
+// Sets the fates of a block and any that it absorbs, as if no fork around it were flattened.
+fn settle(at: BlockId, facts: Facts, edit fates: List<Fate>, edit chooser: Chooser) {
+  proved require are_right(fates, facts.blocks, facts.processor)
+  claim are_right(fates, facts.blocks, facts.processor)
+
+  if facts.blocks[at].exit is not :branch(_) {
+    fates[at] = :unchanged
+    return
+  }
+
+  choice = chooser.choose(facts, at, fates) catch reason {
+    fates[at] = :kept(reason)
+    return
+  }
+
+  fates[at] = :flattened(choice.replacement)
+  for node in choice.fork.nodes[1..] { fates[node.block] = :absorbed }
 }
 
 // Finds the head's fork, with this exit or whole. It may not have a call.
@@ -147,30 +173,47 @@ spec fn has_no_call(fork: Fork, blocks: [Block]) -> Bool {
 }
 
 // Flattens a fork in the order in which it was found, unless another borrows fewer registers.
-fn Facts.best_replacement(self, fork: Fork, edit flattener: Flattener) -> Replacement? {
-  proved require fork.is_in(@blocks) and has_no_call(fork, @blocks)
-  spec head = fork.nodes[0].block
-  claim if result is some(found) { found.is_right_for(head, @blocks, @processor) }
+fn Facts.best_replacement(
+  self,
+  fork: Fork,
+  to_beat: Cycles,
+  edit flattener: Flattener,
+) -> Replacement fails Reason {
+  spec head = fork.nodes.first()?.block else 0
 
-  var best: Replacement? = @replacement_for(fork, edit flattener) catch _ { none }
-  if best is some(first) and first.change.predicates_borrowed <= 1 { return best }
-  for other in order.alternatives(fork, @blocks) {
+  proved require fork.is_in(@blocks) and has_no_call(fork, @blocks)
+  claim if succeeds { result.is_right_for(head, @blocks, @processor) }
+
+  var best: Replacement? = @replacement_for(
+    fork,
+    to_beat,
+    edit flattener,
+  ) catch :too_few_predicates {
+    none
+  }
+
+  // If one order has to borrow, they all do.
+  is_fewest = best is some(first) and first.change.predicates_borrowed <= 1
+  others: List<Fork> = if is_fewest { [] } else { order.alternatives(fork, @blocks) }
+  for other in others {
     invariant if best is some(found) { found.is_right_for(head, @blocks, @processor) }
 
-    next = @replacement_for(other, edit flattener) catch _ { continue }
-    if best is some(so_far)
-        and so_far.change.predicates_borrowed <= next.change.predicates_borrowed {
-      continue
-    }
-
+    next = @replacement_for(other, to_beat, edit flattener) catch :too_few_predicates { continue }
+    count = next.change.predicates_borrowed
+    if best is some(so_far) and so_far.change.predicates_borrowed <= count { continue }
     best = next
   }
 
-  best
+  best else fail :too_few_predicates
 }
 
-// Flattens a fork, if that beats the code as written.
-fn Facts.replacement_for(self, fork: Fork, edit flattener: Flattener) -> Replacement fails Reason {
+// Flattens a fork, if it then costs less than `to_beat`, and less than it does as written.
+fn Facts.replacement_for(
+  self,
+  fork: Fork,
+  to_beat: Cycles,
+  edit flattener: Flattener,
+) -> Replacement fails Reason {
   proved require fork.is_in(@blocks) and has_no_call(fork, @blocks)
   claim if succeeds {
     result.is_right_for(fork.nodes[0].block, @blocks, @processor)
@@ -182,13 +225,14 @@ fn Facts.replacement_for(self, fork: Fork, edit flattener: Flattener) -> Replace
   free = @free_in(fork)
   flattener.flatten(fork, blocks, free) catch _ { fail :too_few_predicates }
   ending = new_ending(fork, blocks, flattener.exit_condition, runs)
+  flat = weigh(to_beat, cost.flat_cost(flattener.code, ending, @processor)).flat
   as_written = cost.estimate(fork, [], blocks, @processor) else fail :no_profile
   change = Change.new(
     head.label,
     fork.nodes.count(node => blocks[node.block].exit is :branch(_)),
     flattener.borrowed.size(),
     runs,
-    weigh(as_written, cost.flat_cost(flattener.code, ending, @processor)),
+    weigh(as_written, flat),
     fork.exit.map(target => blocks[target].label),
   )
 
