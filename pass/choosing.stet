@@ -6,7 +6,9 @@ part of planner
 data Choice { fork: Fork, replacement: Box<Replacement>, saving: Cycles }
 
 spec fn Choice.is_right_for(self, head: Int, blocks: [Block], processor: Processor) -> Bool {
-  @replacement.is_right_for(head, blocks, processor) and has_no_call(@fork, blocks)
+  @replacement.is_right_for(head, blocks, processor)
+    and @fork.is_in(blocks)
+    and has_no_call(@fork, blocks)
 }
 
 // What the forks around a branch need to know of its choice. The gain is rounded up, and is only
@@ -14,6 +16,8 @@ spec fn Choice.is_right_for(self, head: Int, blocks: [Block], processor: Process
 data Summary { join: BlockId, exit: BlockId?, flat: Cycles, gain: Cycles? }
 
 fn Choice.summary(self, facts: Facts) -> Summary {
+  proved require @fork.is_in(facts.blocks)
+
   flat = @replacement.change.costs.flat
   gain = if @fork.has_rare_side(facts.blocks, facts.limits) {
     cost.estimate(@fork, [], facts.blocks, facts.processor, :up).map(cycles => cycles - flat)

@@ -81,19 +81,51 @@ pub spec fn has_blocks_of(other: Fork, fork: Fork) -> Bool {
 
 fn reordered(fork: Fork, order: [Int], blocks: [Block]) -> Fork {
   proved require fork.is_in(blocks)
-  require order.size == fork.nodes.size and order[0] == 0
+  require order.size == fork.nodes.size and order[0] == 0 and order[1..].all(was => was > 0)
   claim result.is_in(blocks) and has_blocks_of(result, fork)
 
-  var moved = List.filled_by(order.size + 2, at => Position(at))
-  for at, was in order { moved[was] = Position(at) }
+  // The join and the exit keep their positions.
+  var moved = List.filled_by(order.size + 2, at => Position(if at < order.size { 0 } else { at }))
+  for at, was in order {
+    invariant is_inverse(moved, order)
+
+    moved[..order.size][was] = Position(at)
+  }
 
   var nodes = List<Node>()
   for at, was in order {
+    invariant nodes.size == at and every done in 0..at {
+      0 <= order[done] < order.size and is_moved(nodes[done], done, fork.nodes[order[done]], moved)
+    }
+
     node = fork.nodes[was]
     (if_true, if_false) = (moved[node.if_true], moved[node.if_false])
     if min(if_true, if_false) <= at { panic("a node comes before those that it leads to") }
     nodes.push(Node { block: node.block, if_true, if_false })
   }
 
-  Fork { nodes, join: fork.join, exit: fork.exit }
+  other = Fork { nodes, join: fork.join, exit: fork.exit }
+  prove every at in 0..order.size { other.has_true_links(blocks, at) } by {
+    prove fork.has_true_links(blocks, order[at])
+  }
+
+  other
+}
+
+// Each node that has been given a new position, other than 0, is there in the order.
+spec fn is_inverse(moved: [Position], order: [Int]) -> Bool {
+  moved.size == order.size + 2 and every was in 0..moved.size {
+    if was < order.size {
+      moved[was] == 0 or order.get(moved[was]) == was
+    } else {
+      moved[was] == was
+    }
+  }
+}
+
+spec fn is_moved(new: Node, at: Int, was: Node, moved: [Position]) -> Bool {
+  new.block == was.block
+    and moved.get(was.if_true) == new.if_true
+    and moved.get(was.if_false) == new.if_false
+    and at < min(new.if_true, new.if_false)
 }

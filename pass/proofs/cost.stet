@@ -66,5 +66,9 @@ proof fn adding_a_node(
   }
 
   unfold is_bound(ahead[b], rounding, fork, inner, blocks, processor, b)
+  unfold is_bound(ahead[a], rounding, fork, inner, blocks, processor, a)
+  scaling(rounding, ahead[a].units * million * unit, from_a, rate)
+  scaling(rounding, ahead[b].units * million * unit, from_b, million - rate)
   scaling(rounding, cycles.units * million, average, million * unit)
+  prove rounding.allows(cycles.units * million * unit, here) by { cases rounding }
 }
