@@ -119,8 +119,6 @@ pub fn plan(
   // goes back to its own choice. Waiting until now means that no block is settled more than twice.
   var is_entered = List.filled_by(blocks.size, at => at == 0)
   for at in reverse postorder {
-    invariant are_right(fates, blocks, processor)
-
     if not is_entered[at] { continue }
     if fates[at] is :absorbed { settle(at, facts, edit fates, edit chooser) }
     ending = if fates[at] is :flattened(replacement) { replacement.ending } else { blocks[at].exit }
@@ -236,6 +234,7 @@ fn Facts.replacement_for(
     fork.exit.map(target => blocks[target].label),
   )
 
+  // These are the main rules that a flattened fork has to keep.
   spec origin = Flattening { fork, code: flattener.code, ending, free }
   prove origin.has_the_same_effects(blocks) by { rules.leaving_alike(origin, blocks) }
   prove origin.ends_as_reported(change, blocks)

@@ -183,7 +183,6 @@ proof fn leaping_once(
     a = start.run(flat.code)
     end = walk.walk(flat.fork, original, start, flat.fork.nodes.size)
     (b, next) = (end.trace, flat.fork.block_at(end.position))
-    unfold flat.keeps_the_rules(replacement.change, original, processor)
     meaning.runs_in_turn(place.trace, original[at].body, flat.code)
     walk.follows_the_blocks(flat.fork, original, place.trace, flat.fork.nodes.size)
     prove leap(place, original, fates) == Place { trace: a, block: next }

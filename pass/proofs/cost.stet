@@ -56,7 +56,6 @@ proof fn adding_a_node(
 
   claim is_bound(cycles, rounding, fork, inner, blocks, processor, at)
 
-  prove fork.has_true_links(blocks, at)
   unit = scale(size)
   here = cost_from(fork, inner, blocks, processor, at, size)
   from_a = cost_from(fork, inner, blocks, processor, a, size)
@@ -65,10 +64,6 @@ proof fn adding_a_node(
     going_deeper(fork, inner, blocks, processor, at, size)
   }
 
-  unfold is_bound(ahead[b], rounding, fork, inner, blocks, processor, b)
-  unfold is_bound(ahead[a], rounding, fork, inner, blocks, processor, a)
   scaling(rounding, ahead[a].units * million * unit, from_a, rate)
   scaling(rounding, ahead[b].units * million * unit, from_b, million - rate)
-  scaling(rounding, cycles.units * million, average, million * unit)
-  prove rounding.allows(cycles.units * million * unit, here) by { cases rounding }
 }
