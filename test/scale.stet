@@ -18,6 +18,7 @@ table Shape  | piece_size: Int | change_count: Int {
   deep_exits | 1               | 31_250
   rivals     | 2               | 0
   endings    | 2               | 31_250
+  undone     | 2               | 500_000
   cases      | 2               | 31_250
   long_cases | 2               | 15_625
 }
@@ -73,6 +74,10 @@ fn piece(shape: Shape, n: Int) -> Text {
       }
     }
 
+    // Each piece's exit undoes a change that had absorbed the next piece.
+    :undone => "s{n}:\np0 = r0 < r1\nbranch p0 to a{n} else end {profile}\n"
+      + "a{n}:\np0 = r1 < r2\nbranch p0 to {next} else end runs 500 taken 2% missed 50%\n"
+
     // `else if` chains whose cases are all rare. Each could be the exit, and many of those pay.
     :cases => rare_case(n, 16, "taken 5% missed 5%")
     :long_cases => rare_case(n, 32, "taken 1% missed 8%")
@@ -85,7 +90,11 @@ fn rare_case(n: Int, test_count: Int, rates: Str) -> Text {
 }
 
 fn limits_for(shape: Shape) -> Limits {
-  if shape is :long_cases { Limits { max_blocks: 63 } } else { Limits {} }
+  match shape {
+    :undone => Limits { max_blocks: 2 }
+    :long_cases => Limits { max_blocks: 63 }
+    else => Limits {}
+  }
 }
 
 fn main() -> u8 {
