@@ -49,17 +49,23 @@ fn Chooser.choose(edit self, facts: Facts, head: BlockId, fates: [Fate]) -> Choi
 
   var best: Choice? = none, obstacle: Reason? = none
   {
-    best = @consider(facts, head, none, 0, fates)
+    if_kept = @survey(facts, head, none, fates)
+    best = facts.choice_for(@finder.fork, if_kept, 0, edit @flattener)
   } catch reason {
     if reason is :has_call or @finder.possible_exits.is_empty() { fail reason }
     obstacle = reason
   }
 
-  // The earlier choice wins a tie.
-  for exit in @finder.possible_exits.sorted() {
+  for prospect in @prospects(facts, head, best?.saving else 0, fates) {
     invariant if best is some(found) { found.is_right_for(head, facts.blocks, facts.processor) }
 
-    best = @consider(facts, head, exit, best?.saving else 0, fates) catch _ { continue }
+    // On a tie, whole wins, and then the exit that comes first.
+    wins_a_tie = best?.fork.exit is some(rival) and prospect.fork.exit is some(own) and own < rival
+    to_exceed = (best?.saving else 0) - Cycles.units(Int(wins_a_tie))
+    if prospect.most_saving <= to_exceed { continue }
+    best = facts.choice_for(prospect.fork, prospect.if_kept, to_exceed, edit @flattener) catch _ {
+      continue
+    }
   }
 
   choice = best else fail (obstacle else panic("the whole fork is flattened, or there's a reason"))
@@ -67,16 +73,40 @@ fn Chooser.choose(edit self, facts: Facts, head: BlockId, fates: [Fate]) -> Choi
   choice
 }
 
-// Tries the head's fork with this exit, or whole. It has to save more than `best_saving`.
-fn Chooser.consider(
+// A fork with an exit, and a limit on what it could save.
+data Prospect { fork: Fork, if_kept: Cycles, most_saving: Cycles }
+
+// Returns the exits that might save more than `to_exceed`, the most promising first. A fork can
+// have dozens, and in this order, few of them have to be flattened.
+fn Chooser.prospects(
   edit self,
   facts: Facts,
   head: BlockId,
-  exit: BlockId?,
-  best_saving: Cycles,
+  to_exceed: Cycles,
   fates: [Fate],
-) -> Choice fails Reason {
-  claim if succeeds { result.is_right_for(head, facts.blocks, facts.processor) }
+) -> List<Prospect> {
+  claim every prospect in result { is_found(prospect.fork, head, facts.blocks) }
+
+  var found = List<Prospect>()
+  for exit in @finder.possible_exits.sorted() {
+    invariant every prospect in found { is_found(prospect.fork, head, facts.blocks) }
+
+    if_kept = @survey(facts, head, exit, fates) catch _ { continue }
+    fork = @finder.fork
+    var most_saving = if_kept - facts.least_code_cost(fork)
+    if most_saving > to_exceed { most_saving -= facts.least_penalty(fork) }
+    if most_saving > to_exceed { found.push(Prospect { fork, if_kept, most_saving }) }
+  }
+
+  found.sort_by(prospect => -prospect.most_saving.units)
+  found
+}
+
+// Finds the head's fork with this exit, or whole. Returns its cost as written, less the gains of
+// the inner changes that it would replace or undo.
+fn Chooser.survey(edit self, facts: Facts, head: BlockId, exit: BlockId?, fates: [Fate]) -> Cycles
+    fails Reason {
+  claim if succeeds { is_found(@finder.fork, head, facts.blocks) }
 
   blocks = facts.blocks
   facts.find(head, exit, edit @finder)
@@ -90,28 +120,39 @@ fn Chooser.consider(
     }
   }
 
-  if_kept = cost.estimate(fork, inner_forks(fork, @summaries), blocks, facts.processor)
-    else fail :no_profile
-  to_beat = if_kept - best_saving
+  cost.estimate(fork, inner_forks(fork, @summaries), blocks, facts.processor) else fail :no_profile
+}
 
-  // A large fork can have many exits, and this is a quick way to see that most of them lose.
-  if exit is not none { _ = weigh(to_beat, facts.least_cost_with_exit(fork)) }
+// Flattens a fork, if that saves more than `to_exceed`.
+fn Facts.choice_for(
+  self,
+  fork: Fork,
+  if_kept: Cycles,
+  to_exceed: Cycles,
+  edit flattener: Flattener,
+) -> Choice fails Reason {
+  proved require fork.is_in(@blocks) and has_no_call(fork, @blocks)
+  claim if succeeds {
+    result.is_right_for(fork.nodes[0].block, @blocks, @processor)
+  }
 
-  replacement = facts.best_replacement(fork, to_beat, edit @flattener)
+  replacement = @best_replacement(fork, if_kept - to_exceed, edit flattener)
   saving = if_kept - replacement.change.costs.flat
   Choice { fork, replacement: Box.of(replacement), saving }
 }
 
-// Returns a cost that the flat code can't be below, without making that code.
-fn Facts.least_cost_with_exit(self, fork: Fork) -> Cycles {
+// Returns a cost that the flat code and its branch to the exit can't be below, without making them.
+fn Facts.least_code_cost(self, fork: Fork) -> Cycles {
   proved require fork.is_in(@blocks)
 
   shared = sharing.shared_ending(fork, @blocks)
   var total: Cycles = @processor.branch + cost.straight_cost(shared, @processor)
-  var logic_count = 0, written = predicate_set.empty(), is_after_a_branch = [false; 66]
+  var logic_count = guard_changes(shared)
+  var written = predicate_set.empty(), is_after_a_branch = [false; 66]
   for at in 1..fork.nodes.size {
     node = fork.nodes[at]
     body = sharing.own_body(fork, @blocks, at, shared)
+    logic_count += guard_changes(body)
     for instruction in body {
       total += @processor.cost_of(instruction.operation)
       written = written.union(predicate_set.written_by(instruction))
@@ -131,6 +172,42 @@ fn Facts.least_cost_with_exit(self, fork: Fork) -> Cycles {
   :branch(opening) = @blocks[fork.nodes[0].block].exit else panic("a fork opens with a branch")
   logic_count += Int(written.has(opening.condition.predicate))
   total + @processor.simple * logic_count
+}
+
+// Counts the instructions whose own guard isn't the last one before them. Each takes logic.
+fn guard_changes(body: [Instruction]) -> Int {
+  var count = 0, last: Condition? = none
+  for instruction in body {
+    if instruction.guard is none or instruction.guard == last { continue }
+    last = instruction.guard
+    count += 1
+  }
+
+  count
+}
+
+// Returns a cost that the wrong guesses of the branch to the exit can't be below.
+fn Facts.least_penalty(self, fork: Fork) -> Cycles {
+  // The penalty, times how often each node is reached.
+  var weights = [Cycles(0); 66], missed: Cycles = 0
+  weights[0] = @processor.penalty
+  for at, node in fork.nodes {
+    :branch(branch) = @blocks[node.block].exit else {
+      weights[node.if_true] += weights[at]
+      continue
+    }
+
+    profile = branch.profile else panic("every branch has a profile")
+    weights[node.if_true] += portion(weights[at], profile.taken)
+    weights[node.if_false] += portion(weights[at], 1 - profile.taken)
+    if fork.leads_to_exit(at) { missed += portion(weights[at], profile.missed) }
+  }
+
+  min(max(missed, weights[fork.exit_position()]), @processor.penalty)
+}
+
+fn portion(cycles: Cycles, rate: Rate) -> Cycles {
+  cycles.mul(rate, :floor) else panic("a rate is at most 1")
 }
 
 // Returns each node's part in the changes that would be made inside the fork, if it were kept.

@@ -3,7 +3,7 @@
 
 part choosing
 
-import ../code { Block, BlockId, Branch, Condition, Exit, Instruction, Predicate }
+import ../code { Block, BlockId, Branch, Condition, Exit, Instruction, Predicate, Rate }
 import ../meaning { are_dead }
 import ../processor { Cycles, Processor }
 import ../report { Change, Costs, Reason }
@@ -149,10 +149,7 @@ fn settle(at: BlockId, facts: Facts, edit fates: List<Fate>, edit chooser: Choos
 
 // Finds the head's fork, with this exit or whole. It may not have a call.
 fn Facts.find(self, head: BlockId, exit: BlockId?, edit finder: Finder) fails Reason {
-  claim if succeeds {
-    fork = finder.fork
-    fork.is_in(@blocks) and fork.nodes[0].block == head and has_no_call(fork, @blocks)
-  }
+  claim if succeeds { is_found(finder.fork, head, @blocks) }
 
   finder.find(@blocks, @flow, head, @limits, exit) catch obstacle {
     fail match obstacle {
@@ -162,6 +159,10 @@ fn Facts.find(self, head: BlockId, exit: BlockId?, edit finder: Finder) fails Re
   }
 
   if finder.fork.has_instruction(@blocks, each => each.operation is :call(_)) { fail :has_call }
+}
+
+spec fn is_found(fork: Fork, head: BlockId, blocks: [Block]) -> Bool {
+  fork.is_in(blocks) and fork.nodes[0].block == head and has_no_call(fork, blocks)
 }
 
 spec fn has_no_call(fork: Fork, blocks: [Block]) -> Bool {

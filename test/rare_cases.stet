@@ -5,9 +5,19 @@ import ../assembly
 import ../code { Function }
 import ../ifconvert { Limits }
 
-// Returns 6,400 blocks, in chains of this many tests.
-fn chains(test_count: Int, side: Str, is_turned: Bool) -> Function {
-  (taken, missed) = if test_count <= 16 { (5, 5) } else { (1, 8) }
+// The rates are percentages.
+data Chain { test_count: Int, taken: Int, missed: Int }
+
+const samples = [
+  Chain { test_count: 16, taken: 5, missed: 5 },
+  Chain { test_count: 16, taken: 5, missed: 40 },
+  Chain { test_count: 32, taken: 1, missed: 8 },
+  Chain { test_count: 32, taken: 1, missed: 40 },
+]
+
+// Returns 6,400 blocks of such chains.
+fn chains(chain: Chain, side: Str, is_turned: Bool) -> Function {
+  Chain { test_count, taken, missed } = chain
   var text = ""
   for n in 0..3200 {
     ways: Text = if is_turned {
@@ -31,8 +41,9 @@ fn time(function: Function, limits: Limits) -> Int {
 
 // Flattening a chain again for each of its exits would take about as many times longer as it has
 // tests. The tries take turns, and their medians count, since a busy machine can slow any of them.
-fn is_quick(test_count: Int, side: Str, is_turned: Bool) -> Bool {
-  function = chains(test_count, side, is_turned)
+fn is_quick(chain: Chain, side: Str, is_turned: Bool) -> Bool {
+  test_count = chain.test_count
+  function = chains(chain, side, is_turned)
   limits = Limits { max_blocks: min(2 * test_count, 63) }
   var with_exits = List<Int>(), without = List<Int>()
   for _ in 0..7 {
@@ -42,17 +53,15 @@ fn is_quick(test_count: Int, side: Str, is_turned: Bool) -> Bool {
 
   ratio = F64(with_exits.sorted()[3]) / F64(without.sorted()[3])
   way = if is_turned { "last" } else { "first" }
-  Console.print("{test_count} tests, `{side}` {way}: {ratio.to_fixed(1)} times as long with exits")
+  Console.print("{chain}, `{side}` {way}: {ratio.to_fixed(1)} times as long with exits")
   ratio < 0.75 * F64(test_count)
 }
 
 fn main() -> u8 {
   var slow_count = 0
-  for test_count in [16, 32] {
+  for chain in samples {
     for side in ["r2 = 1", "r2 = r2 * 3", "(p1) r2 = 1"] {
-      for is_turned in [false, true] {
-        slow_count += Int(not is_quick(test_count, side, is_turned))
-      }
+      for is_turned in [false, true] { slow_count += Int(not is_quick(chain, side, is_turned)) }
     }
   }
 
