@@ -1,11 +1,7 @@
 # Notes
 
 ## Open questions about the spec
-1. Should a fork that has an exit share its ending? The ticket says that a shared ending needs no
-   guard, since each side would have run it. A run that leaves by the exit wouldn't have, so rules
-   1, 2 and 6 below forbid that. For now, such a fork has its ending once, with a guard that's off
-   when it leaves by the exit. The ending could go unguarded in a new block after the branch, but
-   that branch would then no longer lead to the join.
+None.
 
 ## Rules that must always hold
 1. My instructions take effect under exactly the conditions they did before, and in the same order.
@@ -86,8 +82,8 @@
 - An outer fork is flattened only if that beats flattening just the forks inside it, which may have
   exits of their own. Those are taken as often as the old rates say, with no rounding up. The outer
   fork is then one change, whose gain is measured against the original code.
-- So an exit has to save more than the inner changes that it replaces or undoes. Each counts with its
-  whole gain, weighed by how often the outer fork's rates reach it, and a tie keeps them. Forks
+- So an exit has to save more than the inner changes that it replaces or undoes. Each counts with
+  its whole gain, weighed by how often the outer fork's rates reach it, and a tie keeps them. Forks
   beyond the exit count for nothing on the exit's side. An undone gain is rounded up, by less than
   two millionths of a cycle for each of its branches.
 - Of a fork's choices, whole or with one exit or another, the one that saves the most beyond its

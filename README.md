@@ -59,14 +59,23 @@ with `stet build demo/main.stet -o tmp/demo`, and run `tmp/demo`.
 | report | `Change`, with its `exit`, `gain()` and `total_gain()`, and `Kept`, with its `reason` |
 | simulator | `run` and `Run.go_on`, which count cycles, and `Run.annotate`, which fills in the rates |
 
-The pass takes linear time. On one core, a function of a million blocks takes 0.1 to 0.3 seconds, or
-about 1.4 if all its forks are nested 32 deep. Deep nests with rare ways take up to three times
-that.
+The pass takes linear time. On one core, test/scale.stet's functions of a million blocks take about:
+
+| Shape | Seconds |
+|-|-|
+| Small forks | 0.2 to 1 |
+| Forks nested 32 deep | 1.7, or 3 with a rare way out |
+| `else if` chains of 16 tests, whose cases are all rare | 3.5 |
+| The same with 32 tests, and `max_blocks: 63` | 12 |
+
+Such chains are slow because each case could be the exit of each fork around it. With other rates or
+sides, or written the other way round, they took up to twice those times, and up to four times if
+registers also ran out. `Limits { rare_below: 0 }` skips that work.
 
 ## Measuring rates
 `simulator.run` calls a function once. **A fresh run guesses that no branch is taken,** and learns
-from there, so a branch that's taken in a single call looks as if it's always missed. To measure many
-calls, go on from the first:
+from there, so a branch that's taken in a single call looks as if it's always missed. To measure
+many calls, go on from the first:
 ```stet
 import local/ifconvert/code { Function }
 import local/ifconvert/processor { Processor }
@@ -164,7 +173,8 @@ at the top of `convert`, and pass/rules.stet defines their words.
   were together, or as it's taken if that's more, and at most 100%. Each rate is the exact one,
   rounded up to four places of a percent.
 - **A fork is flattened only if its expected cost falls,** and all of its branches have rates. Each
-  block of the result is either as it was, or is a reported change.
+  block of the result is either as it was, or is a reported change. Each reported change is in the
+  result, so none that was undone is reported.
 - **A change's flat cost is that of the code that you get:** the instructions that were put in, and
   any new branch at the rate written on it, rounded up to a millionth of a cycle.
 - **A gain is never more than your rates imply,** taking the branches to be independent. The total
@@ -179,8 +189,8 @@ at the top of `convert`, and pass/rules.stet defines their words.
   the processor lacks.
 
 `simulator.run` and `Run.go_on` are also proved never to panic. A call that goes wrong fails with a
-`Fault`, `StillRunning` or `TooManyCycles`. `go_on` is proved to refuse a different number of blocks,
-and to leave the measurements and the guesses alone whenever it fails.
+`Fault`, `StillRunning` or `TooManyCycles`. `go_on` is proved to refuse a different number of
+blocks, and to leave the measurements and the guesses alone whenever it fails.
 
 Where those proofs stop:
 - They assume that the routines you call don't use your predicate registers, and that your caller
@@ -197,7 +207,7 @@ Where those proofs stop:
   ones, and on a million blocks. It checks these on every call, and would panic if one were false:
   - A fork's sides are entered only from inside it. None is the first block, and none always runs.
   - Each new guard is set before it's used. So is an exit's condition, in a borrowed register.
-  - Flattening its inner forks never raises a fork's estimate.
+  - When a fork's sides are put in another order, each still comes before those that it leads to.
 - A pass that flattened nothing would meet them all.
 
 Only tested:
@@ -213,7 +223,11 @@ Only tested:
   version that tries every block, in exact arithmetic. So are the inner changes that an exit undoes,
   and what becomes of the forks beyond it.
 - **An outer fork is flattened only if that beats its inner ones.** The cost that it has to beat is
-  proved never to be too high, given the inner forks that were found. Finding them is only tested.
+  proved never to be too high, given the inner changes that were found and the gain of any that's
+  undone. That gain comes from a cost that's proved never to be too low. Finding those changes is
+  only tested.
+- **A branch whose fork is within the size limits and has a call stays,** whatever its profile, even
+  if a fork around it could take an exit to the call.
 - An estimate is too low by no more than some millionths of a cycle.
 - **A shared ending is there only once,** and takes no logic or borrowed register unless the fork
   has an exit. The costs and the choices agree with a plain version that cuts out the copies first.
