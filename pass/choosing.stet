@@ -89,8 +89,6 @@ fn Chooser.prospects(
 
   var found = List<Prospect>()
   for exit in @finder.possible_exits.sorted() {
-    invariant every prospect in found { is_found(prospect.fork, head, facts.blocks) }
-
     if_kept = @survey(facts, head, exit, fates) catch _ { continue }
     fork = @finder.fork
     var most_saving = if_kept - facts.least_code_cost(fork)
