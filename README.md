@@ -57,9 +57,10 @@ with `stet build demo/main.stet -o tmp/demo`, and run `tmp/demo`.
 | assembly | `parse` and `format` |
 | processor | The costs of instructions and wrong guesses, and the predicate registers to use |
 | report | `Change`, with its `exit`, `gain()` and `total_gain()`, and `Kept`, with its `reason` |
-| simulator | `run` and `Run.go_on`, which count cycles, and `Run.annotate`, which fills in the rates |
+| simulator | `run` and `Run.go_on` to count cycles, and `Run.annotate` to fill in the rates |
 
-The pass takes linear time. On one core, test/scale.stet's functions of a million blocks take about:
+The pass takes linear time. On one core, a function of a million blocks takes about this long, as
+measured by test/scale.stet and slow/full_chains.stet after `stet build`:
 
 | Shape | Seconds |
 |-|-|
@@ -173,8 +174,8 @@ at the top of `convert`, and pass/rules.stet defines their words.
   were together, or as it's taken if that's more, and at most 100%. Each rate is the exact one,
   rounded up to four places of a percent.
 - **A fork is flattened only if its expected cost falls,** and all of its branches have rates. Each
-  block of the result is either as it was, or is a reported change. Each reported change is in the
-  result, so none that was undone is reported.
+  block of the result is either as it was, or is a reported change. Each reported change is in
+  the result, so none that was undone is reported.
 - **A change's flat cost is that of the code that you get:** the instructions that were put in, and
   any new branch at the rate written on it, rounded up to a millionth of a cycle.
 - **A gain is never more than your rates imply,** taking the branches to be independent. The total

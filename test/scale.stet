@@ -19,8 +19,6 @@ table Shape  | piece_size: Int | change_count: Int {
   rivals     | 2               | 0
   endings    | 2               | 31_250
   undone     | 2               | 500_000
-  cases      | 2               | 31_250
-  long_cases | 2               | 15_625
 }
 
 // Returns the blocks of one piece, which starts at s{n} and goes on to s{n + 1}.
@@ -77,24 +75,11 @@ fn piece(shape: Shape, n: Int) -> Text {
     // Each piece's exit undoes a change that had absorbed the next piece.
     :undone => "s{n}:\np0 = r0 < r1\nbranch p0 to a{n} else end {profile}\n"
       + "a{n}:\np0 = r1 < r2\nbranch p0 to {next} else end runs 500 taken 2% missed 50%\n"
-
-    // `else if` chains whose cases are all rare. Each could be the exit, and many of those pay.
-    :cases => rare_case(n, 16, "taken 5% missed 5%")
-    :long_cases => rare_case(n, 32, "taken 1% missed 8%")
   }
-}
-
-fn rare_case(n: Int, test_count: Int, rates: Str) -> Text {
-  "s{n}:\np0 = r0 < r1\nbranch p0 to a{n} else s{n + 1} runs 1000 {rates}\n"
-    + "a{n}:\nr2 = {n}\njump s{(n + 1).round_up(test_count)}\n"
 }
 
 fn limits_for(shape: Shape) -> Limits {
-  match shape {
-    :undone => Limits { max_blocks: 2 }
-    :long_cases => Limits { max_blocks: 63 }
-    else => Limits {}
-  }
+  if shape is :undone { Limits { max_blocks: 2 } } else { Limits {} }
 }
 
 fn main() -> u8 {
