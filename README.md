@@ -66,11 +66,11 @@ measured by test/scale.stet and slow/full_chains.stet after `stet build`:
 |-|-|
 | Small forks | 0.2 to 1 |
 | Forks nested 32 deep | 1.7, or 3 with a rare way out |
-| `else if` chains of 16 tests, whose cases are all rare | 3.5 |
-| The same with 32 tests, and `max_blocks: 63` | 12 |
+| `else if` chains of 16 tests, whose cases are all rare | 3 to 5.5 |
+| The same with 32 tests, and `max_blocks: 63` | 12 to 18 |
 
 Such chains are slow because each case could be the exit of each fork around it. With other rates or
-sides, or written the other way round, they took up to twice those times, and up to four times if
+sides, or written the other way round, they took up to 6 and 25 seconds, and twice that if
 registers also ran out. `Limits { rare_below: 0 }` skips that work.
 
 ## Measuring rates
