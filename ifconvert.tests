@@ -1,10 +1,8 @@
-import ./pass/helpers { parse }
+import ./pass/helpers { no_exits, parse }
 import ./report { Costs, Reason }
 
 // A fork that the processor guesses wrongly half the time.
 const coin = "runs 1000 taken 50% missed 50%"
-
-const no_exits = Limits { rare_below: 0 }
 
 // Returns why each branch was kept.
 fn reasons(

@@ -1,10 +1,37 @@
+// Helpers that the tests of several modules use.
+
 import ../assembly
 import ../code { Block, BlockId, Function, Predicate }
+import ../ifconvert { convert }
+import ../processor { Processor }
 import ./flow { Flow }
 import ./fork { Finder, Fork, Limits }
 
+pub const no_exits = Limits { rare_below: 0 }
+
 // Reads a function that's written on few lines, with a comma in place of each line break.
 pub fn parse(text: Str) -> Function { assembly.parse(text.replace(",", "\n").replace(":", ":\n")) }
+
+// Converts such a function. Returns the text of each change, followed by its new branch's targets
+// and rates if it has one, and then the text of each branch that was kept.
+pub fn outcome(
+  text: Str,
+  processor: Processor = Processor {},
+  limits: Limits = Limits {},
+) -> List<Text> {
+  conversion = convert(parse(text), processor, limits)
+  lines = assembly.format(conversion.function).lines().map(line => Text(line))
+  var found = List<Text>()
+  for change in conversion.changes {
+    found.push("{change}")
+    if change.exit is none { continue }
+    start = lines.find("{change.label}:") else panic("a fork's head stays")
+    branch = lines[start..].first_where(line => line.contains("branch")) else panic("it branches")
+    found.push(branch.cut_text(" to ").1 else panic("a branch has a target"))
+  }
+
+  found + conversion.kept.map(kept => "{kept}")
+}
 
 // Returns the fork that a block opens, whole or with this exit.
 pub fn fork_at(function: Function, head: BlockId = 0, exit: BlockId? = none) -> Fork {

@@ -1,10 +1,11 @@
-// Compares the pass's choices and estimates with a plain version, which follows every path.
+// Compares the pass's choices and estimates with a plain version, which follows every path. The
+// choices here are only among whole forks, and exits.tests has those with exits.
 
 import random { Rng }
 import ../code { Block, BlockId, Condition, Function, Instruction, Predicate }
 import ../ifconvert { Limits, convert }
 import ../pass/flatten { Flattener }
-import ../pass/helpers { fork_at, may_read }
+import ../pass/helpers { fork_at, may_read, no_exits }
 import ../pass/order
 import ../pass/predicate_set
 import ../pass/samples
@@ -21,9 +22,6 @@ pub const pricey = Processor {
   branch: 0.5,
   penalty: 17,
 }
-
-// The choices here are only among whole forks. exits.tests has those with exits.
-const no_exits = Limits { rare_below: 0 }
 
 fn plain_cost(body: [Instruction]) -> F64 {
   var total = 0.0

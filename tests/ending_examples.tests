@@ -1,7 +1,7 @@
 // Worked examples of forks whose sides share an ending.
 
 import ../ifconvert { Limits, convert }
-import ../pass/helpers { parse }
+import ../pass/helpers { outcome, parse }
 import ../processor { Processor }
 import ../simulator { State }
 
@@ -14,16 +14,6 @@ fn source(a: Str = "r4 = r2 + r3, {ending}", b: Str = "r4 = r2 - r3, {ending}") 
     b: {b}, jump next
     next: return
     """
-}
-
-// Returns the text of each change, and then of each branch that was kept.
-fn outcome(
-  text: Str,
-  processor: Processor = Processor {},
-  limits: Limits = Limits {},
-) -> List<Text> {
-  conversion = convert(parse(text), processor, limits)
-  conversion.changes.map(change => "{change}") + conversion.kept.map(kept => "{kept}")
 }
 
 fn removed(costs: Str, saving: Int) -> List<Text> {
@@ -157,6 +147,7 @@ test "a fork with an exit has its ending once, guarded by the opposite of the ex
   expect_flat_with_exit(with_exit(), "(!p2) r5 = r2 / r4, (!p2) store r5 at r6")
   expect outcome(with_exit()) == [
     "top: removed 2 branches, added an exit to out, from 31.95 to 26.16 cycles, saving 5790 in all",
+    "out else next runs 1000 taken 1% missed 1%",
   ]
 }
 

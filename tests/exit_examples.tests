@@ -2,8 +2,9 @@
 
 import ../assembly
 import ../ifconvert { Limits, convert }
-import ../pass/helpers { parse }
+import ../pass/helpers { outcome, parse }
 import ../processor { Processor }
+import ../report { Kept, Reason }
 
 const source = """
   top: p0 = r1 == 0, branch p0 to a else b runs 1000 taken 50% missed 50%
@@ -12,27 +13,6 @@ const source = """
   next: store r4 at r5, return
   out: return
   """
-
-// Returns the text of each change, followed by its new branch if it has one, and then the label and
-// the reason of each branch that was kept.
-fn outcome(
-  text: Str,
-  processor: Processor = Processor {},
-  limits: Limits = Limits {},
-) -> List<Text> {
-  conversion = convert(parse(text), processor, limits)
-  lines = assembly.format(conversion.function).lines().map(line => Text(line))
-  var found = List<Text>()
-  for change in conversion.changes {
-    found.push("{change}")
-    if change.exit is none { continue }
-    start = lines.find("{change.label}:") else panic("a fork's head stays")
-    branch = lines[start..].first_where(line => line.contains("branch")) else panic("it branches")
-    found.push(branch.cut_text(" to ").1 else panic("a branch has a target"))
-  }
-
-  found + conversion.kept.map(kept => "{kept.label} {kept.reason}")
-}
 
 fn exit_to_out(costs: Str, saving: Int, rates: Str) -> List<Text> {
   [
@@ -43,7 +23,9 @@ fn exit_to_out(costs: Str, saving: Int, rates: Str) -> List<Text> {
 
 fn usual() -> List<Text> { exit_to_out("11.16 to 5.16", 6000, "taken 1% missed 1%") }
 
-fn both_kept(reason: Str) -> List<Text> { ["top {reason}", "a {reason}"] }
+fn kept(label: Str, reason: Reason) -> Text { "{Kept { label, reason }}" }
+
+fn both_kept(reason: Reason) -> List<Text> { [kept("top", reason), kept("a", reason)] }
 
 fn with_rates(rates: Str) -> Text { source.replace("taken 2% missed 2%", rates) }
 
@@ -73,10 +55,10 @@ test "a way is rare below 10%, or the caller's own limit" {
     == exit_to_out("11.80 to 5.80", 6000, "taken 4.5% missed 5%")
 
   text = with_rates("taken 10% missed 10%")
-  expect outcome(text) == both_kept("no_join")
+  expect outcome(text) == both_kept(:no_join)
   expect outcome(text, limits: Limits { rare_below: 0.11 })
     == exit_to_out("11.80 to 5.80", 6000, "taken 5% missed 5%")
-  expect outcome(source, limits: Limits { rare_below: 0 }) == both_kept("no_join")
+  expect outcome(source, limits: Limits { rare_below: 0 }) == both_kept(:no_join)
 }
 
 test "the new branch's wrong guesses count toward the flat cost, and a tie keeps the branches" {
@@ -84,7 +66,7 @@ test "the new branch's wrong guesses count toward the flat cost, and a tie keeps
     == exit_to_out("11.00 to 5.16", 5840, "taken 1% missed 1%")
   expect outcome(with_rates("taken 2% missed 6%"))
     == exit_to_out("11.48 to 5.48", 6000, "taken 1% missed 3%")
-  expect outcome(source.replace("missed 50%", "missed 12.5%")) == both_kept("no_join")
+  expect outcome(source.replace("missed 50%", "missed 12.5%")) == both_kept(:no_join)
   expect outcome(source.replace("missed 50%", "missed 12.5001%"))
     == exit_to_out("5.16 to 5.16", 0, "taken 1% missed 1%")
 }
@@ -100,12 +82,13 @@ test "a rare path that rejoins is left out only if that saves more" {
 
 test "a call may follow the exit, but a branch that's kept for a call gets none" {
   expect outcome(with_out("call f1, return")) == usual()
-  expect outcome(with_out("call f1, jump next")) == both_kept("has_call")
+  expect outcome(with_out("call f1, jump next")) == both_kept(:has_call)
 }
 
 test "a branch that's kept for a call isn't removed by a fork that's too large to see the call" {
   text = with_out("call f1, jump next")
-  expect outcome(text, limits: Limits { max_instructions: 3 }) == ["top too_large", "a has_call"]
+  expect outcome(text, limits: Limits { max_instructions: 3 })
+    == [kept("top", :too_large), kept("a", :has_call)]
 }
 
 fn with_a_call_after(count: Size) -> Text {
@@ -120,7 +103,7 @@ fn with_a_call_after(count: Size) -> Text {
 
 test "a branch with a call stays even if it never ran, unless its fork is over the size limits" {
   text = with_a_call_after(63)
-  expect outcome(text) == ["top too_large", "a never_runs"]
+  expect outcome(text) == [kept("top", :too_large), kept("a", :never_runs)]
   expect convert(parse(text)).function == parse(text)
   expect outcome(with_a_call_after(64)) == [
     "top: removed 2 branches, added an exit to slow, from 10.50 to 4.00 cycles, saving 6500 in all",
@@ -130,7 +113,7 @@ test "a branch with a call stays even if it never ran, unless its fork is over t
 
 test "a register that the rare path needs isn't borrowed" {
   text = with_out("(p2) r4 = 0, return")
-  expect outcome(text, Processor { predicate_count: 3 }) == both_kept("no_join")
+  expect outcome(text, Processor { predicate_count: 3 }) == both_kept(:no_join)
 
   four = Processor { predicate_count: 4 }
   expect outcome(text, four) == usual()
@@ -147,7 +130,8 @@ test "several rare ways may share the exit, but there's only one" {
     "out else next runs 1000 taken 3% missed 3%",
   ]
 
-  expect outcome("{text}, other: return") == ["top no_join", "a no_join", "b no_join"]
+  expect outcome("{text}, other: return")
+    == [kept("top", :no_join), kept("a", :no_join), kept("b", :no_join)]
 }
 
 fn after_first(text: Str, missed: Str = "50%") -> Text {
@@ -161,7 +145,7 @@ test "an outer fork takes over its inner one's exit, if it beats flattening just
   ]
 
   // With just `top` flattened, it costs 8.08 too.
-  expect outcome(after_first(source, "25%")) == usual() + ["first no_join"]
+  expect outcome(after_first(source, "25%")) == usual() + [kept("first", :no_join)]
 }
 
 test "an inner fork that would be flattened whole still offers a way out" {

@@ -3,8 +3,7 @@
 import random { Rng }
 import ../assembly
 import ../code { Function, Profile }
-import ../ifconvert { convert }
-import ../pass/helpers { parse }
+import ../pass/helpers { outcome, parse }
 import ../processor { Cycles, Processor }
 import ../simulator { DifferentFunction, Run, State, StillRunning }
 
@@ -33,25 +32,22 @@ fn measure(edit function: Function, inputs: [Int]) -> Run {
   totals
 }
 
-fn report(function: Function) -> List<Text> {
-  conversion = convert(function)
-  conversion.changes.map(change => "{change}") + conversion.kept.map(kept => "{kept}")
-}
-
 test "a branch that goes the same way in every call is missed only once, and stays" {
   var function = parse(source)
   totals = measure(edit function, List.filled(1000, 0))
   expect (totals.branches, totals.misses, totals.cycles) == (1000, 1, 2016)
-  expect assembly.format(function).contains("runs 1000 taken 100% missed 0.1%")
-  expect report(function) == ["top: kept, since it costs 1.02 cycles, and 9.00 if flat"]
+  measured = assembly.format(function)
+  expect measured.contains("runs 1000 taken 100% missed 0.1%")
+  expect outcome(measured) == ["top: kept, since it costs 1.02 cycles, and 9.00 if flat"]
 }
 
 test "a branch that alternates from call to call is always missed, and is flattened" {
   var function = parse(source)
   totals = measure(edit function, List.filled_by(1000, at => at % 2))
   expect (totals.branches, totals.misses, totals.cycles) == (1000, 1000, 22_500)
-  expect assembly.format(function).contains("runs 1000 taken 50% missed 100%")
-  expect report(function)
+  measured = assembly.format(function)
+  expect measured.contains("runs 1000 taken 50% missed 100%")
+  expect outcome(measured)
     == ["top: removed 1 branch, from 21.50 to 9.00 cycles, saving 12500 in all"]
 }
 

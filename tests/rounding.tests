@@ -1,19 +1,16 @@
 // Compares the pass's costs with exact ones. Floats would hide an error of a millionth of a cycle,
-// which is enough to decide a tie.
+// which is enough to decide a tie. The costs of forks with exits are compared in exits.tests.
 
 import big { Integer }
 import random { Rng }
 import ../code { Block, BlockId, Function, Rate }
-import ../ifconvert { Limits, convert }
+import ../ifconvert { convert }
 import ../pass/fork { Fork }
-import ../pass/helpers { fork_at }
+import ../pass/helpers { fork_at, no_exits }
 import ../pass/samples
 import ../processor { Cost, Cycles, Processor }
 
 const million = 1_000_000
-
-// The costs of forks with exits are compared in exits.tests.
-const no_exits = Limits { rare_below: 0 }
 
 // No path in a sample has this many branches, so each of their rates divides an amount evenly.
 const depth = 16
