@@ -83,6 +83,17 @@ test "a profile has to be whole and in range" {
   }
 }
 
+fn loop_taken(rate: Str) -> Text {
+  "top:\n  branch p0 to top else end runs 3 taken {rate} missed 50%\nend:\n  return\n"
+}
+
+test "a rate has at most four places, apart from trailing zeros" {
+  expect format(parse(loop_taken("33.33330%"))) == loop_taken("33.3333%")
+
+  answer = format(parse(loop_taken("33.333333%"))) catch refusal { "{refusal}" }
+  expect answer == "line 2: expected a profile such as 'runs 1000 taken 50% missed 12.5%'"
+}
+
 test "each block needs one label and one exit" {
   expect parse("") fails code.Malformed.no_blocks
   expect parse("a:\nreturn\na:\nreturn") fails code.Malformed.repeated_label("a")

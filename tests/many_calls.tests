@@ -5,7 +5,7 @@ import ../assembly
 import ../code { Function, Profile }
 import ../pass/helpers { outcome, parse }
 import ../processor { Cycles, Processor }
-import ../simulator { DifferentFunction, Run, State, StillRunning }
+import ../simulator { DifferentFunction, Fault, Run, State, StillRunning }
 
 const source = """
   top: p0 = r1 == 0, branch p0 to next else slow
@@ -69,6 +69,30 @@ test "a call that fails or is refused leaves the measurements and the guesses as
   ) fails DifferentFunction { earlier_blocks: 3, blocks: 2 }
   expect totals == earlier
   expect "{refusal}" == "this function has 2 blocks, but the one that was run earlier had 3"
+}
+
+// It names a register that the default processor lacks, and its slow way needs memory.
+const with_a_load = """
+  top: p9 = r1 == 0, branch p9 to next else slow
+  slow: r2 = 7, r3 = load r1, jump next
+  next: return
+  """
+
+test "each call is charged by its own processor, and a fault leaves the state as far as it got" {
+  function = parse(with_a_load)
+  var state = State {}
+  var totals = simulator.run(function, edit state, Processor {})
+  expect (totals.branches, totals.misses, totals.cycles) == (1, 1, 18)
+
+  other = Processor { simple: 0.5, branch: 2 }
+  totals.go_on(function, edit state, other)
+  expect (totals.branches, totals.misses, totals.cycles) == (2, 1, 20.5)
+
+  state.registers[1] = 5
+  expect totals.go_on(function, edit state, other) fails Fault.bad_address(5)
+  expect "{Fault.bad_address(5)}" == "there's no memory at address 5"
+  expect (totals.branches, totals.misses, totals.cycles) == (2, 1, 20.5)
+  expect state.registers[2] == 7
 }
 
 // Returns blocks that lead forward, as far as b{count}. Block n branches on bit n of r1.
