@@ -1,12 +1,11 @@
 // Times `else if` chains whose cases are all rare, so that each of them could be the exit. To allow
 // for the machine, each is compared with itself when no exits are allowed.
 
-import ../assembly
 import ../code { Function }
 import ../ifconvert { Limits }
+import ./chains { Chain }
 
-// The rates are percentages.
-data Chain { test_count: Int, taken: Int, missed: Int }
+const case_count = 3200
 
 const samples = [
   Chain { test_count: 16, taken: 5, missed: 5 },
@@ -14,24 +13,6 @@ const samples = [
   Chain { test_count: 32, taken: 1, missed: 8 },
   Chain { test_count: 32, taken: 1, missed: 40 },
 ]
-
-// Returns 6,400 blocks of such chains.
-fn chains(chain: Chain, side: Str, is_turned: Bool) -> Function {
-  Chain { test_count, taken, missed } = chain
-  var text = ""
-  for n in 0..3200 {
-    ways: Text = if is_turned {
-      "!p0 to s{n + 1} else a{n} runs 1000 taken {100 - taken}%"
-    } else {
-      "p0 to a{n} else s{n + 1} runs 1000 taken {taken}%"
-    }
-
-    text.add("s{n}:\np0 = r0 < r1\nbranch {ways} missed {missed}%\n")
-    text.add("a{n}:\n{side}\njump s{(n + 1).round_up(test_count)}\n")
-  }
-
-  assembly.parse("{text}s3200:\nreturn\n")
-}
 
 fn time(function: Function, limits: Limits) -> Int {
   start = Clock.monotonic()
@@ -43,7 +24,7 @@ fn time(function: Function, limits: Limits) -> Int {
 // tests. The tries take turns, and their medians count, since a busy machine can slow any of them.
 fn is_quick(chain: Chain, side: Str, is_turned: Bool) -> Bool {
   test_count = chain.test_count
-  function = chains(chain, side, is_turned)
+  function = chain.repeated(case_count, _ => side, is_turned)
   limits = Limits { max_blocks: min(2 * test_count, 63) }
   var with_exits = List<Int>(), without = List<Int>()
   for _ in 0..7 {

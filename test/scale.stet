@@ -3,6 +3,7 @@
 
 import ../assembly
 import ../ifconvert { Limits }
+import ./chains { Chain }
 
 const block_count = 1_000_000
 const profile = "runs 1000 taken 50% missed 40%"
@@ -58,8 +59,7 @@ fn piece(shape: Shape, n: Int) -> Text {
     }
 
     // Nests of 16 branches, each with a rare side that could be the exit. None of them pays.
-    :rivals => "s{n}:\np0 = r0 < r1\nbranch p0 to a{n} else {next} {rare}\n"
-      + "a{n}:\nr2 = r2 / 3\njump s{(n + 1).round_up(16)}\n"
+    :rivals => Chain { test_count: 16, taken: 2, missed: 2 }.link(n, "r2 = r2 / 3")
 
     // Nests of 15 branches, whose 16 sides all end alike. Each level shares that ending again.
     :endings => {
