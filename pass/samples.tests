@@ -5,6 +5,7 @@ import ../code {
   Address, Block, BlockId, Branch, Condition, Exit, Function, Instruction, Operand, Operation,
   Operator, Predicate, Profile, Rate, Register, Relation, Share,
 }
+import ./helpers { parse }
 
 // The functions use only p0 to p3, and r0 to r3.
 pub const register_count = 4
@@ -73,6 +74,36 @@ pub fn with_shared_endings(take original: Function, edit rng: Rng) -> Function {
 fn add_jump(edit blocks: List<Block>, to: BlockId) -> BlockId {
   blocks.push(Block { label: "b{blocks.size}", body: [], exit: :jump(to) })
   BlockId(blocks.size - 1)
+}
+
+// Many of its blocks have a call, and many of its branches never ran.
+pub fn with_calls(take function: Function, edit rng: Rng) -> Function {
+  var blocks = function.into_blocks()
+  for edit block in blocks {
+    if rng.chance(0.2) { block.body.push(Instruction { operation: :call(1) }) }
+    if edit block.exit is :branch(branch) and edit branch.profile is some(profile) {
+      if rng.chance(0.4) { profile.runs = 0 }
+    }
+  }
+
+  Function.new(blocks)
+}
+
+// Most of its branches have a rare way, which may lead to more of them.
+pub fn nest(edit rng: Rng) -> Function {
+  parse("{nest_text("b", rng.between(2, 7), edit rng)} end: return")
+}
+
+// Returns the blocks of a nest that starts at this label and rejoins at `end`.
+fn nest_text(label: Str, branch_count: Int, edit rng: Rng) -> Text {
+  body = ["", "r0 = 1,", "r0 = r0 * 3,", "r0 = r0 / 3,"][rng.below(4)]
+  if branch_count == 0 { return "{label}: {body} jump end," }
+  taken = ["2", "5", "7.7777", "50", "95", "98.7654"][rng.below(6)]
+  profile = "runs 9 taken {taken}% missed {rng.below(101)}%"
+  share = rng.below(branch_count)
+  "{label}: {body} branch p0 to {label}t else {label}f {profile},"
+    + nest_text("{label}t", share, edit rng)
+    + nest_text("{label}f", branch_count - 1 - share, edit rng)
 }
 
 fn exit(edit rng: Rng, at: Int, count: Int) -> Exit {

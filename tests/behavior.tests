@@ -10,7 +10,7 @@ import ../pass/predicate_set
 import ../pass/samples
 import ../processor { Processor }
 import ../simulator { Fault, State }
-import ./choices { find, plain_ending, plain_fork }
+import ./plain/forks { find, plain_ending, plain_fork }
 
 // An instruction that took effect, and the values that the function's author could see before it.
 data Effect { operation: Operation, registers: List<Int>, predicates: List<Bool> }
@@ -277,8 +277,8 @@ fn expect_each_instruction_once(original: Function, conversion: Conversion) {
   blocks = original.blocks
   var found = conversion.function.blocks.flat_map(block => block.body)
   for change in conversion.changes {
-    head = find(original, change.label)
-    fork = plain_fork(blocks, head, change.exit.map(label => find(original, label)))
+    head = find(original.blocks, change.label)
+    fork = plain_fork(blocks, head, change.exit.map(label => find(original.blocks, label)))
       else panic("that wasn't a fork")
     ending = plain_ending(blocks, head, fork)
     for _ in 1..ending.blocks.size { found.extend(ending.code) }

@@ -2,31 +2,16 @@
 // out its rates and costs exactly.
 
 import big { Integer }
-import random { Rng }
-import ../code { Block, Function, Instruction, Profile, Rate, Share }
+import random
+import ../code { Block, Profile, Share }
 import ../ifconvert { Limits, convert }
 import ../pass/flow
-import ../pass/helpers { parse }
 import ../pass/samples
 import ../processor { Cycles, Processor }
-import ./choices {
-  Job, PlainFork, calls_in, flat_code, is_too_large, plain_ending, plain_fork, targets, tight_job,
-}
-import ./rounding { any_processor, exactly, expect_rounded_down, portion }
-
-fn profile_of(block: Block) -> Profile? {
-  if block.exit is :branch(branch) { branch.profile } else { none }
-}
-
-// Returns how often a block goes to each of its targets.
-fn ways(block: Block) -> List<(Int, Rate)> {
-  taken = profile_of(block)?.taken else 0.5
-  match targets(block) {
-    [a, b] => [(a, taken), (b, 1 - taken)]
-    [a] => [(a, 1)]
-    else => []
-  }
-}
+import ./jobs { Job, any_job }
+import ./plain/flat { flat_code, is_kept_for_a_call }
+import ./plain/forks { PlainFork, plain_ending, plain_fork, profile_of, targets, ways }
+import ./rounding { exactly, expect_rounded_down, portion }
 
 // Returns the expected sum of `amounts` over the blocks that are run, from this one to a fork's
 // end.
@@ -74,12 +59,6 @@ data Plan {
 }
 
 fn Plan.saving(self) -> Integer { @if_kept.sub(exactly(@flat)) }
-
-fn is_kept_for_a_call(job: Job, head: Int) -> Bool {
-  blocks = job.function.blocks
-  whole = plain_fork(blocks, head) else return false
-  not is_too_large(job, whole) and whole.sides.any(at => calls_in(blocks[at]))
-}
 
 fn may_leave_by(job: Job, head: Int, fork: PlainFork, exit: Int) -> Bool {
   blocks = job.function.blocks
@@ -219,17 +198,6 @@ fn expect_plain_choices(job: Job, edit tally: Tally) {
   }
 }
 
-fn any_job(take function: Function, edit rng: Rng) -> Job {
-  var job = tight_job(function, edit rng)
-  if rng.chance(0.5) {
-    (job.processor.predicate_count, job.limits) = (32, Limits {})
-  }
-
-  if rng.chance(0.3) { job.processor = any_processor(edit rng) }
-  job.limits.rare_below = if rng.chance(0.5) { 0.1 } else { Share.units(rng.below(5) * 125_000) }
-  job
-}
-
 test "each fork is flattened whole, with an exit or not at all, as in the plain version" {
   set_time_limit(120s)
   var rng = random.new(1), tally = Tally {}
@@ -252,42 +220,15 @@ test "the choices and the costs are those of the plain version when sides share 
   expect tally.endings > 500 and tally.endings_with_exits > 30 and tally.close_calls < 80
 }
 
-// Returns the blocks of a nest that starts at this label and rejoins at `end`. Most of its branches
-// have a rare way, which may lead to more of them.
-fn nest(label: Str, branch_count: Int, edit rng: Rng) -> Text {
-  body = ["", "r0 = 1,", "r0 = r0 * 3,", "r0 = r0 / 3,"][rng.below(4)]
-  if branch_count == 0 { return "{label}: {body} jump end," }
-  taken = ["2", "5", "7.7777", "50", "95", "98.7654"][rng.below(6)]
-  profile = "runs 9 taken {taken}% missed {rng.below(101)}%"
-  share = rng.below(branch_count)
-  "{label}: {body} branch p0 to {label}t else {label}f {profile},"
-    + nest("{label}t", share, edit rng)
-    + nest("{label}f", branch_count - 1 - share, edit rng)
-}
-
 test "an exit undoes inner changes just where the plain version's does, however they're nested" {
   set_time_limit(120s)
   var rng = random.new(1), tally = Tally {}
   for _ in 0..1000 {
-    function = parse("{nest("b", rng.between(2, 7), edit rng)} end: return")
-    expect_plain_choices(any_job(function, edit rng), edit tally)
+    expect_plain_choices(any_job(samples.nest(edit rng), edit rng), edit tally)
   }
 
   expect tally.undone > 100 and tally.not_undone > 100 and tally.flat_beyond > 30
   expect tally.close_calls < 30
-}
-
-// Many of its blocks have a call, and many of its branches never ran.
-fn with_calls(take function: Function, edit rng: Rng) -> Function {
-  var blocks = function.into_blocks()
-  for edit block in blocks {
-    if rng.chance(0.2) { block.body.push(Instruction { operation: :call(1) }) }
-    if edit block.exit is :branch(branch) and edit branch.profile is some(profile) {
-      if rng.chance(0.4) { profile.runs = 0 }
-    }
-  }
-
-  Function.new(blocks)
 }
 
 test "a branch whose fork is within the limits and has a call stays, whatever its profile" {
@@ -295,7 +236,7 @@ test "a branch whose fork is within the limits and has a call stays, whatever it
   var rng = random.new(1), count = 0
   eager = Processor { predicate_count: 32, penalty: 1000 }
   for _ in 0..6000 {
-    function = with_calls(samples.with_rare_ways(edit rng), edit rng)
+    function = samples.with_calls(samples.with_rare_ways(edit rng), edit rng)
     limits = Limits { max_blocks: rng.between(1, 4), rare_below: 0.5 }
     job = Job { function, processor: eager, limits }
     new = convert(function, eager, limits).function.blocks

@@ -2,13 +2,15 @@
 // which is enough to decide a tie. The costs of forks with exits are compared in exits.tests.
 
 import big { Integer }
-import random { Rng }
+import random
 import ../code { Block, BlockId, Function, Rate }
 import ../ifconvert { convert }
 import ../pass/fork { Fork }
 import ../pass/helpers { fork_at, no_exits }
 import ../pass/samples
-import ../processor { Cost, Cycles, Processor }
+import ../processor { Cycles, Processor }
+import ./jobs { any_processor }
+import ./plain/forks { find }
 
 const million = 1_000_000
 
@@ -24,10 +26,6 @@ pub fn portion(whole: Integer, rate: Rate) -> Integer {
     whole.mul_int(rate.units).div_rem_floor(Integer.from_int(million)) else panic("it isn't zero")
   expect division.remainder.is_zero()
   division.quotient
-}
-
-fn find(blocks: [Block], label: Str) -> Size {
-  blocks.find_where(block => block.label == label) else panic("{label} is gone")
 }
 
 // Returns the expected cost from a block's exit until the block with the label `join`.
@@ -71,22 +69,6 @@ fn cost_if_kept(original: Function, fork: Fork, processor: Processor) -> Integer
   rest = convert(Function.new(blocks), processor, no_exits).function.blocks
   head = find(rest, original.blocks[fork.nodes[0].block].label)
   cost_until(rest, head, original.blocks[fork.join].label, processor)
-}
-
-// Costs run from nothing to the highest that's allowed, since an error may grow with them.
-fn any_cost(edit rng: Rng) -> Cost { Cycles.units(rng.below(10.pow(rng.between(0, 12)) + 1)) }
-
-pub fn any_processor(edit rng: Rng) -> Processor {
-  Processor {
-    predicate_count: 32,
-    simple: any_cost(edit rng),
-    multiply: any_cost(edit rng),
-    divide: any_cost(edit rng),
-    load: any_cost(edit rng),
-    store: any_cost(edit rng),
-    branch: any_cost(edit rng),
-    penalty: any_cost(edit rng),
-  }
 }
 
 test "a fork is weighed against costs that are exact, or a few millionths of a cycle lower" (
