@@ -1,52 +1,16 @@
 // Compares the pass's choices and estimates with a plain version, which follows every path. The
 // choices here are only among whole forks, and exits.tests has those with exits.
 
+import big { Integer }
 import random
-import ../code { Block, Function, Instruction }
+import ../code { Function }
 import ../ifconvert { convert }
 import ../pass/helpers { no_exits }
 import ../pass/samples
 import ./jobs { Job, pricey, tight_job }
-import ./plain/flat { flat_code }
-import ./plain/forks { PlainFork, find, has_call, plain_fork, reach }
-
-fn plain_cost(body: [Instruction]) -> F64 {
-  var total = 0.0
-  for instruction in body {
-    total += match instruction.operation {
-      :compute(_, :multiply, _, _) => 3.0
-      :compute(_, :divide | :remainder, _, _) => 11.0
-      :load(_, _) => 2.0
-      :store(_, _) => 1.5
-      else => 0.25
-    }
-  }
-
-  total
-}
-
-// Returns the expected cost from a block's exit until the block with the label `join`.
-fn cost_until(blocks: [Block], at: Int, join: Str) -> F64 {
-  match blocks[at].exit {
-    :finish => panic("a flattened fork had a return in it")
-    :jump(target) => cost_from(blocks, target, join)
-    :branch(branch) => {
-      profile = branch.profile else panic("a flattened fork had no profile")
-      taken = F64(profile.taken)
-      sides = taken * cost_from(blocks, branch.if_true, join)
-        + (1.0 - taken) * cost_from(blocks, branch.if_false, join)
-      0.5 + 17.0 * F64(profile.missed) + sides
-    }
-  }
-}
-
-fn cost_from(blocks: [Block], at: Int, join: Str) -> F64 {
-  if blocks[at].label == join {
-    0.0
-  } else {
-    plain_cost(blocks[at].body) + cost_until(blocks, at, join)
-  }
-}
+import ./plain/costs { code_cost, exactly, expect_rounded_down, fork_cost }
+import ./plain/forks { find, has_call, plain_fork, reach }
+import ./plain/search { flat_cost, least_until }
 
 test "each change lowers the expected cost, by what it reports or a rounding more" (seed: u64) {
   var rng = random.new(seed)
@@ -56,10 +20,11 @@ test "each change lowers the expected cost, by what it reports or a rounding mor
     head = find(original.blocks, change.label)
     flat = conversion.function.blocks[find(conversion.function.blocks, change.label)]
     :jump(join) = flat.exit else panic("a flattened fork still branches")
-    before = cost_until(original.blocks, head, conversion.function.blocks[join].label)
-    after = plain_cost(flat.body[original.blocks[head].body.size..])
-    expect after < before and F64(change.costs.flat) == after
-    expect before - after - 0.001 < F64(change.gain()) < before - after + 1e-9
+    ends: List<Int?> = [find(original.blocks, conversion.function.blocks[join].label)]
+    before = fork_cost(original.blocks, head, ends, pricey)
+    after = code_cost(flat.body[original.blocks[head].body.size..], pricey)
+    expect exactly(after).compare(before) < 0 and change.costs.flat == after
+    expect_rounded_down(change.gain(), before.sub(exactly(after)))
   }
 }
 
@@ -99,32 +64,11 @@ test "the report accounts for every branch" (seed: u64) {
     == branch_count(original) - conversion.kept.size
 }
 
-fn flat_cost(job: Job, head: Int, fork: PlainFork) -> F64? {
-  plain_cost(try flat_code(job, head, fork))
-}
+// Returns whether one cost is below another by more than the pass's rounding can explain.
+fn is_clearly_below(a: Integer, b: Integer) -> Bool { a.add(exactly(0.001)).compare(b) <= 0 }
 
-// Returns the least cost from a block's exit until the join, of any choice of forks to flatten.
-fn least_until(job: Job, at: Int, join: Int) -> F64 {
-  match job.function.blocks[at].exit {
-    :finish => panic("a fork had a return in it")
-    :jump(target) => least_from(job, target, join)
-    :branch(branch) => {
-      profile = branch.profile else panic("a fork that could be flattened had no profile")
-      taken = F64(profile.taken)
-      kept = 0.5
-        + 17.0 * F64(profile.missed)
-        + taken * least_from(job, branch.if_true, join)
-        + (1.0 - taken) * least_from(job, branch.if_false, join)
-      fork = plain_fork(job.function.blocks, at) else return kept
-      flat = flat_cost(job, at, fork) else return kept
-      min(kept, flat + least_from(job, fork.join, join))
-    }
-  }
-}
-
-fn least_from(job: Job, at: Int, join: Int) -> F64 {
-  if at == join { return 0.0 }
-  plain_cost(job.function.blocks[at].body) + least_until(job, at, join)
+fn are_close(a: Integer, b: Integer) -> Bool {
+  not is_clearly_below(a, b) and not is_clearly_below(b, a)
 }
 
 // Returns the number of forks that were kept because flattening their inner ones was better.
@@ -134,8 +78,8 @@ fn expect_best_choices(job: Job) -> Int {
   for change in conversion.changes {
     head = find(blocks, change.label)
     fork = plain_fork(blocks, head) else panic("that wasn't a fork")
-    expect flat_cost(job, head, fork) == F64(change.costs.flat)
-    expect F64(change.costs.flat) < least_until(job, head, fork.join) + 0.001
+    expect flat_cost(job, head, fork) == change.costs.flat
+    expect not is_clearly_below(least_until(job, head, fork.join), exactly(change.costs.flat))
   }
 
   var reached = Set<Int>(), outdone = 0
@@ -147,13 +91,15 @@ fn expect_best_choices(job: Job) -> Int {
     expect (kept.reason is :not_cheaper(_)) == (flat is not none)
     :not_cheaper(costs) = kept.reason else continue
 
-    join = blocks[fork.join].label
     least = least_until(job, head, fork.join)
+    new = conversion.function.blocks
     left =
-      cost_until(conversion.function.blocks, find(conversion.function.blocks, kept.label), join)
-    expect flat == F64(costs.flat)
-    expect (left - least).abs() < 0.001 and (F64(costs.branching) - least).abs() < 0.001
-    outdone += Int(F64(costs.flat) < cost_until(blocks, head, join) - 0.001)
+      fork_cost(new, find(new, kept.label), [find(new, blocks[fork.join].label)], job.processor)
+    expect flat == costs.flat
+    expect are_close(left, least) and are_close(exactly(costs.branching), least)
+
+    as_written = fork_cost(blocks, head, fork.ends(), job.processor)
+    outdone += Int(is_clearly_below(exactly(costs.flat), as_written))
   }
 
   outdone

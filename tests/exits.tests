@@ -9,32 +9,16 @@ import ../pass/flow
 import ../pass/samples
 import ../processor { Cycles, Processor }
 import ./jobs { Job, any_job }
+import ./plain/costs {
+  code_cost, exactly, expect_rounded_down, expected, fork_cost, portion, rounded_up,
+}
 import ./plain/flat { flat_code, is_kept_for_a_call }
 import ./plain/forks { PlainFork, plain_ending, plain_fork, profile_of, targets, ways }
-import ./rounding { exactly, expect_rounded_down, portion }
-
-// Returns the expected sum of `amounts` over the blocks that are run, from this one to a fork's
-// end.
-fn expected(blocks: [Block], at: Int, fork: PlainFork, amounts: [Integer]) -> Integer {
-  var total = copy amounts[at]
-  for (next, rate) in ways(blocks[at]) {
-    if fork.sides.has(next) {
-      total = total.add(portion(expected(blocks, next, fork, amounts), rate))
-    }
-  }
-
-  total
-}
-
-// Returns a number of millionths.
-fn rounded_up(amount: Integer) -> Int {
-  amount.div_rounded(exactly(0.000001), :ceiling)?.to_int() else panic("it fits")
-}
 
 // Returns how often something happens in a run of the fork, given its rate at each block.
 fn frequency(blocks: [Block], head: Int, fork: PlainFork, rates: [Share]) -> Share {
-  amounts = rates.map(rate => exactly(Cycles.units(rate.units)))
-  Share.units(rounded_up(expected(blocks, head, fork, amounts)))
+  total = expected(blocks, head, fork.ends(), at => exactly(Cycles.units(rates[at].units)))
+  Share.units(rounded_up(total))
 }
 
 fn new_profile(blocks: [Block], head: Int, fork: PlainFork) -> Profile {
@@ -58,6 +42,8 @@ data Plan {
   if_kept: Integer,
 }
 
+fn Plan.gain(self) -> Integer { @as_written.sub(exactly(@flat)) }
+
 fn Plan.saving(self) -> Integer { @if_kept.sub(exactly(@flat)) }
 
 fn may_leave_by(job: Job, head: Int, fork: PlainFork, exit: Int) -> Bool {
@@ -74,27 +60,16 @@ fn weigh(job: Job, head: Int, exit: Int?, plans: [Plan?]) -> Plan? {
   if exit is some(out) and not may_leave_by(job, head, fork, out) { return none }
   if ([head] + fork.sides).any(at => is_kept_for_a_call(job, at)) { return none }
 
-  var flat: Cycles = (try flat_code(job, head, fork)).sum(each => processor.cost_of(each.operation))
+  var flat = code_cost(try flat_code(job, head, fork), processor)
   profile: Profile? = if exit is none { none } else { new_profile(blocks, head, fork) }
   if profile is some(rates) {
     wrong_guesses = rounded_up(portion(exactly(processor.penalty), rates.missed))
     flat += processor.branch + Cycles.units(wrong_guesses)
   }
 
-  costs = List.filled_by(blocks.size, at => {
-    body = blocks[at].body.sum(each => processor.cost_of(each.operation))
-    own = exactly(if at == head { 0 } else { body })
-    rates = profile_of(blocks[at]) else return own
-    own.add(exactly(processor.branch)).add(portion(exactly(processor.penalty), rates.missed))
-  })
-
-  gains = plans.map(plan => {
-    if plan is some(inner) { inner.as_written.sub(exactly(inner.flat)) } else { exactly(0) }
-  })
-
-  as_written = expected(blocks, head, fork, costs)
-  if_kept = as_written.sub(expected(blocks, head, fork, gains))
-  Plan { fork, profile, flat, as_written, if_kept }
+  as_written = fork_cost(blocks, head, fork.ends(), processor)
+  inner_gains = expected(blocks, head, fork.ends(), at => plans[at]?.gain() else exactly(0))
+  Plan { fork, profile, flat, as_written, if_kept: as_written.sub(inner_gains) }
 }
 
 // How often the cases that are hard to reach came up.

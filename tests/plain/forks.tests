@@ -49,6 +49,8 @@ fn gather(blocks: [Block], path: [Int], ends: [Int?], edit sides: Set<Int>) -> B
 
 pub data PlainFork { sides: List<Int>, join: Int, exit: Int? }
 
+pub fn PlainFork.ends(self) -> List<Int?> { [@join, @exit] }
+
 // Tries every block as the join, and returns the smallest fork. It follows no way to the exit.
 pub fn plain_fork(blocks: [Block], head: Int, exit: Int? = none) -> PlainFork? {
   var best: PlainFork? = none
