@@ -143,8 +143,8 @@ that leave by the exit, since those never ran it.
 
 ## The machine
 It has registers `r0` to `r255` of 64 bits, up to 64 predicate registers from `p0`, and a memory of
-64-bit words. A block is a label, its instructions and one ending, each on its own line, with spaces
-between words. `;` starts a comment. Below, `a` and `b` are registers or signed 32-bit constants, and
+64-bit words. A block is a label, its instructions and one terminator, each on its own line, with
+spaces between words. `;` starts a comment. Below, `a` and `b` are registers or signed 32-bit constants, and
 `c` and `d` are conditions such as `p1` or `!p1`.
 
 | Line | Meaning |
@@ -155,8 +155,8 @@ between words. `;` starts a comment. Below, `a` and `b` are registers or signed 
 | `p1 = c`, `p1 = c and d`, `p1 = c or d` | Logic on predicates |
 | `call f3` | Calls an outside routine |
 | `(c) INSTRUCTION` | Does nothing, and can't fault, unless `c` holds |
-| `jump LABEL`, `return` | Endings |
-| `branch c to LABEL else LABEL` | An ending. To supply its rates, add `runs 1000 taken 50% missed 40%`. |
+| `jump LABEL`, `return` | Terminators |
+| `branch c to LABEL else LABEL` | A terminator. To supply its rates, add `runs 1000 taken 50% missed 40%`. |
 
 ## What's proved, and what's tested
 These are proved of what `convert` returns, for every function, processor and limits. The claims are

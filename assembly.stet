@@ -3,8 +3,8 @@
 pub module
 
 import ./code {
-  Address, Block, BlockId, Branch, Condition, Exit, Function, Instruction, Operand, Operation,
-  Operator, Predicate, Profile, Rate, Register, Relation, Share,
+  Address, Block, BlockId, Branch, Condition, Function, Instruction, Operand, Operation, Operator,
+  Predicate, Profile, Rate, Register, Relation, Share, Terminator,
 }
 
 // Four places, so that a percentage is as exact as a Rate.
@@ -38,7 +38,7 @@ SyntaxError is Shown {
 pub fn parse(text: Str) -> Function fails SyntaxError | code.Malformed {
   lines = text.lines().map(line => line.cut(';').0.trim())
 
-  // An exit can name a later block, so the labels are numbered first.
+  // A terminator can name a later block, so the labels are numbered first.
   var ids = Map<Str, BlockId>()
   for line in lines {
     label = line.strip_suffix(":") else continue
@@ -62,7 +62,7 @@ pub fn parse(text: Str) -> Function fails SyntaxError | code.Malformed {
     for word in line.words() { words.push(word) }
     edit block = blocks[blocks.size - 1]
     if words is ["jump" | "branch" | "return", ..] {
-      block.exit = parse_exit(words, ids) catch problem {
+      block.exit = parse_terminator(words, ids) catch problem {
         fail SyntaxError { line_number, problem }
       }
 
@@ -82,7 +82,7 @@ fn require_closed(open_since: Int?) {
   if open_since is some(line_number) { fail SyntaxError { line_number, problem: :no_exit } }
 }
 
-fn parse_exit(words: [Str], ids: Map<Str, BlockId>) -> Exit {
+fn parse_terminator(words: [Str], ids: Map<Str, BlockId>) -> Terminator {
   match words {
     ["return"] => :finish
     ["jump", label] => :jump(find_label(label, ids))
@@ -205,14 +205,14 @@ pub fn format(function: Function) -> Text {
       out.add("{operation_text(instruction.operation)}\n")
     }
 
-    out.add("  {exit_text(block.exit, function.blocks)}\n")
+    out.add("  {terminator_text(block.exit, function.blocks)}\n")
   }
 
   out
 }
 
-fn exit_text(exit: Exit, blocks: [Block]) -> Text {
-  match exit {
+fn terminator_text(terminator: Terminator, blocks: [Block]) -> Text {
+  match terminator {
     :finish => "return"
     :jump(target) => "jump {blocks[target].label}"
     :branch(branch) => {

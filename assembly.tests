@@ -94,7 +94,7 @@ test "a rate has at most four places, apart from trailing zeros" {
   expect answer == "line 2: expected a profile such as 'runs 1000 taken 50% missed 12.5%'"
 }
 
-test "each block needs one label and one exit" {
+test "each block needs one label and one terminator" {
   expect parse("") fails code.Malformed.no_blocks
   expect parse("a:\nreturn\na:\nreturn") fails code.Malformed.repeated_label("a")
   expect parse("a:\nreturn\nr1 = 0") fails SyntaxError { line_number: 3, problem: :outside_block }

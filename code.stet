@@ -73,9 +73,15 @@ pub data Branch {
   profile: Profile? = none,
 }
 
+// A block's terminator, which is its last line. It's not the exit of a fork, which is a rare way
+// out.
 pub type Exit = jump(BlockId) | branch(Branch) | finish
 
-// Calls `visit` for each edge that leaves by this exit. A branch has two, even if they're alike.
+// The name that the package itself uses, to keep the two apart.
+internal type Terminator = Exit
+
+// Calls `visit` for each edge that leaves by this terminator. A branch has two, even if they're
+// alike.
 pub fn Exit.each_target(self, visit: fn(BlockId)) {
   match self {
     :jump(target) => visit(target)
@@ -87,7 +93,7 @@ pub fn Exit.each_target(self, visit: fn(BlockId)) {
   }
 }
 
-// Where the exit leads if its condition has this value, or none if it returns.
+// Where the terminator leads if its condition has this value, or none if it returns.
 pub spec fn Exit.target(self, is_true: Bool) -> BlockId? {
   match self {
     :jump(target) => target
@@ -96,9 +102,11 @@ pub spec fn Exit.target(self, is_true: Bool) -> BlockId? {
   }
 }
 
+// `exit` is its terminator.
 pub data Block { label: Text, body: List<Instruction>, exit: Exit }
 
-// A function starts at its first block. Its labels are distinct, and its exits lead to its blocks.
+// A function starts at its first block. Its labels are distinct, and its terminators lead to its
+// blocks.
 pub type Function { pub readonly blocks: List<Block> }
   claim are_well_formed(@blocks)
 
@@ -128,7 +136,7 @@ pub type Malformed =
   | no_blocks
   | bad_label(Text)
   | repeated_label(Text)
-  | missing_target(Text)  // The label of the block whose exit leads nowhere.
+  | missing_target(Text)  // The label of the block whose terminator leads nowhere.
 
 Malformed is Shown {
   fn text(self) -> Text {

@@ -5,7 +5,7 @@ pub module
 
 part proofs/ifconvert
 
-import ./code { Block, BlockId, Branch, Exit, Function, Instruction, Predicate }
+import ./code { Block, BlockId, Branch, Function, Instruction, Predicate, Terminator }
 import ./meaning { Place, Trace, are_dead }
 import ./pass/fork
 import ./pass/liveness { Usage }
@@ -132,7 +132,7 @@ fn apply(take blocks: List<Block>, take fates: List<Fate>) -> Conversion {
       :kept(reason) => kept.push(Kept { label: blocks[at].label, reason })
       :flattened(replacement) => {
         blocks[at].body.extend(replacement.code)
-        blocks[at].exit = replacement.ending
+        blocks[at].exit = replacement.terminator
         changes.push(replacement.change)
       }
     }
@@ -149,11 +149,11 @@ fn apply(take blocks: List<Block>, take fates: List<Fate>) -> Conversion {
   Conversion { function: Function.rewritten(blocks), changes, kept }
 }
 
-fn renumber(edit exit: Exit, new_ids: [BlockId?], fates: ProofOnly<List<Fate>>) {
+fn renumber(edit terminator: Terminator, new_ids: [BlockId?], fates: ProofOnly<List<Fate>>) {
   proved require are_new_ids(new_ids, fates)
-  claim is_renumbered(exit, old exit, fates)
+  claim is_renumbered(terminator, old terminator, fates)
 
-  match edit exit {
+  match edit terminator {
     :jump(target) => target = new_id(target, new_ids)
     :branch(branch) => {
       branch.if_true = new_id(branch.if_true, new_ids)

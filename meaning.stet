@@ -4,7 +4,7 @@
 // Those alone decide the general registers, the memory, the calls and any fault. A comparison's
 // answer comes from a list, so a claim about every start covers whatever the registers may hold.
 
-import ./code { Block, BlockId, Condition, Exit, Instruction, Operation, Predicate }
+import ./code { Block, BlockId, Condition, Instruction, Operation, Predicate, Terminator }
 import ./pass/predicate_set { PredicateSet }
 
 pub spec data Trace {
@@ -49,8 +49,11 @@ pub spec fn Trace.run(self, code: [Instruction]) -> Trace {
 // A run that's about to enter a block, or that has returned if that's none.
 pub spec data Place { trace: Trace, block: BlockId? }
 
-pub spec fn Trace.leave(self, exit: Exit) -> Place {
-  Place { trace: self, block: exit.target(exit is :branch(branch) and @holds(branch.condition)) }
+pub spec fn Trace.leave(self, terminator: Terminator) -> Place {
+  Place {
+    trace: self,
+    block: terminator.target(terminator is :branch(branch) and @holds(branch.condition)),
+  }
 }
 
 pub spec fn Place.next(self, blocks: [Block]) -> Place {

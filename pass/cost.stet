@@ -2,7 +2,7 @@
 
 part proofs/cost
 
-import ../code { Block, Exit, Instruction, Profile, Rate }
+import ../code { Block, Instruction, Profile, Rate, Terminator }
 import ../processor { Cycles, Processor }
 import ./fork { Fork, Position }
 import ./walk { body_at, test_at }
@@ -134,10 +134,10 @@ pub fn straight_cost(code: [Instruction], processor: Processor) -> Cycles {
 pub spec fn is_flat_cost(
   cycles: Cycles,
   code: [Instruction],
-  ending: Exit,
+  terminator: Terminator,
   processor: Processor,
 ) -> Bool {
-  :branch(branch) = ending else return cycles.units == price(code, processor)
+  :branch(branch) = terminator else return cycles.units == price(code, processor)
   profile = branch.profile else return false
   exact = (price(code, processor) + processor.branch.units) * million
     + processor.penalty.units * profile.missed.units
@@ -145,11 +145,11 @@ pub spec fn is_flat_cost(
 }
 
 // Returns what flat code costs, with the branch that it may end in. That's rounded up.
-pub fn flat_cost(code: [Instruction], ending: Exit, processor: Processor) -> Cycles {
-  claim is_flat_cost(result, code, ending, processor)
+pub fn flat_cost(code: [Instruction], terminator: Terminator, processor: Processor) -> Cycles {
+  claim is_flat_cost(result, code, terminator, processor)
 
   straight = straight_cost(code, processor)
-  :branch(branch) = ending else return straight
+  :branch(branch) = terminator else return straight
   profile = branch.profile else panic("the branch to an exit has a profile")
   wrong_guesses = Cycles.units((processor.penalty.units * profile.missed.units).ceil_div(million))
   straight + processor.branch + wrong_guesses

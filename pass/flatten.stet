@@ -139,13 +139,15 @@ pub fn Flattener.flatten(edit self, fork: Fork, blocks: [Block], free: Predicate
 
   spec sides = self
   proof sharing.coming_from_a_side(shared, fork, blocks)
-  @add_ending(shared)
-  proof ending(sides.code, @code, @exit_condition, fork, blocks, shared, free, sides.pool.available)
+  @add_shared_ending(shared)
+  proof adding_the_shared_ending(
+    sides.code, @code, @exit_condition, fork, blocks, shared, free, sides.pool.available,
+  )
 }
 
 // Adds the shared ending. Every run that gets to the join would have run it, so it needs a guard
 // only if there's an exit.
-fn Flattener.add_ending(edit self, shared: [Instruction]) {
+fn Flattener.add_shared_ending(edit self, shared: [Instruction]) {
   proved require if @exit_condition is some(leaving) { not @pool.available.has(leaving.predicate) }
   proved require every instruction in shared {
     predicate_set.named_by(instruction).avoids(@pool.lendable)

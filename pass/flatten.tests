@@ -1,5 +1,5 @@
 import ../assembly
-import ../code { BlockId, Branch, Exit, Function, Profile }
+import ../code { BlockId, Branch, Function, Profile, Terminator }
 import ../processor { Processor }
 import ../simulator { State }
 import ./helpers { fork_at, parse }
@@ -100,13 +100,13 @@ test "what follows a way out is switched off by it, and its condition is kept to
 }
 
 // Lists the ways that a block can end, if it only leads forward. Block n tests pn.
-fn forward_exits(at: Int, last: Int) -> List<Exit> {
-  var exits = List<Exit>()
+fn forward_terminators(at: Int, last: Int) -> List<Terminator> {
+  var terminators = List<Terminator>()
   for a in at + 1..=last {
-    if at > 0 { exits.push(:jump(BlockId(a))) }
+    if at > 0 { terminators.push(:jump(BlockId(a))) }
     for b in at + 1..=last {
       condition = Condition { predicate: Predicate(at) }
-      exits.push(:branch(Branch { condition, if_true: BlockId(a), if_false: BlockId(b) }))
+      terminators.push(:branch(Branch { condition, if_true: BlockId(a), if_false: BlockId(b) }))
     }
 
     // The block after the last is for the exit, which only a rare way leads to.
@@ -114,13 +114,13 @@ fn forward_exits(at: Int, last: Int) -> List<Exit> {
       condition = Condition { predicate: Predicate(at) }
       (on, out) = (BlockId(a), BlockId(last + 1))
       profile = Profile { runs: 1, taken: 0, missed: 0 }
-      exits.push(:branch(Branch { condition, if_true: out, if_false: on, profile }))
+      terminators.push(:branch(Branch { condition, if_true: out, if_false: on, profile }))
       usual = Profile { ..profile, taken: 1 }
-      exits.push(:branch(Branch { condition, if_true: on, if_false: out, profile: usual }))
+      terminators.push(:branch(Branch { condition, if_true: on, if_false: out, profile: usual }))
     }
   }
 
-  exits
+  terminators
 }
 
 // Each side calls its own routine, so the calls show which sides ran, and in what order.
@@ -136,7 +136,7 @@ fn try_every_shape(edit blocks: List<Block>, last: Int) -> Int {
   if at == last {
     end = Block { label: "end", body: [], exit: :finish }
     out = Block { label: "out", body: [Instruction { operation: :call(99) }], exit: :finish }
-    return try_shape(blocks + [end, out]) + try_shape(with_ending(blocks) + [end, out])
+    return try_shape(blocks + [end, out]) + try_shape(with_shared_ending(blocks) + [end, out])
   }
 
   // A block that nothing leads to would only repeat a smaller shape.
@@ -148,8 +148,13 @@ fn try_every_shape(edit blocks: List<Block>, last: Int) -> Int {
   if not is_entered { return 0 }
 
   var count = 0
-  for exit in forward_exits(at, last) {
-    blocks.push(Block { label: "b{at}", body: [Instruction { operation: :call(u32(at)) }], exit })
+  for terminator in forward_terminators(at, last) {
+    blocks.push(Block {
+      label: "b{at}",
+      body: [Instruction { operation: :call(u32(at)) }],
+      exit: terminator,
+    })
+
     count += try_every_shape(edit blocks, last)
     blocks.truncate(at)
   }
@@ -159,7 +164,7 @@ fn try_every_shape(edit blocks: List<Block>, last: Int) -> Int {
 
 // Ends each block that jumps past the last with the same call. In every other one, that's all it
 // has.
-fn with_ending(take blocks: List<Block>) -> List<Block> {
+fn with_shared_ending(take blocks: List<Block>) -> List<Block> {
   end = BlockId(blocks.size)
   for at, edit block in blocks {
     if block.exit != :jump(end) { continue }

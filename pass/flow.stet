@@ -1,6 +1,6 @@
 // The edges between a function's blocks.
 
-import ../code { Block, BlockId, Exit }
+import ../code { Block, BlockId, Terminator }
 
 // The sources of the edges into block b are sources[starts[b]..starts[b + 1]].
 pub type Flow { starts: List<Size>, sources: List<BlockId> }
@@ -22,8 +22,8 @@ pub spec fn Flow.has_every_edge(self, blocks: [Block]) -> Bool {
   }
 }
 
-spec fn edges_to(target: Int, exit: Exit) -> Int {
-  match exit {
+spec fn edges_to(target: Int, terminator: Terminator) -> Int {
+  match terminator {
     :jump(only) => Int(only == target)
     :branch(branch) => Int(branch.if_true == target) + Int(branch.if_false == target)
     :finish => 0

@@ -76,7 +76,7 @@ test "an exit may return, loop, have another entrance or be the head" {
 }
 
 test "a way is rare only if its profile takes it less often than the limit" {
-  (ending, rare_below, count): (Str, RareLimit, Int) = each(
+  (ways, rare_below, count): (Str, RareLimit, Int) = each(
     ("x else j runs 1 taken 9.9999% missed 50%", 0.1, 1),
     ("x else j runs 1 taken 10% missed 0%", 0.1, 0),
     ("j else x runs 1 taken 90.0001% missed 50%", 0.1, 1),
@@ -87,7 +87,7 @@ test "a way is rare only if its profile takes it less often than the limit" {
     ("x else j", 0.5, 0),
   )
 
-  text = "h: branch p0 to a else j, a: branch p1 to {ending}, j: return, x: return"
+  text = "h: branch p0 to a else j, a: branch p1 to {ways}, j: return, x: return"
   expect found_with_exits(text, Limits { rare_below }).size == count
 }
 

@@ -3,7 +3,7 @@
 
 part choosing
 
-import ../code { Block, BlockId, Branch, Condition, Exit, Instruction, Predicate, Rate }
+import ../code { Block, BlockId, Branch, Condition, Instruction, Predicate, Rate, Terminator }
 import ../meaning { are_dead }
 import ../processor { Cycles, Processor }
 import ../report { Change, Costs, Reason }
@@ -27,7 +27,7 @@ pub type Fate =
 
 pub data Replacement {
   code: List<Instruction>,
-  ending: Exit,  // It takes the place of the head's branch.
+  terminator: Terminator,  // It takes the place of the head's branch.
   change: Change,
   origin: ProofOnly<Flattening>,
 }
@@ -40,7 +40,7 @@ pub spec fn Replacement.is_right_for(
 ) -> Bool {
   @origin.keeps_the_rules(@change, blocks, processor)
     and @origin.fork.nodes.first()?.block == head
-    and @origin.ending == @ending
+    and @origin.terminator == @terminator
     and @origin.code == @code
 }
 
@@ -121,8 +121,13 @@ pub fn plan(
   for at in reverse postorder {
     if not is_entered[at] { continue }
     if fates[at] is :absorbed { settle(at, facts, edit fates, edit chooser) }
-    ending = if fates[at] is :flattened(replacement) { replacement.ending } else { blocks[at].exit }
-    ending.each_target(target => { is_entered[target] = true })
+    terminator = if fates[at] is :flattened(replacement) {
+      replacement.terminator
+    } else {
+      blocks[at].exit
+    }
+
+    terminator.each_target(target => { is_entered[target] = true })
   }
 
   fates
@@ -223,8 +228,8 @@ fn Facts.replacement_for(
   runs = runs_of(head)
   free = @free_in(fork)
   flattener.flatten(fork, blocks, free) catch _ { fail :too_few_predicates }
-  ending = new_ending(fork, blocks, flattener.exit_condition, runs)
-  flat = weigh(to_beat, cost.flat_cost(flattener.code, ending, @processor)).flat
+  terminator = new_terminator(fork, blocks, flattener.exit_condition, runs)
+  flat = weigh(to_beat, cost.flat_cost(flattener.code, terminator, @processor)).flat
   as_written = cost.estimate(fork, [], blocks, @processor) else fail :no_profile
   change = Change.new(
     head.label,
@@ -236,12 +241,12 @@ fn Facts.replacement_for(
   )
 
   // These are the main rules that a flattened fork has to keep.
-  spec origin = Flattening { fork, code: flattener.code, ending, free }
+  spec origin = Flattening { fork, code: flattener.code, terminator, free }
   prove origin.has_the_same_effects(blocks) by { rules.leaving_alike(origin, blocks) }
   prove origin.ends_as_reported(change, blocks)
   prove origin.pays(change, blocks, @processor)
   prove origin.borrows_safely(blocks, @processor)
-  Replacement { code: flattener.code, ending, change, origin: proof_only(origin) }
+  Replacement { code: flattener.code, terminator, change, origin: proof_only(origin) }
 }
 
 fn runs_of(head: Block) -> Size fails Reason {
@@ -252,7 +257,12 @@ fn runs_of(head: Block) -> Size fails Reason {
 }
 
 // Returns what takes the place of the head's branch.
-fn new_ending(fork: Fork, blocks: [Block], exit_condition: Condition?, runs: Size) -> Exit {
+fn new_terminator(
+  fork: Fork,
+  blocks: [Block],
+  exit_condition: Condition?,
+  runs: Size,
+) -> Terminator {
   proved require fork.is_in(blocks)
 
   exit = fork.exit else return :jump(fork.join)

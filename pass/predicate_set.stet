@@ -1,6 +1,6 @@
 // Sets of predicate registers, and the ones that instructions use.
 
-import ../code { Condition, Exit, Instruction, Predicate }
+import ../code { Condition, Instruction, Predicate, Terminator }
 import ../processor { PredicateCount }
 
 pub type PredicateSet { bits: u64 }
@@ -83,6 +83,6 @@ pub spec fn named_by(instruction: Instruction) -> PredicateSet {
   read_by(instruction).union(written_by(instruction))
 }
 
-pub fn tested_by(exit: Exit) -> PredicateSet {
-  if exit is :branch(branch) { only(branch.condition.predicate) } else { empty() }
+pub fn tested_by(terminator: Terminator) -> PredicateSet {
+  if terminator is :branch(branch) { only(branch.condition.predicate) } else { empty() }
 }

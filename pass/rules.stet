@@ -1,6 +1,6 @@
 // The rules that the pass has to keep, for claims to use.
 
-import ../code { Block, BlockId, Exit, Instruction, Predicate }
+import ../code { Block, BlockId, Instruction, Predicate, Terminator }
 import ../meaning { Place, Trace, are_dead }
 import ../processor { Processor }
 import ../report { Change }
@@ -67,16 +67,22 @@ pub spec fn are_same_block(a: BlockId?, new: [Block], b: BlockId?, original: [Bl
       and new[x].label == original[y].label
 }
 
-// A block of the new code is one of the original's, with the same instructions and the same exit.
+// A block of the new code is one of the original's, with the same instructions and the same
+// terminator.
 pub spec fn is_untouched(block: Block, new: [Block], original: [Block]) -> Bool {
   any was in original {
     was.label == block.label
       and was.body == block.body
-      and is_same_exit(block.exit, new, was.exit, original)
+      and is_same_terminator(block.exit, new, was.exit, original)
   }
 }
 
-pub spec fn is_same_exit(a: Exit, new: [Block], b: Exit, original: [Block]) -> Bool {
+pub spec fn is_same_terminator(
+  a: Terminator,
+  new: [Block],
+  b: Terminator,
+  original: [Block],
+) -> Bool {
   are_same_block(a.target(true), new, b.target(true), original)
     and are_same_block(a.target(false), new, b.target(false), original)
     and if a is :branch(x) {
@@ -87,7 +93,7 @@ pub spec fn is_same_exit(a: Exit, new: [Block], b: Exit, original: [Block]) -> B
 }
 
 // A block of the new code is the head of a fork, followed by that fork's flat code and its new
-// ending. The fork was flattened by the rules, and this change is its report.
+// terminator. The fork was flattened by the rules, and this change is its report.
 pub spec fn is_flattened(
   block: Block,
   change: Change,
@@ -105,11 +111,17 @@ pub spec fn Flattening.has_made(self, block: Block, new: [Block], original: [Blo
     and original.get(node.block) is some(head)
     and block.label == head.label
     and block.body == head.body + @code
-    and is_same_exit(block.exit, new, @ending, original)
+    and is_same_terminator(block.exit, new, @terminator, original)
 }
 
-// A fork, the code and the ending that have replaced it, and the registers which they could borrow.
-pub data Flattening { fork: Fork, code: List<Instruction>, ending: Exit, free: PredicateSet }
+// A fork, the code and the terminator that have replaced it, and the registers which they could
+// borrow.
+pub data Flattening {
+  fork: Fork,
+  code: List<Instruction>,
+  terminator: Terminator,
+  free: PredicateSet,
+}
 
 pub spec fn Flattening.keeps_the_rules(
   self,
@@ -134,15 +146,15 @@ pub spec fn Flattening.has_the_same_effects(self, blocks: [Block]) -> Bool {
   every start: Trace {
     end = walk(@fork, blocks, start, @fork.nodes.size)
     start.run(@code).agrees(end.trace, @free)
-      and start.run(@code).leave(@ending).block == @fork.block_at(end.position)
+      and start.run(@code).leave(@terminator).block == @fork.block_at(end.position)
   }
 }
 
 // It ends in a jump to the join, or else in a branch to the exit that the change names. That branch
 // has the fork's runs, and the rates that the old branches imply.
 pub spec fn Flattening.ends_as_reported(self, change: Change, blocks: [Block]) -> Bool {
-  exit = @fork.exit else return @ending == :jump(@fork.join) and change.exit is none
-  @ending is :branch(branch)
+  exit = @fork.exit else return @terminator == :jump(@fork.join) and change.exit is none
+  @terminator is :branch(branch)
     and branch.if_true == exit
     and branch.if_false == @fork.join
     and blocks.get(exit) is some(block)
@@ -160,7 +172,7 @@ pub spec fn Flattening.pays(self, change: Change, blocks: [Block], processor: Pr
   head = blocks[@fork.nodes[0].block]
   change.label == head.label
     and (head.exit is :branch(branch) and branch.profile?.runs == change.runs)
-    and cost.is_flat_cost(change.costs.flat, @code, @ending, processor)
+    and cost.is_flat_cost(change.costs.flat, @code, @terminator, processor)
     and cost.has_rates(@fork, blocks, 0)
     and cost.is_bound(change.costs.branching, :down, @fork, [], blocks, processor, 0)
 }
@@ -189,7 +201,7 @@ pub proof fn leaving_alike(flat: Flattening, blocks: [Block]) {
   }
 
   require if flat.fork.exit is some(exit) {
-    flat.ending is :branch(branch)
+    flat.terminator is :branch(branch)
       and branch.if_true == exit
       and branch.if_false == flat.fork.join
       and every start: Trace {
@@ -197,13 +209,13 @@ pub proof fn leaving_alike(flat: Flattening, blocks: [Block]) {
           == (walk(flat.fork, blocks, start, size).position == flat.fork.exit_position())
       }
   } else {
-    flat.ending == :jump(flat.fork.join)
+    flat.terminator == :jump(flat.fork.join)
   }
 
   claim every start: Trace {
     end = walk(flat.fork, blocks, start, size)
     start.run(flat.code).agrees(end.trace, flat.free)
-      and start.run(flat.code).leave(flat.ending).block == flat.fork.block_at(end.position)
+      and start.run(flat.code).leave(flat.terminator).block == flat.fork.block_at(end.position)
   } by {
     passing_the_nodes(flat.fork, blocks, start, size)
   }

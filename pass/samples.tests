@@ -2,8 +2,8 @@
 
 import random { Rng }
 import ../code {
-  Address, Block, BlockId, Branch, Condition, Exit, Function, Instruction, Operand, Operation,
-  Operator, Predicate, Profile, Rate, Register, Relation, Share,
+  Address, Block, BlockId, Branch, Condition, Function, Instruction, Operand, Operation, Operator,
+  Predicate, Profile, Rate, Register, Relation, Share, Terminator,
 }
 import ./helpers { parse }
 
@@ -17,7 +17,7 @@ pub fn function(edit rng: Rng) -> Function {
   for at in 0..count {
     var body = List<Instruction>()
     for _ in 0..rng.below(4) { body.push(instruction(edit rng)) }
-    blocks.push(Block { label: "b{at}", body, exit: exit(edit rng, at, count) })
+    blocks.push(Block { label: "b{at}", body, exit: terminator(edit rng, at, count) })
   }
 
   Function.new(blocks)
@@ -106,7 +106,7 @@ fn nest_text(label: Str, branch_count: Int, edit rng: Rng) -> Text {
     + nest_text("{label}f", branch_count - 1 - share, edit rng)
 }
 
-fn exit(edit rng: Rng, at: Int, count: Int) -> Exit {
+fn terminator(edit rng: Rng, at: Int, count: Int) -> Terminator {
   if at == count - 1 or rng.chance(0.02) { return :finish }
   if rng.chance(0.4) { return :jump(target(edit rng, at, count)) }
   :branch(Branch {

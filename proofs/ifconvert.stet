@@ -25,7 +25,7 @@ spec fn has_moved(new: BlockId, old_id: BlockId, fates: [Fate]) -> Bool {
   survives(fates, old_id) and new == position(fates, old_id)
 }
 
-spec fn is_renumbered(new: Exit, original: Exit, fates: [Fate]) -> Bool {
+spec fn is_renumbered(new: Terminator, original: Terminator, fates: [Fate]) -> Bool {
   match original {
     :finish => new is :finish
     :jump(target) => new is :jump(moved) and has_moved(moved, target, fates)
@@ -41,14 +41,14 @@ spec fn body_after(block: Block, fate: Fate) -> [Instruction] {
   if fate is :flattened(replacement) { block.body + replacement.code } else { block.body }
 }
 
-spec fn exit_after(block: Block, fate: Fate) -> Exit {
-  if fate is :flattened(replacement) { replacement.ending } else { block.exit }
+spec fn terminator_after(block: Block, fate: Fate) -> Terminator {
+  if fate is :flattened(replacement) { replacement.terminator } else { block.exit }
 }
 
 spec fn is_filled_in(new: Block, original: Block, fate: Fate) -> Bool {
   new.label == original.label
     and new.body == body_after(original, fate)
-    and new.exit == exit_after(original, fate)
+    and new.exit == terminator_after(original, fate)
 }
 
 spec fn is_rewritten_at(new: [Block], original: [Block], fates: [Fate], at: Int) -> Bool {
@@ -57,7 +57,7 @@ spec fn is_rewritten_at(new: [Block], original: [Block], fates: [Fate], at: Int)
   new.get(position(fates, at)) is some(block)
     and block.label == original[at].label
     and block.body == body_after(original[at], fates[at])
-    and is_renumbered(block.exit, exit_after(original[at], fates[at]), fates)
+    and is_renumbered(block.exit, terminator_after(original[at], fates[at]), fates)
 }
 
 spec fn is_rewritten(new: [Block], original: [Block], fates: [Fate]) -> Bool {
@@ -114,7 +114,8 @@ proof fn staying_well_formed(new: [Block], original: [Block], fates: [Fate]) {
 spec fn leap(place: Place, original: [Block], fates: [Fate]) -> Place {
   at = place.block else return place
   if at >= min(original.size, fates.size) { return place }
-  place.trace.run(body_after(original[at], fates[at])).leave(exit_after(original[at], fates[at]))
+  place.trace.run(body_after(original[at], fates[at]))
+    .leave(terminator_after(original[at], fates[at]))
 }
 
 spec fn leaps(place: Place, original: [Block], fates: [Fate], count: Int) -> Place {

@@ -2,7 +2,7 @@
 
 import random { Rng }
 import ../code {
-  Block, BlockId, Branch, Condition, Exit, Function, Instruction, Operation, Profile, Rate,
+  Block, BlockId, Branch, Condition, Function, Instruction, Operation, Profile, Rate, Terminator,
 }
 import ../ifconvert { Conversion, Limits, convert }
 import ../pass/helpers { parse }
@@ -15,8 +15,8 @@ import ./plain/forks { find, plain_ending, plain_fork }
 // An instruction that took effect, and the values that the function's author could see before it.
 data Effect { operation: Operation, registers: List<Int>, predicates: List<Bool> }
 
-type Ending = returned | faulted(Fault) | still_running
-data Trace { effects: List<Effect>, ending: Ending, memory: List<Int> }
+type Stop = returned | faulted(Fault) | still_running
+data Trace { effects: List<Effect>, stop: Stop, memory: List<Int> }
 
 // The first `watched` predicate registers are compared too. Logic that writes any other might be
 // the pass's own, so it's only seen through what it switches on.
@@ -34,12 +34,12 @@ fn trace(function: Function, start: State, watched: Int) -> Trace {
       }
 
       state.execute(instruction) catch fault {
-        return Trace { effects, ending: :faulted(fault), memory: state.memory }
+        return Trace { effects, stop: :faulted(fault), memory: state.memory }
       }
     }
 
     at = match block.exit {
-      :finish => return Trace { effects, ending: :returned, memory: state.memory }
+      :finish => return Trace { effects, stop: :returned, memory: state.memory }
       :jump(target) => target
       :branch(branch) => if state.holds(branch.condition) {
         branch.if_true
@@ -49,7 +49,7 @@ fn trace(function: Function, start: State, watched: Int) -> Trace {
     }
   }
 
-  Trace { effects, ending: :still_running, memory: [] }
+  Trace { effects, stop: :still_running, memory: [] }
 }
 
 // Some addresses are out of range and some divisors are zero, so some runs fault.
@@ -66,7 +66,7 @@ fn expect_same_behavior(original: Function, flat: Function, watched: Int, edit r
     start = random_state(edit rng)
     before = trace(original, start, watched)
     after = trace(flat, start, watched)
-    if before.ending is :still_running {
+    if before.stop is :still_running {
       // The flat code gets at least as far in the same number of blocks.
       expect after.effects.first_items(before.effects.size) == before.effects
     } else {
@@ -188,7 +188,7 @@ test "a fork of the most blocks that can be allowed may still have an exit" {
 
 // The proofs only cover a call that returns. The pass would panic if it took a block that has
 // another entrance for a side, so these graphs have edges to anywhere, and dead code.
-fn any_exit(number: Int, block_count: Int, taken: Rate) -> Exit {
+fn any_terminator(number: Int, block_count: Int, taken: Rate) -> Terminator {
   if number == 0 { return :finish }
   if number <= block_count { return :jump(BlockId(number - 1)) }
   pair = number - block_count - 1
@@ -200,30 +200,30 @@ fn any_exit(number: Int, block_count: Int, taken: Rate) -> Exit {
   })
 }
 
-fn exit_count(block_count: Int) -> Int { 1 + block_count + block_count * block_count }
+fn terminator_count(block_count: Int) -> Int { 1 + block_count + block_count * block_count }
 
 // Block n's branch is taken at rate n, or else half the time.
-fn graph(exits: [Int], rates: [Rate] = []) -> Function {
-  Function.new(List.filled_by(exits.size, at => Block {
+fn graph(terminators: [Int], rates: [Rate] = []) -> Function {
+  Function.new(List.filled_by(terminators.size, at => Block {
     label: "b{at}",
     body: [
       Instruction { operation: :compute(0, :add, :register(0), :constant(i32(at + 1))) },
       Instruction { operation: :compute(1, :remainder, :register(0), :constant(3)) },
       Instruction { operation: :compare(0, :equal, :register(1), :constant(0)) },
     ],
-    exit: any_exit(exits[at], exits.size, rates.get(at) else 0.5),
+    exit: any_terminator(terminators[at], terminators.size, rates.get(at) else 0.5),
   }))
 }
 
 test "every graph of up to four blocks is converted" {
   set_time_limit(120s)
   size = each(1..=4)
-  choices = exit_count(size)
+  choices = terminator_count(size)
   var changes = 0
   for number in 0..choices.pow(size) {
-    exits = List.filled_by(size, at => number / choices.pow(at) % choices)
-    changes += convert(graph(exits), eager(8)).changes.size
-    changes += convert(graph(exits, [0.5, 0.01, 0.01, 0.01]), eager(8)).changes.size
+    terminators = List.filled_by(size, at => number / choices.pow(at) % choices)
+    changes += convert(graph(terminators), eager(8)).changes.size
+    changes += convert(graph(terminators, [0.5, 0.01, 0.01, 0.01]), eager(8)).changes.size
   }
 
   expect changes > 0
@@ -234,7 +234,7 @@ test "behavior is kept in larger graphs whose edges lead anywhere" {
   var rng = random.new(1), nested = 0
   for _ in 0..5000 {
     size = rng.between(5, 8)
-    original = graph(List.filled_by(size, _ => rng.below(exit_count(size))))
+    original = graph(List.filled_by(size, _ => rng.below(terminator_count(size))))
     conversion = convert(original, eager(8))
     if conversion.changes.any(change => change.branches_removed > 1) {
       nested += 1
@@ -252,7 +252,7 @@ test "behavior is kept in such graphs when they have rare ways" {
   for _ in 0..10_000 {
     size = rng.between(4, 8)
     rates = List.filled_by(size, _ => choices[rng.below(3)])
-    original = graph(List.filled_by(size, _ => rng.below(exit_count(size))), rates)
+    original = graph(List.filled_by(size, _ => rng.below(terminator_count(size))), rates)
     conversion = convert(original, eager(8))
     if conversion.changes.any(change => change.exit is not none) {
       exits += 1

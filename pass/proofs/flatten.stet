@@ -425,7 +425,7 @@ spec fn has_ended(
 }
 
 // With the shared ending, the code has done all that the fork does.
-proof fn ending(
+proof fn adding_the_shared_ending(
   before: [Instruction],
   after: [Instruction],
   exit_condition: Condition?,
