@@ -146,7 +146,7 @@ fn Facts.least_code_cost(self, fork: Fork) -> Cycles {
   shared = sharing.shared_ending(fork, @blocks)
   var total: Cycles = @processor.branch + cost.straight_cost(shared, @processor)
   var logic_count = guard_changes(shared)
-  var written = predicate_set.empty(), is_after_a_branch = [false; 66]
+  var written = predicate_set.empty(), is_after_a_branch = [false; position_count]
   for at in 1..fork.nodes.size {
     node = fork.nodes[at]
     body = sharing.own_body(fork, @blocks, at, shared)
@@ -187,7 +187,7 @@ fn guard_changes(body: [Instruction]) -> Int {
 // Returns a cost that the wrong guesses of the branch to the exit can't be below.
 fn Facts.least_penalty(self, fork: Fork) -> Cycles {
   // The penalty, times how often each node is reached.
-  var weights = [Cycles(0); 66], missed: Cycles = 0
+  var weights = [Cycles(0); position_count], missed: Cycles = 0
   weights[0] = @processor.penalty
   for at, node in fork.nodes {
     :branch(branch) = @blocks[node.block].exit else {
@@ -213,7 +213,7 @@ fn inner_forks(fork: Fork, summaries: [Summary?]) -> List<Inner?> {
   if fork.nodes[1..].all(node => summaries[node.block] is none) { return [] }
 
   // The head of the change that each node is in, and then the same for the join and the exit.
-  var heads: [Position?; 66] = [none; 66]
+  var heads: [Position?; position_count] = [none; position_count]
   for at in 1..fork.nodes.size {
     node = fork.nodes[at]
     head = heads[at] else Position(at)

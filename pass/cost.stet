@@ -4,7 +4,7 @@ part proofs/cost
 
 import ../code { Block, Instruction, Profile, Rate, Terminator }
 import ../processor { Cycles, Processor }
-import ./fork { Fork, Position }
+import ./fork { Fork, Position, position_count }
 import ./walk { body_at, test_at }
 
 // In millionths of a cycle.
@@ -175,7 +175,7 @@ pub fn estimate(
   claim (result is not none) == has_rates(fork, blocks, 0)
 
   // The expected cost from each node to the join or the exit.
-  var ahead = [Cycles(0); 66]
+  var ahead = [Cycles(0); position_count]
   for at, node in reverse fork.nodes {
     // The cost that's been worked out for each later node isn't off the wrong way.
     invariant every done in at..fork.nodes.size + 2 {

@@ -4,7 +4,7 @@ part proofs/dependence
 
 import ../code { Block, Instruction }
 import ../meaning { Trace }
-import ./fork { Fork, Position }
+import ./fork { Fork, Position, position_count }
 import ./sharing { own_body, own_body_at }
 import ./walk { test_at, walk }
 
@@ -79,12 +79,12 @@ pub spec fn Edges.leave_branches_before(self, node: Int, fork: Fork, blocks: [Bl
 // For each node, the edges of which one is followed exactly when that node runs. They leave earlier
 // nodes, and never include both edges of one branch. Nodes that always run together get equal sets,
 // and the head, which always runs, gets the empty one. The exit gets the edges that lead to it.
-pub fn deciding_edges(fork: Fork, blocks: [Block]) -> [Edges; 66] {
+pub fn deciding_edges(fork: Fork, blocks: [Block]) -> [Edges; position_count] {
   proved require fork.is_in(blocks)
   claim every at in 1..fork.nodes.size { result[at].decide(at, fork, blocks) }
   claim result[fork.exit_position()].decide_the_exit(fork, blocks)
 
-  var deciders = [Edges {}; 66]
+  var deciders = [Edges {}; position_count]
   for at, node in fork.nodes {
     invariant every done in 1..at { deciders[done].decide(done, fork, blocks) }
 

@@ -3,8 +3,11 @@
 import ../code { Block, BlockId, Branch, Instruction, Share }
 import ./flow { Flow }
 
-// A set of a fork's blocks is kept in a u64, and the head takes one of the bits.
-pub type BlockLimit = Int where 0 <= it <= 63
+// A set of a fork's nodes is kept in a u64.
+const max_nodes = 64
+
+// The head is one of the nodes, and isn't counted in the limit.
+pub type BlockLimit = Int where 0 <= it <= max_nodes - 1
 
 // Both ways of one branch can't be below this.
 pub type RareLimit = Share where 0 <= it <= 0.5
@@ -24,9 +27,13 @@ fn Limits.rare_way(self, branch: Branch) -> Bool? {
   if taken < @rare_below { true } else if 1 - taken < @rare_below { false } else { none }
 }
 
+// The size of an array that has an item for each node of any fork, its join and its exit. Such an
+// array needs no allocation, which matters since each branch may have dozens of forks to weigh.
+pub const position_count = max_nodes + 2
+
 // A position in a fork's nodes. The one past the last stands for the join, and the next for the
 // exit.
-pub type Position = u8 where it <= 65
+pub type Position = u8 where it < position_count
 
 // One of a fork's blocks, and where it leads. If it ends in a jump, both positions are the same.
 pub data Node { block: BlockId, if_true: Position = 0, if_false: Position = 0 }

@@ -3,7 +3,7 @@
 
 import ../code { Block }
 import ./dependence { bit }
-import ./fork { Fork, Node, Position }
+import ./fork { Fork, Node, Position, position_count }
 import ./sharing
 
 // A side's guard holds a register from its branch until it has run. So each of these orders runs a
@@ -43,7 +43,7 @@ data Side { at: Int, after: Int, before: Int }
 // their branches.
 fn single_sides(fork: Fork) -> List<Side> {
   // Bit n is set if node n leads there.
-  var sources = [u64(0); 66]
+  var sources = [u64(0); position_count]
   for at, node in fork.nodes {
     sources[node.if_true] |= bit(at)
     sources[node.if_false] |= bit(at)

@@ -11,7 +11,7 @@ import ./calls { Calls }
 import ./cost { Inner }
 import ./flatten { Flattener }
 import ./flow { Flow }
-import ./fork { Finder, Fork, Limits, Position }
+import ./fork { Finder, Fork, Limits, Position, position_count }
 import ./liveness { Usage }
 import ./order
 import ./predicate_set { PredicateSet }

@@ -33,7 +33,7 @@ proof fn scaling(rounding: Rounding, rounded: Int, exact: Int, factor: Int) {
 proof fn adding_a_node(
   cycles: Cycles,
   rounding: Rounding,
-  ahead: [Cycles; 66],
+  ahead: [Cycles; position_count],
   fork: Fork,
   inner: [Inner?],
   blocks: [Block],
