@@ -91,8 +91,12 @@ fn Chooser.prospects(
   for exit in @finder.possible_exits.sorted() {
     if_kept = @survey(facts, head, exit, fates) catch _ { continue }
     fork = @finder.fork
-    var most_saving = if_kept - facts.least_code_cost(fork)
-    if most_saving > to_exceed { most_saving -= facts.least_penalty(fork) }
+    var most_saving =
+      if_kept - bounds.least_code_cost(fork, facts.blocks, facts.flow, facts.processor)
+    if most_saving > to_exceed {
+      most_saving -= bounds.least_penalty(fork, facts.blocks, facts.processor)
+    }
+
     if most_saving > to_exceed { found.push(Prospect { fork, if_kept, most_saving }) }
   }
 
@@ -137,75 +141,6 @@ fn Facts.choice_for(
   replacement = @best_replacement(fork, if_kept - to_exceed, edit flattener)
   saving = if_kept - replacement.change.costs.flat
   Choice { fork, replacement: Box.of(replacement), saving }
-}
-
-// Returns a cost that the flat code and its branch to the exit can't be below, without making them.
-fn Facts.least_code_cost(self, fork: Fork) -> Cycles {
-  proved require fork.is_in(@blocks)
-
-  shared = sharing.shared_ending(fork, @blocks)
-  var total: Cycles = @processor.branch + cost.straight_cost(shared, @processor)
-  var logic_count = guard_changes(shared)
-  var written = predicate_set.empty(), is_after_a_branch = [false; position_count]
-  for at in 1..fork.nodes.size {
-    node = fork.nodes[at]
-    body = sharing.own_body(fork, @blocks, at, shared)
-    logic_count += guard_changes(body)
-    for instruction in body {
-      total += @processor.cost_of(instruction.operation)
-      written = written.union(predicate_set.written_by(instruction))
-    }
-
-    // It takes logic to note each way to the exit, and to guard code that one inner way leads to.
-    logic_count += Int(fork.leads_to_exit(at))
-    logic_count += Int(
-      is_after_a_branch[at] and not body.is_empty() and @flow.entrance_count(node.block) == 1
-    )
-    if node.if_true != node.if_false {
-      (is_after_a_branch[node.if_true], is_after_a_branch[node.if_false]) = (true, true)
-    }
-  }
-
-  // The head's condition is copied if a side overwrites it.
-  :branch(opening) = @blocks[fork.nodes[0].block].exit else panic("a fork opens with a branch")
-  logic_count += Int(written.has(opening.condition.predicate))
-  total + @processor.simple * logic_count
-}
-
-// Counts the instructions whose own guard isn't the last one before them. Each takes logic.
-fn guard_changes(body: [Instruction]) -> Int {
-  var count = 0, last: Condition? = none
-  for instruction in body {
-    if instruction.guard is none or instruction.guard == last { continue }
-    last = instruction.guard
-    count += 1
-  }
-
-  count
-}
-
-// Returns a cost that the wrong guesses of the branch to the exit can't be below.
-fn Facts.least_penalty(self, fork: Fork) -> Cycles {
-  // The penalty, times how often each node is reached.
-  var weights = [Cycles(0); position_count], missed: Cycles = 0
-  weights[0] = @processor.penalty
-  for at, node in fork.nodes {
-    :branch(branch) = @blocks[node.block].exit else {
-      weights[node.if_true] += weights[at]
-      continue
-    }
-
-    profile = branch.profile else panic("every branch has a profile")
-    weights[node.if_true] += portion(weights[at], profile.taken)
-    weights[node.if_false] += portion(weights[at], 1 - profile.taken)
-    if fork.leads_to_exit(at) { missed += portion(weights[at], profile.missed) }
-  }
-
-  min(max(missed, weights[fork.exit_position()]), @processor.penalty)
-}
-
-fn portion(cycles: Cycles, rate: Rate) -> Cycles {
-  cycles.mul(rate, :floor) else panic("a rate is at most 1")
 }
 
 // Returns each node's part in the changes that would be made inside the fork, if it were kept.

@@ -1,5 +1,8 @@
 // Turns a fork into straight-line code, in which each side's instructions have a guard. An ending
 // that the sides share comes once, after the rest.
+//
+// bounds.stet predicts the least that `open`, `add_body` and `add_branch` put in. If you make the
+// flat code cheaper, lower those bounds too, or exits that now pay will be skipped.
 
 part proofs/flatten
 
@@ -193,7 +196,7 @@ fn Flattener.add_shared_ending(edit self, shared: [Instruction]) {
 
 // Returns whether a side may write the register before the shared ending, when guards still read
 // it.
-fn is_written_early(
+pub fn is_written_early(
   predicate: Predicate,
   fork: Fork,
   blocks: [Block],

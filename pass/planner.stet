@@ -3,10 +3,11 @@
 
 part choosing
 
-import ../code { Block, BlockId, Branch, Condition, Instruction, Predicate, Rate, Terminator }
+import ../code { Block, BlockId, Branch, Condition, Instruction, Predicate, Terminator }
 import ../meaning { are_dead }
 import ../processor { Cycles, Processor }
 import ../report { Change, Costs, Reason }
+import ./bounds
 import ./calls { Calls }
 import ./cost { Inner }
 import ./flatten { Flattener }
@@ -17,7 +18,6 @@ import ./order
 import ./predicate_set { PredicateSet }
 import ./rates
 import ./rules { Flattening }
-import ./sharing
 
 pub type Fate =
   | unchanged  // The block doesn't end in a branch.

@@ -1,4 +1,7 @@
 // Works out the profile of the branch that leads to a flat fork's exit.
+//
+// `bounds.least_penalty` predicts how often that branch is missed. If you lower that rate, lower
+// the bound too, or exits that now pay will be skipped.
 
 part proofs/rates
 
