@@ -7,6 +7,7 @@ part proofs/ifconvert
 
 import ./code { Block, BlockId, Branch, Function, Instruction, Predicate, Terminator }
 import ./meaning { Place, Trace, are_dead }
+import ./pass/facts
 import ./pass/fork
 import ./pass/liveness { Usage }
 import ./pass/planner { Fate }

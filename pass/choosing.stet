@@ -50,7 +50,7 @@ fn Chooser.choose(edit self, facts: Facts, head: BlockId, fates: [Fate]) -> Choi
   var best: Choice? = none, obstacle: Reason? = none
   {
     if_kept = @survey(facts, head, none, fates)
-    best = facts.choice_for(@finder.fork, if_kept, 0, edit @flattener)
+    best = choice_for(facts, @finder.fork, if_kept, 0, edit @flattener)
   } catch reason {
     if reason is :has_call or @finder.possible_exits.is_empty() { fail reason }
     obstacle = reason
@@ -63,7 +63,7 @@ fn Chooser.choose(edit self, facts: Facts, head: BlockId, fates: [Fate]) -> Choi
     wins_a_tie = best?.fork.exit is some(rival) and prospect.fork.exit is some(own) and own < rival
     to_exceed = (best?.saving else 0) - Cycles.units(Int(wins_a_tie))
     if prospect.most_saving <= to_exceed { continue }
-    best = facts.choice_for(prospect.fork, prospect.if_kept, to_exceed, edit @flattener) catch _ {
+    best = choice_for(facts, prospect.fork, prospect.if_kept, to_exceed, edit @flattener) catch _ {
       continue
     }
   }
@@ -111,7 +111,7 @@ fn Chooser.survey(edit self, facts: Facts, head: BlockId, exit: BlockId?, fates:
   claim if succeeds { is_found(@finder.fork, head, facts.blocks) }
 
   blocks = facts.blocks
-  facts.find(head, exit, edit @finder)
+  find(facts, head, exit, edit @finder)
   fork = @finder.fork
 
   // An inner branch whose own fork has a call stays, even if that call is beyond the exit.
@@ -126,19 +126,19 @@ fn Chooser.survey(edit self, facts: Facts, head: BlockId, exit: BlockId?, fates:
 }
 
 // Flattens a fork, if that saves more than `to_exceed`.
-fn Facts.choice_for(
-  self,
+fn choice_for(
+  facts: Facts,
   fork: Fork,
   if_kept: Cycles,
   to_exceed: Cycles,
   edit flattener: Flattener,
 ) -> Choice fails Reason {
-  proved require fork.is_in(@blocks) and has_no_call(fork, @blocks)
+  proved require fork.is_in(facts.blocks) and has_no_call(fork, facts.blocks)
   claim if succeeds {
-    result.is_right_for(fork.nodes[0].block, @blocks, @processor)
+    result.is_right_for(fork.nodes[0].block, facts.blocks, facts.processor)
   }
 
-  replacement = @best_replacement(fork, if_kept - to_exceed, edit flattener)
+  replacement = best_replacement(facts, fork, if_kept - to_exceed, edit flattener)
   saving = if_kept - replacement.change.costs.flat
   Choice { fork, replacement: Box.of(replacement), saving }
 }

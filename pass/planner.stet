@@ -3,19 +3,18 @@
 
 part choosing
 
-import ../code { Block, BlockId, Branch, Condition, Instruction, Predicate, Terminator }
-import ../meaning { are_dead }
+import ../code { Block, BlockId, Branch, Condition, Instruction, Terminator }
 import ../processor { Cycles, Processor }
 import ../report { Change, Costs, Reason }
 import ./bounds
 import ./calls { Calls }
 import ./cost { Inner }
+import ./facts { Facts }
 import ./flatten { Flattener }
-import ./flow { Flow }
+import ./flow
 import ./fork { Finder, Fork, Limits, Position, position_count }
 import ./liveness { Usage }
 import ./order
-import ./predicate_set { PredicateSet }
 import ./rates
 import ./rules { Flattening }
 
@@ -54,23 +53,6 @@ pub spec fn are_right(fates: [Fate], blocks: [Block], processor: Processor) -> B
   }
 }
 
-// What is known about the whole function before any fork is looked at.
-type Facts {
-  blocks: [Block],
-  flow: Flow,
-  usages: List<Usage>,
-  live: List<PredicateSet>,
-  processor: read Processor,
-  borrowable: PredicateSet,
-  limits: Limits,
-}
-  claim @usages.size == @blocks.size
-  claim every at in 0..@blocks.size { @usages[at].covers(@blocks[at]) }
-  claim liveness.is_analysis_of(@blocks, @usages, @flow, @live)
-  claim every predicate: Predicate {
-    @borrowable.has(predicate) == rules.may_borrow(predicate, @processor)
-  }
-
 // Returns what becomes of each block.
 pub fn plan(
   blocks: [Block],
@@ -85,17 +67,7 @@ pub fn plan(
 
   claim are_right(result, blocks, processor)
 
-  edges = Flow.new(blocks)
-  live = liveness.live_on_entry(usages, edges)
-  facts = Facts {
-    blocks,
-    flow: edges,
-    usages,
-    live,
-    processor,
-    borrowable: borrowable(processor),
-    limits,
-  }
+  facts = Facts.new(blocks, usages, processor, limits)
 
   // Dead code isn't visited, and keeps this fate.
   var fates: List<Fate> = blocks.map(block => if block.exit is :branch(_) {
@@ -153,17 +125,19 @@ fn settle(at: BlockId, facts: Facts, edit fates: List<Fate>, edit chooser: Choos
 }
 
 // Finds the head's fork, with this exit or whole. It may not have a call.
-fn Facts.find(self, head: BlockId, exit: BlockId?, edit finder: Finder) fails Reason {
-  claim if succeeds { is_found(finder.fork, head, @blocks) }
+fn find(facts: Facts, head: BlockId, exit: BlockId?, edit finder: Finder) fails Reason {
+  claim if succeeds { is_found(finder.fork, head, facts.blocks) }
 
-  finder.find(@blocks, @flow, head, @limits, exit) catch obstacle {
+  finder.find(facts.blocks, facts.flow, head, facts.limits, exit) catch obstacle {
     fail match obstacle {
       :no_join => Reason.no_join
       :too_large => Reason.too_large
     }
   }
 
-  if finder.fork.has_instruction(@blocks, each => each.operation is :call(_)) { fail :has_call }
+  if finder.fork.has_instruction(facts.blocks, each => each.operation is :call(_)) {
+    fail :has_call
+  }
 }
 
 spec fn is_found(fork: Fork, head: BlockId, blocks: [Block]) -> Bool {
@@ -177,18 +151,19 @@ spec fn has_no_call(fork: Fork, blocks: [Block]) -> Bool {
 }
 
 // Flattens a fork in the order in which it was found, unless another borrows fewer registers.
-fn Facts.best_replacement(
-  self,
+fn best_replacement(
+  facts: Facts,
   fork: Fork,
   to_beat: Cycles,
   edit flattener: Flattener,
 ) -> Replacement fails Reason {
   spec head = fork.nodes.first()?.block else 0
 
-  proved require fork.is_in(@blocks) and has_no_call(fork, @blocks)
-  claim if succeeds { result.is_right_for(head, @blocks, @processor) }
+  proved require fork.is_in(facts.blocks) and has_no_call(fork, facts.blocks)
+  claim if succeeds { result.is_right_for(head, facts.blocks, facts.processor) }
 
-  var best: Replacement? = @replacement_for(
+  var best: Replacement? = replacement_for(
+    facts,
     fork,
     to_beat,
     edit flattener,
@@ -198,11 +173,14 @@ fn Facts.best_replacement(
 
   // If one order has to borrow, they all do.
   is_fewest = best is some(first) and first.change.predicates_borrowed <= 1
-  others: List<Fork> = if is_fewest { [] } else { order.alternatives(fork, @blocks) }
+  others: List<Fork> = if is_fewest { [] } else { order.alternatives(fork, facts.blocks) }
   for other in others {
-    invariant if best is some(found) { found.is_right_for(head, @blocks, @processor) }
+    invariant if best is some(found) { found.is_right_for(head, facts.blocks, facts.processor) }
 
-    next = @replacement_for(other, to_beat, edit flattener) catch :too_few_predicates { continue }
+    next = replacement_for(facts, other, to_beat, edit flattener) catch :too_few_predicates {
+      continue
+    }
+
     count = next.change.predicates_borrowed
     if best is some(so_far) and so_far.change.predicates_borrowed <= count { continue }
     best = next
@@ -212,25 +190,25 @@ fn Facts.best_replacement(
 }
 
 // Flattens a fork, if it then costs less than `to_beat`, and less than it does as written.
-fn Facts.replacement_for(
-  self,
+fn replacement_for(
+  facts: Facts,
   fork: Fork,
   to_beat: Cycles,
   edit flattener: Flattener,
 ) -> Replacement fails Reason {
-  proved require fork.is_in(@blocks) and has_no_call(fork, @blocks)
+  proved require fork.is_in(facts.blocks) and has_no_call(fork, facts.blocks)
   claim if succeeds {
-    result.is_right_for(fork.nodes[0].block, @blocks, @processor)
+    result.is_right_for(fork.nodes[0].block, facts.blocks, facts.processor)
   }
 
-  blocks = @blocks
+  blocks = facts.blocks
   head = blocks[fork.nodes[0].block]
   runs = runs_of(head)
-  free = @free_in(fork)
+  free = facts.free_in(fork)
   flattener.flatten(fork, blocks, free) catch _ { fail :too_few_predicates }
   terminator = new_terminator(fork, blocks, flattener.exit_condition, runs)
-  flat = weigh(to_beat, cost.flat_cost(flattener.code, terminator, @processor)).flat
-  as_written = cost.estimate(fork, [], blocks, @processor) else fail :no_profile
+  flat = weigh(to_beat, cost.flat_cost(flattener.code, terminator, facts.processor)).flat
+  as_written = cost.estimate(fork, [], blocks, facts.processor) else fail :no_profile
   change = Change.new(
     head.label,
     fork.nodes.count(node => blocks[node.block].exit is :branch(_)),
@@ -244,8 +222,8 @@ fn Facts.replacement_for(
   spec origin = Flattening { fork, code: flattener.code, terminator, free }
   prove origin.has_the_same_effects(blocks) by { rules.leaving_alike(origin, blocks) }
   prove origin.ends_as_reported(change, blocks)
-  prove origin.pays(change, blocks, @processor)
-  prove origin.borrows_safely(blocks, @processor)
+  prove origin.pays(change, blocks, facts.processor)
+  prove origin.borrows_safely(blocks, facts.processor)
   Replacement { code: flattener.code, terminator, change, origin: proof_only(origin) }
 }
 
@@ -274,30 +252,6 @@ fn new_terminator(
   })
 }
 
-// Returns the registers that a fork may borrow.
-fn Facts.free_in(self, fork: Fork) -> PredicateSet {
-  proved require fork.is_in(@blocks)
-  claim flatten.is_free_in(fork, @blocks, result)
-  claim result.is_within(@borrowable) and are_dead(result, @blocks, fork.join)
-  claim if fork.exit is some(exit) { are_dead(result, @blocks, exit) }
-
-  opener = predicate_set.tested_by(@blocks[fork.nodes[0].block].exit)
-  var busy = @live[fork.join].union(opener)
-  if fork.exit is some(exit) { busy = busy.union(@live[exit]) }
-  for at in 1..fork.nodes.size {
-    invariant opener.is_within(busy) and @live[fork.join].is_within(busy)
-    invariant if fork.exit is some(exit) { @live[exit].is_within(busy) }
-    invariant every done in 1..at { @usages[fork.nodes[done].block].mentioned().is_within(busy) }
-
-    busy = busy.union(@usages[fork.nodes[at].block].mentioned())
-  }
-
-  free = @borrowable.without(busy)
-  proof liveness.the_rest_are_dead(@blocks, @usages, @flow, @live, fork.join, free)
-  proof liveness.the_rest_are_dead(@blocks, @usages, @flow, @live, fork.exit else fork.join, free)
-  free
-}
-
 // Returns both costs, if flattening pays.
 fn weigh(branching: Cycles, flat: Cycles) -> Costs fails Reason {
   claim succeeds == (flat < branching)
@@ -306,15 +260,4 @@ fn weigh(branching: Cycles, flat: Cycles) -> Costs fails Reason {
   costs = Costs { branching, flat }
   if flat >= branching { fail :not_cheaper(costs) }
   costs
-}
-
-pub fn borrowable(processor: Processor) -> PredicateSet {
-  claim every predicate: Predicate {
-    result.has(predicate)
-      == (predicate < processor.predicate_count and not processor.reserved.has(predicate))
-  }
-
-  var all = predicate_set.below(processor.predicate_count)
-  for predicate in processor.reserved { all = all.without(predicate_set.only(predicate)) }
-  all
 }

@@ -264,7 +264,7 @@ proof fn behaving_alike(new: [Block], function: Function, fates: [Fate], process
 
   claim rules.behaves_alike(new, original, processor)
 
-  spare = planner.borrowable(processor)
+  spare = facts.borrowable(processor)
   prove every start: Trace {
     every count: Size {
       any steps in count..64 * count + 1 {
