@@ -29,34 +29,36 @@ fn Choice.summary(self, facts: Facts) -> Summary {
 }
 
 // A block keeps its summary when it's absorbed, since that may be undone.
-type Chooser { summaries: List<Summary?>, finder: Finder, flattener: Flattener, calls: Calls }
+type Chooser { summaries: List<Summary?>, search: Search, flattener: Flattener }
 
 fn Chooser.new(block_count: Size) -> Chooser {
   Chooser {
     summaries: List.filled(block_count, none),
-    finder: Finder.new(),
+    search: Search.new(block_count),
     flattener: Flattener.new(),
-    calls: Calls.new(block_count),
   }
 }
 
 // Returns the best way to flatten the head's fork, or else fails with why it can't be done whole.
-fn Chooser.choose(edit self, facts: Facts, head: BlockId, fates: [Fate]) -> Choice fails Reason {
+fn Chooser.choose(edit self, facts: Facts, head: BlockId) -> Choice fails Reason {
   claim if succeeds { result.is_right_for(head, facts.blocks, facts.processor) }
 
   // A branch that has no profile or never runs needs no search.
   _ = runs_of(facts.blocks[head])
 
+  Survey { whole, possible_exits } = @search.survey(head, facts)
   var best: Choice? = none, obstacle: Reason? = none
-  {
-    if_kept = @survey(facts, head, none, fates)
-    best = choice_for(facts, @finder.fork, if_kept, 0, edit @flattener)
-  } catch reason {
-    if reason is :has_call or @finder.possible_exits.is_empty() { fail reason }
-    obstacle = reason
+  match take whole {
+    :refused(reason) => obstacle = reason
+    :found(fork) => {
+      best = choice_for(facts, fork, @cost_if_kept(fork, facts), 0, edit @flattener) catch reason {
+        obstacle = reason
+        none
+      }
+    }
   }
 
-  for prospect in @prospects(facts, head, best?.saving else 0, fates) {
+  for prospect in @prospects(facts, head, possible_exits, best?.saving else 0) {
     invariant if best is some(found) { found.is_right_for(head, facts.blocks, facts.processor) }
 
     // On a tie, whole wins, and then the exit that comes first.
@@ -82,15 +84,15 @@ fn Chooser.prospects(
   edit self,
   facts: Facts,
   head: BlockId,
+  exits: [BlockId],
   to_exceed: Cycles,
-  fates: [Fate],
 ) -> List<Prospect> {
   claim every prospect in result { is_found(prospect.fork, head, facts.blocks) }
 
   var found = List<Prospect>()
-  for exit in @finder.possible_exits.sorted() {
-    if_kept = @survey(facts, head, exit, fates) catch _ { continue }
-    fork = @finder.fork
+  for exit in exits {
+    fork = @search.with_exit(head, exit, facts) else continue
+    if_kept = @cost_if_kept(fork, facts) catch _ { continue }
     var most_saving =
       if_kept - bounds.least_code_cost(fork, facts.blocks, facts.flow, facts.processor)
     if most_saving > to_exceed {
@@ -104,25 +106,13 @@ fn Chooser.prospects(
   found
 }
 
-// Finds the head's fork with this exit, or whole. Returns its cost as written, less the gains of
-// the inner changes that it would replace or undo.
-fn Chooser.survey(edit self, facts: Facts, head: BlockId, exit: BlockId?, fates: [Fate]) -> Cycles
-    fails Reason {
-  claim if succeeds { is_found(@finder.fork, head, facts.blocks) }
+// Returns a fork's cost as written, less the gains of the inner changes that it would replace or
+// undo.
+fn Chooser.cost_if_kept(self, fork: Fork, facts: Facts) -> Cycles fails Reason {
+  proved require fork.is_in(facts.blocks)
 
-  blocks = facts.blocks
-  find(facts, head, exit, edit @finder)
-  fork = @finder.fork
-
-  // An inner branch whose own fork has a call stays, even if that call is beyond the exit.
-  if exit is not none {
-    for node in fork.nodes[1..] {
-      if fates[node.block] is not :kept(:has_call | :never_runs) { continue }
-      if @calls.keep(node.block, blocks, facts.flow, facts.limits) { fail :has_call }
-    }
-  }
-
-  cost.estimate(fork, inner_forks(fork, @summaries), blocks, facts.processor) else fail :no_profile
+  inner = inner_forks(fork, @summaries)
+  cost.estimate(fork, inner, facts.blocks, facts.processor) else fail :no_profile
 }
 
 // Flattens a fork, if that saves more than `to_exceed`.

@@ -1,6 +1,6 @@
 // Finds the blocks between a branch and the place where its paths rejoin.
 
-import ../code { Block, BlockId, Branch, Instruction, Share }
+import ../code { Block, BlockId, Branch, Share }
 import ./flow { Flow }
 
 // A set of a fork's nodes is kept in a u64.
@@ -82,11 +82,6 @@ pub spec fn Fork.is_in(self, blocks: [Block]) -> Bool {
     and (every at in 0..@nodes.size { @has_true_links(blocks, at) })
     and @nodes[0].block < blocks.size
     and blocks[@nodes[0].block].exit is :branch(_)
-}
-
-// Returns whether any instruction in the fork's sides passes the test.
-pub fn Fork.has_instruction(self, blocks: [Block], matches: fn(Instruction) -> Bool) -> Bool {
-  @nodes[1..].any(node => blocks[node.block].body.any(each => matches(each)))
 }
 
 // Returns whether a rare way leads to one of the fork's sides.

@@ -7,16 +7,16 @@ import ../code { Block, BlockId, Branch, Condition, Instruction, Terminator }
 import ../processor { Cycles, Processor }
 import ../report { Change, Costs, Reason }
 import ./bounds
-import ./calls { Calls }
 import ./cost { Inner }
 import ./facts { Facts }
 import ./flatten { Flattener }
 import ./flow
-import ./fork { Finder, Fork, Limits, Position, position_count }
+import ./fork { Fork, Limits, Position, position_count }
 import ./liveness { Usage }
 import ./order
 import ./rates
 import ./rules { Flattening }
+import ./search { Search, Survey, has_no_call, is_found }
 
 pub type Fate =
   | unchanged  // The block doesn't end in a branch.
@@ -115,39 +115,13 @@ fn settle(at: BlockId, facts: Facts, edit fates: List<Fate>, edit chooser: Choos
     return
   }
 
-  choice = chooser.choose(facts, at, fates) catch reason {
+  choice = chooser.choose(facts, at) catch reason {
     fates[at] = :kept(reason)
     return
   }
 
   fates[at] = :flattened(choice.replacement)
   for node in choice.fork.nodes[1..] { fates[node.block] = :absorbed }
-}
-
-// Finds the head's fork, with this exit or whole. It may not have a call.
-fn find(facts: Facts, head: BlockId, exit: BlockId?, edit finder: Finder) fails Reason {
-  claim if succeeds { is_found(finder.fork, head, facts.blocks) }
-
-  finder.find(facts.blocks, facts.flow, head, facts.limits, exit) catch obstacle {
-    fail match obstacle {
-      :no_join => Reason.no_join
-      :too_large => Reason.too_large
-    }
-  }
-
-  if finder.fork.has_instruction(facts.blocks, each => each.operation is :call(_)) {
-    fail :has_call
-  }
-}
-
-spec fn is_found(fork: Fork, head: BlockId, blocks: [Block]) -> Bool {
-  fork.is_in(blocks) and fork.nodes[0].block == head and has_no_call(fork, blocks)
-}
-
-spec fn has_no_call(fork: Fork, blocks: [Block]) -> Bool {
-  every at in 1..fork.nodes.size {
-    blocks.get(fork.nodes[at].block) is some(side) and not rules.has_call(side.body)
-  }
 }
 
 // Flattens a fork in the order in which it was found, unless another borrows fewer registers.
