@@ -1,77 +1,75 @@
-// Works out the best thing to do with a branch, as if no fork around it were flattened.
+// Decides what to do with a branch, as if no fork around it were flattened.
+//
+// Its candidates are its whole fork, and its fork with each possible exit. Each is judged by its
+// saving, which is what it costs if it's kept less what it costs flat. That has to exceed the
+// saving of the best one so far, or 0 if there's none.
 
-part of planner
+import ../code { Block, BlockId }
+import ../processor { Cycles, Processor }
+import ../report { Change, Costs, Reason }
+import ./bounds { least_code_cost, least_penalty }
+import ./cost
+import ./facts { Facts }
+import ./flatten { Flattener }
+import ./fork { Fork }
+import ./nesting { InnerChanges }
+import ./order
+import ./replacing { Replacement, new_terminator }
+import ./rules { Flattening }
+import ./search { Search, Survey, has_no_call, is_found }
 
 // A way to flatten a fork, and what it saves beyond the inner changes that it replaces or undoes.
-data Choice { fork: Fork, replacement: Box<Replacement>, saving: Cycles }
+pub data Choice { fork: Fork, replacement: Box<Replacement>, saving: Cycles }
 
-spec fn Choice.is_right_for(self, head: Int, blocks: [Block], processor: Processor) -> Bool {
+pub spec fn Choice.is_right_for(self, head: Int, blocks: [Block], processor: Processor) -> Bool {
   @replacement.is_right_for(head, blocks, processor)
     and @fork.is_in(blocks)
     and has_no_call(@fork, blocks)
 }
 
-// What the forks around a branch need to know of its choice. The gain is rounded up, and is only
-// worked out if a side is rare, since no exit can undo the change otherwise.
-data Summary { join: BlockId, exit: BlockId?, flat: Cycles, gain: Cycles? }
+pub type Chooser { search: Search, inner: InnerChanges, flattener: Flattener }
 
-fn Choice.summary(self, facts: Facts) -> Summary {
-  proved require @fork.is_in(facts.blocks)
-
-  flat = @replacement.change.costs.flat
-  gain = if @fork.has_rare_side(facts.blocks, facts.limits) {
-    cost.estimate(@fork, [], facts.blocks, facts.processor, :up).map(cycles => cycles - flat)
-  } else {
-    none
-  }
-
-  Summary { join: @fork.join, exit: @fork.exit, flat, gain }
-}
-
-// A block keeps its summary when it's absorbed, since that may be undone.
-type Chooser { summaries: List<Summary?>, search: Search, flattener: Flattener }
-
-fn Chooser.new(block_count: Size) -> Chooser {
+pub fn Chooser.new(block_count: Size) -> Chooser {
   Chooser {
-    summaries: List.filled(block_count, none),
     search: Search.new(block_count),
+    inner: InnerChanges.new(block_count),
     flattener: Flattener.new(),
   }
 }
 
 // Returns the best way to flatten the head's fork, or else fails with why it can't be done whole.
-fn Chooser.choose(edit self, facts: Facts, head: BlockId) -> Choice fails Reason {
+// It has to be asked about a fork's inner branches first.
+pub fn Chooser.choose(edit self, head: BlockId, facts: Facts) -> Choice fails Reason {
   claim if succeeds { result.is_right_for(head, facts.blocks, facts.processor) }
 
   // A branch that has no profile or never runs needs no search.
-  _ = runs_of(facts.blocks[head])
+  _ = facts.runs_of(head)
 
   Survey { whole, possible_exits } = @search.survey(head, facts)
   var best: Choice? = none, obstacle: Reason? = none
-  match take whole {
-    :refused(reason) => obstacle = reason
-    :found(fork) => {
-      best = choice_for(facts, fork, @cost_if_kept(fork, facts), 0, edit @flattener) catch reason {
-        obstacle = reason
-        none
-      }
-    }
+  {
+    fork = whole.into_fork()
+    if_kept = @inner.cost_if_kept(fork, facts) else fail Reason.no_profile
+    best = choice_for(fork, if_kept, 0, facts, edit @flattener)
+  } catch reason {
+    if possible_exits.is_empty() { fail reason }
+    obstacle = reason
   }
 
-  for prospect in @prospects(facts, head, possible_exits, best?.saving else 0) {
+  for prospect in take @prospects(head, possible_exits, best?.saving else 0, facts) {
     invariant if best is some(found) { found.is_right_for(head, facts.blocks, facts.processor) }
 
     // On a tie, whole wins, and then the exit that comes first.
     wins_a_tie = best?.fork.exit is some(rival) and prospect.fork.exit is some(own) and own < rival
     to_exceed = (best?.saving else 0) - Cycles.units(Int(wins_a_tie))
     if prospect.most_saving <= to_exceed { continue }
-    best = choice_for(facts, prospect.fork, prospect.if_kept, to_exceed, edit @flattener) catch _ {
+    best = choice_for(prospect.fork, prospect.if_kept, to_exceed, facts, edit @flattener) catch _ {
       continue
     }
   }
 
   choice = best else fail (obstacle else panic("the whole fork is flattened, or there's a reason"))
-  @summaries[head] = choice.summary(facts)
+  @inner.add(choice.fork, choice.replacement.change.costs.flat, facts)
   choice
 }
 
@@ -82,21 +80,20 @@ data Prospect { fork: Fork, if_kept: Cycles, most_saving: Cycles }
 // have dozens, and in this order, few of them have to be flattened.
 fn Chooser.prospects(
   edit self,
-  facts: Facts,
   head: BlockId,
   exits: [BlockId],
   to_exceed: Cycles,
+  facts: Facts,
 ) -> List<Prospect> {
   claim every prospect in result { is_found(prospect.fork, head, facts.blocks) }
 
   var found = List<Prospect>()
   for exit in exits {
     fork = @search.with_exit(head, exit, facts) else continue
-    if_kept = @cost_if_kept(fork, facts) catch _ { continue }
-    var most_saving =
-      if_kept - bounds.least_code_cost(fork, facts.blocks, facts.flow, facts.processor)
+    if_kept = @inner.cost_if_kept(fork, facts) else continue
+    var most_saving = if_kept - least_code_cost(fork, facts.blocks, facts.flow, facts.processor)
     if most_saving > to_exceed {
-      most_saving -= bounds.least_penalty(fork, facts.blocks, facts.processor)
+      most_saving -= least_penalty(fork, facts.blocks, facts.processor)
     }
 
     if most_saving > to_exceed { found.push(Prospect { fork, if_kept, most_saving }) }
@@ -106,64 +103,106 @@ fn Chooser.prospects(
   found
 }
 
-// Returns a fork's cost as written, less the gains of the inner changes that it would replace or
-// undo.
-fn Chooser.cost_if_kept(self, fork: Fork, facts: Facts) -> Cycles fails Reason {
-  proved require fork.is_in(facts.blocks)
+// Flattens a fork, if that saves more than `to_exceed`. Its sides keep the order in which they were
+// found, unless another borrows fewer registers.
+fn choice_for(
+  take fork: Fork,
+  if_kept: Cycles,
+  to_exceed: Cycles,
+  facts: Facts,
+  edit flattener: Flattener,
+) -> Choice fails Reason {
+  spec head = (old fork).nodes.first()?.block else 0
 
-  inner = inner_forks(fork, @summaries)
-  cost.estimate(fork, inner, facts.blocks, facts.processor) else fail :no_profile
+  proved require fork.is_in(facts.blocks) and has_no_call(fork, facts.blocks)
+  claim if succeeds { result.is_right_for(head, facts.blocks, facts.processor) }
+
+  var best: Replacement? = replacement_for(
+    fork,
+    if_kept,
+    to_exceed,
+    facts,
+    edit flattener,
+  ) catch :too_few_predicates {
+    none
+  }
+
+  // If one order has to borrow, they all do.
+  is_fewest = best is some(first) and first.change.predicates_borrowed <= 1
+  others: List<Fork> = if is_fewest { [] } else { order.alternatives(fork, facts.blocks) }
+  for other in others {
+    invariant if best is some(found) { found.is_right_for(head, facts.blocks, facts.processor) }
+
+    next = replacement_for(
+      other,
+      if_kept,
+      to_exceed,
+      facts,
+      edit flattener,
+    ) catch :too_few_predicates {
+      continue
+    }
+
+    count = next.change.predicates_borrowed
+    if best is some(so_far) and so_far.change.predicates_borrowed <= count { continue }
+    best = next
+  }
+
+  replacement = best else fail :too_few_predicates
+  saving = if_kept - replacement.change.costs.flat
+  Choice { fork, replacement: Box.of(replacement), saving }
 }
 
-// Flattens a fork, if that saves more than `to_exceed`.
-fn choice_for(
-  facts: Facts,
+// Flattens a fork with its sides in just this order, if that saves more than `to_exceed`.
+fn replacement_for(
   fork: Fork,
   if_kept: Cycles,
   to_exceed: Cycles,
+  facts: Facts,
   edit flattener: Flattener,
-) -> Choice fails Reason {
+) -> Replacement fails Reason {
   proved require fork.is_in(facts.blocks) and has_no_call(fork, facts.blocks)
   claim if succeeds {
     result.is_right_for(fork.nodes[0].block, facts.blocks, facts.processor)
   }
 
-  replacement = best_replacement(facts, fork, if_kept - to_exceed, edit flattener)
-  saving = if_kept - replacement.change.costs.flat
-  Choice { fork, replacement: Box.of(replacement), saving }
+  claim if succeeds { if_kept - result.change.costs.flat > to_exceed }
+
+  blocks = facts.blocks
+  head = fork.nodes[0].block
+  runs = facts.runs_of(head)
+  free = facts.free_in(fork)
+  flattener.flatten(fork, blocks, free) catch _ { fail :too_few_predicates }
+  terminator = new_terminator(fork, blocks, flattener.exit_condition, runs)
+  flat = cost.flat_cost(flattener.code, terminator, facts.processor)
+  if if_kept - flat <= to_exceed { fail :not_cheaper(Costs { branching: if_kept, flat }) }
+
+  as_written = cost.estimate(fork, [], blocks, facts.processor) else fail :no_profile
+  change = Change.new(
+    blocks[head].label,
+    fork.nodes.count(node => blocks[node.block].exit is :branch(_)),
+    flattener.borrowed.size(),
+    runs,
+    weigh(as_written, flat),
+    fork.exit.map(target => blocks[target].label),
+  )
+
+  // These are the main rules that a flattened fork has to keep.
+  spec origin = Flattening { fork, code: flattener.code, terminator, free }
+  prove origin.has_the_same_effects(blocks) by { rules.leaving_alike(origin, blocks) }
+  prove origin.ends_as_reported(change, blocks)
+  prove origin.pays(change, blocks, facts.processor)
+  prove origin.borrows_safely(blocks, facts.processor)
+  Replacement { code: flattener.code, terminator, change, origin: proof_only(origin) }
 }
 
-// Returns each node's part in the changes that would be made inside the fork, if it were kept.
-fn inner_forks(fork: Fork, summaries: [Summary?]) -> List<Inner?> {
-  if fork.nodes[1..].all(node => summaries[node.block] is none) { return [] }
+// Returns the costs to report, if the flat code beats the fork as written. Inner changes only lower
+// a fork's cost, but rounding can leave `if_kept` a little higher, so beating that isn't enough.
+fn weigh(as_written: Cycles, flat: Cycles) -> Costs fails Reason {
+  claim succeeds == (flat < as_written)
+  claim if succeeds { result.flat == flat and result.branching == as_written }
 
-  // The head of the change that each node is in, and then the same for the join and the exit.
-  var heads: [Position?; position_count] = [none; position_count]
-  for at in 1..fork.nodes.size {
-    node = fork.nodes[at]
-    head = heads[at] else Position(at)
-    change = summaries[fork.nodes[head].block] else continue
-    heads[at] = head
-    for next in [node.if_true, node.if_false] {
-      block = fork.block_at(next)
-      if block != change.join and change.exit != block { heads[next] = head }
-    }
-  }
-
-  undone = heads[fork.exit_position()]
-  List.filled_by(fork.nodes.size, at => {
-    head = try heads[at]
-    change = summaries[fork.nodes[head].block] else panic("a change was chosen")
-    if undone == head {
-      if at == head {
-        Inner.undone(change.gain else panic("only a rare way leads to an exit"))
-      } else {
-        none
-      }
-    } else if at == head {
-      Inner.head(change.flat)
-    } else {
-      Inner.side
-    }
-  })
+  costs = Costs { branching: as_written, flat }
+  if flat >= as_written { fail :not_cheaper(costs) }
+  costs
 }

@@ -1,8 +1,9 @@
 // What is known about the whole function before any fork is looked at.
 
-import ../code { Block, Predicate }
+import ../code { Block, BlockId, Predicate }
 import ../meaning { are_dead }
 import ../processor { Processor }
+import ../report { Reason }
 import ./flatten
 import ./flow { Flow }
 import ./fork { Fork, Limits }
@@ -42,6 +43,14 @@ pub fn Facts.new(
   edges = Flow.new(blocks)
   live = liveness.live_on_entry(usages, edges)
   Facts { blocks, flow: edges, usages, live, processor, borrowable: borrowable(processor), limits }
+}
+
+// Returns how often a block's branch runs, or fails if its profile gives no reason to flatten it.
+pub fn Facts.runs_of(self, head: BlockId) -> Size fails Reason {
+  :branch(branch) = @blocks[head].exit else panic("a fork opens with a branch")
+  profile = branch.profile else fail :no_profile
+  if profile.runs == 0 { fail :never_runs }
+  profile.runs
 }
 
 // Returns the registers that a fork may borrow.

@@ -1,47 +1,23 @@
-// Decides which forks to flatten. It reads only the original code, so an outer fork's guards are
-// worked out as a whole, and not layered over those of the forks inside it.
+// Works out what becomes of each block, from the choices that choosing.stet makes for each branch.
+// Both read only the original code, so an outer fork's guards are worked out as a whole, and not
+// layered over those of the forks inside it.
 
-part choosing
-
-import ../code { Block, BlockId, Branch, Condition, Instruction, Terminator }
-import ../processor { Cycles, Processor }
-import ../report { Change, Costs, Reason }
-import ./bounds
-import ./cost { Inner }
+import ../code { Block, BlockId }
+import ../processor { Processor }
+import ../report { Reason }
+import ./choosing { Chooser }
 import ./facts { Facts }
-import ./flatten { Flattener }
 import ./flow
-import ./fork { Fork, Limits, Position, position_count }
+import ./fork { Limits }
 import ./liveness { Usage }
-import ./order
-import ./rates
-import ./rules { Flattening }
-import ./search { Search, Survey, has_no_call, is_found }
+import ./replacing { Replacement }
+import ./rules
 
 pub type Fate =
   | unchanged  // The block doesn't end in a branch.
   | kept(Reason)
   | flattened(Box<Replacement>)
   | absorbed  // The block is inside a flattened fork.
-
-pub data Replacement {
-  code: List<Instruction>,
-  terminator: Terminator,  // It takes the place of the head's branch.
-  change: Change,
-  origin: ProofOnly<Flattening>,
-}
-
-pub spec fn Replacement.is_right_for(
-  self,
-  head: Int,
-  blocks: [Block],
-  processor: Processor,
-) -> Bool {
-  @origin.keeps_the_rules(@change, blocks, processor)
-    and @origin.fork.nodes.first()?.block == head
-    and @origin.terminator == @terminator
-    and @origin.code == @code
-}
 
 pub spec fn are_right(fates: [Fate], blocks: [Block], processor: Processor) -> Bool {
   fates.size == blocks.size and every at in 0..fates.size {
@@ -115,123 +91,11 @@ fn settle(at: BlockId, facts: Facts, edit fates: List<Fate>, edit chooser: Choos
     return
   }
 
-  choice = chooser.choose(facts, at) catch reason {
+  choice = chooser.choose(at, facts) catch reason {
     fates[at] = :kept(reason)
     return
   }
 
   fates[at] = :flattened(choice.replacement)
   for node in choice.fork.nodes[1..] { fates[node.block] = :absorbed }
-}
-
-// Flattens a fork in the order in which it was found, unless another borrows fewer registers.
-fn best_replacement(
-  facts: Facts,
-  fork: Fork,
-  to_beat: Cycles,
-  edit flattener: Flattener,
-) -> Replacement fails Reason {
-  spec head = fork.nodes.first()?.block else 0
-
-  proved require fork.is_in(facts.blocks) and has_no_call(fork, facts.blocks)
-  claim if succeeds { result.is_right_for(head, facts.blocks, facts.processor) }
-
-  var best: Replacement? = replacement_for(
-    facts,
-    fork,
-    to_beat,
-    edit flattener,
-  ) catch :too_few_predicates {
-    none
-  }
-
-  // If one order has to borrow, they all do.
-  is_fewest = best is some(first) and first.change.predicates_borrowed <= 1
-  others: List<Fork> = if is_fewest { [] } else { order.alternatives(fork, facts.blocks) }
-  for other in others {
-    invariant if best is some(found) { found.is_right_for(head, facts.blocks, facts.processor) }
-
-    next = replacement_for(facts, other, to_beat, edit flattener) catch :too_few_predicates {
-      continue
-    }
-
-    count = next.change.predicates_borrowed
-    if best is some(so_far) and so_far.change.predicates_borrowed <= count { continue }
-    best = next
-  }
-
-  best else fail :too_few_predicates
-}
-
-// Flattens a fork, if it then costs less than `to_beat`, and less than it does as written.
-fn replacement_for(
-  facts: Facts,
-  fork: Fork,
-  to_beat: Cycles,
-  edit flattener: Flattener,
-) -> Replacement fails Reason {
-  proved require fork.is_in(facts.blocks) and has_no_call(fork, facts.blocks)
-  claim if succeeds {
-    result.is_right_for(fork.nodes[0].block, facts.blocks, facts.processor)
-  }
-
-  blocks = facts.blocks
-  head = blocks[fork.nodes[0].block]
-  runs = runs_of(head)
-  free = facts.free_in(fork)
-  flattener.flatten(fork, blocks, free) catch _ { fail :too_few_predicates }
-  terminator = new_terminator(fork, blocks, flattener.exit_condition, runs)
-  flat = weigh(to_beat, cost.flat_cost(flattener.code, terminator, facts.processor)).flat
-  as_written = cost.estimate(fork, [], blocks, facts.processor) else fail :no_profile
-  change = Change.new(
-    head.label,
-    fork.nodes.count(node => blocks[node.block].exit is :branch(_)),
-    flattener.borrowed.size(),
-    runs,
-    weigh(as_written, flat),
-    fork.exit.map(target => blocks[target].label),
-  )
-
-  // These are the main rules that a flattened fork has to keep.
-  spec origin = Flattening { fork, code: flattener.code, terminator, free }
-  prove origin.has_the_same_effects(blocks) by { rules.leaving_alike(origin, blocks) }
-  prove origin.ends_as_reported(change, blocks)
-  prove origin.pays(change, blocks, facts.processor)
-  prove origin.borrows_safely(blocks, facts.processor)
-  Replacement { code: flattener.code, terminator, change, origin: proof_only(origin) }
-}
-
-fn runs_of(head: Block) -> Size fails Reason {
-  :branch(branch) = head.exit else panic("a fork opens with a branch")
-  profile = branch.profile else fail :no_profile
-  if profile.runs == 0 { fail :never_runs }
-  profile.runs
-}
-
-// Returns what takes the place of the head's branch.
-fn new_terminator(
-  fork: Fork,
-  blocks: [Block],
-  exit_condition: Condition?,
-  runs: Size,
-) -> Terminator {
-  proved require fork.is_in(blocks)
-
-  exit = fork.exit else return :jump(fork.join)
-  :branch(Branch {
-    condition: exit_condition else panic("an exit has a condition"),
-    if_true: exit,
-    if_false: fork.join,
-    profile: rates.exit_profile(fork, blocks, runs),
-  })
-}
-
-// Returns both costs, if flattening pays.
-fn weigh(branching: Cycles, flat: Cycles) -> Costs fails Reason {
-  claim succeeds == (flat < branching)
-  claim if succeeds { result.flat == flat and result.branching == branching }
-
-  costs = Costs { branching, flat }
-  if flat >= branching { fail :not_cheaper(costs) }
-  costs
 }

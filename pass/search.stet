@@ -32,6 +32,13 @@ pub data Survey { whole: Finding, possible_exits: List<BlockId> }
 
 pub type Finding = found(Fork) | refused(Reason)
 
+pub fn Finding.into_fork(take self) -> Fork fails Reason {
+  match take self {
+    :found(fork) => fork
+    :refused(reason) => fail reason
+  }
+}
+
 pub fn Search.survey(edit self, head: BlockId, facts: Facts) -> Survey {
   claim if result.whole is :found(fork) { is_found(fork, head, facts.blocks) }
 
