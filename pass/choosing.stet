@@ -16,7 +16,7 @@ import ./nesting { InnerChanges }
 import ./order
 import ./replacing { Replacement, new_terminator }
 import ./rules { Flattening }
-import ./search { Search, Survey, has_no_call, is_found }
+import ./search { Search, has_no_call, is_found }
 
 // A way to flatten a fork, and what it saves beyond the inner changes that it replaces or undoes.
 pub data Choice { fork: Fork, replacement: Box<Replacement>, saving: Cycles }
@@ -45,22 +45,21 @@ pub fn Chooser.choose(edit self, head: BlockId, facts: Facts) -> Choice fails Re
   // A branch that has no profile or never runs needs no search.
   _ = facts.runs_of(head)
 
-  Survey { whole, possible_exits } = @search.survey(head, facts)
-  var best: Choice? = none, obstacle: Reason? = none
+  var best: Choice? = none, obstacle: Reason? = none, exits = List<BlockId>()
   {
-    fork = whole.into_fork()
+    fork = @search.whole(head, facts, edit exits)
     if_kept = @inner.cost_if_kept(fork, facts) else fail Reason.no_profile
     best = choice_for(fork, if_kept, 0, facts, edit @flattener)
   } catch reason {
-    if possible_exits.is_empty() { fail reason }
+    if exits.is_empty() { fail reason }
     obstacle = reason
   }
 
-  for prospect in take @prospects(head, possible_exits, best?.saving else 0, facts) {
+  for prospect in @prospects(head, exits, best?.saving else 0, facts) {
     invariant if best is some(found) { found.is_right_for(head, facts.blocks, facts.processor) }
 
     // On a tie, whole wins, and then the exit that comes first.
-    wins_a_tie = best?.fork.exit is some(rival) and prospect.fork.exit is some(own) and own < rival
+    wins_a_tie = best?.fork.exit is some(rival) and prospect.exit < rival
     to_exceed = (best?.saving else 0) - Cycles.units(Int(wins_a_tie))
     if prospect.most_saving <= to_exceed { continue }
     best = choice_for(prospect.fork, prospect.if_kept, to_exceed, facts, edit @flattener) catch _ {
@@ -74,7 +73,7 @@ pub fn Chooser.choose(edit self, head: BlockId, facts: Facts) -> Choice fails Re
 }
 
 // A fork with an exit, and a limit on what it could save.
-data Prospect { fork: Fork, if_kept: Cycles, most_saving: Cycles }
+data Prospect { exit: BlockId, fork: Fork, if_kept: Cycles, most_saving: Cycles }
 
 // Returns the exits that might save more than `to_exceed`, the most promising first. A fork can
 // have dozens, and in this order, few of them have to be flattened.
@@ -89,30 +88,30 @@ fn Chooser.prospects(
 
   var found = List<Prospect>()
   for exit in exits {
-    fork = @search.with_exit(head, exit, facts) else continue
+    fork = @search.with_exit(head, exit, facts) catch _ { continue }
     if_kept = @inner.cost_if_kept(fork, facts) else continue
     var most_saving = if_kept - least_code_cost(fork, facts.blocks, facts.flow, facts.processor)
     if most_saving > to_exceed {
       most_saving -= least_penalty(fork, facts.blocks, facts.processor)
     }
 
-    if most_saving > to_exceed { found.push(Prospect { fork, if_kept, most_saving }) }
+    if most_saving > to_exceed { found.push(Prospect { exit, fork, if_kept, most_saving }) }
   }
 
-  found.sort_by(prospect => -prospect.most_saving.units)
+  found.sort_by(prospect => (-prospect.most_saving.units, prospect.exit))
   found
 }
 
 // Flattens a fork, if that saves more than `to_exceed`. Its sides keep the order in which they were
 // found, unless another borrows fewer registers.
-fn choice_for(
-  take fork: Fork,
+inline fn choice_for(
+  fork: Fork,
   if_kept: Cycles,
   to_exceed: Cycles,
   facts: Facts,
   edit flattener: Flattener,
 ) -> Choice fails Reason {
-  spec head = (old fork).nodes.first()?.block else 0
+  spec head = fork.nodes.first()?.block else 0
 
   proved require fork.is_in(facts.blocks) and has_no_call(fork, facts.blocks)
   claim if succeeds { result.is_right_for(head, facts.blocks, facts.processor) }

@@ -46,7 +46,7 @@ pub fn Facts.new(
 }
 
 // Returns how often a block's branch runs, or fails if its profile gives no reason to flatten it.
-pub fn Facts.runs_of(self, head: BlockId) -> Size fails Reason {
+pub inline fn Facts.runs_of(self, head: BlockId) -> Size fails Reason {
   :branch(branch) = @blocks[head].exit else panic("a fork opens with a branch")
   profile = branch.profile else fail :no_profile
   if profile.runs == 0 { fail :never_runs }

@@ -196,7 +196,7 @@ fn Flattener.add_shared_ending(edit self, shared: [Instruction]) {
 
 // Returns whether a side may write the register before the shared ending, when guards still read
 // it.
-pub fn is_written_early(
+pub inline fn is_written_early(
   predicate: Predicate,
   fork: Fork,
   blocks: [Block],

@@ -99,9 +99,10 @@ pub type Obstacle = no_join | too_large
 // `is_rare` says that all the others were rare ways of inner branches.
 type Reached { block: BlockId, unseen_entrances: Int, is_rare: Bool }
 
-// Keeps its lists from one search to the next, so that a search doesn't allocate.
+// Keeps its lists from one search to the next, so that a search doesn't allocate. Each search
+// overwrites them. `fork` isn't `readonly`, since `Search` could then not lend it without a copy.
 pub type Finder {
-  pub readonly fork: Fork = Fork {},
+  pub fork: Fork = Fork {},
   pub readonly possible_exits: List<BlockId> = [],
   frontier: List<Reached> = [],
   has_met_a_rare_way: Bool = false,

@@ -32,7 +32,7 @@ pub fn InnerChanges.add(edit self, fork: Fork, flat: Cycles, facts: Facts) {
 
 // Returns a fork's cost as written, less the gains of the inner changes that it would replace or
 // undo. Returns none if a branch has no profile.
-pub fn InnerChanges.cost_if_kept(self, fork: Fork, facts: Facts) -> Cycles? {
+pub inline fn InnerChanges.cost_if_kept(self, fork: Fork, facts: Facts) -> Cycles? {
   proved require fork.is_in(facts.blocks)
 
   cost.estimate(fork, inner_forks(fork, @summaries), facts.blocks, facts.processor)

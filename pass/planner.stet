@@ -65,7 +65,8 @@ pub fn plan(
 
   // If the new code enters an absorbed block, an exit has undone the change that absorbed it, so it
   // goes back to its own choice. Waiting until now means that no block is settled more than twice.
-  var is_entered = List.filled_by(blocks.size, at => at == 0)
+  var is_entered = List.filled(blocks.size, false)
+  is_entered[0] = true
   for at in reverse postorder {
     if not is_entered[at] { continue }
     if fates[at] is :absorbed { settle(at, facts, edit fates, edit chooser) }

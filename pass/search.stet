@@ -9,11 +9,19 @@ import ./facts { Facts }
 import ./fork { Finder, Fork }
 import ./rules
 
-// `stays` says whether each block has a branch that stays for a call, once that's known.
-pub type Search { finder: Finder, stays: List<Bool?> }
+// It lends each fork from a finder, since many are turned down and aren't worth a copy.
+pub type Search {
+  whole_finder: Finder,
+  exit_finder: Finder,
+  stays: List<Bool?>,  // Whether each block's branch stays for a call, once that's known.
+}
 
 pub fn Search.new(block_count: Size) -> Search {
-  Search { finder: Finder.new(), stays: List.filled(block_count, none) }
+  Search {
+    whole_finder: Finder.new(),
+    exit_finder: Finder.new(),
+    stays: List.filled(block_count, none),
+  }
 }
 
 pub spec fn is_found(fork: Fork, head: BlockId, blocks: [Block]) -> Bool {
@@ -26,57 +34,54 @@ pub spec fn has_no_call(fork: Fork, blocks: [Block]) -> Bool {
   }
 }
 
-// A branch's whole fork, and the blocks that are worth trying as an exit, in the function's order.
-// It may have some of those even if it has no whole fork.
-pub data Survey { whole: Finding, possible_exits: List<BlockId> }
-
-pub type Finding = found(Fork) | refused(Reason)
-
-pub fn Finding.into_fork(take self) -> Fork fails Reason {
-  match take self {
-    :found(fork) => fork
-    :refused(reason) => fail reason
-  }
-}
-
-pub fn Search.survey(edit self, head: BlockId, facts: Facts) -> Survey {
-  claim if result.whole is :found(fork) { is_found(fork, head, facts.blocks) }
-
-  whole = @find(head, none, facts)
-  stays = whole is :refused(:has_call)
+// Returns the head's whole fork. Even if it fails, it adds to `exits` the blocks that are worth
+// trying as an exit. A branch that stays for a call has none.
+pub fn Search.whole(edit self, head: BlockId, facts: Facts, edit exits: List<BlockId>) -> edit Fork
+    fails Reason {
+  refusal = find(edit @whole_finder, head, none, facts)
+  stays = refusal is some(:has_call)
   @stays[head] = stays
-  Survey { whole, possible_exits: if stays { [] } else { @finder.possible_exits.sorted() } }
+  if stays { fail :has_call }
+  if not @whole_finder.possible_exits.is_empty() { exits.extend(@whole_finder.possible_exits) }
+  if refusal is some(reason) { fail reason }
+  @whole_finder.fork
 }
 
-// Returns the head's fork with one of its survey's possible exits, if it has such a fork.
-pub fn Search.with_exit(edit self, head: BlockId, exit: BlockId, facts: Facts) -> Fork? {
-  claim if result is some(fork) { is_found(fork, head, facts.blocks) }
-
-  :found(fork) = @find(head, exit, facts) else return none
-  for node in fork.nodes[1..] {
-    if @stays_for_a_call(node.block, facts) { return none }
+// Returns the head's fork with one of the exits that `whole` gave.
+pub fn Search.with_exit(edit self, head: BlockId, exit: BlockId, facts: Facts) -> edit Fork
+    fails Reason {
+  if find(edit @exit_finder, head, exit, facts) is some(reason) { fail reason }
+  for at in 1..@exit_finder.fork.nodes.size {
+    if @stays_for_a_call(@exit_finder.fork.nodes[at].block, facts) { fail :has_call }
   }
 
-  fork
+  @exit_finder.fork
 }
 
-// Most inner branches have been surveyed already. One that never ran has had no need of it.
+// Returns whether the block ends in a branch whose whole fork is within the size limits and has a
+// call. `whole` has usually recorded that already, but it isn't asked about a branch that never
+// ran.
 fn Search.stays_for_a_call(edit self, block: BlockId, facts: Facts) -> Bool {
-  if @stays[block] is none and facts.blocks[block].exit is :branch(_) { _ = @survey(block, facts) }
+  if @stays[block] is none and facts.blocks[block].exit is :branch(_) {
+    var exits = List<BlockId>()
+    { _ = @whole(block, facts, edit exits) } catch _ {}
+  }
+
   @stays[block] == true
 }
 
-fn Search.find(edit self, head: BlockId, exit: BlockId?, facts: Facts) -> Finding {
-  claim if result is :found(fork) { is_found(fork, head, facts.blocks) }
+// Sets the finder's fork to the head's, with this exit or whole. Returns any reason to refuse it.
+inline fn find(edit finder: Finder, head: BlockId, exit: BlockId?, facts: Facts) -> Reason? {
+  claim if result is none { is_found(finder.fork, head, facts.blocks) }
 
-  @finder.find(facts.blocks, facts.flow, head, facts.limits, exit) catch obstacle {
+  finder.find(facts.blocks, facts.flow, head, facts.limits, exit) catch obstacle {
     return match obstacle {
-      :no_join => :refused(:no_join)
-      :too_large => :refused(:too_large)
+      :no_join => Reason.no_join
+      :too_large => Reason.too_large
     }
   }
 
-  if has_call(@finder.fork, facts.blocks) { :refused(:has_call) } else { :found(@finder.fork) }
+  if has_call(finder.fork, facts.blocks) { Reason.has_call } else { none }
 }
 
 fn has_call(fork: Fork, blocks: [Block]) -> Bool {
