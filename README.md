@@ -1,12 +1,21 @@
 # ifconvert
-A compiler pass that flattens short, unpredictable branches into predicated instructions, where that
-costs less than the processor's wrong guesses. It handles `if`, `if`/`else`, nests of those, the
-shared sides that `and` and `or` leave, a rare way out such as a `break`, and code that's already
-predicated. It pays only once for an ending that a fork's sides share. It returns the new code, the
-estimated gain of each change, and the reason that each other branch was kept.
+A processor loses many cycles whenever it guesses a branch wrongly. This package is a compiler pass
+that removes such branches from code for an invented machine, whose instructions can each be switched
+on or off by a one-bit predicate register. You give it a function, with the rates at which its
+branches are taken and guessed wrongly. It returns the new code, the estimated gain of each change,
+and the reason that each other branch was kept.
+
+A *fork* is a branch together with the blocks that its paths go through before they meet again.
+Those blocks are its *sides*, and the block where they meet is its *join*. To *flatten* a fork is to
+put its sides in one straight line, and give each instruction a *guard*: a condition, such as
+`(p0)`, that switches it on. The pass does that only where the expected cost falls. It handles `if`,
+`if`/`else`, nests of those, the shared sides that `and` and `or` leave, and code that already has
+guards.
 
 ## Using it
-Add the package to your project with `stet add PATH/TO/THIS/FOLDER local/ifconvert`.
+Add the package to your project with `stet add PATH/TO/THIS/FOLDER local/ifconvert`. Then save this
+program as example.stet, and run it with `stet run example.stet`. Its fork opens at `top`, has the
+sides `read` and `zero`, and has `end` as its join.
 
 ```stet
 import local/ifconvert
@@ -35,6 +44,7 @@ fn main() {
   for kept in conversion.kept { Console.print("{kept}") }
 }
 ```
+It prints the flat code and the one change:
 ```text
 top:
   p0 = r1 != 0
@@ -58,20 +68,6 @@ with `stet build demo/main.stet -o tmp/demo`, and run `tmp/demo`.
 | processor | The costs of instructions and wrong guesses, and the predicate registers to use |
 | report | `Change`, with its `exit`, `gain()` and `total_gain()`, and `Kept`, with its `reason` |
 | simulator | `run` and `Run.go_on` to count cycles, and `Run.annotate` to fill in the rates |
-
-The pass takes linear time. On one core, a function of a million blocks takes about this long, as
-measured by test/scale.stet and slow/full_chains.stet after `stet build`:
-
-| Shape | Seconds |
-|-|-|
-| Small forks | 0.2 to 1 |
-| Forks nested 32 deep | 1.7, or 3 with a rare way out |
-| `else if` chains of 16 tests, whose cases are all rare | 3 to 5.5 |
-| The same with 32 tests, and `max_blocks: 63` | 12 to 18 |
-
-Such chains are slow because each case could be the exit of each fork around it. With other rates or
-sides, or written the other way round, they took up to 6 and 25 seconds, and twice that if
-registers also ran out. `Limits { rare_below: 0 }` skips that work.
 
 ## Measuring rates
 `simulator.run` calls a function once. **A fresh run guesses that no branch is taken,** and learns
@@ -124,8 +120,8 @@ still flattened where they pay.
 
 ## A shared ending
 If every way from a fork to its join is a jump, and the blocks that make those jumps all end with
-the same instructions, the flat code has them once, and its cost counts them once. Here each side
-worked out `r4`, and then divided it and stored it:
+the same instructions, those are its *shared ending*. The flat code has them once, after the rest,
+and its cost counts them once. Here each side worked out `r4`, and then divided it and stored it:
 ```text
 top:
   p0 = r1 == 0
@@ -143,9 +139,13 @@ that leave by the exit, since those never ran it.
 
 ## The machine
 It has registers `r0` to `r255` of 64 bits, up to 64 predicate registers from `p0`, and a memory of
-64-bit words. A block is a label, its instructions and one terminator, each on its own line, with
-spaces between words. `;` starts a comment. Below, `a` and `b` are registers or signed 32-bit constants, and
-`c` and `d` are conditions such as `p1` or `!p1`.
+64-bit words. A block is a label, its instructions and one *terminator*, which says where to go
+next. In the `code` module, a terminator is `Block.exit`, of the type `Exit`, which isn't the same
+thing as a fork's exit.
+
+In text, each of those has its own line, with spaces between words, and `;` starts a comment. Below,
+`a` and `b` are registers or signed 32-bit constants, and `c` and `d` are conditions such as `p1` or
+`!p1`.
 
 | Line | Meaning |
 |-|-|
@@ -158,89 +158,81 @@ spaces between words. `;` starts a comment. Below, `a` and `b` are registers or 
 | `jump LABEL`, `return` | Terminators |
 | `branch c to LABEL else LABEL` | A terminator. To supply its rates, add `runs 1000 taken 50% missed 40%`. |
 
+## Limits
+- **A rate has at most four decimal places of a percent,** apart from trailing zeros. So `33.33330%`
+  is read, and `33.333333%` is refused.
+- **A small reported gain can be a small loss.** When several ways share an exit, its branch can be
+  missed more often than its rate says. One loop with two such ways was reported to save 7,745
+  cycles, and ran 0.3% slower in the simulator.
+- **Predicate registers belong to one function.** If your caller or a routine that you call uses
+  one, list it in the processor's `reserved`, or the pass may overwrite it. The proofs assume that
+  the routines you call don't use them.
+
+The pass takes linear time. On one core, a function of a million blocks takes about this long, as
+measured by test/scale.stet and slow/full_chains.stet after `stet build`:
+
+| Shape | Seconds |
+|-|-|
+| Small forks | 0.2 to 1 |
+| Forks nested 32 deep | 1.7, or 3 with a rare way out |
+| `else if` chains of 16 tests, whose cases are all rare | 3 to 5.5 |
+| The same with 32 tests, and `max_blocks: 63` | 12 to 18 |
+
+Such chains are slow because each case could be the exit of each fork around it. With other rates or
+sides, or written the other way round, they took up to 6 and 25 seconds, and twice that if
+registers also ran out. `Limits { rare_below: 0 }` skips that work.
+
 ## What's proved, and what's tested
-These are proved of what `convert` returns, for every function, processor and limits. The claims are
-at the top of `convert`, and pass/rules.stet defines their words.
-- **Instructions take effect under exactly the conditions they did before.** From any start, and
-  through any loops, the new code performs the same moves, arithmetic, comparisons, loads, stores
-  and calls, in the same order, and returns exactly if the original does. So a load that a branch
-  protected still can't fault. Your own logic on predicates still switches the same instructions on,
-  and leaves the same values in reserved registers.
-- **Code leaves by an exit exactly when it did before,** having done just what it had done by then.
-- **A flattened fork with no exit ends with its shared ending,** just as you wrote it. That's the
-  longest run that all the ways to its join end with.
-- **The branch to an exit has the rates that the old ones imply.** It has the fork's runs, and is
-  taken as often as the fork left by the exit. It's missed as often as the old branches to the exit
-  were together, or as it's taken if that's more, and at most 100%. Each rate is the exact one,
-  rounded up to four places of a percent.
-- **A fork is flattened only if its expected cost falls,** and all of its branches have rates. Each
-  block of the result is either as it was, or is a reported change. Each reported change is in
-  the result, so none that was undone is reported.
-- **A change's flat cost is that of the code that you get:** the instructions that were put in, and
-  any new branch at the rate written on it, rounded up to a millionth of a cycle.
-- **A gain is never more than your rates imply,** taking the branches to be independent. The total
-  in a change's text is rounded down.
-- **Only free registers are borrowed.** Besides the fork's own instructions, the pass puts in only
-  logic that writes a free predicate register. That's one which exists, isn't reserved, isn't named
-  in the fork, and whose value at the join or the exit can't affect the rest of the function.
-- **A call never moves or gets a new guard.** No flattened fork had a call in its sides, and a block
-  that has a call keeps its label and its instructions. An exit isn't a side, so a fork can still be
-  flattened when its rare way out leads to a call.
-- The result is a well-formed function, and code is refused if it names a predicate register that
-  the processor lacks.
+These are proved of whatever `convert` returns. The claims are at the top of that function, and
+pass/rules.stet defines their words.
+- **The code does what it did.** From any start, the same moves, arithmetic, comparisons, loads,
+  stores and calls take effect in the same order, and it returns or leaves by an exit exactly when
+  it did before. So a load that a branch protected still can't fault.
+- **A fork is flattened only if all its branches have rates, and its expected cost falls.** Its flat
+  cost is that of the code that you get, with any new branch at its written rate, rounded up to a
+  millionth of a cycle. Its gain is never more than your rates imply, if branches are independent.
+- **Each block that's left is as it was or is a reported change,** and each such change is there.
+- **Only free predicate registers are borrowed.** They exist, aren't reserved, aren't named in the
+  fork, and hold nothing that's needed after the join or the exit.
+- **A call never moves or gets a new guard.**
+- **The branch to an exit has the fork's runs, and is taken as often as the fork left that way.**
+  It's missed as often as the old branches to the exit were together, or as it's taken if that's
+  more, and at most 100%. Each rate is the exact one, rounded up to four places of a percent.
+- **A flat fork with no exit ends with its longest shared ending,** just as you wrote it.
+- **The result is well formed,** and a function is refused if it names a predicate register that the
+  processor lacks.
 
-`simulator.run` and `Run.go_on` are also proved never to panic. A call that goes wrong fails with a
-`Fault`, `StillRunning` or `TooManyCycles`. `go_on` is proved to refuse a different number of
-blocks, and to leave the measurements and the guesses alone whenever it fails.
+The proofs go by meaning.stet, which says what code does, and the simulator is proved to agree with
+it on each instruction. `simulator.run` and `Run.go_on` are proved never to panic. `go_on` is proved
+to refuse a different number of blocks, and to leave the run alone whenever it fails.
 
-Where those proofs stop:
-- They assume that the routines you call don't use your predicate registers, and that your caller
-  doesn't read them. **If you pass a value in one, list it in the processor's `reserved`,** or the
-  pass may overwrite it.
-- They go by meaning.stet, which says what code does. The simulator is proved to agree with it on
-  each instruction: one that's disabled does nothing and can't fault, and the same operation gives
-  the same values and the same fault under any guard that holds. The simulator's arithmetic, its way
-  from block to block, and the cycles and rates that it measures are only tested.
-- They take each instruction's cost from `Processor.cost_of`, which is only tested.
-- The pass is proved to notice every predicate register that an instruction uses. That it counts no
-  others, and so refuses no code needlessly, is only tested.
-- That `convert` ends without a panic is only tested: on every graph of up to four blocks, on random
-  ones, and on a million blocks. It checks these on every call, and would panic if one were false:
-  - A fork's sides are entered only from inside it. None is the first block, and none always runs.
-  - Each new guard is set before it's used. So is an exit's condition, in a borrowed register.
-  - When a fork's sides are put in another order, each still comes before those that it leads to.
-- A pass that flattened nothing would meet them all.
+A pass that flattened nothing would meet all of those claims. The rest is only tested, by examples,
+by comparing random functions with plain versions, and by running them before and after the pass:
+- **The pass makes the best choice.** A fork that pays is flattened, an outer one only if it beats
+  its inner ones, and with the exit that saves the most. Only rare ways lead to an exit, the size
+  limits are kept, and a branch that stays for a call isn't removed by way of an exit.
+- **It borrows few registers,** though not always the fewest. An `else if` chain whose sides are
+  single blocks gets the same choices, costs and count of registers, whichever way round each of its
+  branches is written.
+- **Nothing is repeated or reordered needlessly.** Each instruction is there once, the blocks keep
+  their order, and a shared ending takes no logic or borrowed register unless there's an exit.
+- **`convert` doesn't panic, and refuses no code needlessly.** It checks some things on every call,
+  such as that sides have no other entrance and that a guard is set before it's used, and would
+  panic if one were false. That the new code reads only registers which exist is tested too.
+- **The other numbers and words are right.** That covers `Processor.cost_of`, from which the proofs
+  take their costs, the report's reasons, counts and `total_gain()`, the simulator's arithmetic,
+  jumps and measurements, and reading back what `format` writes.
 
-Only tested:
-- **A fork that should be flattened is.** On random functions, with few registers, low limits and
-  no exits, the result costs the least of any choice of inner and outer forks that a plain search
-  finds. The forks that are found and the live registers agree with plain versions. How few
-  registers a fork needs is tested on examples, and isn't always the fewest possible.
-- **An `else if` chain fares the same whichever way round its branches are written,** if its sides
-  are single blocks. Random chains get the same choices, costs and count of borrowed registers in
-  every mixture.
-- **Which exit a fork gets, if any.** That only rare ways lead to it, that it's the choice that
-  saves the most, and that a branch which is kept for a call gets none, are compared with a plain
-  version that tries every block, in exact arithmetic. So are the inner changes that an exit undoes,
-  and what becomes of the forks beyond it.
-- **An outer fork is flattened only if that beats its inner ones.** The cost that it has to beat is
-  proved never to be too high, given the inner changes that were found and the gain of any that's
-  undone. That gain comes from a cost that's proved never to be too low. Finding those changes is
-  only tested.
-- **A branch whose fork is within the size limits and has a call stays,** whatever its profile, even
-  if a fork around it could take an exit to the call.
-- An estimate is too low by no more than some millionths of a cycle.
-- **A shared ending is there only once,** and takes no logic or borrowed register unless the fork
-  has an exit. The costs and the choices agree with a plain version that cuts out the copies first.
-- That the limits on a fork's size are kept, that each other instruction is still there just once,
-  that the new code reads only registers which exist, and that the blocks keep their order.
-- The reason that a branch was kept, a change's counts of branches and registers, that no change is
-  listed twice, and that `total_gain()` rounds down.
-- Many calls give each branch the counts that one loop would, if it sent the branch the same ways.
-- Text that `format` writes is read back as the same function.
+## Changing it
+NOTES.md has the rules that always have to hold, and the finer ones that this page leaves out. To
+check a change, run `stet prove --thorough` and `stet test --thorough --scripts`.
 
-The main rule is also tested apart from meaning.stet, in the simulator. Every fork of up to five
-blocks is run with every outcome of its branches, with and without an exit and a shared ending.
-Random functions are also run before and after the pass.
-
-NOTES.md has the rules in full.
+| To find | Read |
+|-|-|
+| What becomes of each block | pass/planner.stet |
+| The decision about one branch | pass/choosing.stet |
+| Its forks, and the rule for calls | pass/search.stet and pass/fork.stet |
+| What a fork costs | pass/cost.stet, pass/nesting.stet and the shortcuts in pass/bounds.stet |
+| Its flat code and its new branch | pass/flatten.stet, pass/replacing.stet and pass/rates.stet |
+| Tests of the whole pass | tests/, and the plain versions in tests/plain/ |
+| Timings | test/, and the longer one in slow/, which you run by hand |
