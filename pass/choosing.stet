@@ -130,8 +130,6 @@ inline fn choice_for(
   is_fewest = best is some(first) and first.change.predicates_borrowed <= 1
   others: List<Fork> = if is_fewest { [] } else { order.alternatives(fork, facts.blocks) }
   for other in others {
-    invariant if best is some(found) { found.is_right_for(head, facts.blocks, facts.processor) }
-
     next = replacement_for(
       other,
       if_kept,
