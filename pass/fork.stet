@@ -3,11 +3,8 @@
 import ../code { Block, BlockId, Branch, Share }
 import ./flow { Flow }
 
-// A set of a fork's nodes is kept in a u64.
-const max_nodes = 64
-
-// The head is one of the nodes, and isn't counted in the limit.
-pub type BlockLimit = Int where 0 <= it <= max_nodes - 1
+// A set of a fork's blocks is kept in a u64, and the head takes one of the bits.
+pub type BlockLimit = Int where 0 <= it <= 63
 
 // Both ways of one branch can't be below this.
 pub type RareLimit = Share where 0 <= it <= 0.5
@@ -26,6 +23,9 @@ fn Limits.rare_way(self, branch: Branch) -> Bool? {
   taken = (try branch.profile).taken
   if taken < @rare_below { true } else if 1 - taken < @rare_below { false } else { none }
 }
+
+// The head, and the most sides that a BlockLimit allows.
+const max_nodes = 64
 
 // The size of an array that has an item for each node of any fork, its join and its exit. Such an
 // array needs no allocation, which matters since each branch may have dozens of forks to weigh.
