@@ -10,9 +10,9 @@
 3. The new branch to an exit never looks cheaper than the rates that README.md gives it.
 4. The pass borrows only predicate registers that exist and are free. It never overwrites one that
    my code still needs, even if only the rare path does.
-5. A fork that contains a call stays a branch, even if the call is in a shared ending. A branch whose
-   whole fork is within the size limits and contains a call stays, whatever its profile. It gets no
-   exit, and no fork around it can remove it by taking one.
+5. A fork that contains a call stays a branch, even if the call is in a shared ending. A branch
+   whose whole fork is within the size limits and contains a call stays, whatever its profile. It
+   gets no exit, and no fork around it can remove it by taking one.
 6. The pass takes linear time.
 7. Over many calls, the simulator counts each branch's runs and wrong guesses as it would if one
    loop had sent it the same ways.

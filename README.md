@@ -1,9 +1,9 @@
 # ifconvert
 A processor loses many cycles whenever it guesses a branch wrongly. This package is a compiler pass
-that removes such branches from code for an invented machine, whose instructions can each be switched
-on or off by a one-bit predicate register. You give it a function, with the rates at which its
-branches are taken and guessed wrongly. It returns the new code, the estimated gain of each change,
-and the reason that each other branch was kept.
+that removes such branches from code for an invented machine, whose instructions can each be
+switched on or off by a one-bit predicate register. You give it a function, with the rates at which
+its branches are taken and guessed wrongly. It returns the new code, the estimated gain of each
+change, and the reason that each other branch was kept.
 
 A *fork* is a branch together with the blocks that its paths go through before they meet again.
 Those blocks are its *sides*, and the block where they meet is its *join*. To *flatten* a fork is to
@@ -187,10 +187,12 @@ These are proved of whatever `convert` returns. The claims are at the top of tha
 pass/rules.stet defines their words.
 - **The code does what it did.** From any start, the same moves, arithmetic, comparisons, loads,
   stores and calls take effect in the same order, and it returns or leaves by an exit exactly when
-  it did before. So a load that a branch protected still can't fault.
+  it did before. So a load that a branch protected still can't fault. Reserved registers get the
+  same values too.
 - **A fork is flattened only if all its branches have rates, and its expected cost falls.** Its flat
   cost is that of the code that you get, with any new branch at its written rate, rounded up to a
-  millionth of a cycle. Its gain is never more than your rates imply, if branches are independent.
+  millionth of a cycle. Its gain is never more than your rates imply, if branches are independent,
+  and the total in its text is rounded down.
 - **Each block that's left is as it was or is a reported change,** and each such change is there.
 - **Only free predicate registers are borrowed.** They exist, aren't reserved, aren't named in the
   fork, and hold nothing that's needed after the join or the exit.
@@ -208,9 +210,9 @@ to refuse a different number of blocks, and to leave the run alone whenever it f
 
 A pass that flattened nothing would meet all of those claims. The rest is only tested, by examples,
 by comparing random functions with plain versions, and by running them before and after the pass:
-- **The pass makes the best choice.** A fork that pays is flattened, an outer one only if it beats
-  its inner ones, and with the exit that saves the most. Only rare ways lead to an exit, the size
-  limits are kept, and a branch that stays for a call isn't removed by way of an exit.
+- **A fork that pays is flattened.** An outer one has to beat its inner ones, and of several exits,
+  the one that saves the most is taken. Only rare ways lead to an exit, the size limits are kept,
+  and a branch that stays for a call isn't removed by way of an exit.
 - **It borrows few registers,** though not always the fewest. An `else if` chain whose sides are
   single blocks gets the same choices, costs and count of registers, whichever way round each of its
   branches is written.
@@ -220,8 +222,9 @@ by comparing random functions with plain versions, and by running them before an
   such as that sides have no other entrance and that a guard is set before it's used, and would
   panic if one were false. That the new code reads only registers which exist is tested too.
 - **The other numbers and words are right.** That covers `Processor.cost_of`, from which the proofs
-  take their costs, the report's reasons, counts and `total_gain()`, the simulator's arithmetic,
-  jumps and measurements, and reading back what `format` writes.
+  take their costs, how little an estimate loses by rounding, the report's reasons, counts and
+  `total_gain()`, the simulator's arithmetic, jumps and measurements, and reading back what `format`
+  writes.
 
 ## Changing it
 NOTES.md has the rules that always have to hold, and the finer ones that this page leaves out. To
